@@ -1,0 +1,19 @@
+# Notes
+
+## Open questions about the spec
+- **Is a whole word reversed "the whole answer as its own piece"?** Taken as no. STRESSED is listed
+  as DESSERTS reversed, since the piece is another word. LEVEL is never LEVEL reversed.
+- **When are two breakdowns the same?** Taken as: when a setter would clue them alike. AN goes into
+  BANA at two places to make BANANA, and that is one breakdown.
+- **What makes a word familiar?** The spec names no measure, so the lists give it: by a score from 0
+  to 100, as crossword word lists do, and then by their order.
+- **May one word be opened at two places?** Taken as no, since the spec speaks of pairs of slices.
+  What goes into the one gap can be any construction.
+
+## Rules that must always hold
+1. Every construction spells my answer exactly.
+2. Every piece is in the lists that I supplied, letter for letter. Equal hashes aren't enough.
+3. My answer is never offered as a piece of itself.
+4. I never see the same breakdown twice.
+5. I see fewer pieces first, and then more familiar ones.
+6. Nothing that's left out is better than something that I'm shown.
