@@ -1,0 +1,55 @@
+// Turns a word or a phrase into the capitals that a grid would hold.
+import unicode
+
+// Spaces and punctuation don't take a square.
+const ignored = ascii_set(" -'\".,!?")
+
+// Returns none if the text has no letters, or has something that isn't written with A to Z.
+pub fn grid_letters(text: [u8]) -> List<u8>? {
+  var letters = List<u8>()
+  if append_grid_letters(edit letters, text) { letters } else { none }
+}
+
+// Like `grid_letters`, but adds to a list. If it returns false, it has added nothing.
+pub fn append_grid_letters(edit letters: List<u8>, text: [u8]) -> Bool {
+  append_ascii(edit letters, text) or append_ascii(edit letters, simplified(text.utf8_lossy()))
+}
+
+fn append_ascii(edit letters: List<u8>, text: [u8]) -> Bool {
+  start = letters.size
+  for byte in text {
+    if byte.is_letter() {
+      letters.push(byte.upper_ascii())
+    } else if not ignored.has(byte) {
+      letters.truncate(start)
+      return false
+    }
+  }
+
+  letters.size > start
+}
+
+// Drops accents, and spells out ligatures and typographer's punctuation in ASCII.
+fn simplified(text: Str) -> Text {
+  var simple = ""
+  for char in unicode.upper(unicode.nfkd(text)).chars {
+    if ascii_spelling(char) is some(spelling) {
+      simple.add(spelling)
+    } else {
+      simple.push_char(char)
+    }
+  }
+
+  simple
+}
+
+table ascii_spelling(char: Char) -> Str? {
+  '\u{300}'..='\u{36f}'    => ""  // These are the combining accents.
+  '\u{2010}'..='\u{2015}'  => "-"
+  '‘' or '’' or '“' or '”' => "'"
+  'Æ'                      => "AE"
+  'Œ'                      => "OE"
+  'Ø'                      => "O"
+  'Ł'                      => "L"
+  else                     => none
+}

@@ -1,0 +1,29 @@
+fn in_grid(text: Str) -> Text? { (try grid_letters(text)).utf8_lossy() }
+
+test "case, spaces and punctuation don't count" {
+  expect in_grid("Jack-o'-lantern") == "JACKOLANTERN"
+  expect in_grid("Who’s who?") == "WHOSWHO"
+  expect in_grid("e.g.") == "EG"
+}
+
+test "accents are dropped and ligatures are spelled out" {
+  expect in_grid("café") == "CAFE" and in_grid("cafe\u{301}") == "CAFE"
+  expect in_grid("Straße") == "STRASSE"
+  expect in_grid("hors d’œuvre") == "HORSDOEUVRE"
+  expect in_grid("smørrebrød") == "SMORREBROD"
+}
+
+test "what a grid can't hold is refused whole" {
+  text = each("", " - ", "4x4", "R&B", "cat\t50", "слово")
+  var letters = copy "KEPT".bytes
+  expect not append_grid_letters(edit letters, text)
+  expect letters == "KEPT".bytes
+}
+
+test "a byte that isn't UTF-8 is refused" { expect grid_letters(['c', 'a', 'f', 0xe9]) is none }
+
+test "only capitals come out" (text: Text) {
+  if grid_letters(text) is some(letters) {
+    expect not letters.is_empty() and letters.all(letter => letter is 'A'..='Z')
+  }
+}
