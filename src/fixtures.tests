@@ -1,0 +1,23 @@
+// Dictionaries for the tests.
+import ./dictionary { Dictionary, Listing, Score }
+
+pub fn scored_dictionary(entries: [(Text, Score)]) -> Dictionary {
+  var listing = Listing.new()
+  for (word, score) in entries {
+    if not listing.add(word, score) { panic("a test's word should fit a grid") }
+  }
+
+  Dictionary.new(listing)
+}
+
+// The words are separated by spaces, and all have one score.
+pub fn dictionary_of(words: Str) -> Dictionary {
+  scored_dictionary(words.words().map(word => ("{word}", Score(50))))
+}
+
+// Returns a Thue-Morse word and its complement, which collide in any polynomial hash modulo 2^64.
+pub fn colliding_words() -> (Text, Text) {
+  var word = "A", complement = "B"
+  for _ in 0..10 { (word, complement) = (word + complement, complement + word) }
+  (word, complement)
+}
