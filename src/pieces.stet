@@ -1,0 +1,71 @@
+// Decides which entries can be pieces of an answer, and where.
+import ./dictionary { Dictionary, EntryId }
+import ./hashing { Hashes }
+
+pub data Piece { entry: EntryId, is_reversed: Bool }
+
+// Where a piece lies in the answer: its head is start..cut and its tail is resume..end. Other
+// pieces fill the gap between them. If it isn't opened, both the gap and the tail are empty.
+pub data Site { start: Size, cut: Size, resume: Size, end: Size }
+
+pub fn Site.unbroken(start: Size, end: Size) -> Site { Site { start, cut: end, resume: end, end } }
+
+pub data Placement { piece: Piece, site: Site }
+
+// The entry has exactly the answer's letters at that site, and isn't the answer itself.
+pub spec fn is_genuine(placement: Placement, dictionary: Dictionary, answer: [u8]) -> Bool {
+  Site { start, cut, resume, end } = placement.site
+  if not start <= cut <= resume <= end <= answer.size { return false }
+
+  word = dictionary.spelling(placement.piece.entry)
+  as_placed = if placement.piece.is_reversed { word.reversed() } else { word }
+  as_placed == answer[start..cut] + answer[resume..end] and word != answer
+}
+
+// Adds the pieces that fit a site, given the hashes of its letters.
+pub inline fn probe(
+  edit found: List<Placement>,
+  dictionary: Dictionary,
+  answer: [u8],
+  site: Site,
+  hashes: Hashes,
+) {
+  require site.start <= site.cut <= site.resume <= site.end <= answer.size
+  claim every placement in found {
+    (old found).has(placement) or is_genuine(placement, dictionary, answer)
+  }
+
+  head = answer[site.start..site.cut]
+  tail = answer[site.resume..site.end]
+  forward =
+    dictionary.find(hashes.forward, word => reads_forward(word, head, tail) and word != answer)
+  if forward is some(entry) {
+    found.push(Placement { piece: Piece { entry, is_reversed: false }, site })
+  }
+
+  // Reversing a palindrome changes nothing, so it would only repeat a breakdown.
+  backward =
+    dictionary.find(hashes.backward, word => reads_backward(word, head, tail) and word != answer)
+  if backward is some(entry) and backward != forward {
+    found.push(Placement { piece: Piece { entry, is_reversed: true }, site })
+  }
+}
+
+fn reads_forward(word: [u8], head: [u8], tail: [u8]) -> Bool {
+  claim result == (word == head + tail)
+
+  word.size == head.size + tail.size and word[..head.size] == head and word[head.size..] == tail
+}
+
+fn reads_backward(word: [u8], head: [u8], tail: [u8]) -> Bool {
+  claim result == (word.reversed() == head + tail)
+
+  if word.size != head.size + tail.size { return false }
+
+  for at in 0..word.size {
+    wanted = if at < head.size { head[at] } else { tail[at - head.size] }
+    if word[word.size - 1 - at] != wanted { return false }
+  }
+
+  true
+}
