@@ -1,0 +1,20 @@
+// What makes one construction better than another.
+import ./dictionary { Dictionary, EntryId, max_score }
+
+// Lower is better, and an earlier field outweighs a later one. Each is a sum over the pieces, so
+// the best construction of a span is made from the best constructions of its parts.
+pub data Cost { pieces: Int = 0, obscurity: Int = 0, list_positions: Int = 0 }
+
+pub Cost is Ordered
+
+pub fn Cost.of_piece(dictionary: Dictionary, entry: EntryId) -> Cost {
+  Cost { pieces: 1, obscurity: max_score - dictionary.score(entry), list_positions: entry }
+}
+
+pub fn Cost.plus(self, other: Cost) -> Cost {
+  Cost {
+    pieces: @pieces + other.pieces,
+    obscurity: @obscurity + other.obscurity,
+    list_positions: @list_positions + other.list_positions,
+  }
+}
