@@ -1,0 +1,99 @@
+// One way to build an answer, and how it's written for the setter.
+import ./dictionary { Dictionary }
+import ./pieces { Piece }
+
+// A piece, with the parts that go in after its first `cut` letters. It's reversed before it's cut.
+pub data Part { piece: Piece, cut: Size, inside: List<Part> }
+
+// The parts are laid end to end.
+pub data Construction { parts: List<Part> }
+
+// Whether the pieces' own letters spell the answer, with none of them being the answer itself. It
+// uses neither hashes nor positions from the search.
+pub fn Construction.builds(self, dictionary: Dictionary, answer: [u8]) -> Bool {
+  match_parts(@parts, dictionary, answer, 0) == answer.size
+}
+
+// Returns where the parts end, if the answer has them at `start`.
+fn match_parts(parts: [Part], dictionary: Dictionary, answer: [u8], start: Int) -> Int? {
+  var at = start
+  for part in parts {
+    word = dictionary.spelling(part.piece.entry)
+    if word == answer { return none }
+    if not part.inside.is_empty() and not 0 < part.cut < word.size { return none }
+
+    for index in 0..word.size {
+      if index == part.cut { at = try match_parts(part.inside, dictionary, answer, at) }
+      if answer.get(at) != part.letter(word, index) { return none }
+      at += 1
+    }
+  }
+
+  at
+}
+
+fn Part.letter(self, word: [u8], index: Int) -> u8 {
+  word[if @piece.is_reversed { word.size - 1 - index } else { index }]
+}
+
+// Shows where the answer is split, as in PA(TIE)NT+S.
+pub fn Construction.diagram(self, dictionary: Dictionary) -> Text {
+  var text = ""
+  add_diagram(edit text, @parts, dictionary)
+  text
+}
+
+fn add_diagram(edit text: Text, parts: [Part], dictionary: Dictionary) {
+  for position, part in parts {
+    if position > 0 { text.add("+") }
+
+    word = dictionary.spelling(part.piece.entry)
+    for index in 0..word.size {
+      if index == part.cut and not part.inside.is_empty() {
+        text.add("(")
+        add_diagram(edit text, part.inside, dictionary)
+        text.add(")")
+      }
+
+      text.push(part.letter(word, index))
+    }
+  }
+}
+
+// Names the pieces as the lists have them, as in (PANT around TIE) + S [south].
+pub fn Construction.recipe(self, dictionary: Dictionary) -> Text {
+  var text = ""
+  add_recipe(edit text, @parts, dictionary)
+  text
+}
+
+fn add_recipe(edit text: Text, parts: [Part], dictionary: Dictionary) {
+  for position, part in parts {
+    if position > 0 { text.add(" + ") }
+
+    if part.inside.is_empty() {
+      add_piece(edit text, part.piece, dictionary)
+    } else {
+      if parts.size > 1 { text.add("(") }
+      add_container(edit text, part, dictionary)
+      if parts.size > 1 { text.add(")") }
+    }
+  }
+}
+
+fn add_container(edit text: Text, part: Part, dictionary: Dictionary) {
+  holds_several = part.inside.size > 1 or not part.inside[0].inside.is_empty()
+  add_piece(edit text, part.piece, dictionary)
+  text.add(" around ")
+  if holds_several { text.add("(") }
+  add_recipe(edit text, part.inside, dictionary)
+  if holds_several { text.add(")") }
+}
+
+fn add_piece(edit text: Text, piece: Piece, dictionary: Dictionary) {
+  for letter in dictionary.spelling(piece.entry) { text.push(letter) }
+
+  meanings = dictionary.meanings_of(piece.entry)
+  if not meanings.is_empty() { text.add(" [{meanings.join(", ")}]") }
+  if piece.is_reversed { text.add(" reversed") }
+}
