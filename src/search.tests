@@ -1,0 +1,47 @@
+import ./fixtures { dictionary_of, scored_dictionary }
+
+fn recipes(dictionary: Dictionary, answer: Str, count: Int = Int.max_value()) -> List<Text> {
+  best_constructions(dictionary, answer, count).map(found => found.recipe(dictionary))
+}
+
+test "words are joined, reversed and nested, with fewer pieces first" {
+  expect recipes(dictionary_of("patient pant tie it e tap i net n t"), "PATIENT", 4) == [
+    "PANT around TIE",
+    "PANT around (IT reversed + E)",
+    "TAP reversed around (TIE + N)",
+    "TAP reversed around (NET reversed around I)",
+  ]
+}
+
+test "higher scores come first, and then earlier entries" {
+  dictionary = scored_dictionary([
+    ("now", 50),
+    ("here", 50),
+    ("no", 50),
+    ("where", 50),
+    ("nowh", 11),
+    ("ere", 90),
+  ])
+  expect recipes(dictionary, "NOWHERE") == ["NOWH + ERE", "NOW + HERE", "NO + WHERE"]
+}
+
+test "the answer is never its own piece" {
+  expect recipes(dictionary_of("stressed desserts"), "STRESSED") == ["DESSERTS reversed"]
+  expect recipes(dictionary_of("level"), "LEVEL").is_empty()
+  expect recipes(dictionary_of("a"), "A").is_empty()
+}
+
+test "a word that fits at two cuts is listed once" {
+  expect recipes(dictionary_of("bana an"), "BANANA")
+    == ["BANA around AN", "BANA around AN reversed", "BANA + AN reversed"]
+}
+
+// C(AA(B)A)AD and CA(A(B)AA)D have different letters in the outer gap.
+test "a breakdown is listed once even if two cuts move together" {
+  expect recipes(dictionary_of("cad aaa b"), "CAABAAD") == ["CAD around (AAA around B)"]
+}
+
+test "an answer with astronomically many constructions is quick" {
+  found = recipes(dictionary_of("aaaa"), "A".repeat(100), 500)
+  expect Set.of(found).size == 500
+}
