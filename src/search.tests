@@ -1,4 +1,7 @@
+import random
+import ./dictionary { Score }
 import ./fixtures { dictionary_of, scored_dictionary }
+import ./plain
 
 fn recipes(dictionary: Dictionary, answer: Str, count: Int = Int.max_value()) -> List<Text> {
   best_constructions(dictionary, answer, count).map(found => found.recipe(dictionary))
@@ -44,4 +47,37 @@ test "a breakdown is listed once even if two cuts move together" {
 test "an answer with astronomically many constructions is quick" {
   found = recipes(dictionary_of("aaaa"), "A".repeat(100), 500)
   expect Set.of(found).size == 500
+}
+
+fn random_word(edit rng: random.Rng, alphabet: [u8], longest: Int) -> Text {
+  var word = ""
+  for _ in 0..rng.between(1, longest) { word.push(alphabet[rng.below(alphabet.size)]) }
+  word
+}
+
+// Returns how many breakdowns there are.
+fn expect_as_plain(entries: [(Text, Int)], answer: Str) -> Int {
+  dictionary = scored_dictionary(entries.map(((word, score)) => (word, Score(score))))
+  expected = plain.all_breakdowns(entries, answer)
+  found = recipes(dictionary, answer)
+  expect found.sorted() == expected.keys().sorted()
+  expect found.map(recipe => expected.get(recipe) else panic("it was just compared")).is_sorted()
+  expect recipes(dictionary, answer, 3) == found.first_items(3)
+  found.size
+}
+
+// Few letters and few scores make repeats, palindromes and ties common.
+test "it lists what the plain version finds, in order of rank" {
+  alphabet = each("AB", "ABC", "ABCD")
+  var rng = random.new(each(1, 2, 3)), compared = 0
+  for _ in 0..100 {
+    var entries = List<(Text, Int)>()
+    for _ in 0..rng.below(5 * alphabet.size) {
+      entries.push((random_word(edit rng, alphabet, 4), 50 * rng.below(3)))
+    }
+
+    compared += expect_as_plain(entries, random_word(edit rng, alphabet, 8))
+  }
+
+  expect compared > 100
 }
