@@ -1,0 +1,42 @@
+import ./dictionary { Dictionary }
+
+// Returns the spelling, score and meanings of the line's entry, or none if it's skipped.
+fn entry_of(kind: ListKind, line: [u8]) -> (Text, Int, Text)? {
+  var listing = Listing.new()
+  if not add_line(edit listing, kind, line) { return none }
+
+  dictionary = Dictionary.new(listing)
+  (dictionary.spelling(0).utf8_lossy(), dictionary.score(0), dictionary.meanings_of(0).join("/"))
+}
+
+test "a word may have a score" {
+  expect entry_of(:words, "cat") == ("CAT", 50, "")
+  expect entry_of(:words, "\tice cream ; 100 ") == ("ICECREAM", 100, "")
+  expect entry_of(:words, "etui;0") == ("ETUI", 0, "")
+}
+
+test "an abbreviation has a meaning" {
+  expect entry_of(:abbreviations, "AB=sailor") == ("AB", 50, "sailor")
+  expect entry_of(:abbreviations, "e.g. = for example;80") == ("EG", 80, "for example")
+  expect entry_of(:abbreviations, each("AB", "AB= ", "AB=;50")) fails :no_meaning
+  expect entry_of(:abbreviations, "AB=\u{1b}[2J") fails :bad_meaning
+  expect entry_of(:abbreviations, ['A', '=', 0xff]) fails :bad_meaning
+}
+
+test "a score outside the scale is refused" {
+  score = each("", "101", "256", "-1", "5.5", "high", "50;50", "99999999999999999999999")
+  expect entry_of(:words, "cat;{score}") fails :bad_score
+}
+
+test "a line in another format doesn't become a word" {
+  expect entry_of(:words, each("cat 50", "cat,50", "cat/S", "AB=sailor", ";50")) is none
+}
+
+test "blank lines and comments are recognized" {
+  expect is_blank_or_comment(each("", " \t", "# birds; 1", "  # birds"))
+  expect not is_blank_or_comment("C#")
+}
+
+test "no line causes a panic" (kind: ListKind, line: List<u8>) {
+  _ = entry_of(kind, line) catch _ { none }
+}
