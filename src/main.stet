@@ -8,6 +8,7 @@ import ./dictionary { Dictionary, Listing }
 import ./letters { grid_letters }
 import ./lists { ListKind, add_line, is_blank_or_comment }
 import ./report { answer_report }
+import ./search { Limits }
 
 // Finds ways to build crossword answers from joined, reversed and nested words.
 data Options {
@@ -15,6 +16,7 @@ data Options {
   words: List<cli.File>,          // a list with WORD or WORD;SCORE on each line
   abbreviations: List<cli.File>,  // a list with LETTERS=MEANING or LETTERS=MEANING;SCORE
   top: Positive = 10,             // how many constructions to list for each answer
+  max_pieces: Positive?,          // leave out constructions with more pieces than this
 } where not words.is_empty(), "--words is needed"
 
 type Positive = Int where it >= 1, "has to be at least 1"
@@ -23,7 +25,8 @@ Options is cli.Cli {
   answers as "ANSWER",
   words as "-w --words FILE",
   abbreviations as "-a --abbreviations FILE",
-  top as "-n --top"
+  top as "-n --top",
+  max_pieces as "-p --max-pieces"
 }
 
 type BadInput { message: Text }
@@ -72,9 +75,9 @@ fn read_answers(operands: [Text]) -> List<List<u8>> {
   answers.keys()
 }
 
-fn print_reports(dictionary: Dictionary, answers: [List<u8>], count: Int) {
+fn print_reports(dictionary: Dictionary, answers: [List<u8>], limits: Limits) {
   io.with_stdout(print => {
-    for answer in answers { print(answer_report(dictionary, answer, count)) }
+    for answer in answers { print(answer_report(dictionary, answer, limits)) }
   })
 }
 
@@ -91,7 +94,8 @@ fn main() -> u8 {
     return 2
   }
 
-  print_reports(dictionary, answers, options.top) catch error {
+  limits = Limits { count: options.top, max_pieces: options.max_pieces }
+  print_reports(dictionary, answers, limits) catch error {
     complain("the output is incomplete: {error}")
     return 3
   }

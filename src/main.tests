@@ -37,6 +37,15 @@ test "each answer is followed by its constructions" with scenarios {
   })
 }
 
+test "--max-pieces leaves out longer constructions" with scenarios {
+  with_tool(() => {
+    expect run_command("-w words -a short --max-pieces 2 patient")
+      == printed(["PATIENT", "  PA(TIE)NT  PANT around TIE"])
+    expect run_command("-w words -p 1 patient") == printed(["PATIENT", "  no constructions"])
+    expect run_command("-w words -p 0 patient").exit_code == 2
+  })
+}
+
 test "answers can come from standard input, and repeats add nothing" with scenarios {
   with_tool(() => {
     expect run_command("-w words -w words", input: "# across\nPatient\r\n\npa-tient")

@@ -9,14 +9,23 @@ import ./cost { Cost }
 import ./dictionary { Dictionary }
 import ./pieces { Piece, Placement }
 
-pub fn best_constructions(dictionary: Dictionary, answer: [u8], count: Int) -> List<Construction> {
+// How many constructions to list at most, and how many pieces each may have.
+pub data Limits { count: Int, max_pieces: Int? = none }
+
+pub fn best_constructions(
+  dictionary: Dictionary,
+  answer: [u8],
+  limits: Limits,
+) -> List<Construction> {
   require not answer.is_empty()
   claim every construction in result { construction.builds(dictionary, answer) }
 
   chart = Chart.new(dictionary, answer)
   var search = Search { dictionary, chart }, found = List<Construction>()
-  for rank in 0..count {
+  for rank in 0..limits.count {
     node = search.nth_best(0, answer.size, rank) else break
+    if limits.max_pieces is some(most) and search.nodes[node].cost.pieces > most { break }
+
     construction = Construction { parts: search.parts_of(node) }
     if not construction.builds(dictionary, answer) { panic("a construction is wrong") }
     found.push(construction)

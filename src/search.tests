@@ -4,7 +4,7 @@ import ./fixtures { dictionary_of, scored_dictionary }
 import ./plain
 
 fn recipes(dictionary: Dictionary, answer: Str, count: Int = Int.max_value()) -> List<Text> {
-  best_constructions(dictionary, answer, count).map(found => found.recipe(dictionary))
+  best_constructions(dictionary, answer, Limits { count }).map(found => found.recipe(dictionary))
 }
 
 test "words are joined, reversed and nested, with fewer pieces first" {
@@ -63,6 +63,9 @@ fn expect_as_plain(entries: [(Text, Int)], answer: Str) -> Int {
   expect found.sorted() == expected.keys().sorted()
   expect found.map(recipe => expected.get(recipe) else panic("it was just compared")).is_sorted()
   expect recipes(dictionary, answer, 3) == found.first_items(3)
+
+  short = best_constructions(dictionary, answer, Limits { count: found.size, max_pieces: 3 })
+  expect short.size == expected.count((_, rank) => rank.0 <= 3)
   found.size
 }
 
