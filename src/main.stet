@@ -3,12 +3,16 @@
 // Lists ways to build each answer from joined, reversed and nested entries of the lists.
 import cli
 import io
+import parallel
 import system
 import ./dictionary { Dictionary, Listing }
 import ./letters { grid_letters }
 import ./lists { ListKind, add_line, is_blank_or_comment }
 import ./report { answer_report }
 import ./search { Limits }
+
+// Answers are shared among the cores a batch at a time, so that their reports don't pile up.
+const batch_size = 1024
 
 // Finds ways to build crossword answers from joined, reversed and nested words.
 data Options {
@@ -77,7 +81,10 @@ fn read_answers(operands: [Text]) -> List<List<u8>> {
 
 fn print_reports(dictionary: Dictionary, answers: [List<u8>], limits: Limits) {
   io.with_stdout(print => {
-    for answer in answers { print(answer_report(dictionary, answer, limits)) }
+    for batch in answers.chunks(batch_size) {
+      reports = parallel.map(batch, answer => answer_report(dictionary, answer, limits))
+      for text in reports { print(text) }
+    }
   })
 }
 
