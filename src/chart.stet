@@ -39,7 +39,7 @@ pub fn Chart.best(self, start: Size, end: Size) -> Cost? { @rows[start].best[end
 pub fn Chart.filled_cost(self, dictionary: Dictionary, placement: Placement) -> Cost {
   filling = @best(placement.site.cut, placement.site.resume)
     else panic("a piece is only opened around a span that can be built")
-  Cost.of_piece(dictionary, placement.piece.entry).plus(filling)
+  Cost.of_piece(dictionary, placement.piece).plus(filling)
 }
 
 fn Chart.find_placements(

@@ -1,20 +1,27 @@
 // What makes one construction better than another.
-import ./dictionary { Dictionary, EntryId, max_score }
+import ./dictionary { Dictionary, max_score }
+import ./pieces { Piece }
 
 // Lower is better, and an earlier field outweighs a later one. Each is a sum over the pieces, so
 // the best construction of a span is made from the best constructions of its parts.
-pub data Cost { pieces: Int = 0, obscurity: Int = 0, list_positions: Int = 0 }
+pub data Cost { pieces: Int = 0, obscurity: Int = 0, reversals: Int = 0, list_positions: Int = 0 }
 
 pub Cost is Ordered
 
-pub fn Cost.of_piece(dictionary: Dictionary, entry: EntryId) -> Cost {
-  Cost { pieces: 1, obscurity: max_score - dictionary.score(entry), list_positions: entry }
+pub fn Cost.of_piece(dictionary: Dictionary, piece: Piece) -> Cost {
+  Cost {
+    pieces: 1,
+    obscurity: max_score - dictionary.score(piece.entry),
+    reversals: Int(piece.is_reversed),
+    list_positions: piece.entry,
+  }
 }
 
 pub fn Cost.plus(self, other: Cost) -> Cost {
   Cost {
     pieces: @pieces + other.pieces,
     obscurity: @obscurity + other.obscurity,
+    reversals: @reversals + other.reversals,
     list_positions: @list_positions + other.list_positions,
   }
 }

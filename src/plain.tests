@@ -1,8 +1,11 @@
 // The plain version, written from the spec. It copies strings, tries everything, and calls none of
 // the program's code.
 
-// `rank` is the number of pieces, the points that they lack, and the sum of their list positions.
-data Breakdown { parts: List<PlainPart>, rank: (Int, Int, Int) }
+// The number of pieces, the points that they lack, how many are reversed, and the sum of their
+// positions in the list.
+pub type Rank = (Int, Int, Int, Int)
+
+data Breakdown { parts: List<PlainPart>, rank: Rank }
 data PlainPart { text: Text, is_container: Bool }
 
 fn Breakdown.recipe(self) -> Text {
@@ -13,7 +16,7 @@ fn Breakdown.recipe(self) -> Text {
 }
 
 // Returns the rank of each different breakdown.
-pub fn all_breakdowns(entries: [(Text, Int)], answer: Str) -> Map<Text, (Int, Int, Int)> {
+pub fn all_breakdowns(entries: [(Text, Int)], answer: Str) -> Map<Text, Rank> {
   Map.of(ways_to_spell(entries, answer, answer), way => (way.recipe(), way.rank))
 }
 
@@ -62,7 +65,7 @@ fn single_pieces(entries: [(Text, Int)], answer: Str, letters: Str) -> List<Brea
       else panic("the word is listed")
     ways.push(Breakdown {
       parts: [PlainPart { text, is_container: false }],
-      rank: (1, 100 - score, position),
+      rank: (1, 100 - score, Int(word != letters), position),
     })
   }
 
@@ -75,6 +78,6 @@ fn nested(outer: Breakdown, inner: Breakdown) -> Breakdown {
   Breakdown { parts: [part], rank: joint_rank(outer, inner) }
 }
 
-fn joint_rank(a: Breakdown, b: Breakdown) -> (Int, Int, Int) {
-  (a.rank.0 + b.rank.0, a.rank.1 + b.rank.1, a.rank.2 + b.rank.2)
+fn joint_rank(a: Breakdown, b: Breakdown) -> Rank {
+  (a.rank.0 + b.rank.0, a.rank.1 + b.rank.1, a.rank.2 + b.rank.2, a.rank.3 + b.rank.3)
 }

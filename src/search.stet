@@ -131,8 +131,7 @@ fn Search.offer_successors(edit self, id: RankingId, taken: Choice) {
 
 fn Search.offer(edit self, id: RankingId, choice: Choice) {
   (first, inside, rest) = @resolve(id, choice) else return
-  cost =
-    Cost.of_piece(@dictionary, first.piece.entry).plus(@nodes[inside].cost).plus(@nodes[rest].cost)
+  cost = Cost.of_piece(@dictionary, first.piece).plus(@nodes[inside].cost).plus(@nodes[rest].cost)
   @rankings[id].candidates.push(Candidate { cost, choice }, (a, b) => a < b)
 }
 

@@ -28,6 +28,12 @@ test "higher scores come first, and then earlier entries" {
   expect recipes(dictionary, "NOWHERE") == ["NOWH + ERE", "NOW + HERE", "NO + WHERE"]
 }
 
+test "a reversal loses a tie in score, but wins on a higher one" {
+  expect recipes(dictionary_of("no on set"), "ONSET") == ["ON + SET", "NO reversed + SET"]
+  expect recipes(scored_dictionary([("no", 51), ("on", 50), ("set", 50)]), "ONSET")
+    == ["NO reversed + SET", "ON + SET"]
+}
+
 test "the answer is never its own piece" {
   expect recipes(dictionary_of("stressed desserts"), "STRESSED") == ["DESSERTS reversed"]
   expect recipes(dictionary_of("level"), "LEVEL").is_empty()
