@@ -5,8 +5,8 @@
   as DESSERTS reversed, since the piece is another word. LEVEL is never LEVEL reversed.
 - **When are two breakdowns the same?** Taken as: when a setter would clue them alike. AN goes into
   BANA at two places to make BANANA, and that is one breakdown.
-- **What makes a word familiar?** The spec names no measure, so the lists give it: by a score from 0
-  to 100, as crossword word lists do, and then by their order.
+- **What makes a word familiar?** The spec names no measure, so the lists give it, by a score from 0
+  to 100, as crossword word lists do. A list's order only settles ties.
 - **May one word be opened at two places?** Taken as no, since the spec speaks of pairs of slices.
   What goes into the one gap can be any construction.
 
@@ -17,3 +17,13 @@
 4. I never see the same breakdown twice.
 5. I see fewer pieces first, and then more familiar ones.
 6. Nothing that's left out is better than something that I'm shown.
+
+## Other rules
+- Reversal is always shown piece by piece. (A + B) reversed is listed as B reversed + A reversed.
+- A palindrome is never shown reversed.
+- Entries with the same letters are one piece, within a list or across lists. It has their best
+  score, their earliest position and all of their meanings. Word lists count as before abbreviations.
+- A piece may be used more than once in a construction.
+- An answer needn't be in the lists. One that's given twice is reported once, where it first came.
+- An answer that can't be built gets the line "no constructions", and that isn't a failure.
+- One bad answer, score or abbreviation line stops the run before anything is listed.

@@ -1,0 +1,10 @@
+patient
+abroad
+reward
+planet
+president
+carpet
+nowhere
+stressed
+abandon
+lament
