@@ -1,4 +1,5 @@
-// Dictionaries for the tests.
+// Words and dictionaries for the tests.
+import random
 import ./dictionary { Dictionary, Listing, Score }
 
 pub fn scored_dictionary(entries: [(Text, Score)]) -> Dictionary {
@@ -20,4 +21,10 @@ pub fn colliding_words() -> (Text, Text) {
   var word = "A", complement = "B"
   for _ in 0..10 { (word, complement) = (word + complement, complement + word) }
   (word, complement)
+}
+
+pub fn random_word(edit rng: random.Rng, alphabet: [u8], longest: Int) -> Text {
+  var word = ""
+  for _ in 0..rng.between(1, longest) { word.push(alphabet[rng.below(alphabet.size)]) }
+  word
 }

@@ -1,5 +1,8 @@
 // These tests run the real main on a simulated machine.
-import server/scenarios { CommandResult, run_command, start_command }
+import random
+import server/scenarios { CommandResult, run_command, start_command, write_file }
+import ./fixtures { random_word }
+import ./plain
 
 fn with_tool(scene: fn()) {
   scenarios.run(
@@ -82,5 +85,24 @@ test "a reader that goes away ends the tool with 141" with scenarios {
     process = start_command("-w words patient")
     process.close_output()
     expect process.wait_for_exit(1m) == 141
+  })
+}
+
+// Few letters and few scores make repeats, palindromes and ties common.
+test "it prints what the plain version does, down to the order of ties" with scenarios {
+  alphabet = each("AB", "ABC", "ABCDE")
+  var rng = random.new(each(1, 2))
+  with_tool(() => {
+    for (count, max_pieces) in [(1, 9), (4, 3), (10, 9), (100, 4)] {
+      entries = List.filled_by(rng.below(8 * alphabet.size), _ => {
+        (random_word(edit rng, alphabet, 5), 50 * rng.below(3))
+      })
+
+      answers = Set.of(List.filled_by(20, _ => random_word(edit rng, alphabet, 7))).keys()
+      reports = answers.map(answer => plain.report(entries, answer, count, max_pieces))
+      write_file("drawn", entries.map(((word, score)) => "{word};{score}\n").join(""))
+      expect run_command("-w drawn -n {count} -p {max_pieces}", input: answers.join("\n"))
+        == CommandResult { stdout: reports.join("") }
+    }
   })
 }

@@ -6,7 +6,18 @@
 pub type Rank = (Int, Int, Int, Int)
 
 data Breakdown { parts: List<PlainPart>, rank: Rank }
-data PlainPart { text: Text, is_container: Bool }
+
+// `order` settles a tie in rank. It has the piece's cut, where it resumes (0 if it isn't opened),
+// where it ends and whether it's reversed, and then the order of what's inside it.
+data PlainPart { text: Text, diagram: Text, is_container: Bool, order: List<Int> }
+
+fn Breakdown.diagram(self) -> Text { @parts.map(part => part.diagram).join("+") }
+
+fn Breakdown.order(self) -> List<Int> {
+  var order: List<Int> = [@rank.0, @rank.1, @rank.2, @rank.3]
+  for part in @parts { order.extend(part.order) }
+  order
+}
 
 fn Breakdown.recipe(self) -> Text {
   is_alone = @parts.size == 1
@@ -18,6 +29,20 @@ fn Breakdown.recipe(self) -> Text {
 // Returns the rank of each different breakdown.
 pub fn all_breakdowns(entries: [(Text, Int)], answer: Str) -> Map<Text, Rank> {
   Map.of(ways_to_spell(entries, answer, answer), way => (way.recipe(), way.rank))
+}
+
+// Returns all that's printed for an answer.
+pub fn report(entries: [(Text, Int)], answer: Str, count: Int, max_pieces: Int? = none) -> Text {
+  var diagrams = Map<Text, Text>()
+  for way in ways_to_spell(entries, answer, answer).sorted_by(way => way.order()) {
+    if max_pieces is some(most) and way.rank.0 > most { break }
+    if diagrams.size < count { _ = diagrams.get_or_insert(way.recipe(), way.diagram()) }
+  }
+
+  var text = "{answer}\n"
+  width = diagrams.map((_, diagram) => diagram.size).max() else return text + "  no constructions\n"
+  for recipe, diagram in diagrams { text.add("  {diagram.pad_end(width)}  {recipe}\n") }
+  text
 }
 
 fn ways_to_spell(entries: [(Text, Int)], answer: Str, letters: Str) -> List<Breakdown> {
@@ -43,7 +68,7 @@ fn single_parts(entries: [(Text, Int)], answer: Str, letters: Str) -> List<Break
     for gap_end in gap_start + 1..letters.size {
       for outer in single_pieces(entries, answer, letters[..gap_start] + letters[gap_end..]) {
         for inner in ways_to_spell(entries, answer, letters[gap_start..gap_end]) {
-          ways.push(nested(outer, inner))
+          ways.push(nested(outer, gap_start, gap_end, inner))
         }
       }
     }
@@ -63,8 +88,9 @@ fn single_pieces(entries: [(Text, Int)], answer: Str, letters: Str) -> List<Brea
     position = entries.find_where(entry => entry.0 == word) else continue
     score = entries.filter(entry => entry.0 == word).map(entry => entry.1).max()
       else panic("the word is listed")
+    order: List<Int> = [letters.size, 0, letters.size, Int(word != letters)]
     ways.push(Breakdown {
-      parts: [PlainPart { text, is_container: false }],
+      parts: [PlainPart { text, diagram: letters, is_container: false, order }],
       rank: (1, 100 - score, Int(word != letters), position),
     })
   }
@@ -72,9 +98,17 @@ fn single_pieces(entries: [(Text, Int)], answer: Str, letters: Str) -> List<Brea
   ways
 }
 
-fn nested(outer: Breakdown, inner: Breakdown) -> Breakdown {
+fn nested(outer: Breakdown, cut: Int, resume: Int, inner: Breakdown) -> Breakdown {
   filling = if inner.rank.0 == 1 { inner.recipe() } else { "({inner.recipe()})" }
-  part = PlainPart { text: "{outer.recipe()} around {filling}", is_container: true }
+  letters = outer.diagram()
+  place: List<Int> = [cut, resume, letters.size + resume - cut, outer.rank.2]
+  part = PlainPart {
+    text: "{outer.recipe()} around {filling}",
+    diagram: "{letters[..cut]}({inner.diagram()}){letters[cut..]}",
+    is_container: true,
+    order: place + inner.order(),
+  }
+
   Breakdown { parts: [part], rank: joint_rank(outer, inner) }
 }
 

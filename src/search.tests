@@ -1,6 +1,6 @@
 import random
 import ./dictionary { Score }
-import ./fixtures { dictionary_of, scored_dictionary }
+import ./fixtures { dictionary_of, random_word, scored_dictionary }
 import ./plain
 
 fn recipes(dictionary: Dictionary, answer: Str, count: Int = Int.max_value()) -> List<Text> {
@@ -53,12 +53,6 @@ test "a breakdown is listed once even if two cuts move together" {
 test "an answer with astronomically many constructions is quick" {
   found = recipes(dictionary_of("aaaa"), "A".repeat(100), 500)
   expect Set.of(found).size == 500
-}
-
-fn random_word(edit rng: random.Rng, alphabet: [u8], longest: Int) -> Text {
-  var word = ""
-  for _ in 0..rng.between(1, longest) { word.push(alphabet[rng.below(alphabet.size)]) }
-  word
 }
 
 // Returns how many breakdowns there are.
