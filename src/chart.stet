@@ -52,11 +52,11 @@ fn Chart.find_placements(
   claim every placement in result { is_genuine(placement, dictionary, answer) }
 
   var found = List<Placement>()
-  for cut in start + 1..=min(start + dictionary.longest_entry, answer.size) {
+  for cut in start + 1..=min(start + dictionary.longest_entry(), answer.size) {
     head = prefixes.slice(start, cut)
     probe(edit found, dictionary, answer, Site.unbroken(start, cut), head.hashes)
 
-    longest_tail = dictionary.longest_entry - (cut - start)
+    longest_tail = dictionary.longest_entry() - (cut - start)
     for resume in cut + 1..answer.size {
       if @best(cut, resume) is none { continue }
 

@@ -1,6 +1,6 @@
-import ./dictionary { Listing }
+import ./fixtures { id_of }
+import ./listing { Listing }
 
-// Each word's position here is its id.
 type Word = pant | tie | s | it | e | patient
 
 fn sample_dictionary() -> Dictionary {
@@ -11,7 +11,8 @@ fn sample_dictionary() -> Dictionary {
 }
 
 fn whole(word: Word, is_reversed: Bool = false) -> Part {
-  Part { piece: Piece { entry: u32(Int(word)), is_reversed }, cut: word.name.size, inside: [] }
+  entry = id_of(sample_dictionary(), word.name.upper_ascii()) else panic("it's a sample")
+  Part { piece: Piece { entry, is_reversed }, cut: word.name.size, inside: [] }
 }
 
 fn opened(word: Word, cut: Size, take inside: List<Part>) -> Part {

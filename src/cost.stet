@@ -1,5 +1,6 @@
 // What makes one construction better than another.
-import ./dictionary { Dictionary, max_score }
+import ./dictionary { Dictionary }
+import ./listing { max_score }
 import ./pieces { Piece }
 
 // Lower is better, and an earlier field outweighs a later one. Each is a sum over the pieces, so
@@ -13,7 +14,7 @@ pub fn Cost.of_piece(dictionary: Dictionary, piece: Piece) -> Cost {
     pieces: 1,
     obscurity: max_score - dictionary.score(piece.entry),
     reversals: Int(piece.is_reversed),
-    list_positions: piece.entry,
+    list_positions: dictionary.position(piece.entry),
   }
 }
 

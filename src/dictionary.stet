@@ -1,94 +1,91 @@
-// The words and abbreviations that pieces come from. All of their letters share one list.
+// The words and abbreviations that pieces come from, in a flat table for each number of letters.
 import ./hash_index { HashIndex }
-import ./hashing { hash_of }
-import ./letters { append_grid_letters }
+import ./hashing { Hashes }
+import ./key_filter { KeyFilter }
+import ./listing { Listing, Score, Shelf }
 
-pub const max_score = 100
-const prefetch_distance = 16
+const filter_bits_per_entry = 8
 
-// How familiar an entry is. Higher is more familiar.
-pub type Score = u8 where it <= max_score
+// An entry's number of letters, and its number among the entries of that size.
+pub data EntryId { size: Size, number: u32 }
 
-// An entry's position in the lists, counted from their first.
-pub type EntryId = u32
-
-// An entry's letters start where those of the one before it end.
-type Entry { hash: u64, end: Size, score: Score }
-
-// The entries as they were listed, repeats and all. Only abbreviations have meanings.
-pub type Listing {
-  letters: List<u8> = [],
-  entries: List<Entry> = [],
-  meanings: List<(EntryId, Text)> = [],
+// The entries of one size. The index has only the first with each spelling, which takes the best
+// score and all the meanings of its repeats.
+type Section {
+  shelf: Shelf,
+  index: HashIndex = HashIndex.new(0),
+  filter: KeyFilter = KeyFilter.new(0),
+  meanings: Map<u32, List<Text>> = Map(),
 }
 
-pub fn Listing.new() -> Listing { Listing {} }
+simd fn Section.index_entries(edit self) {
+  @index = HashIndex.new(@shelf.count)
+  @filter = KeyFilter.new(filter_bits_per_entry * @shelf.count)
+  for number in 0..@shelf.count {
+    key = Hashes.of(@shelf.spelling(number)).key()
+    if @first_spelled_like(number, key) is some(first) {
+      @shelf.raise_score(first, @shelf.score(number))
+    } else {
+      @index.add(key, number)
+      @filter.add(key)
+    }
+  }
 
-// Returns false, and adds nothing, if a grid can't hold the text.
-pub fn Listing.add(edit self, text: [u8], score: Score, meaning: Str? = none) -> Bool {
-  start = @letters.size
-  if not append_grid_letters(edit @letters, text) { return false }
-
-  if meaning is some(given) { @meanings.push((u32(@entries.size), given)) }
-  @entries.push(Entry { hash: hash_of(@letters[start..]), end: @letters.size, score })
-  true
+  for (number, meaning) in @shelf.meanings {
+    first = @first_spelled_like(number, Hashes.of(@shelf.spelling(number)).key())
+      else panic("every spelling was indexed")
+    @meanings.get_or_insert(first, []).push_unique(meaning)
+  }
 }
 
-// The index has only the first entry with each spelling, which takes the best score and all the
-// meanings of its repeats. So two ids that were looked up are equal if their letters are.
-pub type Dictionary {
-  letters: List<u8>,
-  entries: List<Entry>,
-  index: HashIndex,
-  meanings: Map<EntryId, List<Text>> = Map(),
-  pub readonly longest_entry: Size = 0,
+inline fn Section.first_spelled_like(self, number: u32, key: u32) -> u32? {
+  @index.find(key, other => @shelf.spelling(other) == @shelf.spelling(number))
 }
+
+// Two ids that were looked up are equal if their letters are.
+pub type Dictionary { sections: List<Section> }
 
 pub fn Dictionary.new(take listing: Listing) -> Dictionary {
-  Listing { letters, entries, meanings } = take listing
-  count = entries.size
-  var dictionary = Dictionary { letters, entries, index: HashIndex.new(count) }
-  for id in 0..count {
-    if dictionary.entries.get(id + prefetch_distance) is some(later) {
-      dictionary.index.prefetch(later.hash)
-    }
-
-    dictionary.index_entry(u32(id))
-  }
-
-  for (id, meaning) in take meanings {
-    first = dictionary.first_spelled_like(id) else panic("every spelling was indexed")
-    dictionary.meanings.get_or_insert(first, []).push_unique(meaning)
-  }
-
-  dictionary
+  var sections = List<Section>()
+  for shelf in take listing.into_shelves() { sections.push(Section { shelf }) }
+  sections.parallel_each((_, edit section) => section.index_entries())
+  Dictionary { sections }
 }
 
-fn Dictionary.index_entry(edit self, id: EntryId) {
-  if @first_spelled_like(id) is some(first) {
-    @entries[first].score = max(@score(first), @score(id))
-  } else {
-    @index.add(@entries[id].hash, id)
-    @longest_entry = max(@longest_entry, @spelling(id).size)
-  }
+pub inline fn Dictionary.longest_entry(self) -> Size { max(@sections.size - 1, 0) }
+
+pub inline fn Dictionary.spelling(self, id: EntryId) -> [u8] {
+  @sections[id.size].shelf.spelling(id.number)
 }
 
-fn Dictionary.first_spelled_like(self, id: EntryId) -> EntryId? {
-  @index.find(@entries[id].hash, other => @spelling(other) == @spelling(id))
+pub inline fn Dictionary.score(self, id: EntryId) -> Score {
+  @sections[id.size].shelf.score(id.number)
 }
 
-pub fn Dictionary.spelling(self, id: EntryId) -> [u8] {
-  start = if id == 0 { 0 } else { @entries[id - 1].end }
-  @letters[start..@entries[id].end]
+// The entry's position in the lists, counted from their first.
+pub inline fn Dictionary.position(self, id: EntryId) -> u32 {
+  @sections[id.size].shelf.position(id.number)
 }
 
-pub fn Dictionary.score(self, id: EntryId) -> Score { @entries[id].score }
+pub fn Dictionary.meanings_of(self, id: EntryId) -> [Text] {
+  @sections[id.size].meanings.get(id.number) else []
+}
 
-pub fn Dictionary.meanings_of(self, id: EntryId) -> [Text] { @meanings.get(id) else [] }
+// Returns false for nearly every key that no entry of that size has.
+pub inline fn Dictionary.may_have(self, size: Size, key: u32) -> Bool {
+  size < @sections.size and @sections[size].filter.may_have(key)
+}
 
-// Finds the entry whose letters `is_wanted` accepts. The hash only says where to look.
-pub inline fn Dictionary.find(self, hash: u64, is_wanted: pure fn([u8]) -> Bool) -> EntryId? {
-  claim if result is some(id) { is_wanted(@spelling(id)) }
+// Finds the entry of that size whose letters `is_wanted` accepts. The key only says where to look.
+pub inline fn Dictionary.find(
+  self,
+  size: Size,
+  key: u32,
+  is_wanted: pure fn([u8]) -> Bool,
+) -> EntryId? {
+  tested claim if result is some(id) { is_wanted(@spelling(id)) }
 
-  @index.find(hash, id => is_wanted(@spelling(id)))
+  section = try @sections.get(size)
+  number = try section.index.find(key, number => is_wanted(section.shelf.spelling(number)))
+  EntryId { size, number }
 }

@@ -1,6 +1,8 @@
 // Words and dictionaries for the tests.
 import random
-import ./dictionary { Dictionary, Listing, Score }
+import ./dictionary { Dictionary, EntryId }
+import ./hashing { Hashes }
+import ./listing { Listing, Score }
 
 pub fn scored_dictionary(entries: [(Text, Score)]) -> Dictionary {
   var listing = Listing.new()
@@ -16,7 +18,11 @@ pub fn dictionary_of(words: Str) -> Dictionary {
   scored_dictionary(words.words().map(word => ("{word}", Score(50))))
 }
 
-// Returns a Thue-Morse word and its complement, which collide in any polynomial hash modulo 2^64.
+pub fn id_of(dictionary: Dictionary, word: Str) -> EntryId? {
+  dictionary.find(word.size, Hashes.of(word).key(), letters => letters == word.bytes)
+}
+
+// Returns a Thue-Morse word and its complement, which collide in any polynomial hash modulo 2^32.
 pub fn colliding_words() -> (Text, Text) {
   var word = "A", complement = "B"
   for _ in 0..10 { (word, complement) = (word + complement, complement + word) }

@@ -1,84 +1,93 @@
-// A flat table from hashes to ids, which is built for searches that nearly always find nothing.
+// A flat table from keys to ids. The caller keeps what the keys were made from.
 //
-// Slots come in groups of eight. Each has a one-byte tag, and a group's tags share a u64, so a miss
-// usually costs one load and reads neither an id nor a key. The caller keeps the keys.
+// A slot has an id plus one in its low bits, and a tag from the key in the bits that are left, so a
+// search seldom offers a wrong id. A bucket's eight slots are compared at once.
 
-const group_size = 8
-const low_bits: u64 = 0x0101_0101_0101_0101
-const high_bits: u64 = 0x8080_8080_8080_8080
+const bucket_size = 8
 
-// A tag is 0 if its slot is free, and otherwise has its high bit set. A group fills from its lowest
-// byte, and spills into the next. `room` keeps half of the slots free, so every search ends.
-pub type HashIndex { tags: List<u64>, ids: List<u32>, room: Size }
+// A free slot is 0. A bucket fills from its first slot, and spills into the next bucket.
+type Bucket = [u32; bucket_size]
 
-pub fn HashIndex.new(capacity: Size) -> HashIndex {
-  groups = 2 * capacity / group_size + 1
+// `room` keeps a third of the slots free, so every search ends.
+pub type HashIndex { buckets: List<Bucket>, id_mask: u32, room: Size }
+
+// The ids have to be below the capacity.
+pub fn HashIndex.new(capacity: u32) -> HashIndex {
   HashIndex {
-    tags: List.filled(groups, u64(0)),
-    ids: List.filled(groups * group_size, u32(0)),
+    buckets: List.filled(3 * Int(capacity) / (2 * bucket_size) + 1, [u32(0); bucket_size]),
+    id_mask: u32((1 << capacity.bit_width()) - 1),
     room: capacity,
   }
 }
 
-// Returns an id that `is_wanted` accepts, if one was added with this hash.
-pub inline fn HashIndex.find(self, hash: u64, is_wanted: pure fn(u32) -> Bool) -> u32? {
-  claim if result is some(id) { is_wanted(id) }
+// Returns an id that `is_wanted` accepts, if one was added with this key.
+pub inline fn HashIndex.find(self, key: u32, is_wanted: pure fn(u32) -> Bool) -> u32? {
+  tested claim if result is some(id) { is_wanted(id) }
 
-  var group = @home_group(hash)
+  var place = @home(key)
   loop {
-    tags = @tags[group]
-    var matches = matching_bytes(tags, tag_of(hash))
+    bucket = @buckets[place]
+    var matches = @matching_slots(bucket, key)
     while matches != 0 {
-      id = @ids[group * group_size + matches.trailing_zeros() / 8]
+      id = @id_in(bucket[matches.trailing_zeros()])
       if is_wanted(id) { return id }
       matches &= matches - 1
     }
 
-    if not is_full(tags) { return none }
-    group = @next_group(group)
+    if not is_full(bucket) { return none }
+    place = @after(place)
   }
 }
 
-pub fn HashIndex.add(edit self, hash: u64, id: u32) {
-  require @room > 0
+pub inline fn HashIndex.add(edit self, key: u32, id: u32) {
+  require @room > 0, id < @id_mask
 
-  var group = @home_group(hash)
-  while is_full(@tags[group]) { group = @next_group(group) }
+  var place = @home(key)
+  while is_full(@buckets[place]) { place = @after(place) }
 
-  slot = @tags[group].bit_width() / 8
-  @tags[group] |= u64(tag_of(hash)) << (8 * slot)
-  @ids[group * group_size + slot] = id
+  free = slots_where(@buckets[place], slot => slot == 0)
+  @buckets[place][free.trailing_zeros()] = @tag_of(key) | (id + 1)
   @room -= 1
 }
 
-// Starts to fetch the memory that adding this hash will touch.
-pub inline fn HashIndex.prefetch(self, hash: u64) {
-  group = @home_group(hash)
-  @tags.prefetch(group)
-  @ids.prefetch(group * group_size)
+// Starts to fetch the memory that a search for this key will read.
+pub inline fn HashIndex.prefetch(self, key: u32) { @buckets.prefetch(@home(key)) }
+
+inline fn HashIndex.home(self, key: u32) -> Int {
+  Int((u64(key) << 32).mul_high(u64(@buckets.size)))
 }
 
-inline fn HashIndex.home_group(self, hash: u64) -> Int { Int(hash.mul_high(u64(@tags.size))) }
-
-inline fn HashIndex.next_group(self, group: Int) -> Int {
-  if group + 1 == @tags.size { 0 } else { group + 1 }
+inline fn HashIndex.after(self, place: Int) -> Int {
+  if place + 1 == @buckets.size { 0 } else { place + 1 }
 }
 
-// The group comes from the hash's highest bits, so the tag takes others.
-inline fn tag_of(hash: u64) -> u8 { u8.wrap(hash >> 28) | 0x80 }
+// The bucket comes from the key's highest bits, so the tag takes its lowest.
+inline fn HashIndex.tag_of(self, key: u32) -> u32 { key.rotate_left(16) & ~@id_mask }
 
-inline fn is_full(tags: u64) -> Bool { tags >> 63 == 1 }
+inline fn HashIndex.id_in(self, slot: u32) -> u32 { (slot & @id_mask) - 1 }
 
-// Sets the high bit of each byte that equals the tag, and no other bit.
-inline fn matching_bytes(tags: u64, tag: u8) -> u64 {
-  claim every at in 0..8 {
-    byte_at(result, at) == if byte_at(tags, at) == u64(tag) { 0x80 } else { 0 }
+inline fn HashIndex.matching_slots(self, bucket: Bucket, key: u32) -> u32 {
+  tag = @tag_of(key)
+  slots_where(bucket, slot => has_tag(slot, tag, @id_mask))
+}
+
+// One comparison tells that the slot isn't free and that it has the tag.
+inline fn has_tag(slot: u32, tag: u32, id_mask: u32) -> Bool {
+  claim if id_mask & (id_mask +% 1) == 0 and tag & id_mask == 0 {
+    result == (slot & ~id_mask == tag and slot & id_mask != 0)
   } by bits
 
-  difference = tags ^ (low_bits *% u64(tag))
-  ~(((difference & ~high_bits) +% ~high_bits) | difference) & high_bits
+  (slot ^ tag) -% 1 < id_mask
 }
 
-spec fn byte_at(bytes: u64, at: Int) -> u64 {
-  if 0 <= at < 8 { (bytes >> (8 * at)) & 0xff } else { 0 }
+// Returns a bit for each slot that passes the test.
+inline fn slots_where(bucket: Bucket, test: pure fn(u32) -> Bool) -> u32 {
+  var found: u32 = 0
+  for at in 0..bucket_size {
+    found |= if test(bucket[at]) { u32(1) << at } else { 0 }
+  }
+
+  found
 }
+
+inline fn is_full(bucket: Bucket) -> Bool { bucket[bucket_size - 1] != 0 }

@@ -1,24 +1,35 @@
 // Polynomial hashes, which can be cut and joined without looking at the letters again.
 //
-// The hash of the letters a, b, c is a·B³ + b·B² + c·B, modulo 2^64. Even the last letter is
-// multiplied, so that every letter reaches the high bits, which are the ones that tables use.
+// The hash of the letters a, b, c is a·B² + b·B + c, modulo 2^32. Sixteen of them fit in a vector.
 
-const base: u64 = 0xd134_2543_de82_ef95
-
-pub fn hash_of(letters: [u8]) -> u64 {
-  var hash: u64 = 0
-  for letter in letters { hash = extended(hash, letter) }
-  hash
-}
-
-inline fn extended(hash: u64, letter: u8) -> u64 { (hash +% u64(letter)) *% base }
+pub const base: u32 = 0xadb4_a92d
 
 // The hashes of the same letters, read in each direction.
-pub data Hashes { forward: u64, backward: u64 }
+pub data Hashes { forward: u32, backward: u32 }
+
+pub inline fn Hashes.of(letters: [u8]) -> Hashes {
+  var forward: u32 = 0, backward: u32 = 0
+  for at, letter in letters {
+    forward = extended(forward, letter)
+    backward = extended(backward, letters[letters.size - 1 - at])
+  }
+
+  Hashes { forward, backward }
+}
+
+// What the dictionary is searched by. A word and its reversal have the same key, so one probe looks
+// for both. Every letter affects all of its bits.
+pub inline fn Hashes.key(self) -> u32 {
+  lower = min(@forward, @backward)
+  mixed = (lower ^ (lower >> 15)) *% 0x9e37_79b1
+  mixed ^ (mixed >> 16)
+}
+
+inline fn extended(hash: u32, letter: u8) -> u32 { hash *% base +% u32(letter) }
 
 // What's known at one boundary between letters. `prefix` is the hash of the letters before it,
 // `suffix` is the hash of those after it, read backward, and `power` is B to its position.
-type Boundary { prefix: u64, suffix: u64, power: u64 }
+type Boundary { prefix: u32, suffix: u32, power: u32 }
 
 // Gives the hashes of any slice of an answer, or any pair of slices, in constant time.
 pub type PrefixHashes { boundaries: List<Boundary> }
@@ -38,7 +49,7 @@ pub fn PrefixHashes.new(letters: [u8]) -> PrefixHashes {
 }
 
 // A slice's hashes, with the factor that moves another hash along to make room for it.
-pub type HashedSlice { pub readonly hashes: Hashes, shift: u64 }
+pub type HashedSlice { pub readonly hashes: Hashes, shift: u32 }
 
 pub inline fn PrefixHashes.slice(self, start: Size, end: Size) -> HashedSlice {
   require start <= end

@@ -1,5 +1,16 @@
+fn plain_hash(letters: [u8]) -> u32 {
+  var hash: u32 = 0
+  for letter in letters { hash = hash *% base +% u32(letter) }
+  hash
+}
+
 fn plain_hashes(letters: [u8]) -> Hashes {
-  Hashes { forward: hash_of(letters), backward: hash_of(letters.reversed()) }
+  Hashes { forward: plain_hash(letters), backward: plain_hash(letters.reversed()) }
+}
+
+test "a word has the same key as its reversal" (letters: List<u8>) {
+  expect Hashes.of(letters) == plain_hashes(letters)
+  expect Hashes.of(letters).key() == Hashes.of(letters.reversed()).key()
 }
 
 test "a slice hashes as a copy of it would" (before: List<u8>, slice: List<u8>, after: List<u8>) {
@@ -22,4 +33,6 @@ test "every pair of slices hashes as the joined letters would" {
   }
 }
 
-test "the last letter reaches the high bits" { expect hash_of("CAR") >> 56 != hash_of("CAT") >> 56 }
+test "the last letter reaches the high bits" {
+  expect Hashes.of("CAR").key() >> 24 != Hashes.of("CAT").key() >> 24
+}

@@ -1,6 +1,6 @@
 // Reads the lines of the setter's lists: WORD;SCORE for words, and LETTERS=MEANING;SCORE for
 // abbreviations. The score may be left out.
-import ./dictionary { Listing, Score }
+import ./listing { Listing, Score }
 
 const default_score: Score = 50
 

@@ -1,4 +1,4 @@
-import ./dictionary { Dictionary }
+import ./dictionary { Dictionary, EntryId }
 
 // Returns the spelling, score and meanings of the line's entry, or none if it's skipped.
 fn entry_of(kind: ListKind, line: [u8]) -> (Text, Int, Text)? {
@@ -6,7 +6,8 @@ fn entry_of(kind: ListKind, line: [u8]) -> (Text, Int, Text)? {
   if not add_line(edit listing, kind, line) { return none }
 
   dictionary = Dictionary.new(listing)
-  (dictionary.spelling(0).utf8_lossy(), dictionary.score(0), dictionary.meanings_of(0).join("/"))
+  id = EntryId { size: dictionary.longest_entry(), number: 0 }
+  (dictionary.spelling(id).utf8_lossy(), dictionary.score(id), dictionary.meanings_of(id).join("/"))
 }
 
 test "a word may have a score" {

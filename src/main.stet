@@ -5,8 +5,9 @@ import cli
 import io
 import parallel
 import system
-import ./dictionary { Dictionary, Listing }
+import ./dictionary { Dictionary }
 import ./letters { grid_letters }
+import ./listing { Listing }
 import ./lists { ListKind, add_line, is_blank_or_comment }
 import ./report { answer_report }
 import ./search { Limits }

@@ -31,21 +31,23 @@ pub inline fn probe(
   hashes: Hashes,
 ) {
   require site.start <= site.cut <= site.resume <= site.end <= answer.size
-  claim every placement in found {
+  tested claim every placement in found {
     (old found).has(placement) or is_genuine(placement, dictionary, answer)
   }
 
   head = answer[site.start..site.cut]
   tail = answer[site.resume..site.end]
-  forward =
-    dictionary.find(hashes.forward, word => reads_forward(word, head, tail) and word != answer)
+  size = head.size + tail.size
+  key = hashes.key()
+  if not dictionary.may_have(size, key) { return }
+
+  forward = dictionary.find(size, key, word => reads_forward(word, head, tail) and word != answer)
   if forward is some(entry) {
     found.push(Placement { piece: Piece { entry, is_reversed: false }, site })
   }
 
   // Reversing a palindrome changes nothing, so it would only repeat a breakdown.
-  backward =
-    dictionary.find(hashes.backward, word => reads_backward(word, head, tail) and word != answer)
+  backward = dictionary.find(size, key, word => reads_backward(word, head, tail) and word != answer)
   if backward is some(entry) and backward != forward {
     found.push(Placement { piece: Piece { entry, is_reversed: true }, site })
   }

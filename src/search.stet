@@ -6,7 +6,7 @@
 import ./chart { Chart }
 import ./construction { Construction, Part }
 import ./cost { Cost }
-import ./dictionary { Dictionary }
+import ./dictionary { Dictionary, EntryId }
 import ./pieces { Piece, Placement }
 
 // How many constructions to list at most, and how many pieces each may have.
@@ -46,7 +46,7 @@ type NodeId = Size
 const nothing: NodeId = 0
 
 const empty_node = Node {
-  piece: Piece { entry: 0, is_reversed: false },
+  piece: Piece { entry: EntryId { size: 0, number: 0 }, is_reversed: false },
   cut: 0,
   inside: nothing,
   rest: nothing,

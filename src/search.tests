@@ -1,6 +1,6 @@
 import random
-import ./dictionary { Score }
 import ./fixtures { dictionary_of, random_word, scored_dictionary }
+import ./listing { Score }
 import ./plain
 
 fn recipes(dictionary: Dictionary, answer: Str, count: Int = Int.max_value()) -> List<Text> {

@@ -1,0 +1,23 @@
+// A Bloom filter, which turns away most keys that weren't added, and never one that was.
+//
+// Nearly every probe of the dictionary finds nothing. These filters are small enough to stay in the
+// processor's cache, and all of a key's bits are in one word, so such a probe takes one load.
+
+pub type KeyFilter { words: List<u32> } where words.size.is_power_of_two()
+
+// The filter gets at least that many bits, up to as many as a key can choose among.
+pub fn KeyFilter.new(bits: Size) -> KeyFilter {
+  KeyFilter { words: List.filled(1 << min((bits / 32).bit_width(), 32), u32(0)) }
+}
+
+pub inline fn KeyFilter.add(edit self, key: u32) { @words[@place_of(key)] |= bits_of(key) }
+
+pub inline fn KeyFilter.may_have(self, key: u32) -> Bool {
+  ~@words[@place_of(key)] & bits_of(key) == 0
+}
+
+inline fn KeyFilter.place_of(self, key: u32) -> Int { Int(key) & (@words.size - 1) }
+
+inline fn bits_of(key: u32) -> u32 {
+  (u32(1) << Int(key >> 27)) | (u32(1) << Int((key >> 22) & 31)) | (u32(1) << Int((key >> 17) & 31))
+}

@@ -1,0 +1,60 @@
+// The entries as they were listed, repeats and all, on a shelf for each number of letters.
+import ./letters { append_grid_letters }
+
+pub const max_score = 100
+
+// How familiar an entry is. Higher is more familiar.
+pub type Score = u8 where it <= max_score
+
+// A shelf's entries are records of one size: the letters, a byte for the score, and four for the
+// entry's position in the lists. So one fetch from memory usually brings all that's known of it.
+const trailer_size = 5
+
+// Only abbreviations have meanings. Each is paired with the number of its entry on the shelf.
+pub type Shelf {
+  pub readonly size: Size,
+  records: List<u8> = [],
+  pub readonly count: u32 = 0,
+  pub readonly meanings: List<(u32, Text)> = [],
+}
+
+pub inline fn Shelf.spelling(self, number: u32) -> [u8] {
+  start = @start_of(number)
+  @records[start..start + @size]
+}
+
+pub inline fn Shelf.score(self, number: u32) -> Score { @records[@start_of(number) + @size] }
+
+pub inline fn Shelf.position(self, number: u32) -> u32 {
+  @records.load_le32(@start_of(number) + @size + 1)
+}
+
+pub fn Shelf.raise_score(edit self, number: u32, score: Score) {
+  @records[@start_of(number) + @size] = max(@score(number), score)
+}
+
+inline fn Shelf.start_of(self, number: u32) -> Int { Int(number) * (@size + trailer_size) }
+
+// `shelves[size]` has the entries with that many letters.
+pub type Listing { shelves: List<Shelf> = [], count: u32 = 0, letters: List<u8> = [] }
+
+pub fn Listing.new() -> Listing { Listing {} }
+
+// Returns false, and adds nothing, if a grid can't hold the text.
+pub fn Listing.add(edit self, text: [u8], score: Score, meaning: Str? = none) -> Bool {
+  @letters.clear()
+  if not append_grid_letters(edit @letters, text) { return false }
+
+  while @shelves.size <= @letters.size { @shelves.push(Shelf { size: @shelves.size }) }
+
+  edit shelf = @shelves[@letters.size]
+  if meaning is some(given) { shelf.meanings.push((shelf.count, given)) }
+  shelf.records.extend(@letters)
+  shelf.records.push(score)
+  shelf.records.put_le32(@count)
+  shelf.count += 1
+  @count += 1
+  true
+}
+
+pub fn Listing.into_shelves(take self) -> List<Shelf> { take @shelves }
