@@ -6,6 +6,9 @@ import ./listing { Listing, Score, Shelf }
 
 const filter_bits_per_entry = 8
 
+// A note can be read in blocks of this size, since the last is followed by padding.
+pub const note_block = 64
+
 // An entry's number of letters, and its number among the entries of that size.
 pub data EntryId { size: Size, number: u32 }
 
@@ -15,7 +18,8 @@ type Section {
   shelf: Shelf,
   index: HashIndex = HashIndex.new(0),
   filter: KeyFilter = KeyFilter.new(0),
-  meanings: Map<u32, List<Text>> = Map(),
+  notes: List<u8> = [],
+  note_bounds: List<Size> = [0],
 }
 
 simd fn Section.index_entries(edit self) {
@@ -30,12 +34,33 @@ simd fn Section.index_entries(edit self) {
       @filter.add(key)
     }
   }
+}
 
+// A note is what's printed after an entry, such as " [east, energy]". The entries after the last
+// that has one share an empty note.
+fn Section.write_notes(edit self) {
+  var meanings = List<(u32, Str)>()
   for (number, meaning) in @shelf.meanings {
     first = @first_spelled_like(number, Hashes.of(@shelf.spelling(number)).key())
       else panic("every spelling was indexed")
-    @meanings.get_or_insert(first, []).push_unique(meaning)
+    meanings.push((first, meaning[..]))
   }
+
+  meanings.sort_by_int(((first, _)) => Int(first))
+  for group in meanings.chunks_by(((first, _)) => first) {
+    @note_bounds.grow_to(Int(group[0].0) + 1, @notes.size)
+    for at, meaning in group {
+      if group[..at].has(meaning) { continue }
+      @notes.extend(if at == 0 { " [" } else { ", " })
+      @notes.extend(meaning.1)
+    }
+
+    @notes.push(']')
+    @note_bounds.push(@notes.size)
+  }
+
+  @note_bounds.push(@notes.size)
+  @notes.grow_by(note_block, 0)
 }
 
 inline fn Section.first_spelled_like(self, number: u32, key: u32) -> u32? {
@@ -43,13 +68,24 @@ inline fn Section.first_spelled_like(self, number: u32, key: u32) -> u32? {
 }
 
 // Two ids that were looked up are equal if their letters are.
-pub type Dictionary { sections: List<Section> }
+pub type Dictionary { sections: List<Section>, pub readonly longest_note: Size }
 
 pub fn Dictionary.new(take listing: Listing) -> Dictionary {
   var sections = List<Section>()
   for shelf in take listing.into_shelves() { sections.push(Section { shelf }) }
-  sections.parallel_each((_, edit section) => section.index_entries())
-  Dictionary { sections }
+  sections.parallel_each((_, edit section) => {
+    section.index_entries()
+    section.write_notes()
+  })
+
+  var longest_note = 0
+  for section in sections {
+    for at in 1..section.note_bounds.size {
+      longest_note = max(longest_note, section.note_bounds[at] - section.note_bounds[at - 1])
+    }
+  }
+
+  Dictionary { sections, longest_note }
 }
 
 pub inline fn Dictionary.longest_entry(self) -> Size { max(@sections.size - 1, 0) }
@@ -67,8 +103,16 @@ pub inline fn Dictionary.position(self, id: EntryId) -> u32 {
   @sections[id.size].shelf.position(id.number)
 }
 
-pub fn Dictionary.meanings_of(self, id: EntryId) -> [Text] {
-  @sections[id.size].meanings.get(id.number) else []
+pub inline fn Dictionary.padded_spelling(self, id: EntryId) -> [u8] {
+  @sections[id.size].shelf.padded_spelling(id.number)
+}
+
+// Returns bytes that begin with the entry's note, and the note's size.
+pub inline fn Dictionary.padded_note(self, id: EntryId) -> ([u8], Int) {
+  section = @sections[id.size]
+  at = min(Int(id.number), section.note_bounds.size - 2)
+  start = section.note_bounds[at]
+  (section.notes[start..], section.note_bounds[at + 1] - start)
 }
 
 // Returns false for nearly every key that no entry of that size has.

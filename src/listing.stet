@@ -10,6 +10,9 @@ pub type Score = u8 where it <= max_score
 // entry's position in the lists. So one fetch from memory usually brings all that's known of it.
 const trailer_size = 5
 
+// A spelling can be read in blocks of this size, since the last record is followed by padding.
+pub const spelling_block = 16
+
 // Only abbreviations have meanings. Each is paired with the number of its entry on the shelf.
 pub type Shelf {
   pub readonly size: Size,
@@ -22,6 +25,8 @@ pub inline fn Shelf.spelling(self, number: u32) -> [u8] {
   start = @start_of(number)
   @records[start..start + @size]
 }
+
+pub inline fn Shelf.padded_spelling(self, number: u32) -> [u8] { @records[@start_of(number)..] }
 
 pub inline fn Shelf.score(self, number: u32) -> Score { @records[@start_of(number) + @size] }
 
@@ -57,4 +62,7 @@ pub fn Listing.add(edit self, text: [u8], score: Score, meaning: Str? = none) ->
   true
 }
 
-pub fn Listing.into_shelves(take self) -> List<Shelf> { take @shelves }
+pub fn Listing.into_shelves(take self) -> List<Shelf> {
+  for edit shelf in @shelves { shelf.records.grow_by(spelling_block, 0) }
+  take @shelves
+}

@@ -1,4 +1,5 @@
 import ./dictionary { Dictionary, EntryId }
+import ./fixtures { note_of }
 
 // Returns the spelling, score and meanings of the line's entry, or none if it's skipped.
 fn entry_of(kind: ListKind, line: [u8]) -> (Text, Int, Text)? {
@@ -7,7 +8,7 @@ fn entry_of(kind: ListKind, line: [u8]) -> (Text, Int, Text)? {
 
   dictionary = Dictionary.new(listing)
   id = EntryId { size: dictionary.longest_entry(), number: 0 }
-  (dictionary.spelling(id).utf8_lossy(), dictionary.score(id), dictionary.meanings_of(id).join("/"))
+  (dictionary.spelling(id).utf8_lossy(), dictionary.score(id), note_of(dictionary, id))
 }
 
 test "a word may have a score" {
@@ -17,8 +18,8 @@ test "a word may have a score" {
 }
 
 test "an abbreviation has a meaning" {
-  expect entry_of(:abbreviations, "AB=sailor") == ("AB", 50, "sailor")
-  expect entry_of(:abbreviations, "e.g. = for example;80") == ("EG", 80, "for example")
+  expect entry_of(:abbreviations, "AB=sailor") == ("AB", 50, " [sailor]")
+  expect entry_of(:abbreviations, "e.g. = for example;80") == ("EG", 80, " [for example]")
   expect entry_of(:abbreviations, each("AB", "AB= ", "AB=;50")) fails :no_meaning
   expect entry_of(:abbreviations, "AB=\u{1b}[2J") fails :bad_meaning
   expect entry_of(:abbreviations, ['A', '=', 0xff]) fails :bad_meaning

@@ -2,18 +2,19 @@
 //
 // Lists ways to build each answer from joined, reversed and nested entries of the lists.
 import cli
+import cores
 import io
-import parallel
 import system
+import ./construction { Constructions }
 import ./dictionary { Dictionary }
 import ./letters { grid_letters }
 import ./listing { Listing }
 import ./lists { ListKind, add_line, is_blank_or_comment }
-import ./report { answer_report }
-import ./search { Limits }
+import ./report { Page }
+import ./search { Limits, add_best_constructions }
 
 // Answers are shared among the cores a batch at a time, so that their reports don't pile up.
-const batch_size = 1024
+const batch_size = 256
 
 // Finds ways to build crossword answers from joined, reversed and nested words.
 data Options {
@@ -80,13 +81,25 @@ fn read_answers(operands: [Text]) -> List<List<u8>> {
   answers.keys()
 }
 
+fn batch_report(dictionary: Dictionary, answers: [List<u8>], limits: Limits) -> List<u8> {
+  var page = Page.new(), found = Constructions.new()
+  for answer in answers {
+    found.clear()
+    add_best_constructions(edit found, dictionary, answer, limits)
+    page.add_report(dictionary, answer, found)
+  }
+
+  copy page.text()
+}
+
 fn print_reports(dictionary: Dictionary, answers: [List<u8>], limits: Limits) {
-  io.with_stdout(print => {
-    for batch in answers.chunks(batch_size) {
-      reports = parallel.map(batch, answer => answer_report(dictionary, answer, limits))
-      for text in reports { print(text) }
-    }
-  })
+  cores.fold(
+    answers.chunks(batch_size).list(),
+    :in_order,
+    (),
+    batch => batch_report(dictionary, batch, limits),
+    (edit _, take text) => io.with_stdout(print => print(text)),
+  )
 }
 
 fn complain(message: Str) { Log.line("wordplay: {system.unquoted_line(message)}") }

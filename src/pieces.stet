@@ -10,6 +10,8 @@ pub data Site { start: Size, cut: Size, resume: Size, end: Size }
 
 pub fn Site.unbroken(start: Size, end: Size) -> Site { Site { start, cut: end, resume: end, end } }
 
+pub inline fn Site.is_opened(self) -> Bool { @cut < @resume }
+
 pub data Placement { piece: Piece, site: Site }
 
 // The entry has exactly the answer's letters at that site, and isn't the answer itself.
