@@ -68,9 +68,14 @@ inline fn Section.first_spelled_like(self, number: u32, key: u32) -> u32? {
 }
 
 // Two ids that were looked up are equal if their letters are.
-pub type Dictionary { sections: List<Section>, pub readonly longest_note: Size }
+pub type Dictionary {
+  sections: List<Section>,
+  pub readonly listed: u32,
+  pub readonly longest_note: Size,
+}
 
 pub fn Dictionary.new(take listing: Listing) -> Dictionary {
+  listed = listing.count
   var sections = List<Section>()
   for shelf in take listing.into_shelves() { sections.push(Section { shelf }) }
   sections.parallel_each((_, edit section) => {
@@ -85,10 +90,13 @@ pub fn Dictionary.new(take listing: Listing) -> Dictionary {
     }
   }
 
-  Dictionary { sections, longest_note }
+  Dictionary { sections, listed, longest_note }
 }
 
 pub inline fn Dictionary.longest_entry(self) -> Size { max(@sections.size - 1, 0) }
+
+// This counts repeats too, which are never better than the first entry with their spelling.
+pub fn Dictionary.count_of_size(self, size: Size) -> u32 { @sections.get(size)?.shelf.count else 0 }
 
 pub inline fn Dictionary.spelling(self, id: EntryId) -> [u8] {
   @sections[id.size].shelf.spelling(id.number)
@@ -118,6 +126,25 @@ pub inline fn Dictionary.padded_note(self, id: EntryId) -> ([u8], Int) {
 // Returns false for nearly every key that no entry of that size has.
 pub inline fn Dictionary.may_have(self, size: Size, key: u32) -> Bool {
   size < @sections.size and @sections[size].filter.may_have(key)
+}
+
+pub inline fn Dictionary.may_have_each(self, size: Size, keys: [u32; 16]) -> u16 {
+  if size < @sections.size { @sections[size].filter.may_have_each(keys) } else { 0 }
+}
+
+// Calls `visit` with every entry of that size which has the key, and seldom with another.
+pub inline fn Dictionary.each_candidate(self, size: Size, key: u32, visit: fn(EntryId)) {
+  @sections[size].index.each_candidate(key, number => visit(EntryId { size, number }))
+}
+
+pub inline fn Dictionary.prefetch_index(self, size: Size, key: u32) {
+  @sections[size].index.prefetch(key)
+}
+
+// This reads the index, so call `prefetch_index` well before it.
+pub inline fn Dictionary.prefetch_entry(self, size: Size, key: u32) {
+  section = @sections[size]
+  section.shelf.prefetch(section.index.guess(key))
 }
 
 // Finds the entry of that size whose letters `is_wanted` accepts. The key only says where to look.

@@ -55,3 +55,15 @@ pub fn note_of(dictionary: Dictionary, id: EntryId) -> Text {
   (padded, size) = dictionary.padded_note(id)
   padded[..size].utf8_lossy()
 }
+
+// Few scores make ties common.
+pub fn random_dictionary(
+  edit rng: random.Rng,
+  alphabet: [u8],
+  count: Int,
+  longest: Int,
+) -> Dictionary {
+  scored_dictionary(
+    List.filled_by(count, _ => (random_word(edit rng, alphabet, longest), Score(50 * rng.below(3))))
+  )
+}

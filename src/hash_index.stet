@@ -39,6 +39,28 @@ pub inline fn HashIndex.find(self, key: u32, is_wanted: pure fn(u32) -> Bool) ->
   }
 }
 
+// Calls `visit` with every id that was added with this key, and seldom with another.
+pub inline fn HashIndex.each_candidate(self, key: u32, visit: fn(u32)) {
+  var place = @home(key)
+  loop {
+    bucket = @buckets[place]
+    var matches = @matching_slots(bucket, key)
+    while matches != 0 {
+      visit(@id_in(bucket[matches.trailing_zeros()]))
+      matches &= matches - 1
+    }
+
+    if not is_full(bucket) { return }
+    place = @after(place)
+  }
+}
+
+// Returns, without a branch, a number that's usually the id of a key that was added.
+pub inline fn HashIndex.guess(self, key: u32) -> u32 {
+  bucket = @buckets[@home(key)]
+  (bucket[(@matching_slots(bucket, key) | 0x80).trailing_zeros()] & @id_mask) -% 1
+}
+
 pub inline fn HashIndex.add(edit self, key: u32, id: u32) {
   require @room > 0, id < @id_mask
 

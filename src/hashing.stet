@@ -27,36 +27,39 @@ pub inline fn Hashes.key(self) -> u32 {
 
 inline fn extended(hash: u32, letter: u8) -> u32 { hash *% base +% u32(letter) }
 
-// What's known at one boundary between letters. `prefix` is the hash of the letters before it,
-// `suffix` is the hash of those after it, read backward, and `power` is B to its position.
-type Boundary { prefix: u32, suffix: u32, power: u32 }
+// What's known at one boundary between letters. `prefix` is the hash of the letters before it, and
+// `suffix` is the hash of those after it, read backward.
+pub data Boundary { prefix: u32, suffix: u32 }
 
 // Gives the hashes of any slice of an answer, or any pair of slices, in constant time.
-pub type PrefixHashes { boundaries: List<Boundary> }
+pub type PrefixHashes { boundaries: List<Boundary>, powers: List<u32> }
 
 pub fn PrefixHashes.new(letters: [u8]) -> PrefixHashes {
-  var boundaries = List.filled(letters.size + 1, Boundary { prefix: 0, suffix: 0, power: 1 })
+  var boundaries = List.filled(letters.size + 1, Boundary { prefix: 0, suffix: 0 })
+  var powers = List.filled(letters.size + 1, u32(1))
   for at, letter in letters {
     boundaries[at + 1].prefix = extended(boundaries[at].prefix, letter)
-    boundaries[at + 1].power = boundaries[at].power *% base
+    powers[at + 1] = powers[at] *% base
   }
 
   for at, letter in reverse letters {
     boundaries[at].suffix = extended(boundaries[at + 1].suffix, letter)
   }
 
-  PrefixHashes { boundaries }
+  PrefixHashes { boundaries, powers }
+}
+
+pub inline fn PrefixHashes.slice(self, start: Size, end: Size) -> HashedSlice {
+  require start <= end
+
+  HashedSlice.between(@boundaries[start], @boundaries[end], @powers[end - start])
 }
 
 // A slice's hashes, with the factor that moves another hash along to make room for it.
 pub type HashedSlice { pub readonly hashes: Hashes, shift: u32 }
 
-pub inline fn PrefixHashes.slice(self, start: Size, end: Size) -> HashedSlice {
-  require start <= end
-
-  left = @boundaries[start]
-  right = @boundaries[end]
-  shift = @boundaries[end - start].power
+// `shift` is B to the number of letters between the boundaries.
+pub inline fn HashedSlice.between(left: Boundary, right: Boundary, shift: u32) -> HashedSlice {
   forward = right.prefix -% left.prefix *% shift
   backward = left.suffix -% right.suffix *% shift
   HashedSlice { hashes: Hashes { forward, backward }, shift }

@@ -2,6 +2,7 @@
 //
 // Nearly every probe of the dictionary finds nothing. These filters are small enough to stay in the
 // processor's cache, and all of a key's bits are in one word, so such a probe takes one load.
+import masks
 
 pub type KeyFilter { words: List<u32> } where words.size.is_power_of_two()
 
@@ -14,6 +15,13 @@ pub inline fn KeyFilter.add(edit self, key: u32) { @words[@place_of(key)] |= bit
 
 pub inline fn KeyFilter.may_have(self, key: u32) -> Bool {
   ~@words[@place_of(key)] & bits_of(key) == 0
+}
+
+// Returns a bit for each key that may have been added.
+pub inline fn KeyFilter.may_have_each(self, keys: [u32; 16]) -> u16 {
+  var words = [u32(0); 16]
+  for k in 0..16 { words[k] = @words[@place_of(keys[k])] }
+  masks.bitmask_x16(k => ~words[k] & bits_of(keys[k]) == 0)
 }
 
 inline fn KeyFilter.place_of(self, key: u32) -> Int { Int(key) & (@words.size - 1) }

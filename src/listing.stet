@@ -34,6 +34,8 @@ pub inline fn Shelf.position(self, number: u32) -> u32 {
   @records.load_le32(@start_of(number) + @size + 1)
 }
 
+pub inline fn Shelf.prefetch(self, number: u32) { @records.prefetch(@start_of(number)) }
+
 pub fn Shelf.raise_score(edit self, number: u32, score: Score) {
   @records[@start_of(number) + @size] = max(@score(number), score)
 }
@@ -41,7 +43,7 @@ pub fn Shelf.raise_score(edit self, number: u32, score: Score) {
 inline fn Shelf.start_of(self, number: u32) -> Int { Int(number) * (@size + trailer_size) }
 
 // `shelves[size]` has the entries with that many letters.
-pub type Listing { shelves: List<Shelf> = [], count: u32 = 0, letters: List<u8> = [] }
+pub type Listing { shelves: List<Shelf> = [], pub readonly count: u32 = 0, letters: List<u8> = [] }
 
 pub fn Listing.new() -> Listing { Listing {} }
 
