@@ -5,13 +5,13 @@ import cli
 import cores
 import io
 import system
-import ./construction { Constructions }
+import ./batch { batch_report }
 import ./dictionary { Dictionary }
 import ./letters { grid_letters }
 import ./listing { Listing }
 import ./lists { ListKind, add_line, is_blank_or_comment }
-import ./report { Page }
-import ./search { Limits, add_best_constructions }
+import ./rough_cost { ShortCosts }
+import ./search { Limits }
 
 // Answers are shared among the cores a batch at a time, so that their reports don't pile up.
 const batch_size = 256
@@ -81,23 +81,13 @@ fn read_answers(operands: [Text]) -> List<List<u8>> {
   answers.keys()
 }
 
-fn batch_report(dictionary: Dictionary, answers: [List<u8>], limits: Limits) -> List<u8> {
-  var page = Page.new(), found = Constructions.new()
-  for answer in answers {
-    found.clear()
-    add_best_constructions(edit found, dictionary, answer, limits)
-    page.add_report(dictionary, answer, found)
-  }
-
-  copy page.text()
-}
-
 fn print_reports(dictionary: Dictionary, answers: [List<u8>], limits: Limits) {
+  short_costs = ShortCosts.new(dictionary, if answers.size > 2000 { 4 } else { 3 })
   cores.fold(
     answers.chunks(batch_size).list(),
     :in_order,
     (),
-    batch => batch_report(dictionary, batch, limits),
+    batch => batch_report(dictionary, short_costs, batch.map(answer => answer[..]), limits),
     (edit _, take text) => io.with_stdout(print => print(text)),
   )
 }

@@ -20,6 +20,12 @@ pub inline fn rough_cost(dictionary: Dictionary, piece: Piece) -> u32 {
   widened(narrow_cost(dictionary, piece))
 }
 
+// A piece's exact Cost, in 54 bits, with the same room for sums.
+pub inline fn packed_cost(dictionary: Dictionary, piece: Piece) -> u64 {
+  (u64(rough_cost(dictionary, piece) >> reversals_shift) << 36)
+    | u64(dictionary.position(piece.entry))
+}
+
 // Returns a rough cost that's no lower than that of any construction which is really as good as one
 // with this rough cost. Each piece lost less than 1 when its position was rounded down.
 pub inline fn with_margin(cost: u32) -> u32 { cost +% (cost >> pieces_shift) }

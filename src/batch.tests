@@ -1,0 +1,39 @@
+import random
+import ./fixtures { dictionary_of, lines_for, random_dictionary, random_word }
+
+// The search for long answers works for any answer, and search.tests compares it with the plain
+// one.
+fn expect_as_long_search(dictionary: Dictionary, answers: [Text], limits: Limits) {
+  expected = answers.map(answer => {
+    lines = lines_for(dictionary, answer, limits.count, limits.max_pieces)
+    "{answer}\n{if lines.is_empty() { "  no constructions" } else { lines.join("\n") }}\n"
+  })
+
+  report = batch_report(
+    dictionary,
+    ShortCosts.new(dictionary, 2),
+    answers.map(answer => answer.bytes),
+    limits,
+  )
+  expect report.utf8_lossy() == expected.join("")
+}
+
+// With over 256 entries, rough costs lose some of a position.
+test "gangs list what the search for long answers does" {
+  (alphabet, entry_count) = each(("AB", 12), ("ABC", 30), ("ABCDE", 60), ("ABCDEFGH", 900))
+  limits = each(Limits { count: 1 }, Limits { count: 10 }, Limits { count: 32, max_pieces: 4 })
+  var rng = random.new(limits.count)
+  dictionary = random_dictionary(edit rng, alphabet, entry_count, 5)
+  expect_as_long_search(
+    dictionary,
+    List.filled_by(20, _ => random_word(edit rng, alphabet, 16)),
+    limits,
+  )
+}
+
+test "an answer can overflow its shortlist" {
+  words = each("a", "aa aaa", "a aa aaa aaaa b")
+  expect_as_long_search(dictionary_of(words), ["A".repeat(15), "AAAAAAA", "AAABAAA", "A"], Limits {
+    count: 10,
+  })
+}
