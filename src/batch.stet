@@ -4,19 +4,32 @@
 // that have too many good constructions for a shortlist, get the search for long answers.
 import ./construction { Constructions }
 import ./dictionary { Dictionary }
-import ./gang { Gang, Marked, Place, Probe, Rows, each_marked, lane_count, prefetch }
+import ./gang { Gang, Lane, lane_count }
 import ./gang_chart { GangChart }
+import ./probes { Hit, Marked, Prober, take_mark }
 import ./report { Page }
-import ./rough_cost { ShortCosts, highest_cost, max_letters }
+import ./rough_cost { Priced, highest_cost, max_letters }
 import ./search { Limits, add_best_constructions }
 import ./shortlist { Drafts, Shortlist }
+import ./short_pieces { ShortPieces }
+import ./short_sites { Place, Row, ShortSite, SiteTable, place_count }
+import ./site_costs { SiteCosts }
 
 // For more constructions than this, a shortlist would usually overflow.
 const max_gang_count = 32
 
+// What every gang uses. There's a site table for each size of answer.
+pub type Tables { short_pieces: ShortPieces, sites: List<SiteTable> }
+
+pub fn Tables.new(dictionary: Dictionary, longest_tabled: Size) -> Tables {
+  short_pieces = ShortPieces.new(dictionary, longest_tabled)
+  sites = List.filled_by(place_count, size => SiteTable.new(Place(size), short_pieces.longest))
+  Tables { short_pieces, sites }
+}
+
 pub fn batch_report(
   dictionary: Dictionary,
-  short_costs: ShortCosts,
+  tables: Tables,
   answers: [[u8]],
   limits: Limits,
 ) -> List<u8> {
@@ -33,7 +46,7 @@ pub fn batch_report(
     lane = rank % lane_count
     if rank < short_count and lane == 0 {
       members = by_size[rank..short_count].first_items(lane_count)
-      search.start(dictionary, short_costs, Gang.of(members.map(member => answers[member])), limits)
+      search.start(dictionary, tables, Gang.of(members.map(member => answers[member])), limits)
     }
 
     found.clear()
@@ -55,10 +68,10 @@ pub fn batch_report(
 
 // It's used for one gang after another, so that its lists are only allocated once.
 type GangSearch {
-  rows: Rows = Rows.new(),
+  sites: SiteCosts = SiteCosts.new(),
   chart: GangChart = GangChart.new(),
   marked: List<Marked> = [],
-  probes: List<Probe> = [],
+  prober: Prober = Prober.new(),
   shortlists: List<Shortlist> = List.filled(lane_count, Shortlist.new()),
   drafts: Drafts = Drafts.new(),
 }
@@ -67,28 +80,42 @@ type GangSearch {
 simd fn GangSearch.start(
   edit self,
   dictionary: Dictionary,
-  short_costs: ShortCosts,
+  tables: Tables,
   gang: Gang,
   limits: Limits,
 ) {
-  @rows.find(gang, dictionary, short_costs)
-  @chart.mark_needed(edit @marked, gang, @rows, limits.count, highest_cost(limits.max_pieces))
-
-  @probes.clear()
-  each_marked(edit @marked, (row, lane) => {
-    site = @rows.sites[row]
-    @probes.push(Probe { row, lane: u8(lane), size: u8(site.size()), key: gang.key(lane, site) })
-  })
-
-  prefetch(dictionary, @probes)
+  table = tables.sites[gang.longest]
+  @sites.find(edit @prober, dictionary, tables.short_pieces, gang, table)
+  @chart.fill(gang, table, @sites.costs, limits.count, highest_cost(limits.max_pieces))
   for edit shortlist in @shortlists { shortlist.clear() }
-  for probe in @probes {
-    site = @rows.sites[probe.row]
-    gap_cost = @chart.best_cost(probe.lane, site.cut, site.resume)
-    gang.each_piece(dictionary, probe.lane, site, probe.key, piece => {
-      @shortlists[probe.lane].add(dictionary, piece, site, gap_cost)
-    })
+
+  @chart.mark_needed(edit @marked, table.hashed)
+  @prober.look_up(dictionary, gang, table.sites, edit @marked)
+  for at in 0..@prober.found().size {
+    Hit { spot, priced } = @prober.found()[at]
+    @shortlist(spot.lane, spot.row, table.sites[spot.row], priced)
   }
+
+  @chart.mark_needed(edit @marked, table.tabled)
+  var at = 0
+  while at < @marked.size {
+    (row, lane) = take_mark(edit @marked, edit at)
+    site = table.sites[row]
+    readings = tables.short_pieces.readings_of(gang.short_hash(lane, site))
+    if u32(site.size()) != gang.sizes[lane] { @shortlist(lane, row, site, readings.forward) }
+    @shortlist(lane, row, site, readings.backward)
+  }
+}
+
+inline fn GangSearch.shortlist(edit self, lane: Lane, row: Row, site: ShortSite, priced: Priced) {
+  is_needed = priced.rough <= @sites.costs[row][lane] + @chart.leeway(lane, row)
+  @shortlists[lane].add_if(
+    is_needed,
+    row,
+    site,
+    priced,
+    @chart.best_cost(lane, site.cut, site.resume),
+  )
 }
 
 fn GangSearch.add_best(

@@ -1,5 +1,5 @@
 // The words and abbreviations that pieces come from, in a flat table for each number of letters.
-import ./hash_index { HashIndex }
+import ./hash_index { FewIds, HashIndex }
 import ./hashing { Hashes }
 import ./key_filter { KeyFilter }
 import ./listing { Listing, Score, Shelf }
@@ -23,7 +23,7 @@ type Section {
 }
 
 simd fn Section.index_entries(edit self) {
-  @index = HashIndex.new(@shelf.count)
+  @index = HashIndex.new(@shelf.count, per_bucket: if @shelf.size <= 7 { 3 } else { 5 })
   @filter = KeyFilter.new(filter_bits_per_entry * @shelf.count)
   for number in 0..@shelf.count {
     key = Hashes.of(@shelf.spelling(number)).key()
@@ -115,6 +115,10 @@ pub inline fn Dictionary.padded_spelling(self, id: EntryId) -> [u8] {
   @sections[id.size].shelf.padded_spelling(id.number)
 }
 
+pub inline fn Dictionary.spelling_window(self, id: EntryId) -> [u8] {
+  @sections[id.size].shelf.spelling_window(id.number)
+}
+
 // Returns bytes that begin with the entry's note, and the note's size.
 pub inline fn Dictionary.padded_note(self, id: EntryId) -> ([u8], Int) {
   section = @sections[id.size]
@@ -128,8 +132,22 @@ pub inline fn Dictionary.may_have(self, size: Size, key: u32) -> Bool {
   size < @sections.size and @sections[size].filter.may_have(key)
 }
 
-pub inline fn Dictionary.may_have_each(self, size: Size, keys: [u32; 16]) -> u16 {
-  if size < @sections.size { @sections[size].filter.may_have_each(keys) } else { 0 }
+// Reads the filter's word for each key, which is for `key_filter.passes` to test.
+pub inline fn Dictionary.fetch_filter_words(
+  self,
+  edit words: [u32; 16],
+  size: Size,
+  keys: [u32; 16],
+) {
+  if @sections.get(size) is some(section) {
+    section.filter.fetch_words(edit words, keys)
+  } else {
+    words = [0; 16]
+  }
+}
+
+pub inline fn Dictionary.few_candidates(self, size: Size, key: u32) -> FewIds? {
+  @sections[size].index.few_candidates(key)
 }
 
 // Calls `visit` with every entry of that size which has the key, and seldom with another.
@@ -141,10 +159,8 @@ pub inline fn Dictionary.prefetch_index(self, size: Size, key: u32) {
   @sections[size].index.prefetch(key)
 }
 
-// This reads the index, so call `prefetch_index` well before it.
-pub inline fn Dictionary.prefetch_entry(self, size: Size, key: u32) {
-  section = @sections[size]
-  section.shelf.prefetch(section.index.guess(key))
+pub inline fn Dictionary.prefetch_entry(self, id: EntryId) {
+  @sections[id.size].shelf.prefetch(id.number)
 }
 
 // Finds the entry of that size whose letters `is_wanted` accepts. The key only says where to look.

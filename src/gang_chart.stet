@@ -7,11 +7,17 @@
 // Constructions with different costs are different breakdowns. So if ten are wanted, the tenth
 // lowest of those costs is a limit that the best ten are within, and a site above it isn't needed.
 import masks
-import ./gang { Gang, Lane, Lanes, Marked, Place, Rows, lane_count, place_count }
+import ./gang { Gang, Lane, Lanes, lane_count }
+import ./probes { Marked }
 import ./rough_cost { unbuildable, with_margin }
+import ./short_sites { Place, Row, SiteTable, place_count }
 
 // A rough cost for each span, by its start and its end.
 type SpanCosts = [[Lanes; place_count]; place_count]
+
+// The limit is taken from the lowest total in each of this many groups of rows. With more groups,
+// it's tighter and slower to find.
+const group_count = 96
 
 const none_built: Lanes = [unbuildable; lane_count]
 
@@ -32,31 +38,35 @@ pub inline fn GangChart.best_cost(self, lane: Lane, start: Place, end: Place) ->
   @best[start][end][lane]
 }
 
-// Sets `limits` for `count` constructions that cost no more than `highest`, and marks the sites
-// that are within them.
-pub fn GangChart.mark_needed(
+// Returns how much more than the best piece at a needed site another there can cost, and be needed.
+pub inline fn GangChart.leeway(self, lane: Lane, row: Row) -> u32 {
+  @limits[lane] - @totals[row][lane]
+}
+
+// Sets `limits` for `count` constructions that cost no more than `highest`.
+pub fn GangChart.fill(
   edit self,
-  edit marked: List<Marked>,
   gang: Gang,
-  rows: Rows,
+  table: SiteTable,
+  costs: [Lanes],
   count: Size,
   highest: u32,
 ) {
   require count > 0
 
-  @fill_best(gang.longest, rows)
-  @fill_totals(gang, rows, count)
-  @mark_within_limits(edit marked, rows.bounds[gang.longest], highest)
+  @fill_best(gang.longest, table, costs)
+  @fill_totals(gang, table, costs)
+  @set_limits(table.sites.size, count, highest)
 }
 
-simd fn GangChart.fill_best(edit self, longest: Place, rows: Rows) {
+simd fn GangChart.fill_best(edit self, longest: Place, table: SiteTable, costs: [Lanes]) {
   @best[longest][longest] = [0; lane_count]
   for start in reverse 0..longest {
     edit parts = @best_part[start]
     parts.fill(none_built)
-    for row in rows.bounds[start]..rows.bounds[start + 1] {
-      site = rows.sites[row]
-      parts[site.end] = lower(parts[site.end], sum(rows.costs[row], @best[site.cut][site.resume]))
+    for row in table.bounds[start]..table.bounds[start + 1] {
+      site = table.sites[row]
+      parts[site.end] = lower(parts[site.end], sum(costs[row], @best[site.cut][site.resume]))
     }
 
     @best[start][start] = [0; lane_count]
@@ -69,10 +79,8 @@ simd fn GangChart.fill_best(edit self, longest: Place, rows: Rows) {
 }
 
 // Finds each row's total, which is the cost of the best whole construction that uses its site.
-simd fn GangChart.fill_totals(edit self, gang: Gang, rows: Rows, count: Size) {
-  @totals.grow_to(rows.bounds[gang.longest], none_built)
-  @lowest.clear()
-  @lowest.grow_to(count, none_built)
+simd fn GangChart.fill_totals(edit self, gang: Gang, table: SiteTable, costs: [Lanes]) {
+  @totals.grow_to(table.sites.size, none_built)
   for start in 0..gang.longest {
     for end in start + 1..=gang.longest { @outside[start][end] = none_built }
   }
@@ -92,47 +100,53 @@ simd fn GangChart.fill_totals(edit self, gang: Gang, rows: Rows, count: Size) {
       outside_part[middle] = cost
     }
 
-    for row in rows.bounds[start]..rows.bounds[start + 1] {
-      site = rows.sites[row]
-      around_gap = sum(outside_part[site.end], rows.costs[row])
+    for row in table.bounds[start]..table.bounds[start + 1] {
+      site = table.sites[row]
+      around_gap = sum(outside_part[site.end], costs[row])
       @outside[site.cut][site.resume] = lower(@outside[site.cut][site.resume], around_gap)
-      total = sum(around_gap, @best[site.cut][site.resume])
-      @totals[row] = total
-      keep_lowest(edit @lowest, total)
+      @totals[row] = sum(around_gap, @best[site.cut][site.resume])
     }
   }
+}
+
+simd fn GangChart.set_limits(edit self, row_count: Size, count: Size, highest: u32) {
+  @lowest.clear()
+  @lowest.grow_to(count, none_built)
+  for group in 0..min(group_count, row_count) {
+    var least = none_built
+    for row in group..row_count by group_count { least = lower(least, @totals[row]) }
+    keep_lowest(edit @lowest, least)
+  }
+
+  last = @lowest[count - 1]
+  for k in 0..lane_count { @limits[k] = min(with_margin(last[k]), highest) }
 }
 
 // Puts each lane's cost in its place among that lane's lowest, unless it's there already.
 inline fn keep_lowest(edit lowest: [Lanes], costs: Lanes) {
-  highest = lowest[lowest.size - 1]
-  if masks.bitmask_x16(k => costs[k] < highest[k]) == 0 { return }
+  var new = costs, before = [u32(0); lane_count]
+  for kept in lowest {
+    for k in 0..lane_count {
+      new[k] = if kept[k] == costs[k] { unbuildable } else { new[k] }
+    }
+  }
 
-  var moving = costs
   for edit kept in lowest {
     for k in 0..lane_count {
-      (low, high) = (min(kept[k], moving[k]), max(kept[k], moving[k]))
-      kept[k] = low
-      moving[k] = if low == high { unbuildable } else { high }
+      (kept[k], before[k]) = (max(before[k], min(kept[k], new[k])), kept[k])
     }
   }
 }
 
-simd fn GangChart.mark_within_limits(
-  edit self,
-  edit marked: List<Marked>,
-  row_count: Size,
-  highest: u32,
-) {
-  var limits = @lowest[@lowest.size - 1]
-  for k in 0..lane_count { limits[k] = min(with_margin(limits[k]), highest) }
-  @limits = limits
-
-  marked.grow_to(row_count, Marked { row: 0, lanes: 0 })
+// Replaces the marks with the lanes of these rows that are within their limits.
+pub simd fn GangChart.mark_needed(self, edit marked: List<Marked>, rows: [Row]) {
+  marked.grow_to(rows.size, Marked { row: 0, lanes: 0 })
+  limits = @limits
   var count = 0
-  for row, total in @totals[..row_count] {
+  for row in rows {
+    total = @totals[row]
     lanes = masks.bitmask_x16(k => total[k] <= limits[k])
-    marked[count] = Marked { row: u16(row), lanes }
+    marked[count] = Marked { row, lanes }
     count += Int(lanes != 0)
   }
 

@@ -1,6 +1,8 @@
 import ./fixtures { scored_dictionary }
-import ./gang { each_marked }
-import ./rough_cost { ShortCosts, highest_cost }
+import ./probes { Prober }
+import ./rough_cost { highest_cost }
+import ./short_pieces { ShortPieces }
+import ./site_costs { SiteCosts }
 
 // Returns the letters of each site that the answer needs for that many constructions.
 fn needed(count: Size, max_pieces: Int? = none) -> List<Text> {
@@ -16,16 +18,19 @@ fn needed(count: Size, max_pieces: Int? = none) -> List<Text> {
     ("arp", 50),
   ])
   gang = Gang.of(["OTHERLETTERS", answer])
-  var rows = Rows.new(), chart = GangChart.new(), marked = List<Marked>(), words = List<Text>()
-  rows.find(gang, dictionary, ShortCosts.new(dictionary, 2))
-  chart.mark_needed(edit marked, gang, rows, count, highest_cost(max_pieces))
-  each_marked(edit marked, (row, lane) => {
-    site = rows.sites[row]
-    expect lane == 1
-    words.push(answer[site.start..site.cut] + answer[site.resume..site.end])
+  table = SiteTable.new(gang.longest, 2)
+  var sites = SiteCosts.new()
+  var prober = Prober.new()
+  var chart = GangChart.new()
+  var marked = List<Marked>()
+  sites.find(edit prober, dictionary, ShortPieces.new(dictionary, 2), gang, table)
+  chart.fill(gang, table, sites.costs, count, highest_cost(max_pieces))
+  chart.mark_needed(edit marked, List.filled_by(table.sites.size, row => Row(row)))
+  expect marked.all(mark => mark.lanes == 0b10)
+  marked.map(mark => {
+    site = table.sites[mark.row]
+    answer[site.start..site.cut] + answer[site.resume..site.end]
   })
-
-  words
 }
 
 test "only the sites of the best constructions are needed" {

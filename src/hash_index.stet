@@ -8,13 +8,15 @@ const bucket_size = 8
 // A free slot is 0. A bucket fills from its first slot, and spills into the next bucket.
 type Bucket = [u32; bucket_size]
 
-// `room` keeps a third of the slots free, so every search ends.
+// `room` keeps some slots free, so every search ends.
 pub type HashIndex { buckets: List<Bucket>, id_mask: u32, room: Size }
 
-// The ids have to be below the capacity.
-pub fn HashIndex.new(capacity: u32) -> HashIndex {
+// The ids have to be below the capacity. With fewer in each bucket on average, searches are faster.
+pub fn HashIndex.new(capacity: u32, per_bucket: Int = 6) -> HashIndex {
+  require 1 <= per_bucket < bucket_size
+
   HashIndex {
-    buckets: List.filled(3 * Int(capacity) / (2 * bucket_size) + 1, [u32(0); bucket_size]),
+    buckets: List.filled(Int(capacity) / per_bucket + 1, [u32(0); bucket_size]),
     id_mask: u32((1 << capacity.bit_width()) - 1),
     room: capacity,
   }
@@ -55,10 +57,20 @@ pub inline fn HashIndex.each_candidate(self, key: u32, visit: fn(u32)) {
   }
 }
 
-// Returns, without a branch, a number that's usually the id of a key that was added.
-pub inline fn HashIndex.guess(self, key: u32) -> u32 {
+// Only the first `count` of these are ids.
+pub data FewIds { count: Int, first: u32, second: u32 }
+
+// Returns what `each_candidate` would visit, with no loop, unless there are too many to be sure of.
+pub inline fn HashIndex.few_candidates(self, key: u32) -> FewIds? {
   bucket = @buckets[@home(key)]
-  (bucket[(@matching_slots(bucket, key) | 0x80).trailing_zeros()] & @id_mask) -% 1
+  matches = @matching_slots(bucket, key)
+  count = matches.count_ones()
+  if (count > 2) | is_full(bucket) { return none }
+
+  // The last slot is free, and stands in for a match that's missing.
+  first = (matches | 0x80).trailing_zeros()
+  second = ((matches & (matches -% 1)) | 0x80).trailing_zeros()
+  FewIds { count, first: (bucket[first] & @id_mask) -% 1, second: (bucket[second] & @id_mask) -% 1 }
 }
 
 pub inline fn HashIndex.add(edit self, key: u32, id: u32) {

@@ -2,7 +2,6 @@
 //
 // Nearly every probe of the dictionary finds nothing. These filters are small enough to stay in the
 // processor's cache, and all of a key's bits are in one word, so such a probe takes one load.
-import masks
 
 pub type KeyFilter { words: List<u32> } where words.size.is_power_of_two()
 
@@ -13,16 +12,14 @@ pub fn KeyFilter.new(bits: Size) -> KeyFilter {
 
 pub inline fn KeyFilter.add(edit self, key: u32) { @words[@place_of(key)] |= bits_of(key) }
 
-pub inline fn KeyFilter.may_have(self, key: u32) -> Bool {
-  ~@words[@place_of(key)] & bits_of(key) == 0
+pub inline fn KeyFilter.may_have(self, key: u32) -> Bool { passes(@words[@place_of(key)], key) }
+
+// `fetch_words` and `passes` are the two halves of `may_have`, for many keys at once.
+pub inline fn KeyFilter.fetch_words(self, edit words: [u32; 16], keys: [u32; 16]) {
+  for k in 0..16 { words[k] = @words[@place_of(keys[k])] }
 }
 
-// Returns a bit for each key that may have been added.
-pub inline fn KeyFilter.may_have_each(self, keys: [u32; 16]) -> u16 {
-  var words = [u32(0); 16]
-  for k in 0..16 { words[k] = @words[@place_of(keys[k])] }
-  masks.bitmask_x16(k => ~words[k] & bits_of(keys[k]) == 0)
-}
+pub inline fn passes(word: u32, key: u32) -> Bool { ~word & bits_of(key) == 0 }
 
 inline fn KeyFilter.place_of(self, key: u32) -> Int { Int(key) & (@words.size - 1) }
 

@@ -10,13 +10,13 @@ pub type Score = u8 where it <= max_score
 // entry's position in the lists. So one fetch from memory usually brings all that's known of it.
 const trailer_size = 5
 
-// A spelling can be read in blocks of this size, since the last record is followed by padding.
+// A spelling can be read in blocks of this size, since the records have padding on each side.
 pub const spelling_block = 16
 
 // Only abbreviations have meanings. Each is paired with the number of its entry on the shelf.
 pub type Shelf {
   pub readonly size: Size,
-  records: List<u8> = [],
+  records: List<u8> = List.filled(spelling_block, 0),
   pub readonly count: u32 = 0,
   pub readonly meanings: List<(u32, Text)> = [],
 }
@@ -28,19 +28,30 @@ pub inline fn Shelf.spelling(self, number: u32) -> [u8] {
 
 pub inline fn Shelf.padded_spelling(self, number: u32) -> [u8] { @records[@start_of(number)..] }
 
+// Returns the spelling with a block on each side.
+pub inline fn Shelf.spelling_window(self, number: u32) -> [u8] {
+  start = @start_of(number)
+  @records[start - spelling_block..start + @size + spelling_block]
+}
+
 pub inline fn Shelf.score(self, number: u32) -> Score { @records[@start_of(number) + @size] }
 
 pub inline fn Shelf.position(self, number: u32) -> u32 {
   @records.load_le32(@start_of(number) + @size + 1)
 }
 
-pub inline fn Shelf.prefetch(self, number: u32) { @records.prefetch(@start_of(number)) }
+pub inline fn Shelf.prefetch(self, number: u32) {
+  @records.prefetch(@start_of(number) + @size - spelling_block)
+  @records.prefetch(@start_of(number) + spelling_block)
+}
 
 pub fn Shelf.raise_score(edit self, number: u32, score: Score) {
   @records[@start_of(number) + @size] = max(@score(number), score)
 }
 
-inline fn Shelf.start_of(self, number: u32) -> Int { Int(number) * (@size + trailer_size) }
+inline fn Shelf.start_of(self, number: u32) -> Int {
+  spelling_block + Int(number) * (@size + trailer_size)
+}
 
 // `shelves[size]` has the entries with that many letters.
 pub type Listing { shelves: List<Shelf> = [], pub readonly count: u32 = 0, letters: List<u8> = [] }

@@ -5,12 +5,11 @@ import cli
 import cores
 import io
 import system
-import ./batch { batch_report }
+import ./batch { Tables, batch_report }
 import ./dictionary { Dictionary }
 import ./letters { grid_letters }
 import ./listing { Listing }
 import ./lists { ListKind, add_line, is_blank_or_comment }
-import ./rough_cost { ShortCosts }
 import ./search { Limits }
 
 // Answers are shared among the cores a batch at a time, so that their reports don't pile up.
@@ -82,12 +81,12 @@ fn read_answers(operands: [Text]) -> List<List<u8>> {
 }
 
 fn print_reports(dictionary: Dictionary, answers: [List<u8>], limits: Limits) {
-  short_costs = ShortCosts.new(dictionary, if answers.size > 2000 { 4 } else { 3 })
+  tables = Tables.new(dictionary, if answers.size > 2000 { 4 } else { 3 })
   cores.fold(
     answers.chunks(batch_size).list(),
     :in_order,
     (),
-    batch => batch_report(dictionary, short_costs, batch.map(answer => answer[..]), limits),
+    batch => batch_report(dictionary, tables, batch.map(answer => answer[..]), limits),
     (edit _, take text) => io.with_stdout(print => print(text)),
   )
 }

@@ -5,52 +5,66 @@
 // costs.
 import masks
 import ./construction { Constructions }
-import ./dictionary { Dictionary }
-import ./gang { Lane, Place, ShortSite, place_count }
+import ./gang { Lane }
 import ./gang_chart { GangChart }
-import ./pieces { Piece, Placement }
-import ./rough_cost { packed_cost, rough_cost }
+import ./pieces { Placement }
+import ./rough_cost { Priced, piece_count }
+import ./short_sites { Place, Row, ShortSite, place_count }
 
 // With more than these, as in an answer that's all one letter, the search for long answers is used.
 const max_candidates = 64
 const max_drafts = 1024
 const max_complete = 256
 
-// A piece at a site. `letters` has a bit for each letter that it takes. `filled` is its rough cost
-// with the best filling of its gap, and `cost` is its own exact one.
-data Candidate { piece: Piece, site: ShortSite, letters: u16, filled: u32, cost: u64 }
+// A piece at a site. `letters` has a bit for each letter that it takes, and `filled` is its rough
+// cost with the best filling of its gap.
+data Candidate {
+  priced: Priced = Priced.missing(),
+  site: ShortSite = ShortSite { start: 0, cut: 0, resume: 0, end: 0 },
+  row: Row = 0,
+  letters: u16 = 0,
+  filled: u32 = 0,
+}
 
-// A set of candidates, with a bit for each.
+inline fn Candidate.placement(self) -> Placement {
+  Placement { piece: @priced.piece(@site.size()), site: @site.widened() }
+}
+
+// A construction's candidates, in the order that they start, with six bits for each.
 type Picks = u64
+const max_picks = 10
 
-// The candidates are in the order of their sites.
+inline fn pick_at(picks: Picks, at: Int) -> Int { Int((picks >> (6 * at)) & 63) }
+
+// `starting_at` has a bit for each candidate that starts at a place. If there are too many, the
+// last slot is written over, and only the count means anything.
 pub type Shortlist {
-  candidates: List<Candidate> = [],
-  starting_at: [Picks; place_count] = [0; place_count],
+  candidates: [Candidate; max_candidates] = [Candidate {}; max_candidates],
+  count: Size = 0,
+  starting_at: [u64; place_count] = [0; place_count],
 }
 
 pub fn Shortlist.new() -> Shortlist { Shortlist {} }
 
 pub inline fn Shortlist.clear(edit self) {
-  @candidates.clear()
+  @count = 0
   @starting_at = [0; place_count]
 }
 
-pub inline fn Shortlist.add(
+// A piece that isn't needed is written but not counted, so there's no branch.
+pub inline fn Shortlist.add_if(
   edit self,
-  dictionary: Dictionary,
-  piece: Piece,
+  is_needed: Bool,
+  row: Row,
   site: ShortSite,
+  priced: Priced,
   gap_cost: u32,
 ) {
-  if @candidates.size < max_candidates { @starting_at[site.start] |= u64(1) << @candidates.size }
-  @candidates.push(Candidate {
-    piece,
-    site,
-    letters: u16((1 << site.cut) - (1 << site.start) + (1 << site.end) - (1 << site.resume)),
-    filled: rough_cost(dictionary, piece) + gap_cost,
-    cost: packed_cost(dictionary, piece),
-  })
+  slot = min(@count, max_candidates - 1)
+  letters = u16.wrap((1 << site.cut) - (1 << site.start) + (1 << site.end) - (1 << site.resume))
+  @candidates[slot] = Candidate { priced, site, row, letters, filled: priced.rough + gap_cost }
+  @starting_at[site.start] |= u64(Int(is_needed)) << slot
+  @count += Int(is_needed)
 }
 
 // The start of a construction. `left` has a bit for each letter that no piece has taken, and
@@ -77,22 +91,20 @@ pub simd fn Shortlist.add_best(
   answer_size: Place,
   count: Size,
 ) -> Bool {
-  if @candidates.size > max_candidates { return false }
+  if @count >= max_candidates { return false }
 
   built =
     @build(edit scratch.drafts, edit scratch.complete, chart, lane, answer_size) else return false
   edit ranked = scratch.ranked[..built]
   sort_by_cost(scratch.complete[..built], edit scratch.keys, edit ranked)
-  for candidate in @candidates {
-    _ = found.offer(Placement { piece: candidate.piece, site: candidate.site.widened() })
-  }
+  for candidate in @candidates[..@count] { _ = found.offer(candidate.placement()) }
 
   for at in 0..built {
     if found.count() == count { break }
     if at + 1 < built and ranked[at + 1].cost == ranked[at].cost { @settle_tie(edit ranked[at..]) }
     if at > 0 and ranked[at - 1].cost == ranked[at].cost and @is_repeat(ranked[..=at]) { continue }
 
-    each_pick(ranked[at].picks, pick => found.pick(pick))
+    for step in 0..piece_count(ranked[at].cost) { found.pick(pick_at(ranked[at].picks, step)) }
     found.finish(answer_size)
   }
 
@@ -126,11 +138,17 @@ inline fn Shortlist.build(
     start = Place(draft.left.trailing_zeros())
     end = Place((draft.left + (u32(1) << start)).trailing_zeros())
     elsewhere = draft.outlook - chart.best_cost(lane, start, end)
-    each_pick(@starting_at[start], pick => {
+    picked = piece_count(draft.cost)
+    if picked >= max_picks { return none }
+
+    var untried = @starting_at[start]
+    while untried != 0 {
+      pick = untried.trailing_zeros()
+      untried &= untried - 1
       candidate = @candidates[pick]
       longer = Draft {
-        picks: draft.picks | (u64(1) << pick),
-        cost: draft.cost + candidate.cost,
+        picks: draft.picks | (u64(pick) << (6 * picked)),
+        cost: draft.cost + candidate.priced.exact(),
         left: draft.left & ~u32(candidate.letters),
         outlook: elsewhere + candidate.filled + chart.best_cost(lane, candidate.site.end, end),
       }
@@ -141,18 +159,10 @@ inline fn Shortlist.build(
       complete[built] = longer
       draft_count += Int(is_within & (longer.left != 0))
       built += Int(is_within & (longer.left == 0))
-    })
+    }
   }
 
   built
-}
-
-inline fn each_pick(picks: Picks, visit: fn(Size)) {
-  var rest = picks
-  while rest != 0 {
-    visit(rest.trailing_zeros())
-    rest &= rest - 1
-  }
 }
 
 // Each item's place is the number of keys below its own, which vectors count without a branch.
@@ -176,40 +186,39 @@ inline fn sort_by_cost(items: [Draft], edit keys: [Int], edit sorted: [Draft]) {
 fn Shortlist.settle_tie(self, edit ranked: [Draft]) {
   for at in 1..ranked.size {
     if ranked[at].cost != ranked[0].cost { return }
-    if @wins_tie(ranked[at].picks, ranked[0].picks) { ranked.swap(0, at) }
+    if @wins_tie(ranked[at], ranked[0]) { ranked.swap(0, at) }
   }
 }
 
 // The earlier first piece wins, and then the better filling of its gap, and then the same for the
 // pieces that follow. That's the order that the search for long answers finds them in.
-fn Shortlist.wins_tie(self, picks: Picks, other_picks: Picks) -> Bool {
-  var ours = picks, theirs = other_picks
-  loop {
-    (pick, other_pick) = (ours.trailing_zeros(), theirs.trailing_zeros())
-    site = @candidates[pick].site
-    if pick != other_pick {
-      return if site == @candidates[other_pick].site {
-        not @candidates[pick].piece.is_reversed
-      } else {
-        pick < other_pick
-      }
-    }
+fn Shortlist.wins_tie(self, draft: Draft, other: Draft) -> Bool {
+  for at in 0..piece_count(draft.cost) {
+    (ours, theirs) = (@picked(draft, at), @picked(other, at))
+    if ours.row != theirs.row { return ours.row < theirs.row }
+    if ours.priced != theirs.priced { return theirs.priced.is_reversed() }
 
-    ours &= ours - 1
-    theirs &= theirs - 1
-    (inside, other_inside) = (@cost_before(ours, site.resume), @cost_before(theirs, site.resume))
+    (inside, other_inside) =
+      (@cost_before(draft, ours.site.resume), @cost_before(other, ours.site.resume))
     if inside != other_inside { return inside < other_inside }
   }
+
+  false
 }
 
-// Returns the cost of the picks that start before a place.
-inline fn Shortlist.cost_before(self, picks: Picks, place: Place) -> u64 {
+// Returns the cost of the pieces that start before a place.
+inline fn Shortlist.cost_before(self, draft: Draft, place: Place) -> u64 {
   var cost: u64 = 0
-  each_pick(picks, pick => {
-    cost += if @candidates[pick].site.start < place { @candidates[pick].cost } else { 0 }
-  })
+  for at in 0..piece_count(draft.cost) {
+    candidate = @picked(draft, at)
+    cost += if candidate.site.start < place { candidate.priced.exact() } else { 0 }
+  }
 
   cost
+}
+
+inline fn Shortlist.picked(self, draft: Draft, at: Int) -> Candidate {
+  @candidates[pick_at(draft.picks, at)]
 }
 
 // Whether the last construction is the same breakdown as one before it, which would cost the same.
@@ -217,22 +226,19 @@ fn Shortlist.is_repeat(self, ranked: [Draft]) -> Bool {
   last = ranked[ranked.size - 1]
   for earlier in reverse ranked[..ranked.size - 1] {
     if earlier.cost != last.cost { return false }
-    if @is_same_breakdown(earlier.picks, last.picks) { return true }
+    if @is_same_breakdown(earlier, last) { return true }
   }
 
   false
 }
 
 // The same pieces, in the same order and with gaps of the same sizes, are arranged in the same way.
-inline fn Shortlist.is_same_breakdown(self, picks: Picks, other_picks: Picks) -> Bool {
-  var theirs = other_picks, is_same = true
-  each_pick(picks, pick => {
-    (ours, other) = (@candidates[pick], @candidates[theirs.trailing_zeros()])
-    is_same = is_same
-      and ours.piece == other.piece
-      and ours.site.resume - ours.site.cut == other.site.resume - other.site.cut
-    theirs &= theirs - 1
-  })
+inline fn Shortlist.is_same_breakdown(self, draft: Draft, other: Draft) -> Bool {
+  for at in 0..piece_count(draft.cost) {
+    (ours, theirs) = (@picked(draft, at), @picked(other, at))
+    if ours.placement().piece != theirs.placement().piece { return false }
+    if ours.site.resume - ours.site.cut != theirs.site.resume - theirs.site.cut { return false }
+  }
 
-  is_same
+  true
 }

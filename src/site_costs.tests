@@ -1,7 +1,8 @@
 import random
 import ./fixtures { random_dictionary, random_word }
 import ./hashing { PrefixHashes }
-import ./pieces { Placement, probe }
+import ./pieces { Placement, Site, probe }
+import ./rough_cost { Priced, max_letters }
 
 // Returns the rough cost of the best piece at the site, as the search for long answers finds it.
 fn plain_cost(dictionary: Dictionary, answer: Str, site: Site) -> u32 {
@@ -9,25 +10,23 @@ fn plain_cost(dictionary: Dictionary, answer: Str, site: Site) -> u32 {
   hashes = prefixes.slice(site.start, site.cut).followed_by(prefixes.slice(site.resume, site.end))
   var found = List<Placement>()
   probe(edit found, dictionary, answer, site, hashes)
-  found.map(placement => rough_cost(dictionary, placement.piece)).min() else unbuildable
+  found.map(placement => Priced.of(dictionary, placement.piece).rough).min() else unbuildable
 }
 
 test "each lane has the pieces that its answer has by itself" {
-  var rng = random.new(each(1, 2)), rows = Rows.new()
+  var rng = random.new(each(1, 2)), found = SiteCosts.new(), prober = Prober.new()
   dictionary = random_dictionary(edit rng, "ABZ", 60, 7)
-  short_costs = ShortCosts.new(dictionary, each(0, 3))
+  short_pieces = ShortPieces.new(dictionary, each(0, 3))
   for (count, shortest, longest) in [(3, 4, max_letters), (lane_count, 1, 6)] {
     answers =
       List.filled_by(count, _ => random_word(edit rng, "ABZ", longest).pad_end(shortest, 'A'))
-    rows.find(Gang.of(answers.map(answer => answer.bytes)), dictionary, short_costs)
+    gang = Gang.of(answers.map(answer => answer.bytes))
+    table = SiteTable.new(gang.longest, short_pieces.longest)
+    found.find(edit prober, dictionary, short_pieces, gang, table)
     for lane, answer in answers {
-      for start in 0..Place(answer.size) {
-        each_site(start, Place(answer.size), site => {
-          first = rows.bounds[start]
-          row = rows.sites[first..rows.bounds[start + 1]].find(site)
-          cost = row.map(at => rows.costs[first + at][lane]) else unbuildable
-          expect cost == plain_cost(dictionary, answer, site.widened())
-        })
+      for row, site in table.sites {
+        if site.end > answer.size { continue }
+        expect found.costs[row][lane] == plain_cost(dictionary, answer, site.widened())
       }
     }
   }

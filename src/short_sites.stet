@@ -1,0 +1,53 @@
+// The sites of an answer of up to 15 letters, listed once so that the search has flat loops.
+import ./pieces { Site }
+import ./rough_cost { max_letters }
+
+// A place between two letters of a short answer, or at one of its ends.
+pub type Place = u8 where it <= max_letters
+pub const place_count = max_letters + 1
+
+// A Site in a short answer.
+pub data ShortSite { start: Place, cut: Place, resume: Place, end: Place }
+  where start <= cut <= resume <= end
+
+pub inline fn ShortSite.size(self) -> Place { (@cut - @start) + (@end - @resume) }
+
+pub inline fn ShortSite.widened(self) -> Site {
+  Site { start: @start, cut: @cut, resume: @resume, end: @end }
+}
+
+// A site's position in its table.
+pub type Row = u16
+
+// `sites` are in the order that settles ties, and those that start at a place are
+// `bounds[place]..bounds[place + 1]`. Each is in `tabled` if it has few enough letters for
+// ShortPieces, and otherwise in `hashed`.
+pub data SiteTable {
+  sites: List<ShortSite> = [],
+  bounds: [Row; place_count] = [0; place_count],
+  tabled: List<Row> = [],
+  hashed: List<Row> = [],
+}
+
+pub fn SiteTable.new(answer_size: Place, longest_tabled: Size) -> SiteTable {
+  var table = SiteTable {}
+  for start in 0..answer_size {
+    for cut in start + 1..=answer_size {
+      table.sites.push(ShortSite { start, cut, resume: cut, end: cut })
+      for resume in cut + 1..answer_size {
+        for end in resume + 1..=answer_size {
+          table.sites.push(ShortSite { start, cut, resume, end })
+        }
+      }
+    }
+
+    table.bounds[start + 1] = u16(table.sites.size)
+  }
+
+  for row, site in table.sites {
+    edit rows = if site.size() <= longest_tabled { table.tabled } else { table.hashed }
+    rows.push(u16(row))
+  }
+
+  table
+}
