@@ -33,7 +33,7 @@ pub fn batch_report(
   answers: [[u8]],
   limits: Limits,
 ) -> List<u8> {
-  var page = Page.new(), found = Constructions.new(), search = Box.of(GangSearch {})
+  var page = Page.new(dictionary), found = Constructions.new(), search = Box.of(GangSearch {})
   var extents = List.filled(answers.size, (0, 0))
   by_size = List.filled_by(answers.size, at => at).sorted_by(at => answers[at].size)
   short_count = if limits.count > max_gang_count {
@@ -56,7 +56,7 @@ pub fn batch_report(
     }
 
     start = page.size
-    page.add_report(dictionary, answers[at], found)
+    page.add_report(answers[at], found)
     extents[at] = (start, page.size)
   }
 

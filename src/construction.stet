@@ -7,6 +7,7 @@ pub type Constructions {
   pub readonly placements: List<Placement> = [],
   picks: List<Size> = [],
   bounds: List<Size> = [0],
+  pub readonly most_marks: Size = 0,
   spans: List<Span> = [],  // This is scratch space for `fills`.
 }
 
@@ -19,6 +20,7 @@ pub inline fn Constructions.clear(edit self) {
   @placements.clear()
   @picks.clear()
   @bounds.truncate(1)
+  @most_marks = 0
 }
 
 pub inline fn Constructions.count(self) -> Int { @bounds.size - 1 }
@@ -50,7 +52,7 @@ inline fn Constructions.fills(edit self, rank: Int, answer_size: Size) -> Bool {
   @spans.grow_to(picks.size + 2, Span { start: 0, end: 0 })
   edit waiting = @spans[..]
   waiting[0] = Span { start: 0, end: answer_size }
-  var count = 1
+  var count = 1, marks = picks.size - 1
   for pick in picks {
     if count == 0 { return false }
 
@@ -63,8 +65,10 @@ inline fn Constructions.fills(edit self, rank: Int, answer_size: Size) -> Bool {
     count -= Int(site.end == span.end)
     waiting[count] = Span { start: site.cut, end: site.resume }
     count += Int(site.is_opened())
+    marks += Int(site.is_opened())
   }
 
+  @most_marks = max(@most_marks, marks)
   count == 0
 }
 

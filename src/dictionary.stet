@@ -68,11 +68,7 @@ inline fn Section.first_spelled_like(self, number: u32, key: u32) -> u32? {
 }
 
 // Two ids that were looked up are equal if their letters are.
-pub type Dictionary {
-  sections: List<Section>,
-  pub readonly listed: u32,
-  pub readonly longest_note: Size,
-}
+pub type Dictionary { sections: List<Section>, pub readonly listed: u32 }
 
 pub fn Dictionary.new(take listing: Listing) -> Dictionary {
   listed = listing.count
@@ -83,14 +79,7 @@ pub fn Dictionary.new(take listing: Listing) -> Dictionary {
     section.write_notes()
   })
 
-  var longest_note = 0
-  for section in sections {
-    for at in 1..section.note_bounds.size {
-      longest_note = max(longest_note, section.note_bounds[at] - section.note_bounds[at - 1])
-    }
-  }
-
-  Dictionary { sections, listed, longest_note }
+  Dictionary { sections, listed }
 }
 
 pub inline fn Dictionary.longest_entry(self) -> Size { max(@sections.size - 1, 0) }

@@ -45,9 +45,9 @@ pub fn lines_for(
   count: Int,
   max_pieces: Int? = none,
 ) -> List<Text> {
-  var found = Constructions.new(), page = Page.new()
+  var found = Constructions.new(), page = Page.new(dictionary)
   add_best_constructions(edit found, dictionary, answer, Limits { count, max_pieces })
-  page.add_report(dictionary, answer, found)
+  page.add_report(answer, found)
   page.text().lines()[1..found.count() + 1].map(line => line.utf8_lossy())
 }
 

@@ -8,68 +8,90 @@
 import ./construction { Constructions }
 import ./dictionary { Dictionary, note_block }
 import ./listing { spelling_block }
-import ./pieces { Piece, Placement }
+import ./pieces { Site }
 
-const token_block = 32
+const block = 32
 
 // Fixed text, padded to a block.
-data Token { bytes: [u8; token_block], size: u8 }
+data Token { bytes: [u8; block], size: u8 }
 
 fn token(text: Str) -> Token {
-  var bytes = [u8(0); token_block]
+  var bytes = [u8(0); block]
   bytes[..text.size].copy_from(text)
   Token { bytes, size: u8(text.size) }
 }
 
 // What goes before a piece, by whether it follows another and whether it needs a bracket.
-const openings = [[token(""), token("(")], [token(" + "), token(" + (")]]
+const openings = [token(""), token("("), token(" + "), token(" + (")]
 
 // What goes after it, by whether it's reversed and whether it holds no piece, one or several.
 const endings = [
-  [token(""), token(" around "), token(" around (")],
-  [token(" reversed"), token(" reversed around "), token(" reversed around (")],
+  token(""),
+  token(" around "),
+  token(" around ("),
+  token(" reversed"),
+  token(" reversed around "),
+  token(" reversed around ("),
 ]
 
 // A piece adds no more than this to a line, apart from its letters and its note.
 const most_punctuation = 32
+
+// What's printed for a placement. Its letters and its note are followed by padding.
+data Label { site: Site, is_reversed: Bool, letters: [u8], size: Size, note: [u8], note_size: Size }
 
 // Pieces that are laid end to end as far as `end`, inside `depth` brackets.
 data Sequence { end: Size, depth: Size }
 
 // The reports so far are the first `size` bytes. The other lists are scratch space.
 pub type Page {
+  dictionary: read Dictionary,
   bytes: List<u8> = [],
   pub readonly size: Size = 0,
-  marks: List<u8> = [],
+  labels: List<Label> = [],
+  padded_answer: List<u8> = [],
   sequences: List<Sequence> = [],
 }
 
-pub fn Page.new() -> Page { Page {} }
+pub fn Page.new(dictionary: Dictionary) -> Page { Page { dictionary } }
 
 pub fn Page.text(self) -> [u8] { @bytes[..@size] }
 
-pub simd fn Page.add_report(edit self, dictionary: Dictionary, answer: [u8], found: Constructions) {
+pub simd fn Page.add_report(edit self, answer: [u8], found: Constructions) {
   @add(answer)
   @add(if found.count() == 0 { "\n  no constructions\n" } else { "\n" })
-  @marks.grow_to(answer.size + 1, 0)
+  @padded_answer.clear()
+  @padded_answer.extend(answer)
+  @padded_answer.extend([u8(' '); block])
   @sequences.grow_to(answer.size + 1, Sequence { end: 0, depth: 0 })
 
-  width = answer.size + most_marks(found)
+  @labels.clear()
+  var longest_note = 0
+  for placement in found.placements {
+    entry = placement.piece.entry
+    (note, note_size) = @dictionary.padded_note(entry)
+    note.prefetch(0)
+    letters = @dictionary.padded_spelling(entry)
+    letters.prefetch(0)
+    longest_note = max(longest_note, note_size)
+    @labels.push(Label {
+      site: placement.site,
+      is_reversed: placement.piece.is_reversed,
+      letters,
+      size: entry.size,
+      note,
+      note_size,
+    })
+  }
+
+  recipe_start = answer.size + found.most_marks + 4
   for rank in 0..found.count() {
     picks = found.picks_of(rank)
-    @make_room(width + answer.size + picks.size * (dictionary.longest_note + most_punctuation))
+    @make_room(recipe_start + answer.size + picks.size * (longest_note + most_punctuation))
     edit line = @bytes[@size..]
-    _ = put_run(edit line, 0, ' ', width + 4)
-    put_diagram(edit line[2..], edit @marks, answer, found.placements, picks)
-    end = put_recipe(
-      edit line,
-      width + 4,
-      edit @sequences,
-      dictionary,
-      answer.size,
-      found.placements,
-      picks,
-    )
+    _ = put_run(edit line, 0, ' ', recipe_start)
+    put_diagram(edit line[2..], @padded_answer, @labels, picks)
+    end = put_recipe(edit line, recipe_start, edit @sequences, answer.size, @labels, picks)
     line[end] = '\n'
     @size += end + 1
   }
@@ -87,43 +109,34 @@ inline fn Page.make_room(edit self, size: Int) {
   if needed > @bytes.size { @bytes.grow_to(needed + 4096, 0) }
 }
 
-// A diagram has a mark before each piece but the first, and one at the end of each gap.
-inline fn most_marks(found: Constructions) -> Int {
-  var most = 0
-  for rank in 0..found.count() {
-    var marks = -1
-    for pick in found.picks_of(rank) { marks += 1 + Int(found.placements[pick].site.is_opened()) }
-    most = max(most, marks)
-  }
+// Writes the answer, and then each mark from left to right, with the rest of the answer after it.
+// The marks are found as bits, for 64 letters at a time.
+inline fn put_diagram(edit out: [u8], padded_answer: [u8], labels: [Label], picks: [Size]) {
+  size = padded_answer.size - block
+  var at = put_blocks<block>(edit out, 0, padded_answer, size) - size
+  for first in 0..size by 64 {
+    var starts: u64 = 0, opens: u64 = 0, closes: u64 = 0
+    for pick in picks {
+      site = labels[pick].site
+      starts |= bit_if(site.start > 0, site.start - first)
+      opens |= bit_if(site.is_opened(), site.cut - first)
+      closes |= bit_if(site.is_opened(), site.resume - first)
+    }
 
-  most
+    var marks = starts | closes
+    while marks != 0 {
+      bit = marks.trailing_zeros()
+      marks &= marks - 1
+      place = first + bit
+      out[place + at] = u8('+' - 3 * ((opens >> bit) & 1) - 2 * ((closes >> bit) & 1))
+      at += 1
+      _ = put_blocks<block>(edit out, place + at, padded_answer[place..], size - place)
+    }
+  }
 }
 
-// `marks` has what goes before each letter, and is all 0 between calls.
-inline fn put_diagram(
-  edit out: [u8],
-  edit marks: [u8],
-  answer: [u8],
-  placements: [Placement],
-  picks: [Size],
-) {
-  var mark: u8 = 0
-  for pick in picks {
-    site = placements[pick].site
-    marks[site.start] = mark
-    marks[site.resume] = ')'  // If the piece isn't opened, any piece that follows it replaces this.
-    mark = if site.is_opened() { '(' } else { '+' }
-  }
-
-  marks[answer.size] = 0
-  var at = 0
-  for position, letter in answer {
-    out[at] = marks[position]
-    at += Int(marks[position] != 0)
-    marks[position] = 0
-    out[at] = letter
-    at += 1
-  }
+inline fn bit_if(is_set: Bool, bit: Int) -> u64 {
+  u64(Int(is_set & (u64.wrap(bit) < 64))) << (bit & 63)
 }
 
 // Like the other `put` functions, this writes at `start`, and returns where it ended.
@@ -131,28 +144,29 @@ inline fn put_recipe(
   edit out: [u8],
   start: Int,
   edit unfinished: [Sequence],
-  dictionary: Dictionary,
   answer_size: Size,
-  placements: [Placement],
+  labels: [Label],
   picks: [Size],
 ) -> Int {
   unfinished[0] = Sequence { end: answer_size, depth: 0 }
   var at = start, count = 1, depth = 0, follows_another = false
   for position, pick in picks {
-    Placement { piece, site } = placements[pick]
-    next = placements[picks[min(position + 1, picks.size - 1)]].site
+    label = labels[pick]
+    site = label.site
+    next = labels[picks[min(position + 1, picks.size - 1)]].site
     sequence = unfinished[count - 1]
     is_last = site.end == sequence.end
     is_bracketed = site.is_opened() & (follows_another | (not is_last))
     holds_several = site.is_opened() & (next.cut != site.resume)
 
     at = put_run(edit out, at, ')', depth - sequence.depth)
-    at = put_token(edit out, at, openings[Int(follows_another)][Int(is_bracketed)])
-    at = put_piece(edit out, at, dictionary, piece)
+    at = put_token(edit out, at, openings[2 * Int(follows_another) + Int(is_bracketed)])
+    at = put_blocks<spelling_block>(edit out, at, label.letters, label.size)
+    at = put_blocks<note_block>(edit out, at, label.note, label.note_size)
     at = put_token(
       edit out,
       at,
-      endings[Int(piece.is_reversed)][Int(site.is_opened()) + Int(holds_several)],
+      endings[3 * Int(label.is_reversed) + Int(site.is_opened()) + Int(holds_several)],
     )
 
     depth = sequence.depth + Int(is_bracketed) + Int(holds_several)
@@ -165,36 +179,24 @@ inline fn put_recipe(
   put_run(edit out, at, ')', depth)
 }
 
-inline fn put_piece(edit out: [u8], start: Int, dictionary: Dictionary, piece: Piece) -> Int {
-  at = put_blocks<spelling_block>(
-    edit out,
-    start,
-    dictionary.padded_spelling(piece.entry),
-    piece.entry.size,
-  )
-  (note, size) = dictionary.padded_note(piece.entry)
-  put_blocks<note_block>(edit out, at, note, size)
-}
-
 inline fn put_token(edit out: [u8], start: Int, text: Token) -> Int {
-  out[start..start + token_block].copy_from(text.bytes)
+  out[start..start + block].copy_from(text.bytes)
   start + text.size
 }
 
-inline fn put_blocks<block>(edit out: [u8], start: Int, padded: [u8], size: Int) -> Int {
-  var done = 0
-  loop {
-    out[start + done..start + done + block].copy_from(padded[done..done + block])
-    done += block
-    if done >= size { return start + size }
+inline fn put_blocks<n>(edit out: [u8], start: Int, padded: [u8], size: Int) -> Int {
+  out[start..start + n].copy_from(padded[..n])
+  var done = n
+  while done < size {
+    out[start + done..start + done + n].copy_from(padded[done..done + n])
+    done += n
   }
+
+  start + size
 }
 
 inline fn put_run(edit out: [u8], start: Int, byte: u8, size: Int) -> Int {
-  var done = 0
-  loop {
-    out[start + done..start + done + token_block].copy_from([byte; token_block])
-    done += token_block
-    if done >= size { return start + size }
-  }
+  out[start..start + block].copy_from([byte; block])
+  if size > block { out[start..start + size].fill(byte) }
+  start + size
 }
