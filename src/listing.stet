@@ -63,8 +63,7 @@ pub fn Listing.add(edit self, text: [u8], score: Score, meaning: Str? = none) ->
   @letters.clear()
   if not append_grid_letters(edit @letters, text) { return false }
 
-  while @shelves.size <= @letters.size { @shelves.push(Shelf { size: @shelves.size }) }
-
+  @add_shelves(@letters.size)
   edit shelf = @shelves[@letters.size]
   if meaning is some(given) { shelf.meanings.push((shelf.count, given)) }
   shelf.records.extend(@letters)
@@ -73,6 +72,31 @@ pub fn Listing.add(edit self, text: [u8], score: Score, meaning: Str? = none) ->
   shelf.count += 1
   @count += 1
   true
+}
+
+// Adds entries that were listed after these.
+pub fn Listing.append(edit self, later: Listing) {
+  for more in later.shelves {
+    @add_shelves(more.size)
+    edit shelf = @shelves[more.size]
+    for (number, meaning) in more.meanings { shelf.meanings.push((shelf.count + number, meaning)) }
+
+    shelf.records.extend(more.records[spelling_block..more.start_of(more.count)])
+    for number in shelf.count..shelf.count + more.count {
+      shelf.records.store_le32(
+        shelf.start_of(number) + shelf.size + 1,
+        @count + shelf.position(number),
+      )
+    }
+
+    shelf.count += more.count
+  }
+
+  @count += later.count
+}
+
+inline fn Listing.add_shelves(edit self, size: Size) {
+  while @shelves.size <= size { @shelves.push(Shelf { size: @shelves.size }) }
 }
 
 pub fn Listing.into_shelves(take self) -> List<Shelf> {

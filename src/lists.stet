@@ -12,13 +12,51 @@ pub table BadLine | message: Str {
   bad_meaning     | "the meaning has to be printable UTF-8 text"
 }
 
+// What some lines of a list held. Lines are counted from 1, up to the first that has a problem.
+pub type Part {
+  pub readonly listing: Listing = Listing.new(),
+  pub readonly line_count: Int = 0,
+  pub readonly skipped_count: Int = 0,
+  pub readonly first_skipped: Int? = none,
+  pub readonly problem: BadLine? = none,
+}
+
+pub fn Part.new() -> Part { Part {} }
+
+// Reads the lines from `start` on, each of which ends with a line feed.
+pub fn read_part(kind: ListKind, take text: List<u8>, start: Size) -> Part {
+  var part = Part {}, at = start
+  while at < text.size and part.problem is none {
+    line = text[at..].cut('\n').0
+    part.add(kind, line)
+    at += line.size + 1
+  }
+
+  part
+}
+
+fn Part.add(edit self, kind: ListKind, line: [u8]) {
+  @line_count += 1
+  if is_blank_or_comment(line) { return }
+
+  was_added = add_line(edit @listing, kind, line) catch problem {
+    @problem = problem
+    return
+  }
+
+  if not was_added {
+    @skipped_count += 1
+    @first_skipped = @first_skipped else @line_count
+  }
+}
+
 pub fn is_blank_or_comment(line: [u8]) -> Bool {
   text = line.trim_start()
   text.is_empty() or text[0] == '#'
 }
 
 // Returns false, and adds nothing, if the line is well formed but a grid can't hold its entry.
-pub fn add_line(edit listing: Listing, kind: ListKind, line: [u8]) -> Bool {
+fn add_line(edit listing: Listing, kind: ListKind, line: [u8]) -> Bool {
   (entry, score_text) = line.cut(';')
   score = if score_text is some(text) { parse_score(text) } else { default_score }
   match kind {

@@ -4,12 +4,11 @@
 import cli
 import cores
 import io
-import system
 import ./batch { Tables, batch_report }
 import ./dictionary { Dictionary }
 import ./letters { grid_letters }
-import ./listing { Listing }
-import ./lists { ListKind, add_line, is_blank_or_comment }
+import ./list_files { BadInput, ListFiles, complain }
+import ./lists { is_blank_or_comment }
 import ./search { Limits }
 
 // Answers are shared among the cores a batch at a time, so that their reports don't pile up.
@@ -34,32 +33,8 @@ Options is cli.Cli {
   max_pieces as "-p --max-pieces"
 }
 
-type BadInput { message: Text }
-
-fn read_list(edit listing: Listing, kind: ListKind, file: cli.File) {
-  var line_number = 0, skipped_lines = List<Int>()
-  io.reader(file.path()).each_line(line => {
-    line_number += 1
-    if is_blank_or_comment(line) { return }
-
-    was_added = add_line(edit listing, kind, line) catch problem {
-      fail BadInput { message: "{file.text()}:{line_number}: {problem.message}" }
-    }
-
-    if not was_added { skipped_lines.push(line_number) }
-  })
-
-  if skipped_lines.first() is some(first) {
-    count = skipped_lines.size.with_noun("entry", "entries")
-    complain("{file.text()}: skipped {count} not written with A to Z, starting at line {first}")
-  }
-}
-
 fn read_dictionary(options: Options) -> Dictionary {
-  var listing = Listing.new()
-  for file in options.words { read_list(edit listing, :words, file) }
-  for file in options.abbreviations { read_list(edit listing, :abbreviations, file) }
-  Dictionary.new(listing)
+  Dictionary.new(ListFiles.open(options.words, options.abbreviations).read())
 }
 
 fn parse_answer(text: [u8]) -> List<u8> {
@@ -90,8 +65,6 @@ fn print_reports(dictionary: Dictionary, answers: [List<u8>], limits: Limits) {
     (edit _, take text) => io.with_stdout(print => print(text)),
   )
 }
-
-fn complain(message: Str) { Log.line("wordplay: {system.unquoted_line(message)}") }
 
 fn main() -> u8 {
   options = cli.read<Options>("wordplay") catch error { return cli.report(error) }

@@ -106,3 +106,20 @@ test "it prints what the plain version does, down to the order of ties" with sce
     }
   })
 }
+
+// The comments are long, so that lines fall across the parts that different cores read.
+test "a large list is read as if it were one part" with scenarios {
+  padding = each(131_064, 131_065, 131_066, 131_067, 300_000)
+  with_tool(() => {
+    lines = "ba\n#{"x".repeat(padding)}\nab\r\n4x4\nc\n#{"x".repeat(140_000)}\nR2\nbc\na"
+    write_file("large", lines)
+    expect run_command("-w large -n 2 abc") == CommandResult {
+      stdout: "ABC\n  AB+C  AB + C\n  A+BC  A + BC\n",
+      stderr: "wordplay: large: skipped 2 entries not written with A to Z, starting at line 4\n",
+    }
+
+    write_file("large", lines + "\nd;x")
+    expect run_command("-w large -w missing abc")
+      == refused("large:10: the score has to be a whole number from 0 to 100")
+  })
+}

@@ -1,0 +1,145 @@
+// Reads the setter's lists a part at a time, on all cores.
+import cli
+import cores
+import io
+import system
+import ./listing { Listing }
+import ./lists { ListKind, Part, read_part }
+
+pub type BadInput { pub message: Text }
+
+// A line of abbreviations takes far longer to read than a line of words.
+table part_size(kind: ListKind) -> Int {
+  :words         => 128 * 1024
+  :abbreviations => 8 * 1024
+}
+
+// A list is read whole if it's small, if it's a pipe, or if this many are open already.
+const largest_read_whole = 128 * 1024
+const most_open_files = 64
+
+type Contents = open(io.File) | whole(List<u8>)
+
+type ListFile { name: Text, kind: ListKind, size: Size, contents: Contents }
+
+// The lists up to the first that couldn't be opened. Its failure waits until they've been read, so
+// that problems are reported in order.
+pub type ListFiles { files: List<ListFile> = [], failure: io.Error? = none }
+
+pub fn ListFiles.open(words: [cli.File], abbreviations: [cli.File]) -> ListFiles {
+  var lists = ListFiles {}
+  {
+    for file in words { lists.add(:words, file) }
+    for file in abbreviations { lists.add(:abbreviations, file) }
+  } catch error {
+    lists.failure = error
+  }
+
+  lists
+}
+
+fn ListFiles.add(edit self, kind: ListKind, named: cli.File) {
+  file = io.open(named.path())
+  stat = file.stat()
+  open_count = @files.count(list => list.contents is :open(_))
+  if stat.kind is :file and stat.size > largest_read_whole and open_count < most_open_files {
+    @files.push(ListFile { name: named.text(), kind, size: stat.size, contents: :open(file) })
+  } else {
+    bytes = file.into_reader().read_all()
+    @files.push(ListFile { name: named.text(), kind, size: bytes.size, contents: :whole(bytes) })
+  }
+}
+
+// Adds the list's bytes from `start` up to `end`, or to its own end.
+fn ListFile.append_to(self, edit text: List<u8>, start: Size, end: Size) {
+  size = min(end, @size) - start
+  match @contents {
+    :whole(bytes) => text.extend(bytes[start..start + size])
+    :open(file) => {
+      text.grow_by(size, 0)
+      if file.read_at(start, edit text.last_items(size)) < size { fail file.error(:busy) }
+    }
+  }
+}
+
+// Reads the lines that start in `start..end`.
+fn ListFile.read(self, start: Size, end: Size) -> Part {
+  // The byte before them says whether a line starts at `start`.
+  first = max(start - 1, 0)
+  var text = List<u8>(), spare = 256
+  text.reserve_exact(end - first + 2 * spare)
+  @append_to(edit text, first, end + spare)
+
+  own_size = min(end, @size) - first
+  var from = text[..own_size].find_or_end('\n') + 1
+  if start == 0 {
+    from = if text.starts_with("\u{feff}") { 3 } else { 0 }
+  }
+
+  if from >= own_size { return Part.new() }
+
+  while not text[own_size - 1..].has('\n') and first + text.size < @size {
+    spare *= 2
+    @append_to(edit text, first + text.size, end + spare)
+  }
+
+  text.truncate(own_size + text[own_size - 1..].find_or_end('\n'))
+  if text.last() != '\n' { text.push('\n') }
+  read_part(@kind, text, from)
+}
+
+// A part of one list.
+data Job { file: Size, start: Size, end: Size }
+
+// The entries so far, and the lines so far of the list that's under way.
+data Progress {
+  listing: Listing = Listing.new(),
+  line_count: Int = 0,
+  skipped_count: Int = 0,
+  first_skipped: Int? = none,
+}
+
+pub fn ListFiles.read(self) -> Listing {
+  var jobs = List<Job>()
+  for file, list in @files {
+    step = part_size(list.kind)
+    for start in 0..list.size by step { jobs.push(Job { file, start, end: start + step }) }
+  }
+
+  progress = cores.fold(
+    jobs,
+    :in_order,
+    Progress {},
+    job => (job, @files[job.file].read(job.start, job.end)),
+    (edit progress, take done) => {
+      list = @files[done.0.file]
+      progress.add(list.name, done.1)
+      if done.0.end >= list.size { progress.end_list(list.name) }
+    },
+  )
+
+  if @failure is some(error) { fail error }
+  take progress.listing
+}
+
+fn Progress.add(edit self, name: Str, part: Part) {
+  if part.problem is some(problem) {
+    fail BadInput { message: "{name}:{@line_count + part.line_count}: {problem.message}" }
+  }
+
+  @first_skipped = @first_skipped else part.first_skipped.map(line => @line_count + line)
+  @skipped_count += part.skipped_count
+  @line_count += part.line_count
+  @listing.append(part.listing)
+}
+
+fn Progress.end_list(edit self, name: Str) {
+  if @first_skipped.take() is some(first) {
+    count = @skipped_count.with_noun("entry", "entries")
+    complain("{name}: skipped {count} not written with A to Z, starting at line {first}")
+  }
+
+  (@line_count, @skipped_count) = (0, 0)
+}
+
+pub fn complain(message: Str) { Log.line("wordplay: {system.unquoted_line(message)}") }
