@@ -9,6 +9,7 @@ pub type Score = u8 where it <= max_score
 // A shelf's entries are records of one size: the letters, a byte for the score, and four for the
 // entry's position in the lists. So one fetch from memory usually brings all that's known of it.
 const trailer_size = 5
+const spare_room = 32
 
 // A spelling can be read in blocks of this size, since the records have padding on each side.
 pub const spelling_block = 16
@@ -63,15 +64,32 @@ pub fn Listing.add(edit self, text: [u8], score: Score, meaning: Str? = none) ->
   @letters.clear()
   if not append_grid_letters(edit @letters, text) { return false }
 
-  @add_shelves(@letters.size)
-  edit shelf = @shelves[@letters.size]
-  if meaning is some(given) { shelf.meanings.push((shelf.count, given)) }
-  shelf.records.extend(@letters)
-  shelf.records.push(score)
-  shelf.records.put_le32(@count)
+  letters = @letters.take()
+  @add_with(letters.size, score, (edit room) => room[..letters.size].copy_from(letters))
+  if meaning is some(given) {
+    edit shelf = @shelves[letters.size]
+    shelf.meanings.push((shelf.count - 1, given))
+  }
+
+  @letters = letters
+  true
+}
+
+// `spell` writes the entry's letters, and may write up to `spare_room` bytes past them.
+pub inline fn Listing.add_with(edit self, size: Size, score: Score, spell: fn(edit [u8])) {
+  @add_shelves(size)
+  edit shelf = @shelves[size]
+  start = shelf.start_of(shelf.count)
+  if start + size + spare_room > shelf.records.size {
+    shelf.records.grow_to(2 * (start + size + spare_room), 0)
+  }
+
+  edit room = shelf.records[start..start + size + spare_room]
+  spell(edit room)
+  room[size] = score
+  room.store_le32(size + 1, @count)
   shelf.count += 1
   @count += 1
-  true
 }
 
 // Adds entries that were listed after these.
@@ -81,6 +99,7 @@ pub fn Listing.append(edit self, later: Listing) {
     edit shelf = @shelves[more.size]
     for (number, meaning) in more.meanings { shelf.meanings.push((shelf.count + number, meaning)) }
 
+    shelf.records.truncate(shelf.start_of(shelf.count))
     shelf.records.extend(more.records[spelling_block..more.start_of(more.count)])
     for number in shelf.count..shelf.count + more.count {
       shelf.records.store_le32(

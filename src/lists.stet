@@ -1,6 +1,7 @@
 // Reads the lines of the setter's lists: WORD;SCORE for words, and LETTERS=MEANING;SCORE for
 // abbreviations. The score may be left out.
 import ./listing { Listing, Score }
+import ./plain_lines { Spelling, find_plain_lines, padding, plain_score, run_size }
 
 const default_score: Score = 50
 
@@ -25,14 +26,36 @@ pub fn Part.new() -> Part { Part {} }
 
 // Reads the lines from `start` on, each of which ends with a line feed.
 pub fn read_part(kind: ListKind, take text: List<u8>, start: Size) -> Part {
-  var part = Part {}, at = start
-  while at < text.size and part.problem is none {
+  end = text.size
+  text.grow_by(padding, 0)
+  var part = Part {}, at = start, starts = [Size(0); run_size + 64]
+  while at < end and part.problem is none {
+    count = if kind is :words { find_plain_lines(edit starts, text, at) } else { 0 }
+    if count > 0 {
+      part.add_plain(text, starts[..count])
+      at = starts[count]
+      continue
+    }
+
     line = text[at..].cut('\n').0
     part.add(kind, line)
     at += line.size + 1
   }
 
   part
+}
+
+simd fn Part.add_plain(edit self, text: [u8], starts: [Size]) {
+  for start in starts {
+    line = text[start..]
+    if Spelling.of(line) is some(spelling) {
+      score = plain_score(line[spelling.length..], default_score)
+      @listing.add_with(spelling.size(), score, (edit room) => spelling.put(edit room, line))
+      @line_count += 1
+    } else {
+      @add(:words, line.cut('\n').0)
+    }
+  }
 }
 
 fn Part.add(edit self, kind: ListKind, line: [u8]) {

@@ -1,3 +1,4 @@
+import random
 import ./dictionary { Dictionary, EntryId }
 import ./fixtures { note_of }
 
@@ -41,4 +42,41 @@ test "blank lines and comments are recognized" {
 
 test "no line causes a panic" (kind: ListKind, line: List<u8>) {
   _ = entry_of(kind, line) catch _ { none }
+}
+
+// Returns each entry's position, spelling and score, shelf by shelf.
+fn Part.entries(self) -> List<(u32, Text, Score)> {
+  @listing.into_shelves().flat_map(shelf => List.filled_by(shelf.count, number => {
+    (
+      shelf.position(u32(number)),
+      shelf.spelling(u32(number)).utf8_lossy(),
+      shelf.score(u32(number)),
+    )
+  }))
+}
+
+fn Part.counts(self) -> (Int, Int, Int?, BadLine?) {
+  (@line_count, @skipped_count, @first_skipped, @problem)
+}
+
+fn random_line(edit rng: random.Rng) -> Text {
+  var line = ""
+  for _ in 0..rng.below(if rng.below(8) == 0 { 80 } else { 12 }) {
+    characters = if rng.below(40) == 0 { "é\t\r#&1@[`\{/" } else { "abzAZabzAZ -'\".,!?" }
+    line.push_char(rng.choice(characters.char_list()) else panic("there are some"))
+  }
+
+  scores = ["", ";{rng.below(101)}", ";{rng.below(11)}", ";100", ";007", "; 5 "]
+  line + scores[rng.below(scores.size)] + if rng.below(4) == 0 { "\r" } else { "" }
+}
+
+test "plain lines are read as any other line would be" (seed: u32) {
+  var rng = random.new(seed), lines = List.filled_by(rng.below(100), _ => random_line(edit rng))
+  if seed % 2 == 0 { lines.push("cat;{rng.below(1200)}") }
+
+  var expected = Part.new()
+  for line in lines { expected.add(:words, line) }
+  found = read_part(:words, concat([lines.map(line => line + "\n").join("")]), 0)
+  expect found.entries() == expected.entries()
+  expect found.counts() == expected.counts()
 }
