@@ -4,9 +4,7 @@ import cores
 import io
 import system
 import ./listing { Listing }
-import ./lists { ListKind, Part, read_part }
-
-pub type BadInput { pub message: Text }
+import ./lists { BadInput, ListKind, Part, read_part }
 
 // A line of abbreviations takes far longer to read than a line of words.
 table part_size(kind: ListKind) -> Int {
@@ -25,6 +23,8 @@ type ListFile { name: Text, kind: ListKind, size: Size, contents: Contents }
 // The lists up to the first that couldn't be opened. Its failure waits until they've been read, so
 // that problems are reported in order.
 pub type ListFiles { files: List<ListFile> = [], failure: io.Error? = none }
+
+pub fn ListFiles.are_open(self) -> Bool { @failure is none }
 
 pub fn ListFiles.open(words: [cli.File], abbreviations: [cli.File]) -> ListFiles {
   var lists = ListFiles {}

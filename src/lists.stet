@@ -7,6 +7,9 @@ const default_score: Score = 50
 
 pub type ListKind = words | abbreviations
 
+// A problem with a list or an answer, in the words that the setter sees.
+pub type BadInput { pub message: Text }
+
 pub table BadLine | message: Str {
   bad_score       | "the score has to be a whole number from 0 to 100"
   no_meaning      | "expected an abbreviation and its meaning, such as AB=sailor"

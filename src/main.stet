@@ -4,11 +4,11 @@
 import cli
 import cores
 import io
+import ./answers { Answers, Given }
 import ./batch { Tables, batch_report }
 import ./dictionary { Dictionary }
-import ./letters { grid_letters }
-import ./list_files { BadInput, ListFiles, complain }
-import ./lists { is_blank_or_comment }
+import ./list_files { ListFiles, complain }
+import ./lists { BadInput }
 import ./search { Limits }
 
 // Answers are shared among the cores a batch at a time, so that their reports don't pile up.
@@ -33,42 +33,48 @@ Options is cli.Cli {
   max_pieces as "-p --max-pieces"
 }
 
-fn read_dictionary(options: Options) -> Dictionary {
-  Dictionary.new(ListFiles.open(options.words, options.abbreviations).read())
-}
+fn read_answers(operands: [Text]) -> Given {
+  var given = Given.new()
+  for operand in operands { given.add(operand) }
+  if not operands.is_empty() { return given }
 
-fn parse_answer(text: [u8]) -> List<u8> {
-  grid_letters(text.trim())
-    else fail BadInput { message: "the answer \"{text.utf8_lossy()}\" isn't written with A to Z" }
-}
+  var input = io.stdin()
+  if input.fill(3) >= 3 and input.buffered().starts_with("\u{feff}") { input.skip(3) }
 
-// An answer that's repeated is kept once, so that its breakdowns aren't listed twice.
-fn read_answers(operands: [Text]) -> List<List<u8>> {
-  var answers = Set<List<u8>>()
-  for operand in operands { answers.add(parse_answer(operand)) }
-  if operands.is_empty() {
-    io.stdin().each_line(line => {
-      if not is_blank_or_comment(line) { answers.add(parse_answer(line)) }
-    })
+  // A line that's cut short waits in the reader for the rest of it.
+  var waiting = 0
+  while input.fill(waiting + 1) > waiting {
+    if input.buffered()[waiting..].find_last('\n') is some(feed) {
+      given.add_lines(input.buffered()[..=waiting + feed])
+      input.skip(waiting + feed + 1)
+    }
+
+    waiting = input.buffered().size
   }
 
-  answers.keys()
+  given.add_lines(input.buffered())
+  given
 }
 
-fn print_reports(dictionary: Dictionary, answers: [List<u8>], limits: Limits) {
-  tables = Tables.new(dictionary, if answers.size > 2000 { 4 } else { 3 })
+fn read_input(options: Options) -> (Dictionary, Answers) {
+  listing = ListFiles.open(options.words, options.abbreviations).read()
+  (Dictionary.new(listing), Answers.new(read_answers(options.answers), batch_size))
+}
+
+fn print_reports(dictionary: Dictionary, answers: Answers, limits: Limits) {
+  tables = Tables.new(dictionary, if answers.batch_count() > 8 { 4 } else { 3 })
   cores.fold(
-    answers.chunks(batch_size).list(),
+    List.filled_by(answers.batch_count(), number => number),
     :in_order,
     (),
-    batch => batch_report(dictionary, tables, batch.map(answer => answer[..]), limits),
+    number => batch_report(dictionary, tables, answers.batch(number), limits),
     (edit _, take text) => io.with_stdout(print => print(text)),
   )
 }
 
 fn main() -> u8 {
   options = cli.read<Options>("wordplay") catch error { return cli.report(error) }
-  (dictionary, answers) = (read_dictionary(options), read_answers(options.answers)) catch failure {
+  (dictionary, answers) = read_input(options) catch failure {
     match failure {
       BadInput(bad) => complain(bad.message)
       io.Error(error) => complain("{error.unquoted()}")

@@ -1,0 +1,124 @@
+// The setter's answers, as the letters that a grid would hold.
+import ./hash_index { HashIndex }
+import ./letters { append_grid_letters }
+import ./lists { BadInput, is_blank_or_comment }
+import ./plain_lines { Spelling, padding }
+
+const prefetch_distance = 16
+
+// The answers as they were given, repeats and all. The first `size` of `letters` are in use, and
+// have a line feed after each answer.
+pub type Given {
+  letters: List<u8> = [],
+  size: Size = 0,
+  pub readonly count: u32 = 0,
+  pub readonly longest: Size = 0,
+}
+
+pub fn Given.new() -> Given { Given {} }
+
+pub fn Given.add(edit self, text: [u8]) {
+  @letters.truncate(@size)
+  if not append_grid_letters(edit @letters, text.trim()) {
+    fail BadInput { message: "the answer \"{text.utf8_lossy()}\" isn't written with A to Z" }
+  }
+
+  size = @letters.size - @size
+  @letters.push(0)
+  @end_answer(size)
+}
+
+// Adds the answer on each line, apart from blank lines and comments.
+pub simd fn Given.add_lines(edit self, text: [u8]) {
+  var at = 0
+  while at < text.size {
+    rest = text[at..]
+    if rest.size >= padding
+        and Spelling.of(rest) is some(spelling)
+        and rest[spelling.length] == '\n'
+        and spelling.size() > 0 {
+      if @letters.size < @size + padding { @letters.grow_to(@size + 4096, 0) }
+      spelling.put(edit @letters[@size..], rest)
+      @end_answer(spelling.size())
+      at += spelling.length + 1
+    } else {
+      (line, after) = rest.cut('\n')
+      if not is_blank_or_comment(line) {
+        @add(if after is none { line } else { line.strip_suffix("\r") else line })
+      }
+
+      at += line.size + 1
+    }
+  }
+}
+
+inline fn Given.end_answer(edit self, size: Size) {
+  @letters[@size + size] = '\n'
+  @size += size + 1
+  @count += 1
+  @longest = max(@longest, size)
+}
+
+pub fn Given.lines(self) -> [u8] { @letters[..@size] }
+
+// Each answer once, in the order that they first came, in batches.
+pub type Answers { letters: List<u8>, batch_bounds: List<Size> }
+
+// A repeat is dropped, so that its breakdowns aren't listed twice.
+pub simd fn Answers.new(take given: Given, batch_size: Size) -> Answers {
+  require batch_size > 0
+
+  var index = HashIndex.new(given.count, per_bucket: 4), letters = take given.letters
+  letters.truncate(given.size)
+  letters.grow_by(8, 0)
+  var keys = List<u32>(), starts = List<Size>()
+  keys.reserve_exact(given.count)
+  starts.reserve_exact(Int(given.count) + 1)
+  starts.push(0)
+  for _ in 0..given.count {
+    (key, size) = key_of_line(letters[starts[starts.size - 1]..])
+    keys.push(key)
+    starts.push(starts[starts.size - 1] + size + 1)
+  }
+
+  // The answers that are kept move up over the repeats, and so do their starts.
+  var kept = 0, start = 0
+  for number, key in keys {
+    if keys.get(number + prefetch_distance) is some(later) { index.prefetch(later) }
+
+    end = starts[number + 1]
+    if index.find(
+      key,
+      other => letters[starts[other]..starts[Int(other) + 1]] == letters[start..end],
+    ) is none {
+      index.add(key, u32(kept))
+      if kept < number { letters.copy_items(start, starts[kept], end - start) }
+      starts[kept + 1] = starts[kept] + (end - start)
+      kept += 1
+    }
+
+    start = end
+  }
+
+  batch_bounds =
+    List.filled_by(kept.ceil_div(batch_size) + 1, batch => starts[min(batch * batch_size, kept)])
+  Answers { letters, batch_bounds }
+}
+
+// Returns a key for the first line, and its size. Eight bytes are hashed at a time.
+inline fn key_of_line(text: [u8]) -> (u32, Size) {
+  var hash: u64 = 0, size = 0
+  loop {
+    bytes = text.load_le64(size)
+    feeds = ~bytes & 0x4040_4040_4040_4040  // Capitals have that bit, and a line feed doesn't.
+    hash = (hash.rotate_left(29) ^ (bytes & (feeds ^ (feeds -% 1)))) *% 0x9e37_79b9_7f4a_7c15
+    size += feeds.trailing_zeros() / 8
+    if feeds != 0 { return (u32(hash >> 32), size) }
+  }
+}
+
+pub fn Answers.batch_count(self) -> Size { @batch_bounds.size - 1 }
+
+pub fn Answers.batch(self, number: Size) -> List<[u8]> {
+  @letters[@batch_bounds[number]..@batch_bounds[number + 1] - 1].split('\n').list()
+}
