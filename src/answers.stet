@@ -3,17 +3,13 @@ import ./hash_index { HashIndex }
 import ./letters { append_grid_letters }
 import ./lists { BadInput, is_blank_or_comment }
 import ./plain_lines { Spelling, padding }
+import ./sieve { Sieve, most_sites }
 
 const prefetch_distance = 16
 
 // The answers as they were given, repeats and all. The first `size` of `letters` are in use, and
 // have a line feed after each answer.
-pub type Given {
-  letters: List<u8> = [],
-  size: Size = 0,
-  pub readonly count: u32 = 0,
-  pub readonly longest: Size = 0,
-}
+pub type Given { letters: List<u8> = [], size: Size = 0, count: u32 = 0, longest: Size = 0 }
 
 pub fn Given.new() -> Given { Given {} }
 
@@ -59,10 +55,8 @@ inline fn Given.end_answer(edit self, size: Size) {
   @longest = max(@longest, size)
 }
 
-pub fn Given.lines(self) -> [u8] { @letters[..@size] }
-
 // Each answer once, in the order that they first came, in batches.
-pub type Answers { letters: List<u8>, batch_bounds: List<Size> }
+pub type Answers { letters: List<u8>, batch_bounds: List<Size>, longest: Size }
 
 // A repeat is dropped, so that its breakdowns aren't listed twice.
 pub simd fn Answers.new(take given: Given, batch_size: Size) -> Answers {
@@ -102,7 +96,7 @@ pub simd fn Answers.new(take given: Given, batch_size: Size) -> Answers {
 
   batch_bounds =
     List.filled_by(kept.ceil_div(batch_size) + 1, batch => starts[min(batch * batch_size, kept)])
-  Answers { letters, batch_bounds }
+  Answers { letters, batch_bounds, longest: given.longest }
 }
 
 // Returns a key for the first line, and its size. Eight bytes are hashed at a time.
@@ -121,4 +115,17 @@ pub fn Answers.batch_count(self) -> Size { @batch_bounds.size - 1 }
 
 pub fn Answers.batch(self, number: Size) -> List<[u8]> {
   @letters[@batch_bounds[number]..@batch_bounds[number + 1] - 1].split('\n').list()
+}
+
+// A filter is only made if that's much quicker than storing lists of that many bytes would be.
+pub fn Answers.sieve(self, list_bytes: Int) -> Sieve {
+  var answers = List<[u8]>(), sites = 0
+  for number in 0..@batch_count() {
+    batch = @batch(number)
+    sites += batch.sum(answer => most_sites(answer.size))
+    if sites > list_bytes / 16 { return Sieve.up_to(@longest) }
+    answers.extend(batch)
+  }
+
+  Sieve.for_answers(answers)
 }

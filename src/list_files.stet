@@ -5,6 +5,7 @@ import io
 import system
 import ./listing { Listing }
 import ./lists { BadInput, ListKind, Part, read_part }
+import ./sieve { Sieve }
 
 // A line of abbreviations takes far longer to read than a line of words.
 table part_size(kind: ListKind) -> Int {
@@ -25,6 +26,8 @@ type ListFile { name: Text, kind: ListKind, size: Size, contents: Contents }
 pub type ListFiles { files: List<ListFile> = [], failure: io.Error? = none }
 
 pub fn ListFiles.are_open(self) -> Bool { @failure is none }
+
+pub fn ListFiles.size(self) -> Int { @files.sum(list => list.size) }
 
 pub fn ListFiles.open(words: [cli.File], abbreviations: [cli.File]) -> ListFiles {
   var lists = ListFiles {}
@@ -63,7 +66,7 @@ fn ListFile.append_to(self, edit text: List<u8>, start: Size, end: Size) {
 }
 
 // Reads the lines that start in `start..end`.
-fn ListFile.read(self, start: Size, end: Size) -> Part {
+fn ListFile.read(self, sieve: Sieve, start: Size, end: Size) -> Part {
   // The byte before them says whether a line starts at `start`.
   first = max(start - 1, 0)
   var text = List<u8>(), spare = 256
@@ -85,7 +88,7 @@ fn ListFile.read(self, start: Size, end: Size) -> Part {
 
   text.truncate(own_size + text[own_size - 1..].find_or_end('\n'))
   if text.last() != '\n' { text.push('\n') }
-  read_part(@kind, text, from)
+  read_part(sieve, @kind, text, from)
 }
 
 // A part of one list.
@@ -99,7 +102,7 @@ data Progress {
   first_skipped: Int? = none,
 }
 
-pub fn ListFiles.read(self) -> Listing {
+pub fn ListFiles.read(self, sieve: Sieve) -> Listing {
   var jobs = List<Job>()
   for file, list in @files {
     step = part_size(list.kind)
@@ -110,7 +113,7 @@ pub fn ListFiles.read(self) -> Listing {
     jobs,
     :in_order,
     Progress {},
-    job => (job, @files[job.file].read(job.start, job.end)),
+    job => (job, @files[job.file].read(sieve, job.start, job.end)),
     (edit progress, take done) => {
       list = @files[done.0.file]
       progress.add(list.name, done.1)

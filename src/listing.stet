@@ -1,5 +1,6 @@
 // The entries as they were listed, repeats and all, on a shelf for each number of letters.
 import ./letters { append_grid_letters }
+import ./sieve { Sieve }
 
 pub const max_score = 100
 
@@ -60,9 +61,20 @@ pub type Listing { shelves: List<Shelf> = [], pub readonly count: u32 = 0, lette
 pub fn Listing.new() -> Listing { Listing {} }
 
 // Returns false, and adds nothing, if a grid can't hold the text.
-pub fn Listing.add(edit self, text: [u8], score: Score, meaning: Str? = none) -> Bool {
+pub fn Listing.add(
+  edit self,
+  text: [u8],
+  score: Score,
+  meaning: Str? = none,
+  sieve: Sieve = Sieve.up_to(Int.max_value()),
+) -> Bool {
   @letters.clear()
   if not append_grid_letters(edit @letters, text) { return false }
+
+  if not sieve.keeps(@letters) {
+    @pass_over(1)
+    return true
+  }
 
   letters = @letters.take()
   @add_with(letters.size, score, (edit room) => room[..letters.size].copy_from(letters))
@@ -74,6 +86,9 @@ pub fn Listing.add(edit self, text: [u8], score: Score, meaning: Str? = none) ->
   @letters = letters
   true
 }
+
+// Counts entries that aren't stored, since they still take up positions.
+pub inline fn Listing.pass_over(edit self, count: Size) { @count += u32(count) }
 
 // `spell` writes the entry's letters, and may write up to `spare_room` bytes past them.
 pub inline fn Listing.add_with(edit self, size: Size, score: Score, spell: fn(edit [u8])) {

@@ -1,7 +1,8 @@
 // Reads the lines of the setter's lists: WORD;SCORE for words, and LETTERS=MEANING;SCORE for
 // abbreviations. The score may be left out.
 import ./listing { Listing, Score }
-import ./plain_lines { Spelling, find_plain_lines, padding, plain_score, run_size }
+import ./plain_lines { LineStarts, Spelling, find_plain_lines, padding, plain_score, run_size }
+import ./sieve { Sieve }
 
 const default_score: Score = 50
 
@@ -28,44 +29,72 @@ pub type Part {
 pub fn Part.new() -> Part { Part {} }
 
 // Reads the lines from `start` on, each of which ends with a line feed.
-pub fn read_part(kind: ListKind, take text: List<u8>, start: Size) -> Part {
+pub fn read_part(sieve: Sieve, kind: ListKind, take text: List<u8>, start: Size) -> Part {
   end = text.size
   text.grow_by(padding, 0)
   var part = Part {}, at = start, starts = [Size(0); run_size + 64]
   while at < end and part.problem is none {
     count = if kind is :words { find_plain_lines(edit starts, text, at) } else { 0 }
     if count > 0 {
-      part.add_plain(text, starts[..count])
+      part.add_plain(sieve, text, starts, count)
       at = starts[count]
       continue
     }
 
     line = text[at..].cut('\n').0
-    part.add(kind, line)
+    part.add(sieve, kind, line)
     at += line.size + 1
   }
 
   part
 }
 
-simd fn Part.add_plain(edit self, text: [u8], starts: [Size]) {
-  for start in starts {
-    line = text[start..]
-    if Spelling.of(line) is some(spelling) {
-      score = plain_score(line[spelling.length..], default_score)
-      @listing.add_with(spelling.size(), score, (edit room) => spelling.put(edit room, line))
-      @line_count += 1
-    } else {
-      @add(:words, line.cut('\n').0)
+// Reads the first `count` lines. The starts after those have to be within the text too.
+simd fn Part.add_plain(edit self, sieve: Sieve, text: [u8], starts: LineStarts, count: Size) {
+  var wanted = [u64(0); run_size / 64 + 1]
+  for first in 0..count by 16 {
+    var heads = [u64(0); 16]
+    for k in 0..16 { heads[k] = text.load_le64(starts[first + k]) }
+    in_run = (u64(1) << min(count - first, 16)) - 1
+    wanted[first / 64] |= (u64(sieve.may_keep_lines(heads)) & in_run) << (first % 64)
+  }
+
+  var done = 0
+  for group, lines in wanted {
+    var rest = lines
+    while rest != 0 {
+      number = 64 * group + rest.trailing_zeros()
+      rest &= rest - 1
+      @listing.pass_over(number - done)
+      add_plain_line(edit @listing, sieve, text[starts[number]..])
+      done = number + 1
     }
   }
+
+  @listing.pass_over(count - done)
+  @line_count += count
 }
 
-fn Part.add(edit self, kind: ListKind, line: [u8]) {
+inline fn add_plain_line(edit listing: Listing, sieve: Sieve, text: [u8]) {
+  spelling = Spelling.of(text) else {
+    _ = add_line(edit listing, sieve, :words, text.cut('\n').0) catch _ {
+      panic("it's a plain line")
+    }
+
+    return
+  }
+
+  if spelling.size() > sieve.longest { return listing.pass_over(1) }
+
+  score = plain_score(text[spelling.length..], default_score)
+  listing.add_with(spelling.size(), score, (edit room) => spelling.put(edit room, text))
+}
+
+fn Part.add(edit self, sieve: Sieve, kind: ListKind, line: [u8]) {
   @line_count += 1
   if is_blank_or_comment(line) { return }
 
-  was_added = add_line(edit @listing, kind, line) catch problem {
+  was_added = add_line(edit @listing, sieve, kind, line) catch problem {
     @problem = problem
     return
   }
@@ -82,14 +111,14 @@ pub fn is_blank_or_comment(line: [u8]) -> Bool {
 }
 
 // Returns false, and adds nothing, if the line is well formed but a grid can't hold its entry.
-fn add_line(edit listing: Listing, kind: ListKind, line: [u8]) -> Bool {
+fn add_line(edit listing: Listing, sieve: Sieve, kind: ListKind, line: [u8]) -> Bool {
   (entry, score_text) = line.cut(';')
   score = if score_text is some(text) { parse_score(text) } else { default_score }
   match kind {
-    :words => listing.add(entry.trim(), score)
+    :words => listing.add(entry.trim(), score, sieve: sieve)
     :abbreviations => {
       (letters, some(meaning)) = entry.cut('=') else fail BadLine.no_meaning
-      listing.add(letters.trim(), score, parse_meaning(meaning))
+      listing.add(letters.trim(), score, parse_meaning(meaning), sieve)
     }
   }
 }

@@ -2,10 +2,12 @@ import random
 import ./dictionary { Dictionary, EntryId }
 import ./fixtures { note_of }
 
+const keeps_all = Sieve.up_to(Int.max_value())
+
 // Returns the spelling, score and meanings of the line's entry, or none if it's skipped.
 fn entry_of(kind: ListKind, line: [u8]) -> (Text, Int, Text)? {
   var listing = Listing.new()
-  if not add_line(edit listing, kind, line) { return none }
+  if not add_line(edit listing, keeps_all, kind, line) { return none }
 
   dictionary = Dictionary.new(listing)
   id = EntryId { size: dictionary.longest_entry(), number: 0 }
@@ -75,8 +77,8 @@ test "plain lines are read as any other line would be" (seed: u32) {
   if seed % 2 == 0 { lines.push("cat;{rng.below(1200)}") }
 
   var expected = Part.new()
-  for line in lines { expected.add(:words, line) }
-  found = read_part(:words, concat([lines.map(line => line + "\n").join("")]), 0)
+  for line in lines { expected.add(keeps_all, :words, line) }
+  found = read_part(keeps_all, :words, concat([lines.map(line => line + "\n").join("")]), 0)
   expect found.entries() == expected.entries()
   expect found.counts() == expected.counts()
 }

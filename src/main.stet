@@ -10,6 +10,7 @@ import ./dictionary { Dictionary }
 import ./list_files { ListFiles, complain }
 import ./lists { BadInput }
 import ./search { Limits }
+import ./sieve { Sieve }
 
 // Answers are shared among the cores a batch at a time, so that their reports don't pile up.
 const batch_size = 256
@@ -56,9 +57,21 @@ fn read_answers(operands: [Text]) -> Given {
   given
 }
 
+// The answers are read first, so that only the entries that they might use are kept. But a problem
+// with a list is reported first, and one that's missing is reported without waiting for answers.
 fn read_input(options: Options) -> (Dictionary, Answers) {
-  listing = ListFiles.open(options.words, options.abbreviations).read()
-  (Dictionary.new(listing), Answers.new(read_answers(options.answers), batch_size))
+  lists = ListFiles.open(options.words, options.abbreviations)
+  given = (if lists.are_open() {
+    read_answers(options.answers)
+  } else {
+    Given.new()
+  }) catch failure {
+    _ = lists.read(Sieve.up_to(0))
+    fail failure
+  }
+
+  answers = Answers.new(given, batch_size)
+  (Dictionary.new(lists.read(answers.sieve(lists.size()))), answers)
 }
 
 fn print_reports(dictionary: Dictionary, answers: Answers, limits: Limits) {

@@ -71,6 +71,7 @@ test "bad input is refused before anything is listed" with scenarios {
     expect run_command("-w missing patient") == refused("missing: no such file or folder")
     expect run_command("-w bad patient")
       == refused("bad:3: the score has to be a whole number from 0 to 100")
+    expect run_command("-w bad 4x4") == run_command("-w bad patient")
     expect run_command("-w words -a words patient")
       == refused("words:1: expected an abbreviation and its meaning, such as AB=sailor")
     expect run_command("-w words patient 4x4")

@@ -61,5 +61,11 @@ def main():
     for answer, *lines in reports:
         check_answer(answer, lines, scores)
 
+    # For one grid, most of the list is sieved out as it's read, and that mustn't change a line.
+    grid = subprocess.check_output(
+        [os.environ["PROGRAM"], "--words", "words", *answers[:32]], text=True, timeout=60
+    )
+    assert grid.splitlines() == [line for report in reports[:32] for line in report]
+
 
 main()
