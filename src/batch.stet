@@ -2,11 +2,12 @@
 //
 // Answers that fit an ordinary grid are sorted by size and searched in gangs. Any others, and any
 // that have too many good constructions for a shortlist, get the search for long answers.
+import hint
 import ./construction { Constructions }
 import ./dictionary { Dictionary }
 import ./gang { Gang, Lane, lane_count }
 import ./gang_chart { GangChart }
-import ./probes { Hit, Marked, Prober, take_mark }
+import ./probes { Marked, Prober, Spot, take_mark }
 import ./report { Page }
 import ./rough_cost { Priced, highest_cost, max_letters }
 import ./search { Limits, add_best_constructions }
@@ -18,18 +19,9 @@ import ./site_costs { SiteCosts }
 // For more constructions than this, a shortlist would usually overflow.
 const max_gang_count = 32
 
-// What every gang uses. There's a site table for each size of answer.
-pub type Tables { short_pieces: ShortPieces, sites: List<SiteTable> }
-
-pub fn Tables.new(dictionary: Dictionary, longest_tabled: Size) -> Tables {
-  short_pieces = ShortPieces.new(dictionary, longest_tabled)
-  sites = List.filled_by(place_count, size => SiteTable.new(Place(size), short_pieces.longest))
-  Tables { short_pieces, sites }
-}
-
 pub fn batch_report(
   dictionary: Dictionary,
-  tables: Tables,
+  short_pieces: ShortPieces,
   answers: [[u8]],
   limits: Limits,
 ) -> List<u8> {
@@ -46,7 +38,12 @@ pub fn batch_report(
     lane = rank % lane_count
     if rank < short_count and lane == 0 {
       members = by_size[rank..short_count].first_items(lane_count)
-      search.start(dictionary, tables, Gang.of(members.map(member => answers[member])), limits)
+      search.start(
+        dictionary,
+        short_pieces,
+        Gang.of(members.map(member => answers[member])),
+        limits,
+      )
     }
 
     found.clear()
@@ -66,6 +63,9 @@ pub fn batch_report(
   text
 }
 
+// A site that a lane needs, and its slot in ShortPieces.
+data Needed { row: Row, lane: u8 where it < lane_count, slot: u16 }
+
 // It's used for one gang after another, so that its lists are only allocated once.
 type GangSearch {
   sites: SiteCosts = SiteCosts.new(),
@@ -73,6 +73,7 @@ type GangSearch {
   marked: List<Marked> = [],
   prober: Prober = Prober.new(),
   shortlists: List<Shortlist> = List.filled(lane_count, Shortlist.new()),
+  needed: List<Needed> = [],
   drafts: Drafts = Drafts.new(),
 }
 
@@ -80,42 +81,78 @@ type GangSearch {
 simd fn GangSearch.start(
   edit self,
   dictionary: Dictionary,
-  tables: Tables,
+  short_pieces: ShortPieces,
   gang: Gang,
   limits: Limits,
 ) {
-  table = tables.sites[gang.longest]
-  @sites.find(edit @prober, dictionary, tables.short_pieces, gang, table)
-  @chart.fill(gang, table, @sites.costs, limits.count, highest_cost(limits.max_pieces))
+  table = SiteTable.of(gang.longest, short_pieces.longest)
+  @sites.find(edit @prober, dictionary, short_pieces, gang, table)
+  @chart.fill(gang, table, edit @sites.costs, limits.count, highest_cost(limits.max_pieces))
   for edit shortlist in @shortlists { shortlist.clear() }
 
-  @chart.mark_needed(edit @marked, table.hashed)
+  // The short pieces are fetched while the long ones are looked up.
+  @chart.mark_needed(edit @marked, @sites.costs, table.tabled)
+  @list_needed(short_pieces, gang, table.sites)
+  @chart.mark_needed(edit @marked, @sites.costs, table.hashed)
   @prober.look_up(dictionary, gang, table.sites, edit @marked)
-  for at in 0..@prober.found().size {
-    Hit { spot, priced } = @prober.found()[at]
-    @shortlist(spot.lane, spot.row, table.sites[spot.row], priced)
+  for hit in @prober.found() {
+    Spot { row, lane, .. } = hit.spot
+    site = table.sites[row]
+    @shortlists[lane].add_if(
+      true,
+      row,
+      site,
+      hit.priced,
+      @chart.best_cost(lane, site.cut, site.resume),
+    )
   }
 
-  @chart.mark_needed(edit @marked, table.tabled)
+  @shortlist_needed(short_pieces, gang, table.sites)
+}
+
+simd fn GangSearch.list_needed(
+  edit self,
+  short_pieces: ShortPieces,
+  gang: Gang,
+  sites: [ShortSite],
+) {
+  hint.no_inline()
+  @needed.clear()
+  @needed.grow_to(@marked.sum(mark => mark.lanes.count_ones()), Needed { row: 0, lane: 0, slot: 0 })
   var at = 0
-  while at < @marked.size {
+  for edit needed in @needed {
     (row, lane) = take_mark(edit @marked, edit at)
-    site = table.sites[row]
-    readings = tables.short_pieces.readings_of(gang.short_hash(lane, site))
-    if u32(site.size()) != gang.sizes[lane] { @shortlist(lane, row, site, readings.forward) }
-    @shortlist(lane, row, site, readings.backward)
+    needed = Needed {
+      row,
+      lane: u8(lane),
+      slot: short_pieces.slot_of(gang.short_hash(lane, sites[row])),
+    }
+
+    short_pieces.prefetch(needed.slot)
   }
 }
 
-inline fn GangSearch.shortlist(edit self, lane: Lane, row: Row, site: ShortSite, priced: Priced) {
-  is_needed = priced.rough <= @sites.costs[row][lane] + @chart.leeway(lane, row)
-  @shortlists[lane].add_if(
-    is_needed,
-    row,
-    site,
-    priced,
-    @chart.best_cost(lane, site.cut, site.resume),
-  )
+// The better reading at each site is needed, and the other is if it isn't much worse.
+simd fn GangSearch.shortlist_needed(
+  edit self,
+  short_pieces: ShortPieces,
+  gang: Gang,
+  sites: [ShortSite],
+) {
+  hint.no_inline()
+  for needed in @needed {
+    Needed { row, lane, slot } = needed
+    site = sites[row]
+    var readings = short_pieces.readings_in(slot)
+    if u32(site.size()) == gang.sizes[lane] { readings.forward = Priced.missing() }
+
+    leeway = @chart.limits[lane] - @sites.costs[row][lane]
+    highest = min(readings.forward.rough, readings.backward.rough) + leeway
+    gap_cost = @chart.best_cost(lane, site.cut, site.resume)
+    edit shortlist = @shortlists[lane]
+    shortlist.add_if(readings.forward.rough <= highest, row, site, readings.forward, gap_cost)
+    shortlist.add_if(readings.backward.rough <= highest, row, site, readings.backward, gap_cost)
+  }
 }
 
 fn GangSearch.add_best(

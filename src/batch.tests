@@ -9,8 +9,12 @@ fn expect_as_long_search(dictionary: Dictionary, answers: [Text], limits: Limits
     "{answer}\n{if lines.is_empty() { "  no constructions" } else { lines.join("\n") }}\n"
   })
 
-  report =
-    batch_report(dictionary, Tables.new(dictionary, 2), answers.map(answer => answer.bytes), limits)
+  report = batch_report(
+    dictionary,
+    ShortPieces.new(dictionary, 2),
+    answers.map(answer => answer.bytes),
+    limits,
+  )
   expect report.utf8_lossy() == expected.join("")
 }
 

@@ -27,7 +27,6 @@ pub type GangChart {
   best_part: SpanCosts = [[none_built; place_count]; place_count],
   outside: SpanCosts = [[none_built; place_count]; place_count],
   lowest: List<Lanes> = [],
-  totals: List<Lanes> = [],
   pub readonly limits: Lanes = none_built,
 }
 
@@ -38,25 +37,21 @@ pub inline fn GangChart.best_cost(self, lane: Lane, start: Place, end: Place) ->
   @best[start][end][lane]
 }
 
-// Returns how much more than the best piece at a needed site another there can cost, and be needed.
-pub inline fn GangChart.leeway(self, lane: Lane, row: Row) -> u32 {
-  @limits[lane] - @totals[row][lane]
-}
-
-// Sets `limits` for `count` constructions that cost no more than `highest`.
+// Sets `limits` for `count` constructions that cost no more than `highest`, and replaces each
+// site's cost with its total.
 pub fn GangChart.fill(
   edit self,
   gang: Gang,
   table: SiteTable,
-  costs: [Lanes],
+  edit costs: [Lanes],
   count: Size,
   highest: u32,
 ) {
   require count > 0
 
   @fill_best(gang.longest, table, costs)
-  @fill_totals(gang, table, costs)
-  @set_limits(table.sites.size, count, highest)
+  @fill_totals(gang, table, edit costs)
+  @set_limits(costs[..table.sites.size], count, highest)
 }
 
 simd fn GangChart.fill_best(edit self, longest: Place, table: SiteTable, costs: [Lanes]) {
@@ -78,9 +73,8 @@ simd fn GangChart.fill_best(edit self, longest: Place, table: SiteTable, costs: 
   }
 }
 
-// Finds each row's total, which is the cost of the best whole construction that uses its site.
-simd fn GangChart.fill_totals(edit self, gang: Gang, table: SiteTable, costs: [Lanes]) {
-  @totals.grow_to(table.sites.size, none_built)
+// A site's total is the cost of the best whole construction that uses its site.
+simd fn GangChart.fill_totals(edit self, gang: Gang, table: SiteTable, edit costs: [Lanes]) {
   for start in 0..gang.longest {
     for end in start + 1..=gang.longest { @outside[start][end] = none_built }
   }
@@ -104,17 +98,17 @@ simd fn GangChart.fill_totals(edit self, gang: Gang, table: SiteTable, costs: [L
       site = table.sites[row]
       around_gap = sum(outside_part[site.end], costs[row])
       @outside[site.cut][site.resume] = lower(@outside[site.cut][site.resume], around_gap)
-      @totals[row] = sum(around_gap, @best[site.cut][site.resume])
+      costs[row] = sum(around_gap, @best[site.cut][site.resume])
     }
   }
 }
 
-simd fn GangChart.set_limits(edit self, row_count: Size, count: Size, highest: u32) {
+simd fn GangChart.set_limits(edit self, totals: [Lanes], count: Size, highest: u32) {
   @lowest.clear()
   @lowest.grow_to(count, none_built)
-  for group in 0..min(group_count, row_count) {
+  for group in 0..min(group_count, totals.size) {
     var least = none_built
-    for row in group..row_count by group_count { least = lower(least, @totals[row]) }
+    for row in group..totals.size by group_count { least = lower(least, totals[row]) }
     keep_lowest(edit @lowest, least)
   }
 
@@ -139,12 +133,12 @@ inline fn keep_lowest(edit lowest: [Lanes], costs: Lanes) {
 }
 
 // Replaces the marks with the lanes of these rows that are within their limits.
-pub simd fn GangChart.mark_needed(self, edit marked: List<Marked>, rows: [Row]) {
+pub simd fn GangChart.mark_needed(self, edit marked: List<Marked>, totals: [Lanes], rows: [Row]) {
   marked.grow_to(rows.size, Marked { row: 0, lanes: 0 })
   limits = @limits
   var count = 0
   for row in rows {
-    total = @totals[row]
+    total = totals[row]
     lanes = masks.bitmask_x16(k => total[k] <= limits[k])
     marked[count] = Marked { row, lanes }
     count += Int(lanes != 0)

@@ -18,14 +18,14 @@ fn needed(count: Size, max_pieces: Int? = none) -> List<Text> {
     ("arp", 50),
   ])
   gang = Gang.of(["OTHERLETTERS", answer])
-  table = SiteTable.new(gang.longest, 2)
+  table = SiteTable.of(gang.longest, 2)
   var sites = SiteCosts.new()
   var prober = Prober.new()
   var chart = GangChart.new()
   var marked = List<Marked>()
   sites.find(edit prober, dictionary, ShortPieces.new(dictionary, 2), gang, table)
-  chart.fill(gang, table, sites.costs, count, highest_cost(max_pieces))
-  chart.mark_needed(edit marked, List.filled_by(table.sites.size, row => Row(row)))
+  chart.fill(gang, table, edit sites.costs, count, highest_cost(max_pieces))
+  chart.mark_needed(edit marked, sites.costs, List.filled_by(table.sites.size, row => Row(row)))
   expect marked.all(mark => mark.lanes == 0b10)
   marked.map(mark => {
     site = table.sites[mark.row]

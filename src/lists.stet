@@ -51,19 +51,12 @@ pub fn read_part(sieve: Sieve, kind: ListKind, take text: List<u8>, start: Size)
 
 // Reads the first `count` lines. The starts after those have to be within the text too.
 simd fn Part.add_plain(edit self, sieve: Sieve, text: [u8], starts: LineStarts, count: Size) {
-  var wanted = [u64(0); run_size / 64 + 1]
-  for first in 0..count by 16 {
-    var heads = [u64(0); 16]
-    for k in 0..16 { heads[k] = text.load_le64(starts[first + k]) }
-    in_run = (u64(1) << min(count - first, 16)) - 1
-    wanted[first / 64] |= (u64(sieve.may_keep_lines(heads)) & in_run) << (first % 64)
-  }
-
   var done = 0
-  for group, lines in wanted {
-    var rest = lines
+  for first in 0..count by 64 {
+    var rest = sieve.may_keep_lines(text, starts[first..first + 64])
+      & (u64.max_value() >> max(first + 64 - count, 0))
     while rest != 0 {
-      number = 64 * group + rest.trailing_zeros()
+      number = first + rest.trailing_zeros()
       rest &= rest - 1
       @listing.pass_over(number - done)
       add_plain_line(edit @listing, sieve, text[starts[number]..])

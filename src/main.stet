@@ -5,11 +5,12 @@ import cli
 import cores
 import io
 import ./answers { Answers, Given }
-import ./batch { Tables, batch_report }
+import ./batch { batch_report }
 import ./dictionary { Dictionary }
 import ./list_files { ListFiles, complain }
 import ./lists { BadInput }
 import ./search { Limits }
+import ./short_pieces { ShortPieces }
 import ./sieve { Sieve }
 
 // Answers are shared among the cores a batch at a time, so that their reports don't pile up.
@@ -75,12 +76,12 @@ fn read_input(options: Options) -> (Dictionary, Answers) {
 }
 
 fn print_reports(dictionary: Dictionary, answers: Answers, limits: Limits) {
-  tables = Tables.new(dictionary, if answers.batch_count() > 8 { 4 } else { 3 })
+  short_pieces = ShortPieces.new(dictionary, if answers.batch_count() > 8 { 4 } else { 3 })
   cores.fold(
     List.filled_by(answers.batch_count(), number => number),
     :in_order,
     (),
-    number => batch_report(dictionary, tables, answers.batch(number), limits),
+    number => batch_report(dictionary, short_pieces, answers.batch(number), limits),
     (edit _, take text) => io.with_stdout(print => print(text)),
   )
 }

@@ -21,29 +21,36 @@ pub simd fn find_plain_lines(edit starts: LineStarts, text: [u8], start: Size) -
   starts[0] = start
   if not text[start].is_letter() { return 0 }
 
+  // The lines are noted before their block is known to be plain, so that neither waits for the
+  // other.
   var count = 0, at = start
   while count < run_size {
     (feeds, faults) = test_block(text[at..at + 64])
-    var found = feeds & (faults ^ (faults -% 1)) & ((1 << step) - 1)
-    next_count = count + found.count_ones()
-
-    // Eight starts are written whether or not there are so many, which saves a loop.
-    loop {
-      for k in 1..=8 {
-        starts[count + k] = at + found.trailing_zeros() + 1
-        found &= found -% 1
-      }
-
-      if found == 0 { break }
-      count += 8
+    note_starts(edit starts[count + 1..count + 1 + step + 1], feeds, at)
+    if faults != 0 {
+      return count + (feeds & (faults ^ (faults - 1))).count_ones()
     }
 
-    count = next_count
-    if faults != 0 { break }
+    count += feeds.count_ones()
     at += step
   }
 
   count
+}
+
+// Six starts are written whether or not there are so many, which usually saves a loop.
+inline fn note_starts(edit starts: [Size], feeds: u64, block_start: Size) {
+  var rest = feeds, count = 6
+  for k in 0..6 {
+    starts[k] = block_start + rest.trailing_zeros() + 1
+    rest &= rest -% 1
+  }
+
+  while rest != 0 {
+    starts[count] = block_start + rest.trailing_zeros() + 1
+    rest &= rest - 1
+    count += 1
+  }
 }
 
 // Returns a bit for each line feed, and a bit for each byte that's followed by what can't follow
@@ -67,7 +74,7 @@ inline fn test_block(block: [u8]) -> (u64, u64) {
     | (digits & ((digits | endings) >> 1))
     | (returns & (feeds >> 1))
   too_high = digits & (digits >> 1) & (digits >> 2) & ~(ones & (zeros >> 1) & (zeros >> 2))
-  (feeds, (~well_followed | too_high) & ((1 << step) - 1))
+  (feeds & ((1 << step) - 1), (~well_followed | too_high) & ((1 << step) - 1))
 }
 
 inline fn is_letter(byte: u8) -> Bool { (byte | 0x20) -% 'a' < 26 }

@@ -7,6 +7,8 @@ import ./rough_cost { Priced, unbuildable }
 // With this base, and A to Z as 1 to 26, no two strings of a few letters have the same hash.
 pub const short_base: u32 = 26
 
+pub const max_tabled = 4
+
 pub inline fn short_digit(letter: u32) -> u32 { letter & 31 }
 
 // The entry that spells a string, and the one that spells it backward, unless it's a palindrome.
@@ -23,6 +25,8 @@ pub type ShortPieces {
 // The table is for up to `wanted` letters, or fewer if a slot couldn't tell that many entries
 // apart.
 pub fn ShortPieces.new(dictionary: Dictionary, wanted: Size) -> ShortPieces {
+  require wanted <= max_tabled
+
   var longest = 0, entry_count = 0
   while longest < wanted {
     entry_count += dictionary.count_of_size(longest + 1)
@@ -77,7 +81,11 @@ inline fn short_hash(letters: [u8], is_reversed: Bool) -> u32 {
   hash
 }
 
-pub inline fn ShortPieces.readings_of(self, hash: u32) -> Readings { @readings[@slots[hash]] }
+pub inline fn ShortPieces.slot_of(self, hash: u32) -> u16 { @slots[hash] }
+
+pub inline fn ShortPieces.readings_in(self, slot: u16) -> Readings { @readings[slot] }
+
+pub inline fn ShortPieces.prefetch(self, slot: u16) { @readings.prefetch(slot) }
 
 // Returns the rough cost of the better reading.
 pub inline fn ShortPieces.best_cost(self, hash: u32) -> u32 { @best_costs[@slots[hash]] }

@@ -1,6 +1,7 @@
 // The sites of an answer of up to 15 letters, listed once so that the search has flat loops.
 import ./pieces { Site }
 import ./rough_cost { max_letters }
+import ./short_pieces { max_tabled }
 
 // A place between two letters of a short answer, or at one of its ends.
 pub type Place = u8 where it <= max_letters
@@ -29,7 +30,16 @@ pub data SiteTable {
   hashed: List<Row> = [],
 }
 
-pub fn SiteTable.new(answer_size: Place, longest_tabled: Size) -> SiteTable {
+// The tables are made as the program is built, for each of ShortPieces' possible lengths.
+const site_tables = List.filled_by(max_tabled + 1, longest_tabled => {
+  List.filled_by(place_count, answer_size => SiteTable.new(Place(answer_size), longest_tabled))
+})
+
+pub fn SiteTable.of(answer_size: Place, longest_tabled: Size) -> read SiteTable {
+  site_tables[longest_tabled][answer_size]
+}
+
+fn SiteTable.new(answer_size: Place, longest_tabled: Size) -> SiteTable {
   var table = SiteTable {}
   for start in 0..answer_size {
     for cut in start + 1..=answer_size {

@@ -59,16 +59,34 @@ pub fn Sieve.keeps(self, letters: [u8]) -> Bool {
   heads.may_have(head_key(letters.load_le64_padded()))
 }
 
-// Returns a bit for each of 16 plain lines whose entry may be kept, given their first eight bytes.
-pub inline fn Sieve.may_keep_lines(self, lines: [u64; 16]) -> u16 {
-  heads = @heads else return 0xffff
-  var keys = [u32(0); 16], words = [u32(0); 16]
-  for k in 0..16 {
-    keys[k] = head_key(leading_letters(without_mark(without_mark(lines[k]))))
+// Returns a bit for each of 64 plain lines whose entry may be kept. Each stage is a loop of its
+// own, which keeps the processor busier than one long loop would.
+pub fn Sieve.may_keep_lines(self, text: [u8], starts: [Size]) -> u64 {
+  require starts.size == 64
+
+  heads = @heads else return u64.max_value()
+  var lines = [u64(0); 64], keys = [[u32(0); 16]; 4], words = [[u32(0); 16]; 4]
+  for k in 0..64 { lines[k] = text.load_le64(starts[k]) }
+  find_keys(edit keys, lines)
+  for row in 0..4 { heads.fetch_words(edit words[row], keys[row]) }
+  passing(words, keys)
+}
+
+simd fn find_keys(edit keys: [[u32; 16]; 4], lines: [u64; 64]) {
+  for row in 0..4 {
+    for k in 0..16 {
+      keys[row][k] = head_key(leading_letters(without_mark(without_mark(lines[16 * row + k]))))
+    }
+  }
+}
+
+simd fn passing(words: [[u32; 16]; 4], keys: [[u32; 16]; 4]) -> u64 {
+  var lines: u64 = 0
+  for row in 0..4 {
+    lines |= u64(masks.bitmask_x16(k => passes(words[row][k], keys[row][k]))) << (16 * row)
   }
 
-  heads.fetch_words(edit words, keys)
-  masks.bitmask_x16(k => passes(words[k], keys[k]))
+  lines
 }
 
 // In a plain line, only letters have this bit. Line endings are alone in also lacking the one

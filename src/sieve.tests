@@ -2,7 +2,7 @@ import random
 import ./fixtures { random_word }
 
 fn Sieve.may_keep_line(self, line: Str) -> Bool {
-  @may_keep_lines([line.bytes.load_le64_padded(); 16]) == 0xffff
+  @may_keep_lines(concat([line, [u8(0); 8]]), [0; 64]) == u64.max_value()
 }
 
 // Writes the word in small letters, with marks here and there.

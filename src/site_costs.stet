@@ -16,7 +16,7 @@ type Stage = [Lanes; stride]
 
 // `costs` has a row for each site. Like the rest, it's kept for the next gang.
 pub type SiteCosts {
-  pub readonly costs: List<Lanes> = [],
+  pub costs: List<Lanes> = [],
   marked: List<Marked> = [],
   keys: Stage = [[0; lane_count]; stride],
   fetched: Stage = [[0; lane_count]; stride],
@@ -48,7 +48,8 @@ pub fn SiteCosts.find(
 
     whole = ShortSite { start: 0, cut: Place(size), resume: Place(size), end: Place(size) }
     row = table.sites.find(whole) else panic("every site is in the table")
-    @costs[row][lane] = short_pieces.readings_of(gang.short_hash(lane, whole)).backward.rough
+    @costs[row][lane] =
+      short_pieces.readings_in(short_pieces.slot_of(gang.short_hash(lane, whole))).backward.rough
   }
 
   var count = 0
