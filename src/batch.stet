@@ -3,15 +3,15 @@
 // Answers that fit an ordinary grid are sorted by size and searched in gangs. Any others, and any
 // that have too many good constructions for a shortlist, get the search for long answers.
 import hint
-import ./construction { Constructions }
 import ./dictionary { Dictionary }
 import ./gang { Gang, Lane, lane_count }
 import ./gang_chart { GangChart }
 import ./probes { Marked, Prober, Spot, take_mark }
-import ./report { Page }
+import ./report { answer_report }
+import ./short_report { Page, ShortReport }
 import ./rough_cost { Priced, highest_cost, max_letters }
-import ./search { Limits, add_best_constructions }
-import ./shortlist { Drafts, Shortlist }
+import ./search { Limits }
+import ./shortlist { Ranker, Shortlist }
 import ./short_pieces { ShortPieces }
 import ./short_sites { Place, Row, ShortSite, SiteTable, place_count }
 import ./site_costs { SiteCosts }
@@ -25,7 +25,7 @@ pub fn batch_report(
   answers: [[u8]],
   limits: Limits,
 ) -> List<u8> {
-  var page = Page.new(dictionary), found = Constructions.new(), search = Box.of(GangSearch {})
+  var page = Page.new(), search = Box.of(GangSearch {})
   var extents = List.filled(answers.size, (0, 0))
   by_size = List.filled_by(answers.size, at => at).sorted_by(at => answers[at].size)
   short_count = if limits.count > max_gang_count {
@@ -46,14 +46,12 @@ pub fn batch_report(
       )
     }
 
-    found.clear()
+    start = page.size
     if rank >= short_count
-        or not search.add_best(edit found, lane, Place(answers[at].size), limits) {
-      add_best_constructions(edit found, dictionary, answers[at], limits)
+        or not search.write_report(edit page, dictionary, lane, answers[at], limits.count) {
+      page.add(answer_report(dictionary, answers[at], limits))
     }
 
-    start = page.size
-    page.add_report(answers[at], found)
     extents[at] = (start, page.size)
   }
 
@@ -74,7 +72,8 @@ type GangSearch {
   prober: Prober = Prober.new(),
   shortlists: List<Shortlist> = List.filled(lane_count, Shortlist.new()),
   needed: List<Needed> = [],
-  drafts: Drafts = Drafts.new(),
+  ranker: Ranker = Ranker.new(),
+  report: ShortReport = ShortReport.new(),
 }
 
 // Makes a shortlist for each of the gang's answers.
@@ -155,12 +154,17 @@ simd fn GangSearch.shortlist_needed(
   }
 }
 
-fn GangSearch.add_best(
+// Returns false, and writes nothing, if the answer needs the search for long answers.
+fn GangSearch.write_report(
   edit self,
-  edit found: Constructions,
-  lane: Int,
-  answer_size: Place,
-  limits: Limits,
+  edit page: Page,
+  dictionary: Dictionary,
+  lane: Lane,
+  answer: [u8],
+  count: Size,
 ) -> Bool {
-  @shortlists[lane].add_best(edit found, edit @drafts, @chart, lane, answer_size, limits.count)
+  if not @ranker.rank(@shortlists[lane], @chart, lane, Place(answer.size), count) { return false }
+
+  @report.write(edit page, dictionary, answer, @shortlists[lane], @ranker.best())
+  true
 }

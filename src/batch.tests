@@ -1,14 +1,10 @@
 import random
-import ./fixtures { dictionary_of, lines_for, random_dictionary, random_word }
+import ./fixtures { dictionary_of, random_dictionary, random_word }
 
 // The search for long answers works for any answer, and search.tests compares it with the plain
 // one.
 fn expect_as_long_search(dictionary: Dictionary, answers: [Text], limits: Limits) {
-  expected = answers.map(answer => {
-    lines = lines_for(dictionary, answer, limits.count, limits.max_pieces)
-    "{answer}\n{if lines.is_empty() { "  no constructions" } else { lines.join("\n") }}\n"
-  })
-
+  expected = answers.map(answer => answer_report(dictionary, answer, limits))
   report = batch_report(
     dictionary,
     ShortPieces.new(dictionary, 2),

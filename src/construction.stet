@@ -1,78 +1,98 @@
-// Ways to build an answer. A construction is a list of placements, in the order that they start.
-import ./pieces { Placement, Site }
+// One way to build an answer, and how it's written for the setter.
+import ./dictionary { Dictionary }
+import ./pieces { Piece }
 
-// One answer's constructions, best first. They're made of few placements between them, so each is
-// kept as a run of picks from one list. It's cleared and used again for the next answer.
-pub type Constructions {
-  pub readonly placements: List<Placement> = [],
-  picks: List<Size> = [],
-  bounds: List<Size> = [0],
-  pub readonly most_marks: Size = 0,
-  spans: List<Span> = [],  // This is scratch space for `fills`.
+// A piece, with the parts that go in after its first `cut` letters. It's reversed before it's cut.
+pub data Part { piece: Piece, cut: Size, inside: List<Part> }
+
+// The parts are laid end to end.
+pub data Construction { parts: List<Part> }
+
+// Whether the pieces' own letters spell the answer, with none of them being the answer itself. It
+// uses neither hashes nor positions from the search.
+pub fn Construction.builds(self, dictionary: Dictionary, answer: [u8]) -> Bool {
+  match_parts(@parts, dictionary, answer, 0) == answer.size
 }
 
-// Letters of the answer that are still to be accounted for.
-data Span { start: Size, end: Size }
+// Returns where the parts end, if the answer has them at `start`.
+fn match_parts(parts: [Part], dictionary: Dictionary, answer: [u8], start: Int) -> Int? {
+  var at = start
+  for part in parts {
+    word = dictionary.spelling(part.piece.entry)
+    if word == answer { return none }
+    if not part.inside.is_empty() and not 0 < part.cut < word.size { return none }
 
-pub fn Constructions.new() -> Constructions { Constructions {} }
-
-pub inline fn Constructions.clear(edit self) {
-  @placements.clear()
-  @picks.clear()
-  @bounds.truncate(1)
-  @most_marks = 0
-}
-
-pub inline fn Constructions.count(self) -> Int { @bounds.size - 1 }
-
-// Returns the positions in `placements` of one construction's pieces.
-pub inline fn Constructions.picks_of(self, rank: Int) -> [Size] {
-  @picks[@bounds[rank]..@bounds[rank + 1]]
-}
-
-// Returns the placement's position, for `pick`.
-pub inline fn Constructions.offer(edit self, placement: Placement) -> Size {
-  @placements.push(placement)
-  @placements.size - 1
-}
-
-// Adds a piece to the construction that's under way.
-pub inline fn Constructions.pick(edit self, position: Size) { @picks.push(position) }
-
-// Ends that construction. Each piece was confirmed at its own site, so if the sites fit together,
-// the construction spells the answer.
-pub inline fn Constructions.finish(edit self, answer_size: Size) {
-  @bounds.push(@picks.size)
-  if not @fills(@count() - 1, answer_size) { panic("a construction is wrong") }
-}
-
-// Whether the pieces, laid end to end and inside one another, take every letter exactly once.
-inline fn Constructions.fills(edit self, rank: Int, answer_size: Size) -> Bool {
-  picks = @picks[@bounds[rank]..@bounds[rank + 1]]
-  @spans.grow_to(picks.size + 2, Span { start: 0, end: 0 })
-  edit waiting = @spans[..]
-  waiting[0] = Span { start: 0, end: answer_size }
-  var count = 1, marks = picks.size - 1
-  for pick in picks {
-    if count == 0 { return false }
-
-    site = @placements[pick].site
-    span = waiting[count - 1]
-    if site.start != span.start or site.end > span.end or not is_well_formed(site) { return false }
-
-    // An empty span is written but not counted, which saves a branch that's hard to predict.
-    waiting[count - 1] = Span { start: site.end, end: span.end }
-    count -= Int(site.end == span.end)
-    waiting[count] = Span { start: site.cut, end: site.resume }
-    count += Int(site.is_opened())
-    marks += Int(site.is_opened())
+    for index in 0..word.size {
+      if index == part.cut { at = try match_parts(part.inside, dictionary, answer, at) }
+      if answer.get(at) != part.letter(word, index) { return none }
+      at += 1
+    }
   }
 
-  @most_marks = max(@most_marks, marks)
-  count == 0
+  at
 }
 
-// A piece has letters before its gap, and has some after it exactly if the gap isn't empty.
-inline fn is_well_formed(site: Site) -> Bool {
-  site.start < site.cut <= site.resume <= site.end and site.is_opened() == (site.resume < site.end)
+fn Part.letter(self, word: [u8], index: Int) -> u8 {
+  word[if @piece.is_reversed { word.size - 1 - index } else { index }]
+}
+
+// Shows where the answer is split, as in PA(TIE)NT+S.
+pub fn Construction.diagram(self, dictionary: Dictionary) -> Text {
+  var text = ""
+  add_diagram(edit text, @parts, dictionary)
+  text
+}
+
+fn add_diagram(edit text: Text, parts: [Part], dictionary: Dictionary) {
+  for position, part in parts {
+    if position > 0 { text.add("+") }
+
+    word = dictionary.spelling(part.piece.entry)
+    for index in 0..word.size {
+      if index == part.cut and not part.inside.is_empty() {
+        text.add("(")
+        add_diagram(edit text, part.inside, dictionary)
+        text.add(")")
+      }
+
+      text.push(part.letter(word, index))
+    }
+  }
+}
+
+// Names the pieces as the lists have them, as in (PANT around TIE) + S [south].
+pub fn Construction.recipe(self, dictionary: Dictionary) -> Text {
+  var text = ""
+  add_recipe(edit text, @parts, dictionary)
+  text
+}
+
+fn add_recipe(edit text: Text, parts: [Part], dictionary: Dictionary) {
+  for position, part in parts {
+    if position > 0 { text.add(" + ") }
+
+    if part.inside.is_empty() {
+      add_piece(edit text, part.piece, dictionary)
+    } else {
+      if parts.size > 1 { text.add("(") }
+      add_container(edit text, part, dictionary)
+      if parts.size > 1 { text.add(")") }
+    }
+  }
+}
+
+fn add_container(edit text: Text, part: Part, dictionary: Dictionary) {
+  holds_several = part.inside.size > 1 or not part.inside[0].inside.is_empty()
+  add_piece(edit text, part.piece, dictionary)
+  text.add(" around ")
+  if holds_several { text.add("(") }
+  add_recipe(edit text, part.inside, dictionary)
+  if holds_several { text.add(")") }
+}
+
+fn add_piece(edit text: Text, piece: Piece, dictionary: Dictionary) {
+  for letter in dictionary.spelling(piece.entry) { text.push(letter) }
+
+  text.add(dictionary.note(piece.entry))
+  if piece.is_reversed { text.add(" reversed") }
 }

@@ -1,32 +1,57 @@
-import ./dictionary { EntryId }
-import ./pieces { Piece }
+import ./fixtures { id_of }
+import ./listing { Listing }
 
-fn fits(sites: [Site], answer_size: Size) -> Bool {
-  var found = Constructions.new()
-  piece = Piece { entry: EntryId { size: 0, number: 0 }, is_reversed: false }
-  for site in sites { found.pick(found.offer(Placement { piece, site })) }
-  found.bounds.push(sites.size)
-  found.fills(0, answer_size)
+type Word = pant | tie | s | it | e | patient
+
+fn sample_dictionary() -> Dictionary {
+  var listing = Listing.new()
+  for word in Word.all { _ = listing.add(word.name, 50) }
+  for meaning in ["south", "small"] { _ = listing.add("s", 50, meaning) }
+  Dictionary.new(listing)
 }
 
-fn opened(start: Size, cut: Size, resume: Size, end: Size) -> Site {
-  Site { start, cut, resume, end }
+fn whole(word: Word, is_reversed: Bool = false) -> Part {
+  entry = id_of(sample_dictionary(), word.name.upper_ascii()) else panic("it's a sample")
+  Part { piece: Piece { entry, is_reversed }, cut: word.name.size, inside: [] }
 }
 
-test "the check accepts pieces that take every letter once" {
-  expect fits([opened(0, 2, 5, 7), Site.unbroken(2, 5), Site.unbroken(7, 8)], 8)
-  expect fits([opened(0, 2, 5, 7), Site.unbroken(2, 4), Site.unbroken(4, 5)], 7)
+fn opened(word: Word, cut: Size, take inside: List<Part>) -> Part {
+  Part { ..whole(word), cut, inside }
 }
 
-test "the check refuses misplaced, missing and spare letters" {
-  expect not fits([opened(0, 1, 4, 7), Site.unbroken(2, 5)], 7)
-  expect not fits([opened(0, 2, 5, 7), Site.unbroken(2, 5)], 8)
-  expect not fits([Site.unbroken(0, 3), Site.unbroken(3, 4), Site.unbroken(4, 5)], 4)
-  expect not fits([], 1)
+fn builds(take parts: List<Part>, answer: Str) -> Bool {
+  Construction { parts }.builds(sample_dictionary(), answer)
 }
 
-test "the check refuses pieces that cross, and a container that isn't around anything" {
-  expect not fits([opened(0, 1, 2, 3), opened(1, 2, 3, 4)], 4)
-  expect not fits([opened(0, 0, 1, 4), Site.unbroken(0, 1)], 4)
-  expect not fits([opened(0, 3, 4, 4), Site.unbroken(3, 4)], 4)
+fn shown(take parts: List<Part>) -> (Text, Text) {
+  construction = Construction { parts }
+  (construction.diagram(sample_dictionary()), construction.recipe(sample_dictionary()))
+}
+
+test "the check accepts what spells the answer" {
+  expect builds([opened(:pant, 2, [whole(:tie)]), whole(:s)], "PATIENTS")
+  expect builds([opened(:pant, 2, [whole(:it, is_reversed: true), whole(:e)])], "PATIENT")
+}
+
+test "the check refuses wrong, missing and spare letters" {
+  expect not builds([opened(:pant, 1, [whole(:tie)])], "PATIENT")
+  expect not builds([opened(:pant, 2, [whole(:it), whole(:e)])], "PATIENT")
+  expect not builds([opened(:pant, 2, [whole(:tie)])], "PATIENTS")
+  expect not builds([whole(:tie), whole(:s), whole(:s)], "TIES")
+}
+
+test "the check refuses the answer itself, and a container that isn't around anything" {
+  expect not builds([whole(:patient)], "PATIENT")
+  expect not builds([opened(:tie, 0, [whole(:s)])], "STIE")
+  expect not builds([opened(:tie, 3, [whole(:e)]), whole(:s)], "TIES")
+}
+
+test "a recipe has brackets only where it could be misread" {
+  expect shown([opened(:pant, 2, [whole(:tie)])]) == ("PA(TIE)NT", "PANT around TIE")
+  expect shown([opened(:pant, 2, [whole(:tie)]), whole(:s)])
+    == ("PA(TIE)NT+S", "(PANT around TIE) + S [south, small]")
+  expect shown([opened(:pant, 2, [whole(:it, is_reversed: true), whole(:e)])])
+    == ("PA(TI+E)NT", "PANT around (IT reversed + E)")
+  expect shown([opened(:pant, 1, [opened(:it, 1, [whole(:e)])])])
+    == ("P(I(E)T)ANT", "PANT around (IT around E)")
 }

@@ -108,6 +108,11 @@ pub inline fn Dictionary.spelling_window(self, id: EntryId) -> [u8] {
   @sections[id.size].shelf.spelling_window(id.number)
 }
 
+pub fn Dictionary.note(self, id: EntryId) -> Str {
+  (padded, size) = @padded_note(id)
+  padded[..size].utf8() else panic("meanings are text")
+}
+
 // Returns bytes that begin with the entry's note, and the note's size.
 pub inline fn Dictionary.padded_note(self, id: EntryId) -> ([u8], Int) {
   section = @sections[id.size]

@@ -1,4 +1,4 @@
-import ./fixtures { colliding_words, dictionary_of, id_of, note_of }
+import ./fixtures { colliding_words, dictionary_of, id_of }
 
 fn word_for(number: Int) -> Text { number.to_radix(2).replace("0", "A").replace("1", "B") }
 
@@ -20,8 +20,8 @@ test "repeats become one entry, with the best score and every meaning" {
   dictionary = Dictionary.new(listing)
   (some(on), some(no)) = (id_of(dictionary, "ON"), id_of(dictionary, "NO")) else panic("not found")
   expect dictionary.position(on) == 0 and dictionary.score(on) == 70
-  expect note_of(dictionary, on) == " [leg, about]"
-  expect dictionary.position(no) == 2 and note_of(dictionary, no).is_empty()
+  expect dictionary.note(on) == " [leg, about]"
+  expect dictionary.position(no) == 2 and dictionary.note(no).is_empty()
 }
 
 test "words with equal hashes are told apart" {

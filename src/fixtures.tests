@@ -1,11 +1,8 @@
 // Words and dictionaries for the tests.
 import random
-import ./construction { Constructions }
 import ./dictionary { Dictionary, EntryId }
 import ./hashing { Hashes }
 import ./listing { Listing, Score }
-import ./report { Page }
-import ./search { Limits, add_best_constructions }
 
 pub fn scored_dictionary(entries: [(Text, Score)]) -> Dictionary {
   var listing = Listing.new()
@@ -36,24 +33,6 @@ pub fn random_word(edit rng: random.Rng, alphabet: [u8], longest: Int) -> Text {
   var word = ""
   for _ in 0..rng.between(1, longest) { word.push(alphabet[rng.below(alphabet.size)]) }
   word
-}
-
-// Returns the line that's printed for each construction that the chart's search finds.
-pub fn lines_for(
-  dictionary: Dictionary,
-  answer: Str,
-  count: Int,
-  max_pieces: Int? = none,
-) -> List<Text> {
-  var found = Constructions.new(), page = Page.new(dictionary)
-  add_best_constructions(edit found, dictionary, answer, Limits { count, max_pieces })
-  page.add_report(answer, found)
-  page.text().lines()[1..found.count() + 1].map(line => line.utf8_lossy())
-}
-
-pub fn note_of(dictionary: Dictionary, id: EntryId) -> Text {
-  (padded, size) = dictionary.padded_note(id)
-  padded[..size].utf8_lossy()
 }
 
 // Few scores make ties common.

@@ -1,6 +1,5 @@
 import random
 import ./dictionary { Dictionary, EntryId }
-import ./fixtures { note_of }
 
 const keeps_all = Sieve.up_to(Int.max_value())
 
@@ -11,7 +10,7 @@ fn entry_of(kind: ListKind, line: [u8]) -> (Text, Int, Text)? {
 
   dictionary = Dictionary.new(listing)
   id = EntryId { size: dictionary.longest_entry(), number: 0 }
-  (dictionary.spelling(id).utf8_lossy(), dictionary.score(id), note_of(dictionary, id))
+  (dictionary.spelling(id).utf8_lossy(), dictionary.score(id), dictionary.note(id))
 }
 
 test "a word may have a score" {

@@ -26,7 +26,11 @@ pub fn highest_cost(max_pieces: Int?) -> u32 {
 }
 
 // A piece, apart from its size, with its costs. The default stands for no piece.
-pub type Priced { pub readonly rough: u32 = unbuildable, position: u32 = 0, number: u32 = 0 }
+pub type Priced {
+  pub readonly rough: u32 = unbuildable,
+  position: u32 = 0,
+  pub readonly number: u32 = 0,
+}
 
 pub inline fn Priced.missing() -> Priced { Priced {} }
 
@@ -40,13 +44,9 @@ pub inline fn Priced.of(dictionary: Dictionary, piece: Piece) -> Priced {
   Priced { rough, position, number: piece.entry.number }
 }
 
-pub inline fn Priced.is_reversed(self) -> Bool { (@rough >> reversals_shift) & 1 == 1 }
-
-pub inline fn Priced.piece(self, size: Size) -> Piece {
-  Piece { entry: EntryId { size, number: @number }, is_reversed: @is_reversed() }
-}
-
 // An exact Cost takes 54 bits, since the positions of 15 pieces need 36.
 pub inline fn Priced.exact(self) -> u64 { (u64(@rough >> reversals_shift) << 36) | u64(@position) }
+
+pub inline fn has_reversal(exact: u64) -> Bool { (exact >> 36) & 7 != 0 }
 
 pub inline fn piece_count(exact: u64) -> Int { Int(exact >> (36 + pieces_shift - reversals_shift)) }

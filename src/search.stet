@@ -4,31 +4,34 @@
 // next. A candidate refers to the constructions of smaller spans by their ranks, and those spans
 // are only ranked as far as some candidate needs. This is Huang and Chiang's lazy k-best algorithm.
 import ./chart { Chart }
-import ./construction { Constructions }
+import ./construction { Construction, Part }
 import ./cost { Cost }
 import ./dictionary { Dictionary, EntryId }
-import ./pieces { Piece, Placement, Site }
+import ./pieces { Piece, Placement }
 
 // How many constructions to list at most, and how many pieces each may have.
 pub data Limits { count: Int, max_pieces: Int? = none }
 
-pub fn add_best_constructions(
-  edit found: Constructions,
+pub fn best_constructions(
   dictionary: Dictionary,
   answer: [u8],
   limits: Limits,
-) {
+) -> List<Construction> {
   require not answer.is_empty()
+  claim every construction in result { construction.builds(dictionary, answer) }
 
   chart = Chart.new(dictionary, answer)
-  var search = Search { dictionary, chart }
+  var search = Search { dictionary, chart }, found = List<Construction>()
   for rank in 0..limits.count {
     node = search.nth_best(0, answer.size, rank) else break
     if limits.max_pieces is some(most) and search.nodes[node].cost.pieces > most { break }
 
-    search.pick_pieces(edit found, node)
-    found.finish(answer.size)
+    construction = Construction { parts: search.parts_of(node) }
+    if not construction.builds(dictionary, answer) { panic("a construction is wrong") }
+    found.push(construction)
   }
+
+  found
 }
 
 // Constructions have the same shape if they arrange the same pieces in the same way. A shape leaves
@@ -36,17 +39,15 @@ pub fn add_best_constructions(
 type Shape = Size
 
 // A construction: its first piece, the node in that piece's gap, and the node after it.
-type Node { first: Placement, inside: NodeId, rest: NodeId, cost: Cost, shape: Shape }
+type Node { piece: Piece, cut: Size, inside: NodeId, rest: NodeId, cost: Cost, shape: Shape }
 type NodeId = Size
 
 // The construction of no letters is the first node, and only its cost and shape are ever read.
 const nothing: NodeId = 0
 
 const empty_node = Node {
-  first: Placement {
-    piece: Piece { entry: EntryId { size: 0, number: 0 }, is_reversed: false },
-    site: Site.unbroken(0, 0),
-  },
+  piece: Piece { entry: EntryId { size: 0, number: 0 }, is_reversed: false },
+  cut: 0,
   inside: nothing,
   rest: nothing,
   cost: Cost {},
@@ -140,8 +141,9 @@ fn Search.rank_if_new(edit self, id: RankingId, candidate: Candidate) {
   shape = @shapes.get_or_insert(arrangement, @shapes.size + 1)
   if not @ranked_shapes.add((id, shape)) { return }
 
+  cut = first.site.cut - first.site.start
   @rankings[id].ranked.push(@nodes.size)
-  @nodes.push(Node { first, inside, rest, cost: candidate.cost, shape })
+  @nodes.push(Node { piece: first.piece, cut, inside, rest, cost: candidate.cost, shape })
 }
 
 // Returns the first piece, the node inside it and the node after it, unless a rank is too high.
@@ -152,12 +154,13 @@ fn Search.resolve(edit self, id: RankingId, choice: Choice) -> (Placement, NodeI
   (first, inside, rest)
 }
 
-fn Search.pick_pieces(self, edit found: Constructions, first: NodeId) {
-  var next = first
+fn Search.parts_of(self, first: NodeId) -> List<Part> {
+  var parts = List<Part>(), next = first
   while next != nothing {
     node = @nodes[next]
-    found.pick(found.offer(node.first))
-    @pick_pieces(edit found, node.inside)
+    parts.push(Part { piece: node.piece, cut: node.cut, inside: @parts_of(node.inside) })
     next = node.rest
   }
+
+  parts
 }

@@ -1,10 +1,10 @@
 import random
-import ./fixtures { dictionary_of, lines_for, random_word, scored_dictionary }
+import ./fixtures { dictionary_of, random_word, scored_dictionary }
 import ./listing { Score }
 import ./plain
 
 fn recipes(dictionary: Dictionary, answer: Str, count: Int = Int.max_value()) -> List<Text> {
-  lines_for(dictionary, answer, count).map(line => "{line.words_n(2)[1]}")
+  best_constructions(dictionary, answer, Limits { count }).map(found => found.recipe(dictionary))
 }
 
 test "words are joined, reversed and nested, with fewer pieces first" {
@@ -64,7 +64,7 @@ fn expect_as_plain(entries: [(Text, Int)], answer: Str) -> Int {
   expect found.map(recipe => expected.get(recipe) else panic("it was just compared")).is_sorted()
   expect recipes(dictionary, answer, 3) == found.first_items(3)
 
-  short = lines_for(dictionary, answer, found.size, max_pieces: 3)
+  short = best_constructions(dictionary, answer, Limits { count: found.size, max_pieces: 3 })
   expect short.size == expected.count((_, rank) => rank.0 <= 3)
   found.size
 }

@@ -13,6 +13,26 @@ pub data ShortSite { start: Place, cut: Place, resume: Place, end: Place }
 
 pub inline fn ShortSite.size(self) -> Place { (@cut - @start) + (@end - @resume) }
 
+// A bit for each of some letters of a short answer, with the first letter lowest.
+pub type Letters = u16
+
+pub inline fn ShortSite.letters(self) -> Letters {
+  u16(((1 << @cut) - (1 << @start)) | ((1 << @end) - (1 << @resume)))
+}
+
+pub inline fn lowest(letters: Letters) -> Letters { letters & (0 -% letters) }
+
+// Returns the bit that follows the first run of letters.
+pub inline fn after(letters: Letters) -> Letters { (letters +% lowest(letters)) & ~letters }
+
+pub inline fn first_run(letters: Letters) -> Letters { letters & ~(letters +% lowest(letters)) }
+
+// Returns the letters between a site's head and its tail, if it has a tail.
+pub inline fn gap_of(letters: Letters) -> Letters {
+  tail = letters ^ first_run(letters)
+  if tail == 0 { 0 } else { lowest(tail) -% after(letters) }
+}
+
 pub inline fn ShortSite.widened(self) -> Site {
   Site { start: @start, cut: @cut, resume: @resume, end: @end }
 }

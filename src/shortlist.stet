@@ -3,43 +3,43 @@
 // It builds every construction that's within a limit, from left to right. The chart knows the best
 // way to finish each, so none is begun that would go over. They're then sorted by their exact
 // costs.
+import hint
 import masks
-import ./construction { Constructions }
+import ./dictionary { EntryId }
 import ./gang { Lane }
 import ./gang_chart { GangChart }
-import ./pieces { Placement }
-import ./rough_cost { Priced, piece_count }
-import ./short_sites { Place, Row, ShortSite, place_count }
+import ./pieces { Piece }
+import ./rough_cost { Priced, has_reversal, piece_count }
+import ./short_sites { Letters, Place, Row, ShortSite, after, gap_of, place_count }
 
 // With more than these, as in an answer that's all one letter, the search for long answers is used.
-const max_candidates = 64
+pub const max_candidates = 64
 const max_drafts = 1024
 const max_complete = 256
+const max_picks = 9
 
-// A piece at a site. `letters` has a bit for each letter that it takes, and `filled` is its rough
-// cost with the best filling of its gap.
-data Candidate {
-  priced: Priced = Priced.missing(),
-  site: ShortSite = ShortSite { start: 0, cut: 0, resume: 0, end: 0 },
-  row: Row = 0,
-  letters: u16 = 0,
+// A piece at a site. `cost` is its exact cost, and `filled` is its rough one with the best filling
+// of its gap.
+pub data Candidate {
+  cost: u64 = 0,
   filled: u32 = 0,
+  number: u32 = 0,
+  letters: Letters = 0,
+  row: Row = 0,
+  end: Place = 0,
 }
 
-inline fn Candidate.placement(self) -> Placement {
-  Placement { piece: @priced.piece(@site.size()), site: @site.widened() }
+pub inline fn Candidate.piece(self) -> Piece {
+  Piece {
+    entry: EntryId { size: @letters.count_ones(), number: @number },
+    is_reversed: has_reversal(@cost),
+  }
 }
-
-// A construction's candidates, in the order that they start, with six bits for each.
-type Picks = u64
-const max_picks = 10
-
-inline fn pick_at(picks: Picks, at: Int) -> Int { Int((picks >> (6 * at)) & 63) }
 
 // `starting_at` has a bit for each candidate that starts at a place. If there are too many, the
 // last slot is written over, and only the count means anything.
 pub type Shortlist {
-  candidates: [Candidate; max_candidates] = [Candidate {}; max_candidates],
+  pub readonly candidates: [Candidate; max_candidates] = [Candidate {}; max_candidates],
   count: Size = 0,
   starting_at: [u64; place_count] = [0; place_count],
 }
@@ -61,108 +61,130 @@ pub inline fn Shortlist.add_if(
   gap_cost: u32,
 ) {
   slot = min(@count, max_candidates - 1)
-  letters = u16.wrap((1 << site.cut) - (1 << site.start) + (1 << site.end) - (1 << site.resume))
-  @candidates[slot] = Candidate { priced, site, row, letters, filled: priced.rough + gap_cost }
+  @candidates[slot] = Candidate {
+    cost: priced.exact(),
+    filled: priced.rough + gap_cost,
+    number: priced.number,
+    letters: site.letters(),
+    row,
+    end: site.end,
+  }
+
   @starting_at[site.start] |= u64(Int(is_needed)) << slot
   @count += Int(is_needed)
 }
 
-// The start of a construction. `left` has a bit for each letter that no piece has taken, and
-// `outlook` is the rough cost that it will have if it's finished in the best way.
-data Draft { picks: Picks = 0, cost: u64 = 0, left: u32 = 0, outlook: u32 = 0 }
+// A construction, or the start of one. `picks` has six bits for each of its candidates, in the
+// order that they start. `left` has the letters that none has taken, and `outlook` is the rough
+// cost that it will have if it's finished in the best way.
+pub type Draft { picks: u64 = 0, cost: u64 = 0, outlook: u32 = 0, left: Letters = 0 }
 
-// Scratch space. `complete` has the constructions that were built, and `ranked` has them in order.
-pub type Drafts {
-  drafts: List<Draft> = List.filled(max_drafts, Draft {}),
-  complete: List<Draft> = List.filled(max_complete, Draft {}),
-  keys: List<Int> = List.filled(max_complete, 0),
-  ranked: List<Draft> = List.filled(max_complete, Draft {}),
+pub inline fn Draft.piece_count(self) -> Int { piece_count(@cost) }
+
+pub inline fn Draft.pick(self, at: Int) -> Int { Int((@picks >> (6 * at)) & 63) }
+
+// `drafts` has those that are unfinished, and from `max_drafts` on, those that are complete.
+pub type Ranker {
+  drafts: [Draft; max_drafts + max_complete] = [Draft {}; max_drafts + max_complete],
+  keys: [Int; max_complete] = [0; max_complete],
+  ranked: [Draft; max_complete] = [Draft {}; max_complete],
+  count: Size = 0,
 }
 
-pub fn Drafts.new() -> Drafts { Drafts {} }
+pub fn Ranker.new() -> Ranker { Ranker {} }
 
-// Returns false, and adds nothing, if there are too many pieces or constructions to do it this way.
-pub simd fn Shortlist.add_best(
-  self,
-  edit found: Constructions,
-  edit scratch: Drafts,
+// Returns what the last `rank` found, best first.
+pub inline fn Ranker.best(self) -> [Draft] { @ranked[..@count] }
+
+// Finds up to `count` constructions. Returns false if there are too many pieces or constructions to
+// do it this way.
+pub simd fn Ranker.rank(
+  edit self,
+  shortlist: Shortlist,
   chart: GangChart,
   lane: Lane,
   answer_size: Place,
   count: Size,
 ) -> Bool {
-  if @count >= max_candidates { return false }
+  if shortlist.count >= max_candidates { return false }
 
-  built =
-    @build(edit scratch.drafts, edit scratch.complete, chart, lane, answer_size) else return false
-  edit ranked = scratch.ranked[..built]
-  sort_by_cost(scratch.complete[..built], edit scratch.keys, edit ranked)
-  for candidate in @candidates[..@count] { _ = found.offer(candidate.placement()) }
+  built = shortlist.build(edit @drafts, chart, lane, answer_size) else return false
+  edit ranked = @ranked[..built]
+  sort_by_cost(@drafts[max_drafts..max_drafts + built], edit @keys, edit ranked)
 
+  var kept = 0
   for at in 0..built {
-    if found.count() == count { break }
-    if at + 1 < built and ranked[at + 1].cost == ranked[at].cost { @settle_tie(edit ranked[at..]) }
-    if at > 0 and ranked[at - 1].cost == ranked[at].cost and @is_repeat(ranked[..=at]) { continue }
+    if kept == count { break }
+    if at + 1 < built and ranked[at + 1].cost == ranked[at].cost {
+      shortlist.settle_tie(edit ranked[at..])
+    }
 
-    for step in 0..piece_count(ranked[at].cost) { found.pick(pick_at(ranked[at].picks, step)) }
-    found.finish(answer_size)
+    draft = ranked[at]
+    if kept > 0
+        and ranked[kept - 1].cost == draft.cost
+        and shortlist.is_repeat(draft, ranked[..kept]) {
+      continue
+    }
+
+    ranked[kept] = draft
+    kept += 1
   }
 
+  @count = kept
   true
 }
 
 // Builds the constructions that are within the lane's limit, and returns how many there are.
-inline fn Shortlist.build(
+simd fn Shortlist.build(
   self,
-  edit drafts: [Draft],
-  edit complete: [Draft],
+  edit drafts: [Draft; max_drafts + max_complete],
   chart: GangChart,
   lane: Lane,
   answer_size: Place,
 ) -> Size? {
-  limit = chart.limits[lane]
+  hint.no_inline()
   drafts[0] = Draft {
-    left: (u32(1) << answer_size) - 1,
+    left: Letters((1 << answer_size) - 1),
     outlook: chart.best_cost(lane, 0, answer_size),
   }
 
-  var next = 0, draft_count = 1, built = 0
-  while next < draft_count {
-    if draft_count + max_candidates > max_drafts or built + max_candidates > max_complete {
+  limit = Int(chart.limits[lane])
+  var next = 0, unfinished_end = 1, complete_end = max_drafts
+  while next < unfinished_end {
+    draft = drafts[next]
+    next += 1
+    if unfinished_end + max_candidates > max_drafts
+        or complete_end + max_candidates > drafts.size
+        or draft.piece_count() >= max_picks {
       return none
     }
 
     // The next piece starts the first run of letters that are left, and has to end within it.
-    draft = drafts[next]
-    next += 1
     start = Place(draft.left.trailing_zeros())
-    end = Place((draft.left + (u32(1) << start)).trailing_zeros())
-    elsewhere = draft.outlook - chart.best_cost(lane, start, end)
-    picked = piece_count(draft.cost)
-    if picked >= max_picks { return none }
-
+    end = Place(after(draft.left).trailing_zeros())
+    elsewhere = Int(draft.outlook) - chart.best_cost(lane, start, end)
     var untried = @starting_at[start]
     while untried != 0 {
       pick = untried.trailing_zeros()
       untried &= untried - 1
       candidate = @candidates[pick]
-      longer = Draft {
-        picks: draft.picks | (u64(pick) << (6 * picked)),
-        cost: draft.cost + candidate.priced.exact(),
-        left: draft.left & ~u32(candidate.letters),
-        outlook: elsewhere + candidate.filled + chart.best_cost(lane, candidate.site.end, end),
+      outlook = elsewhere + candidate.filled + chart.best_cost(lane, candidate.end, end)
+      left = draft.left & ~candidate.letters
+
+      // One that's over the limit is written but not counted, so there's no branch.
+      drafts[if left == 0 { complete_end } else { unfinished_end }] = Draft {
+        picks: draft.picks | (u64(pick) << (6 * draft.piece_count())),
+        cost: draft.cost + candidate.cost,
+        outlook: u32(outlook),
+        left,
       }
 
-      // It's written to both lists and counted in one or neither, so there's no branch.
-      is_within = longer.outlook <= limit
-      drafts[draft_count] = longer
-      complete[built] = longer
-      draft_count += Int(is_within & (longer.left != 0))
-      built += Int(is_within & (longer.left == 0))
+      unfinished_end += Int((outlook <= limit) & (left != 0))
+      complete_end += Int((outlook <= limit) & (left == 0))
     }
   }
 
-  built
+  complete_end - max_drafts
 }
 
 // Each item's place is the number of keys below its own, which vectors count without a branch.
@@ -193,40 +215,34 @@ fn Shortlist.settle_tie(self, edit ranked: [Draft]) {
 // The earlier first piece wins, and then the better filling of its gap, and then the same for the
 // pieces that follow. That's the order that the search for long answers finds them in.
 fn Shortlist.wins_tie(self, draft: Draft, other: Draft) -> Bool {
-  for at in 0..piece_count(draft.cost) {
-    (ours, theirs) = (@picked(draft, at), @picked(other, at))
+  for at in 0..draft.piece_count() {
+    (ours, theirs) = (@candidates[draft.pick(at)], @candidates[other.pick(at)])
     if ours.row != theirs.row { return ours.row < theirs.row }
-    if ours.priced != theirs.priced { return theirs.priced.is_reversed() }
+    if ours != theirs { return theirs.piece().is_reversed }
 
-    (inside, other_inside) =
-      (@cost_before(draft, ours.site.resume), @cost_before(other, ours.site.resume))
+    gap = gap_of(ours.letters)
+    (inside, other_inside) = (@cost_within(draft, gap), @cost_within(other, gap))
     if inside != other_inside { return inside < other_inside }
   }
 
   false
 }
 
-// Returns the cost of the pieces that start before a place.
-inline fn Shortlist.cost_before(self, draft: Draft, place: Place) -> u64 {
+inline fn Shortlist.cost_within(self, draft: Draft, letters: Letters) -> u64 {
   var cost: u64 = 0
-  for at in 0..piece_count(draft.cost) {
-    candidate = @picked(draft, at)
-    cost += if candidate.site.start < place { candidate.priced.exact() } else { 0 }
+  for at in 0..draft.piece_count() {
+    candidate = @candidates[draft.pick(at)]
+    cost += if candidate.letters & letters != 0 { candidate.cost } else { 0 }
   }
 
   cost
 }
 
-inline fn Shortlist.picked(self, draft: Draft, at: Int) -> Candidate {
-  @candidates[pick_at(draft.picks, at)]
-}
-
-// Whether the last construction is the same breakdown as one before it, which would cost the same.
-fn Shortlist.is_repeat(self, ranked: [Draft]) -> Bool {
-  last = ranked[ranked.size - 1]
-  for earlier in reverse ranked[..ranked.size - 1] {
-    if earlier.cost != last.cost { return false }
-    if @is_same_breakdown(earlier, last) { return true }
+// Whether it's the same breakdown as an earlier construction, which would cost the same.
+fn Shortlist.is_repeat(self, draft: Draft, earlier: [Draft]) -> Bool {
+  for other in reverse earlier {
+    if other.cost != draft.cost { return false }
+    if @is_same_breakdown(draft, other) { return true }
   }
 
   false
@@ -234,10 +250,10 @@ fn Shortlist.is_repeat(self, ranked: [Draft]) -> Bool {
 
 // The same pieces, in the same order and with gaps of the same sizes, are arranged in the same way.
 inline fn Shortlist.is_same_breakdown(self, draft: Draft, other: Draft) -> Bool {
-  for at in 0..piece_count(draft.cost) {
-    (ours, theirs) = (@picked(draft, at), @picked(other, at))
-    if ours.placement().piece != theirs.placement().piece { return false }
-    if ours.site.resume - ours.site.cut != theirs.site.resume - theirs.site.cut { return false }
+  for at in 0..draft.piece_count() {
+    (ours, theirs) = (@candidates[draft.pick(at)], @candidates[other.pick(at)])
+    if ours.piece() != theirs.piece() { return false }
+    if gap_of(ours.letters).count_ones() != gap_of(theirs.letters).count_ones() { return false }
   }
 
   true
