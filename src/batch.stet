@@ -19,13 +19,21 @@ import ./site_costs { SiteCosts }
 // For more constructions than this, a shortlist would usually overflow.
 const max_gang_count = 32
 
-pub fn batch_report(
+// It's used for one batch after another, so that its lists are only allocated once.
+pub type Reporter { page: Page, search: Box<GangSearch> }
+
+pub fn Reporter.new() -> Reporter { Reporter { page: Page.new(), search: Box.of(GangSearch {}) } }
+
+pub fn Reporter.report(
+  edit self,
   dictionary: Dictionary,
   short_pieces: ShortPieces,
   answers: [[u8]],
   limits: Limits,
 ) -> List<u8> {
-  var page = Page.new(), search = Box.of(GangSearch {})
+  edit page = @page
+  edit search = @search
+  page.clear()
   var extents = List.filled(answers.size, (0, 0))
   by_size = List.filled_by(answers.size, at => at).sorted_by(at => answers[at].size)
   short_count = if limits.count > max_gang_count {
@@ -64,7 +72,7 @@ pub fn batch_report(
 // A site that a lane needs, and its slot in ShortPieces.
 data Needed { row: Row, lane: u8 where it < lane_count, slot: u16 }
 
-// It's used for one gang after another, so that its lists are only allocated once.
+// The stages of a gang's search, each with its scratch space.
 type GangSearch {
   sites: SiteCosts = SiteCosts.new(),
   chart: GangChart = GangChart.new(),

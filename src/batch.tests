@@ -5,7 +5,8 @@ import ./fixtures { dictionary_of, random_dictionary, random_word }
 // one.
 fn expect_as_long_search(dictionary: Dictionary, answers: [Text], limits: Limits) {
   expected = answers.map(answer => answer_report(dictionary, answer, limits))
-  report = batch_report(
+  var reporter = Reporter.new()
+  report = reporter.report(
     dictionary,
     ShortPieces.new(dictionary, 2),
     answers.map(answer => answer.bytes),

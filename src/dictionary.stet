@@ -4,7 +4,7 @@ import ./hashing { Hashes }
 import ./key_filter { KeyFilter }
 import ./listing { Listing, Score, Shelf }
 
-const filter_bits_per_entry = 8
+const filter_bits_per_entry = 12
 
 // A note can be read in blocks of this size, since the last is followed by padding.
 pub const note_block = 64

@@ -115,9 +115,11 @@ pub fn ListFiles.read(self, sieve: Sieve) -> Listing {
     Progress {},
     job => (job, @files[job.file].read(sieve, job.start, job.end)),
     (edit progress, take done) => {
-      list = @files[done.0.file]
-      progress.add(list.name, done.1)
-      if done.0.end >= list.size { progress.end_list(list.name) }
+      (job, part) = done
+      list = @files[job.file]
+      parts_left = max(list.size - job.end, 0).ceil_div(part_size(list.kind))
+      progress.add(list.name, part, parts_left)
+      if parts_left == 0 { progress.end_list(list.name) }
     },
   )
 
@@ -125,7 +127,7 @@ pub fn ListFiles.read(self, sieve: Sieve) -> Listing {
   take progress.listing
 }
 
-fn Progress.add(edit self, name: Str, part: Part) {
+fn Progress.add(edit self, name: Str, part: Part, parts_left: Size) {
   if part.problem is some(problem) {
     fail BadInput { message: "{name}:{@line_count + part.line_count}: {problem.message}" }
   }
@@ -133,7 +135,7 @@ fn Progress.add(edit self, name: Str, part: Part) {
   @first_skipped = @first_skipped else part.first_skipped.map(line => @line_count + line)
   @skipped_count += part.skipped_count
   @line_count += part.line_count
-  @listing.append(part.listing)
+  @listing.append(part.listing, parts_left)
 }
 
 fn Progress.end_list(edit self, name: Str) {

@@ -12,6 +12,9 @@ pub type Score = u8 where it <= max_score
 const trailer_size = 5
 const spare_room = 32
 
+// A guess at a shelf's size can be far out, so beyond this it grows as it fills.
+const most_reserved = 2_000_000
+
 // A spelling can be read in blocks of this size, since the records have padding on each side.
 pub const spelling_block = 16
 
@@ -107,15 +110,21 @@ pub inline fn Listing.add_with(edit self, size: Size, score: Score, spell: fn(ed
   @count += 1
 }
 
-// Adds entries that were listed after these.
-pub fn Listing.append(edit self, later: Listing) {
+// Adds entries that were listed after these. About `parts_left` more such parts will follow, and a
+// shelf makes room for those when it gets its first, since what it outgrew would stay in memory.
+pub fn Listing.append(edit self, later: Listing, parts_left: Size) {
   for more in later.shelves {
     @add_shelves(more.size)
     edit shelf = @shelves[more.size]
     for (number, meaning) in more.meanings { shelf.meanings.push((shelf.count + number, meaning)) }
 
     shelf.records.truncate(shelf.start_of(shelf.count))
-    shelf.records.extend(more.records[spelling_block..more.start_of(more.count)])
+    records = more.records[spelling_block..more.start_of(more.count)]
+    if shelf.count == 0 {
+      shelf.records.reserve(min(records.size * (parts_left + 1) * 3 / 2, most_reserved))
+    }
+
+    shelf.records.extend(records)
     for number in shelf.count..shelf.count + more.count {
       shelf.records.store_le32(
         shelf.start_of(number) + shelf.size + 1,

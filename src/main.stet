@@ -5,7 +5,7 @@ import cli
 import cores
 import io
 import ./answers { Answers, Given }
-import ./batch { batch_report }
+import ./batch { Reporter }
 import ./dictionary { Dictionary }
 import ./list_files { ListFiles, complain }
 import ./lists { BadInput }
@@ -75,15 +75,32 @@ fn read_input(options: Options) -> (Dictionary, Answers) {
   (Dictionary.new(lists.read(answers.sieve(lists.size()))), answers)
 }
 
+// The reporters that aren't at work. There's never need for more than one for each core.
+type IdleReporters { reporters: List<Reporter> = [] }
+
+fn IdleReporters.borrow(edit self) -> Reporter? { @reporters.pop() }
+
+fn IdleReporters.give_back(edit self, take reporter: Reporter) { @reporters.push(reporter) }
+
+locked port Reporters = IdleReporters { borrow, give_back }
+
 fn print_reports(dictionary: Dictionary, answers: Answers, limits: Limits) {
+  // A table of four-letter pieces takes a megabyte, which only many answers repay.
   short_pieces = ShortPieces.new(dictionary, if answers.batch_count() > 8 { 4 } else { 3 })
-  cores.fold(
-    List.filled_by(answers.batch_count(), number => number),
-    :in_order,
-    (),
-    number => batch_report(dictionary, short_pieces, answers.batch(number), limits),
-    (edit _, take text) => io.with_stdout(print => print(text)),
-  )
+  with Reporters = IdleReporters {} {
+    cores.fold(
+      List.filled_by(answers.batch_count(), number => number),
+      :in_order,
+      (),
+      number => {
+        var reporter = Reporters.borrow() else Reporter.new()
+        text = reporter.report(dictionary, short_pieces, answers.batch(number), limits)
+        Reporters.give_back(reporter)
+        text
+      },
+      (edit _, take text) => io.with_stdout(print => print(text)),
+    )
+  }
 }
 
 fn main() -> u8 {

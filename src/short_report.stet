@@ -12,6 +12,8 @@ pub type Page { bytes: List<u8> = [], pub readonly size: Size = 0 }
 
 pub fn Page.new() -> Page { Page {} }
 
+pub inline fn Page.clear(edit self) { @size = 0 }
+
 pub fn Page.text(self) -> [u8] { @bytes[..@size] }
 
 pub inline fn Page.add(edit self, text: [u8]) {
@@ -123,7 +125,7 @@ inline fn ShortReport.write_labels(
   used: u64,
 ) -> Int {
   edit text = @label_text
-  text.size = 0
+  text.clear()
   var rest = used, longest = 0
   while rest != 0 {
     pick = rest.trailing_zeros()
@@ -216,11 +218,7 @@ inline fn put_recipe(
 
 inline fn put_blocks(edit out: [u8], start: Int, padded: [u8], size: Int) -> Int {
   out[start..start + note_block].copy_from(padded[..note_block])
-  var done = note_block
-  while done < size {
-    out[start + done..start + done + note_block].copy_from(padded[done..done + note_block])
-    done += note_block
-  }
+  if size > note_block { out[start..start + size].copy_from(padded[..size]) }
 
   start + size
 }

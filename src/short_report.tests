@@ -1,11 +1,13 @@
-import ./batch { batch_report }
+import ./batch { Reporter }
 import ./fixtures { dictionary_of }
 import ./listing { Listing }
 import ./search { Limits }
 import ./short_pieces { ShortPieces }
 
 fn best_line(dictionary: Dictionary, answer: Str) -> Text {
-  report = batch_report(dictionary, ShortPieces.new(dictionary, 2), [answer], Limits { count: 1 })
+  var reporter = Reporter.new()
+  report =
+    reporter.report(dictionary, ShortPieces.new(dictionary, 2), [answer], Limits { count: 1 })
   report.lines()[1].utf8_lossy()
 }
 

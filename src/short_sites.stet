@@ -14,10 +14,10 @@ pub data ShortSite { start: Place, cut: Place, resume: Place, end: Place }
 pub inline fn ShortSite.size(self) -> Place { (@cut - @start) + (@end - @resume) }
 
 // A bit for each of some letters of a short answer, with the first letter lowest.
-pub type Letters = u16
+pub type Letters = u32
 
 pub inline fn ShortSite.letters(self) -> Letters {
-  u16(((1 << @cut) - (1 << @start)) | ((1 << @end) - (1 << @resume)))
+  u32(((1 << @cut) - (1 << @start)) | ((1 << @end) - (1 << @resume)))
 }
 
 pub inline fn lowest(letters: Letters) -> Letters { letters & (0 -% letters) }
