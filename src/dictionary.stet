@@ -22,6 +22,11 @@ type Section {
   note_bounds: List<Size> = [0],
 }
 
+fn Section.prepare(edit self) {
+  @index_entries()
+  @write_notes()
+}
+
 simd fn Section.index_entries(edit self) {
   @index = HashIndex.new(@shelf.count, per_bucket: if @shelf.size <= 7 { 3 } else { 5 })
   @filter = KeyFilter.new(filter_bits_per_entry * @shelf.count)
@@ -74,10 +79,14 @@ pub fn Dictionary.new(take listing: Listing) -> Dictionary {
   listed = listing.count
   var sections = List<Section>()
   for shelf in take listing.into_shelves() { sections.push(Section { shelf }) }
-  sections.parallel_each((_, edit section) => {
-    section.index_entries()
-    section.write_notes()
-  })
+
+  // Starting threads would take longer than indexing a few entries.
+  is_large = sections.sum(section => Int(section.shelf.count)) > 2000
+  if is_large {
+    sections.parallel_each((_, edit section) => section.prepare())
+  } else {
+    for edit section in sections { section.prepare() }
+  }
 
   Dictionary { sections, listed }
 }
