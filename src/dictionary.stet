@@ -173,7 +173,7 @@ pub inline fn Dictionary.find(
   key: u32,
   is_wanted: pure fn([u8]) -> Bool,
 ) -> EntryId? {
-  tested claim if result is some(id) { is_wanted(@spelling(id)) }
+  claim if result is some(id) { is_wanted(@spelling(id)) }
 
   section = try @sections.get(size)
   number = try section.index.find(key, number => is_wanted(section.shelf.spelling(number)))

@@ -24,7 +24,7 @@ pub fn HashIndex.new(capacity: u32, per_bucket: Int = 6) -> HashIndex {
 
 // Returns an id that `is_wanted` accepts, if one was added with this key.
 pub inline fn HashIndex.find(self, key: u32, is_wanted: pure fn(u32) -> Bool) -> u32? {
-  tested claim if result is some(id) { is_wanted(id) }
+  claim if result is some(id) { is_wanted(id) }
 
   var place = @home(key)
   loop {

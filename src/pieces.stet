@@ -33,7 +33,7 @@ pub inline fn probe(
   hashes: Hashes,
 ) {
   require site.start <= site.cut <= site.resume <= site.end <= answer.size
-  tested claim every placement in found {
+  claim every placement in found {
     (old found).has(placement) or is_genuine(placement, dictionary, answer)
   }
 
