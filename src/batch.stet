@@ -2,7 +2,6 @@
 //
 // Answers that fit an ordinary grid are sorted by size and searched in gangs. Any others, and any
 // that have too many good constructions for a shortlist, get the search for long answers.
-import hint
 import ./dictionary { Dictionary }
 import ./gang { Gang, Lane, lane_count }
 import ./gang_chart { GangChart }
@@ -123,7 +122,6 @@ simd fn GangSearch.list_needed(
   gang: Gang,
   sites: [ShortSite],
 ) {
-  hint.no_inline()
   @needed.clear()
   @needed.grow_to(@marked.sum(mark => mark.lanes.count_ones()), Needed { row: 0, lane: 0, slot: 0 })
   var at = 0
@@ -146,7 +144,6 @@ simd fn GangSearch.shortlist_needed(
   gang: Gang,
   sites: [ShortSite],
 ) {
-  hint.no_inline()
   for needed in @needed {
     Needed { row, lane, slot } = needed
     site = sites[row]

@@ -2,7 +2,6 @@
 //
 // Each stage is a short loop over all of the lookups, which fetches what the next stage will read.
 // So their waits for memory overlap.
-import hint
 import ./dictionary { Dictionary, EntryId }
 import ./gang { Gang, Lane, lane_count }
 import ./pieces { Piece }
@@ -69,7 +68,6 @@ simd fn list_probes(
   sites: [ShortSite],
   edit marked: [Marked],
 ) {
-  hint.no_inline()
   var at = 0
   for edit probe in probes {
     (row, lane) = take_mark(edit marked, edit at)
@@ -89,7 +87,6 @@ simd fn find_suspects(
   dictionary: Dictionary,
   probes: [Probe],
 ) -> Size {
-  hint.no_inline()
   suspects.grow_to(2 * probes.size, Suspect {})
   var count = 0
   for at, probe in probes {
@@ -120,7 +117,6 @@ simd fn confirm(
   sites: [ShortSite],
   suspects: [Suspect],
 ) -> Size {
-  hint.no_inline()
   var count = 0
   for suspect in suspects {
     Suspect { spot, number } = suspect

@@ -3,7 +3,6 @@
 // It builds every construction that's within a limit, from left to right. The chart knows the best
 // way to finish each, so none is begun that would go over. They're then sorted by their exact
 // costs.
-import hint
 import masks
 import ./dictionary { EntryId }
 import ./gang { Lane }
@@ -142,7 +141,6 @@ simd fn Shortlist.build(
   lane: Lane,
   answer_size: Place,
 ) -> Size? {
-  hint.no_inline()
   drafts[0] = Draft {
     left: Letters((1 << answer_size) - 1),
     outlook: chart.best_cost(lane, 0, answer_size),
