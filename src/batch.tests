@@ -1,5 +1,6 @@
 import random
 import ./fixtures { dictionary_of, random_dictionary, random_word }
+import ./hashing { Hashes }
 
 // The search for long answers works for any answer, and search.tests compares it with the plain
 // one.
@@ -33,4 +34,10 @@ test "an answer can overflow its shortlist" {
   expect_as_long_search(dictionary_of(words), ["A".repeat(15), "AAAAAAA", "AAABAAA", "A"], Limits {
     count: 10,
   })
+}
+
+test "a word with the right key and the wrong letters isn't a piece" {
+  expect Hashes.of("UXUOGRTJ").key() == Hashes.of("WSZKIXFN").key()
+  dictionary = dictionary_of(each("a uxuogrtj", "a uxuogrtj wszkixfn nfxikzsw jtrgouxu"))
+  expect_as_long_search(dictionary, ["WSZKIXFNA", "WSZAKIXFN", "UXUOGRTJ"], Limits { count: 10 })
 }

@@ -124,3 +124,14 @@ test "a large list is read as if it were one part" with scenarios {
       == refused("large:10: the score has to be a whole number from 0 to 100")
   })
 }
+
+test "batches that share the cores come out in order" with scenarios {
+  answers =
+    List.filled_by(600, number => number.to_radix(5, 4).bytes.map(digit => digit + 17).utf8_lossy())
+  entries: List<(Text, Int)> = [("A", 50), ("B", 50), ("CD", 50), ("EA", 50), ("E", 50)]
+  with_tool(() => {
+    write_file("few", entries.map(entry => entry.0).join("\n"))
+    expect run_command("-w few", input: answers.join("\n") + "\n" + answers[0])
+      == CommandResult { stdout: answers.map(answer => plain.report(entries, answer, 10)).join("") }
+  })
+}

@@ -16,7 +16,7 @@ fn plain_cost(dictionary: Dictionary, answer: Str, site: Site) -> u32 {
 test "each lane has the pieces that its answer has by itself" {
   var rng = random.new(each(1, 2)), found = SiteCosts.new(), prober = Prober.new()
   dictionary = random_dictionary(edit rng, "ABZ", 60, 7)
-  short_pieces = ShortPieces.new(dictionary, each(0, 3))
+  short_pieces = ShortPieces.new(dictionary, each(0, 3, 4))
   for (count, shortest, longest) in [(3, 4, max_letters), (lane_count, 1, 6)] {
     answers =
       List.filled_by(count, _ => random_word(edit rng, "ABZ", longest).pad_end(shortest, 'A'))

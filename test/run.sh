@@ -23,6 +23,11 @@ printf 'PATIENT\n  PA(TIE)NT  PANT around TIE\n' > expected
 expect_exit 0 "$PROGRAM" --words words patient
 diff expected out
 
+# A list may be a pipe that's written before the answers are.
+mkfifo piped
+{ cat words > piped; echo patient; } | expect_exit 0 "$PROGRAM" --words piped
+diff expected out
+
 expect_exit 2 "$PROGRAM" --words missing patient
 expect_text err 'no such file or folder'
 
