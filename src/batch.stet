@@ -7,12 +7,12 @@ import ./gang { Gang, Lane, lane_count }
 import ./gang_chart { GangChart }
 import ./probes { Marked, Prober, Spot, take_mark }
 import ./report { answer_report }
-import ./short_report { Page, ShortReport }
 import ./rough_cost { Priced, highest_cost, max_letters }
 import ./search { Limits }
-import ./shortlist { Ranker, Shortlist }
 import ./short_pieces { ShortPieces }
+import ./short_report { Page, ShortReport }
 import ./short_sites { Place, Row, ShortSite, SiteTable, place_count }
+import ./shortlist { Ranker, Shortlist }
 import ./site_costs { SiteCosts }
 
 // For more constructions than this, a shortlist would usually overflow.

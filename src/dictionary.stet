@@ -28,6 +28,7 @@ fn Section.prepare(edit self) {
 }
 
 simd fn Section.index_entries(edit self) {
+  // Most lookups are for the shorter entries, so those get the emptier buckets.
   @index = HashIndex.new(@shelf.count, per_bucket: if @shelf.size <= 7 { 3 } else { 5 })
   @filter = KeyFilter.new(filter_bits_per_entry * @shelf.count)
   for number in 0..@shelf.count {
@@ -72,7 +73,8 @@ inline fn Section.first_spelled_like(self, number: u32, key: u32) -> u32? {
   @index.find(key, other => @shelf.spelling(other) == @shelf.spelling(number))
 }
 
-// Two ids that were looked up are equal if their letters are.
+// Two ids that were looked up are equal if their letters are. `listed` counts every entry in the
+// lists, even those that weren't kept.
 pub type Dictionary { sections: List<Section>, pub readonly listed: u32 }
 
 pub fn Dictionary.new(take listing: Listing) -> Dictionary {

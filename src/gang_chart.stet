@@ -73,7 +73,7 @@ simd fn GangChart.fill_best(edit self, longest: Place, table: SiteTable, costs: 
   }
 }
 
-// A site's total is the cost of the best whole construction that uses its site.
+// A site's total is the cost of the best whole construction that uses it.
 simd fn GangChart.fill_totals(edit self, gang: Gang, table: SiteTable, edit costs: [Lanes]) {
   for start in 0..gang.longest {
     for end in start + 1..=gang.longest { @outside[start][end] = none_built }

@@ -1,5 +1,4 @@
 // The sites of an answer of up to 15 letters, listed once so that the search has flat loops.
-import ./pieces { Site }
 import ./rough_cost { max_letters }
 import ./short_pieces { max_tabled }
 
@@ -31,10 +30,6 @@ pub inline fn first_run(letters: Letters) -> Letters { letters & ~(letters +% lo
 pub inline fn gap_of(letters: Letters) -> Letters {
   tail = letters ^ first_run(letters)
   if tail == 0 { 0 } else { lowest(tail) -% after(letters) }
-}
-
-pub inline fn ShortSite.widened(self) -> Site {
-  Site { start: @start, cut: @cut, resume: @resume, end: @end }
 }
 
 // A site's position in its table.

@@ -1,7 +1,7 @@
 // Turns away entries that can't be a piece of any of the answers, so that they needn't be stored.
 //
 // If a word is a piece at some site, its first six letters are at a site too. So for a grid's few
-// answers, a filter of what's at each site of up to six letters keeps about one word in fifty.
+// answers, a filter of what's at each site of up to six letters keeps about one word in eighty.
 import masks
 import ./key_filter { KeyFilter, passes }
 

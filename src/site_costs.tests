@@ -5,7 +5,8 @@ import ./pieces { Placement, Site, probe }
 import ./rough_cost { Priced, max_letters }
 
 // Returns the rough cost of the best piece at the site, as the search for long answers finds it.
-fn plain_cost(dictionary: Dictionary, answer: Str, site: Site) -> u32 {
+fn plain_cost(dictionary: Dictionary, answer: Str, short: ShortSite) -> u32 {
+  site = Site { start: short.start, cut: short.cut, resume: short.resume, end: short.end }
   prefixes = PrefixHashes.new(answer)
   hashes = prefixes.slice(site.start, site.cut).followed_by(prefixes.slice(site.resume, site.end))
   var found = List<Placement>()
@@ -26,7 +27,7 @@ test "each lane has the pieces that its answer has by itself" {
     for lane, answer in answers {
       for row, site in table.sites {
         if site.end > answer.size { continue }
-        expect found.costs[row][lane] == plain_cost(dictionary, answer, site.widened())
+        expect found.costs[row][lane] == plain_cost(dictionary, answer, site)
       }
     }
   }
