@@ -27,3 +27,5 @@
 - An answer needn't be in the lists. One that's given twice is reported once, where it first came.
 - An answer that can't be built gets the line "no constructions", and that isn't a failure.
 - One bad answer, score or abbreviation line stops the run before anything is listed.
+- A problem with a list is reported ahead of one with an answer. A list that can't be opened is
+  reported at once, but a bad line or a skipped entry only after all of the answers have been read.
