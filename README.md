@@ -17,6 +17,10 @@ cryptic crosswords.
 For a whole grid, give one answer on each line of standard input:
 
     $ tmp/wordplay -w demo/words.txt -a demo/abbreviations.txt -p 3 < demo/answers.txt
+    PATIENT
+      PA(TIE)NT    PANT around TIE
+      PA(T(I)EN)T  TAP reversed around (TEN around I)
+    ...
 
 | Option | |
 |-|-|
