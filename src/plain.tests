@@ -5,6 +5,25 @@
 // positions in the list.
 pub type Rank = (Int, Int, Int, Int)
 
+// A line of a list. Only an abbreviation has a meaning.
+pub data Entry { word: Text, score: Int = 50, meaning: Text? = none }
+
+// All that the lists say of one word.
+data Listed { position: Int, score: Int, meanings: List<Text> = [] }
+
+type Words = Map<Text, Listed>
+
+fn words_of(entries: [Entry]) -> Words {
+  var words = Map<Text, Listed>()
+  for position, entry in entries {
+    edit listed = words.get_or_insert(entry.word, Listed { position, score: entry.score })
+    listed.score = max(listed.score, entry.score)
+    if entry.meaning is some(meaning) { _ = listed.meanings.push_unique(meaning) }
+  }
+
+  words
+}
+
 data Breakdown { parts: List<PlainPart>, rank: Rank }
 
 // `order` settles a tie in rank. It has the piece's cut, where it resumes (0 if it isn't opened),
@@ -27,14 +46,14 @@ fn Breakdown.recipe(self) -> Text {
 }
 
 // Returns the rank of each different breakdown.
-pub fn all_breakdowns(entries: [(Text, Int)], answer: Str) -> Map<Text, Rank> {
-  Map.of(ways_to_spell(entries, answer, answer), way => (way.recipe(), way.rank))
+pub fn all_breakdowns(entries: [Entry], answer: Str) -> Map<Text, Rank> {
+  Map.of(ways_to_spell(words_of(entries), answer, answer), way => (way.recipe(), way.rank))
 }
 
 // Returns all that's printed for an answer.
-pub fn report(entries: [(Text, Int)], answer: Str, count: Int, max_pieces: Int? = none) -> Text {
+pub fn report(entries: [Entry], answer: Str, count: Int, max_pieces: Int? = none) -> Text {
   var diagrams = Map<Text, Text>()
-  for way in ways_to_spell(entries, answer, answer).sorted_by(way => way.order()) {
+  for way in ways_to_spell(words_of(entries), answer, answer).sorted_by(way => way.order()) {
     if max_pieces is some(most) and way.rank.0 > most { break }
     if diagrams.size < count { _ = diagrams.get_or_insert(way.recipe(), way.diagram()) }
   }
@@ -45,13 +64,13 @@ pub fn report(entries: [(Text, Int)], answer: Str, count: Int, max_pieces: Int? 
   text
 }
 
-fn ways_to_spell(entries: [(Text, Int)], answer: Str, letters: Str) -> List<Breakdown> {
-  var ways = single_parts(entries, answer, letters)
+fn ways_to_spell(words: Words, answer: Str, letters: Str) -> List<Breakdown> {
+  var ways = single_parts(words, answer, letters)
   for split in 1..letters.size {
-    firsts = single_parts(entries, answer, letters[..split])
+    firsts = single_parts(words, answer, letters[..split])
     if firsts.is_empty() { continue }
 
-    for rest in ways_to_spell(entries, answer, letters[split..]) {
+    for rest in ways_to_spell(words, answer, letters[split..]) {
       for first in firsts {
         ways.push(Breakdown { parts: first.parts + rest.parts, rank: joint_rank(first, rest) })
       }
@@ -62,12 +81,12 @@ fn ways_to_spell(entries: [(Text, Int)], answer: Str, letters: Str) -> List<Brea
 }
 
 // A part is a piece, or a piece around other parts.
-fn single_parts(entries: [(Text, Int)], answer: Str, letters: Str) -> List<Breakdown> {
-  var ways = single_pieces(entries, answer, letters)
+fn single_parts(words: Words, answer: Str, letters: Str) -> List<Breakdown> {
+  var ways = single_pieces(words, answer, letters)
   for gap_start in 1..letters.size {
     for gap_end in gap_start + 1..letters.size {
-      for outer in single_pieces(entries, answer, letters[..gap_start] + letters[gap_end..]) {
-        for inner in ways_to_spell(entries, answer, letters[gap_start..gap_end]) {
+      for outer in single_pieces(words, answer, letters[..gap_start] + letters[gap_end..]) {
+        for inner in ways_to_spell(words, answer, letters[gap_start..gap_end]) {
           ways.push(nested(outer, gap_start, gap_end, inner))
         }
       }
@@ -77,17 +96,17 @@ fn single_parts(entries: [(Text, Int)], answer: Str, letters: Str) -> List<Break
   ways
 }
 
-fn single_pieces(entries: [(Text, Int)], answer: Str, letters: Str) -> List<Breakdown> {
+fn single_pieces(words: Words, answer: Str, letters: Str) -> List<Breakdown> {
   backward = letters.bytes.reversed().utf8_lossy()
-  var readings: List<(Text, Text)> = [("{letters}", "{letters}")], ways = List<Breakdown>()
-  if backward != letters { readings.push((backward, "{backward} reversed")) }
+  var readings: List<(Text, Text)> = [("{letters}", "")], ways = List<Breakdown>()
+  if backward != letters { readings.push((backward, " reversed")) }
 
-  for (word, text) in readings {
+  for (word, direction) in readings {
     if word == answer { continue }
 
-    position = entries.find_where(entry => entry.0 == word) else continue
-    score = entries.filter(entry => entry.0 == word).map(entry => entry.1).max()
-      else panic("the word is listed")
+    Listed { position, score, meanings } = words.get(word) else continue
+    note = if meanings.is_empty() { "" } else { " [{meanings.join(", ")}]" }
+    text = "{word}{note}{direction}"
     order: List<Int> = [letters.size, 0, letters.size, Int(word != letters)]
     ways.push(Breakdown {
       parts: [PlainPart { text, diagram: letters, is_container: false, order }],

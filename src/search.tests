@@ -58,7 +58,8 @@ test "an answer with astronomically many constructions is quick" {
 // Returns how many breakdowns there are.
 fn expect_as_plain(entries: [(Text, Int)], answer: Str) -> Int {
   dictionary = scored_dictionary(entries.map(((word, score)) => (word, Score(score))))
-  expected = plain.all_breakdowns(entries, answer)
+  expected =
+    plain.all_breakdowns(entries.map(((word, score)) => plain.Entry { word, score }), answer)
   found = recipes(dictionary, answer)
   expect found.sorted() == expected.keys().sorted()
   expect found.map(recipe => expected.get(recipe) else panic("it was just compared")).is_sorted()
