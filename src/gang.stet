@@ -2,9 +2,9 @@
 //
 // They all visit the same sites in the same order, so there are few branches to mispredict. A
 // shorter answer is padded, and what's found in its padding is never part of a construction.
-import masks
 import ./hashing { Boundary, HashedSlice, base }
 import ./rough_cost { max_letters }
+import ./short_answer { ShortAnswer }
 import ./short_pieces { short_base, short_digit }
 import ./short_sites { Place, ShortSite, place_count }
 
@@ -17,7 +17,7 @@ pub type Lanes = [u32; lane_count]
 pub type Gang {
   pub readonly sizes: Lanes = [0; lane_count],
   pub readonly longest: Place = 0,
-  letters: [[u8; 32]; lane_count] = [[0; 32]; lane_count],  // Sixteen can be read from any place.
+  pub readonly answers: [ShortAnswer; lane_count] = [ShortAnswer.of(""); lane_count],
   prefixes: [Lanes; place_count] = [[0; lane_count]; place_count],
   suffixes: [Lanes; place_count] = [[0; lane_count]; place_count],
   short_prefixes: [Lanes; place_count] = [[0; lane_count]; place_count],
@@ -37,10 +37,8 @@ pub simd fn Gang.of(answers: [[u8]]) -> Gang {
   for lane, answer in answers {
     gang.sizes[lane] = u32(answer.size)
     gang.longest = max(gang.longest, Place(answer.size))
-    for at, letter in answer {
-      columns[at][lane] = letter
-      gang.letters[lane][at] = letter
-    }
+    gang.answers[lane] = ShortAnswer.of(answer)
+    for at, letter in answer { columns[at][lane] = letter }
   }
 
   for at in 0..max_letters {
@@ -73,54 +71,4 @@ pub inline fn Gang.short_hash(self, lane: Lane, site: ShortSite) -> u32 {
     -% @short_prefixes[site.start][lane] *% short_powers[site.cut - site.start]
   (head -% @short_prefixes[site.resume][lane]) *% short_powers[site.end - site.resume]
     +% @short_prefixes[site.end][lane]
-}
-
-// Returns whether a word of the site's size is a piece there, and whether it's reversed. `window`
-// has the word with 16 bytes on each side. A palindrome counts as forward, since reversing it would
-// only repeat a breakdown.
-pub inline fn Gang.match_word(self, lane: Lane, site: ShortSite, window: [u8]) -> (Bool, Bool) {
-  require window.size == Int(site.size()) + 32
-  claim result.0
-    == (if @has_word(lane, site, window, false) {
-      Int(site.size()) != Int(@sizes[lane])
-    } else {
-      @has_word(lane, site, window, true)
-    })
-
-  claim result.1 == not @has_word(lane, site, window, false)
-
-  size = Int(site.size())
-  head_size = site.cut - site.start
-  head = @letters[lane][site.start..Int(site.start) + 16]
-  tail = @letters[lane][site.resume - head_size..Int(site.resume - head_size) + 16]
-  before_end = window[size..size + 16]
-  var wanted = [u8(0); 16], backward = [u8(0); 16]
-  for k in 0..16 {
-    wanted[k] = if u8(k) < head_size { head[k] } else { tail[k] }
-  }
-
-  for k in 0..16 { backward[k] = before_end[15 - k] }
-  is_forward = first_difference(window[16..32], wanted) >= size
-  is_backward = first_difference(backward, wanted) >= size
-  is_answer = is_forward & (size == Int(@sizes[lane]))
-  ((is_forward | is_backward) & (not is_answer), not is_forward)
-}
-
-// Returns 16 or more if there's none.
-inline fn first_difference(ours: [u8], theirs: [u8; 16]) -> Int {
-  require ours.size == 16
-  claim result >= 0 and (result >= 16 or ours[result] != theirs[result])
-  claim every k in 0..min(result, 16) { ours[k] == theirs[k] }
-
-  masks.first_set_bit(masks.bitmask_x16(k => ours[k] != theirs[k]))
-}
-
-// The word in the window, read in that direction, has exactly the lane's letters at the site.
-spec fn Gang.has_word(self, lane: Lane, site: ShortSite, window: [u8], is_reversed: Bool) -> Bool {
-  head_size = site.cut - site.start
-  size = head_size + site.end - site.resume
-  window.size == size + 32 and every at in 0..size {
-    place = if at < head_size { site.start + at } else { site.resume + at - head_size }
-    window[16 + if is_reversed { size - 1 - at } else { at }] == @letters[lane][place]
-  }
 }

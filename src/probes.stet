@@ -4,7 +4,6 @@
 // So their waits for memory overlap.
 import ./dictionary { Dictionary, EntryId }
 import ./gang { Gang, Lane, lane_count }
-import ./pieces { Piece }
 import ./rough_cost { Priced }
 import ./short_sites { Place, Row, ShortSite }
 
@@ -120,10 +119,9 @@ simd fn confirm(
   var count = 0
   for suspect in suspects {
     Suspect { spot, number } = suspect
-    entry = EntryId { size: spot.size, number }
-    (is_piece, is_reversed) =
-      gang.match_word(spot.lane, sites[spot.row], dictionary.spelling_window(entry))
-    hits[count] = Hit { spot, priced: Priced.of(dictionary, Piece { entry, is_reversed }) }
+    site = sites[spot.row]
+    (is_piece, is_reversed) = gang.answers[spot.lane].match_entry(dictionary, site, number)
+    hits[count] = Hit { spot, priced: Priced.of(dictionary, site.piece(number, is_reversed)) }
     count += Int(is_piece)
   }
 

@@ -1,4 +1,6 @@
 // The sites of an answer of up to 15 letters, listed once so that the search has flat loops.
+import ./dictionary { EntryId }
+import ./pieces { Piece, Placement, Site }
 import ./rough_cost { max_letters }
 import ./short_pieces { max_tabled }
 
@@ -8,9 +10,18 @@ pub const place_count = max_letters + 1
 
 // A Site in a short answer.
 pub data ShortSite { start: Place, cut: Place, resume: Place, end: Place }
-  where start <= cut <= resume <= end
+  where start < cut and (cut == resume == end or cut < resume < end)
 
 pub inline fn ShortSite.size(self) -> Place { (@cut - @start) + (@end - @resume) }
+
+// The entry with that number among those of the site's size.
+pub inline fn ShortSite.piece(self, number: u32, is_reversed: Bool) -> Piece {
+  Piece { entry: EntryId { size: @size(), number }, is_reversed }
+}
+
+pub spec fn ShortSite.holding(self, piece: Piece) -> Placement {
+  Placement { piece, site: Site { start: @start, cut: @cut, resume: @resume, end: @end } }
+}
 
 // A bit for each of some letters of a short answer, with the first letter lowest.
 pub type Letters = u32
