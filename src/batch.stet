@@ -104,13 +104,7 @@ simd fn GangSearch.start(
   for hit in @prober.found() {
     Spot { row, lane, .. } = hit.spot
     site = table.sites[row]
-    @shortlists[lane].add_if(
-      true,
-      row,
-      site,
-      hit.priced,
-      @chart.best_cost(lane, site.cut, site.resume),
-    )
+    @shortlists[lane].add_if(true, site, hit.priced, @chart.best_cost(lane, site.cut, site.resume))
   }
 
   @shortlist_needed(short_pieces, gang, table.sites)
@@ -154,8 +148,8 @@ simd fn GangSearch.shortlist_needed(
     highest = min(readings.forward.rough, readings.backward.rough) + leeway
     gap_cost = @chart.best_cost(lane, site.cut, site.resume)
     edit shortlist = @shortlists[lane]
-    shortlist.add_if(readings.forward.rough <= highest, row, site, readings.forward, gap_cost)
-    shortlist.add_if(readings.backward.rough <= highest, row, site, readings.backward, gap_cost)
+    shortlist.add_if(readings.forward.rough <= highest, site, readings.forward, gap_cost)
+    shortlist.add_if(readings.backward.rough <= highest, site, readings.backward, gap_cost)
   }
 }
 

@@ -19,7 +19,6 @@ pub inline fn ShortAnswer.letters(self) -> [u8] { @padded[..@size] }
 
 // The piece has exactly the answer's letters at the site, and isn't the answer itself.
 pub spec fn ShortAnswer.has(self, dictionary: Dictionary, piece: Piece, site: ShortSite) -> Bool {
-  opaque
   is_genuine(site.holding(piece), dictionary, @letters())
 }
 

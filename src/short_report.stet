@@ -4,7 +4,9 @@
 // whatever is copied too far is written over, which avoids most branches.
 import ./dictionary { Dictionary, note_block }
 import ./rough_cost { max_letters }
-import ./short_sites { Letters, after, first_run, gap_of, lowest }
+import ./short_answer { ShortAnswer }
+import ./short_check { Marks, builds, check }
+import ./short_sites { Letters, after, first_run, gap_of }
 import ./shortlist { Draft, Shortlist, max_candidates }
 
 // The reports so far are the first `size` bytes.
@@ -27,10 +29,6 @@ inline fn Page.make_room(edit self, size: Int) {
   needed = @size + size + 2 * note_block
   if needed > @bytes.size { @bytes.grow_to(needed + 4096, 0) }
 }
-
-// Where a construction's diagram has marks: a bit for each letter that has one before it, and for
-// those that have ( or ).
-data Marks { all: Letters = 0, opens: Letters = 0, closes: Letters = 0 }
 
 // A candidate's letters, its note and whether it's reversed, as they're printed.
 data Label { start: Size = 0, size: Size = 0 }
@@ -56,19 +54,19 @@ pub simd fn ShortReport.write(
   best: [Draft],
 ) {
   require 0 < answer.size <= max_letters
+  claim every draft in best { builds(draft, shortlist, dictionary, answer) }
 
   page.add(answer)
   page.add(if best.is_empty() { "\n  no constructions\n" } else { "\n" })
-  var padded_answer = [u8(' '); 32]
-  padded_answer[..answer.size].copy_from(answer)
+  short = ShortAnswer.of(answer)
 
   @marks.grow_to(best.size, Marks {})
-  (used, most_marks) = find_marks(edit @marks[..best.size], answer.size, shortlist, best)
+  (used, most_marks) = check(edit @marks[..best.size], dictionary, short, shortlist, best)
   longest_label = @write_labels(dictionary, shortlist, used)
   for rank, draft in best {
     page.make_room(draft.piece_count() * longest_label + most_punctuation)
     edit line = page.bytes[page.size..]
-    put_diagram(edit line[..64], padded_answer, @marks[rank])
+    put_diagram(edit line[..64], short.padded, @marks[rank])
     page.size += put_recipe(
       edit line,
       answer.size + most_marks + 4,
@@ -79,42 +77,6 @@ pub simd fn ShortReport.write(
       @label_text.bytes,
     )
   }
-}
-
-// Returns a bit for each candidate that's used, and the most marks in a diagram. It also checks
-// each construction. Its pieces were confirmed at their own sites, so if the sites fit together,
-// it spells the answer.
-inline fn find_marks(
-  edit marks: [Marks],
-  answer_size: Size,
-  shortlist: Shortlist,
-  best: [Draft],
-) -> (u64, Int) {
-  require marks.size == best.size
-
-  var used: u64 = 0, most = 0
-  for rank, draft in best {
-    var found = Marks {}, left = Letters((1 << answer_size) - 1), strays: Letters = 0
-    for at in 0..draft.piece_count() {
-      pick = draft.pick(at)
-      letters = shortlist.candidates[pick].letters
-      head = first_run(letters)
-      tail = letters ^ head
-      strays |= (letters & ~first_run(left)) | (lowest(letters) ^ lowest(left))
-      left &= ~letters
-      found.all |= lowest(letters) | lowest(tail)
-      found.opens |= lowest(gap_of(letters))
-      found.closes |= lowest(tail)
-      used |= u64(1) << pick
-    }
-
-    if strays | left != 0 { panic("a construction is wrong") }
-    found.all &= ~1
-    marks[rank] = found
-    most = max(most, found.all.count_ones())
-  }
-
-  (used, most)
 }
 
 // Returns the size of the longest.

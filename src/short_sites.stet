@@ -12,6 +12,9 @@ pub const place_count = max_letters + 1
 pub data ShortSite { start: Place, cut: Place, resume: Place, end: Place }
   where start < cut and (cut == resume == end or cut < resume < end)
 
+// This is the order that settles ties.
+pub ShortSite is Ordered
+
 pub inline fn ShortSite.size(self) -> Place { (@cut - @start) + (@end - @resume) }
 
 // The entry with that number among those of the site's size.
@@ -21,6 +24,15 @@ pub inline fn ShortSite.piece(self, number: u32, is_reversed: Bool) -> Piece {
 
 pub spec fn ShortSite.holding(self, piece: Piece) -> Placement {
   Placement { piece, site: Site { start: @start, cut: @cut, resume: @resume, end: @end } }
+}
+
+pub spec fn ShortSite.takes(self, place: Int) -> Bool {
+  @start <= place < @cut or @resume <= place < @end
+}
+
+// The site is inside the other's gap, or wholly to its right.
+pub spec fn ShortSite.follows(self, other: ShortSite) -> Bool {
+  (other.cut <= @start and @end <= other.resume) or other.end <= @start
 }
 
 // A bit for each of some letters of a short answer, with the first letter lowest.
@@ -46,7 +58,7 @@ pub inline fn gap_of(letters: Letters) -> Letters {
 // A site's position in its table.
 pub type Row = u16
 
-// `sites` are in the order that settles ties, and those that start at a place are
+// `sites` are in order, and those that start at a place are
 // `bounds[place]..bounds[place + 1]`. Each is in `tabled` if it has few enough letters for
 // ShortPieces, and otherwise in `hashed`.
 pub data SiteTable {

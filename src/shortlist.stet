@@ -4,36 +4,30 @@
 // way to finish each, so none is begun that would go over. They're then sorted by their exact
 // costs.
 import masks
-import ./dictionary { EntryId }
 import ./gang { Lane }
 import ./gang_chart { GangChart }
 import ./pieces { Piece }
 import ./rough_cost { Priced, has_reversal, piece_count }
-import ./short_sites { Letters, Place, Row, ShortSite, after, gap_of, place_count }
+import ./short_sites { Letters, Place, ShortSite, after, gap_of, place_count }
 
 // With more than these, as in an answer that's all one letter, the search for long answers is used.
 pub const max_candidates = 64
 const max_drafts = 1024
 const max_complete = 256
-const max_picks = 9
+pub const max_picks = 9
 
 // A piece at a site. `cost` is its exact cost, and `filled` is its rough one with the best filling
 // of its gap.
-pub data Candidate {
-  cost: u64 = 0,
+pub type Candidate {
+  pub readonly cost: u64 = 0,
   filled: u32 = 0,
-  number: u32 = 0,
-  letters: Letters = 0,
-  row: Row = 0,
-  end: Place = 0,
+  pub readonly number: u32 = 0,
+  pub readonly letters: Letters = 1,
+  pub readonly site: ShortSite = ShortSite { start: 0, cut: 1, resume: 1, end: 1 },
 }
+  claim @letters == @site.letters()
 
-pub inline fn Candidate.piece(self) -> Piece {
-  Piece {
-    entry: EntryId { size: @letters.count_ones(), number: @number },
-    is_reversed: has_reversal(@cost),
-  }
-}
+pub inline fn Candidate.piece(self) -> Piece { @site.piece(@number, has_reversal(@cost)) }
 
 // `starting_at` has a bit for each candidate that starts at a place. If there are too many, the
 // last slot is written over, and only the count means anything.
@@ -54,7 +48,6 @@ pub inline fn Shortlist.clear(edit self) {
 pub inline fn Shortlist.add_if(
   edit self,
   is_needed: Bool,
-  row: Row,
   site: ShortSite,
   priced: Priced,
   gap_cost: u32,
@@ -65,8 +58,7 @@ pub inline fn Shortlist.add_if(
     filled: priced.rough + gap_cost,
     number: priced.number,
     letters: site.letters(),
-    row,
-    end: site.end,
+    site,
   }
 
   @starting_at[site.start] |= u64(Int(is_needed)) << slot
@@ -166,7 +158,7 @@ simd fn Shortlist.build(
       pick = untried.trailing_zeros()
       untried &= untried - 1
       candidate = @candidates[pick]
-      outlook = elsewhere + candidate.filled + chart.best_cost(lane, candidate.end, end)
+      outlook = elsewhere + candidate.filled + chart.best_cost(lane, candidate.site.end, end)
       left = draft.left & ~candidate.letters
 
       // One that's over the limit is written but not counted, so there's no branch.
@@ -215,7 +207,7 @@ fn Shortlist.settle_tie(self, edit ranked: [Draft]) {
 fn Shortlist.wins_tie(self, draft: Draft, other: Draft) -> Bool {
   for at in 0..draft.piece_count() {
     (ours, theirs) = (@candidates[draft.pick(at)], @candidates[other.pick(at)])
-    if ours.row != theirs.row { return ours.row < theirs.row }
+    if ours.site != theirs.site { return ours.site < theirs.site }
     if ours != theirs { return theirs.piece().is_reversed }
 
     gap = gap_of(ours.letters)
