@@ -31,6 +31,10 @@ data Suspect { spot: Spot = Spot {}, number: u32 = 0 }
 // A piece that's confirmed at a spot.
 pub data Hit { spot: Spot = Spot {}, priced: Priced = Priced.missing() }
 
+pub spec fn Hit.is_genuine(self, dictionary: Dictionary, gang: Gang, sites: [ShortSite]) -> Bool {
+  @spot.row < sites.size and gang.answers[@spot.lane].offers(dictionary, @priced, sites[@spot.row])
+}
+
 // The lists are scratch space, and are kept longer than they need to be.
 pub type Prober {
   probes: List<Probe> = [],
@@ -52,6 +56,8 @@ pub simd fn Prober.look_up(
   sites: [ShortSite],
   edit marked: [Marked],
 ) {
+  claim every hit in @found() { hit.is_genuine(dictionary, gang, sites) }
+
   count = marked.sum(mark => mark.lanes.count_ones())
   @probes.grow_to(count, Probe {})
   list_probes(edit @probes[..count], dictionary, gang, sites, edit marked)
@@ -116,8 +122,14 @@ simd fn confirm(
   sites: [ShortSite],
   suspects: [Suspect],
 ) -> Size {
+  claim result <= hits.size
+    and every at in 0..result { hits[at].is_genuine(dictionary, gang, sites) }
+
   var count = 0
   for suspect in suspects {
+    invariant count <= hits.size
+      and every at in 0..count { hits[at].is_genuine(dictionary, gang, sites) }
+
     Suspect { spot, number } = suspect
     site = sites[spot.row]
     (is_piece, is_reversed) = gang.answers[spot.lane].match_entry(dictionary, site, number)

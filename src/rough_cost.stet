@@ -3,7 +3,8 @@
 // The fields are in a Cost's order, and each has room for the sum over 15 pieces. Only the top
 // eight bits of a list position are kept, so two costs that are nearly level may be in the wrong
 // order.
-import ./dictionary { Dictionary, EntryId }
+import ./cost { Cost }
+import ./dictionary { Dictionary }
 import ./listing { max_score }
 import ./pieces { Piece }
 
@@ -35,13 +36,31 @@ pub type Priced {
 pub inline fn Priced.missing() -> Priced { Priced {} }
 
 pub inline fn Priced.of(dictionary: Dictionary, piece: Piece) -> Priced {
+  claim result.is_for(dictionary, piece)
+
   obscurity = u32(max_score - dictionary.score(piece.entry))
   position = dictionary.position(piece.entry)
   rough = (1 << pieces_shift)
     | (obscurity << obscurity_shift)
     | (u32(Int(piece.is_reversed)) << reversals_shift)
-    | (position >> max(dictionary.listed.bit_width() - 8, 0))
+    | u32(u8(position >> max(dictionary.listed.bit_width() - 8, 0)))
   Priced { rough, position, number: piece.entry.number }
+}
+
+// It stands for that piece, and has the cost that the search for long answers would give it.
+pub spec fn Priced.is_for(self, dictionary: Dictionary, piece: Piece) -> Bool {
+  @rough < unbuildable
+    and @number == piece.entry.number
+    and has_reversal(@exact()) == piece.is_reversed
+    and if Cost.of_piece(dictionary, piece) returns cost { @exact() == packed(cost) }
+}
+
+// A Cost as one number.
+pub spec fn packed(cost: Cost) -> Int {
+  cost.pieces * (1 << 50)
+    + cost.obscurity * (1 << 39)
+    + cost.reversals * (1 << 36)
+    + cost.list_positions
 }
 
 // An exact Cost takes 54 bits, since the positions of 15 pieces need 36.

@@ -2,6 +2,7 @@
 import masks
 import ./dictionary { Dictionary, EntryId }
 import ./pieces { Piece, is_genuine }
+import ./rough_cost { Priced, has_reversal }
 import ./short_sites { Place, ShortSite }
 
 // The letters are followed by spaces, so sixteen can be read from any place.
@@ -20,6 +21,20 @@ pub inline fn ShortAnswer.letters(self) -> [u8] { @padded[..@size] }
 // The piece has exactly the answer's letters at the site, and isn't the answer itself.
 pub spec fn ShortAnswer.has(self, dictionary: Dictionary, piece: Piece, site: ShortSite) -> Bool {
   is_genuine(site.holding(piece), dictionary, @letters())
+}
+
+// The priced piece is genuine at the site, unless that reaches past the answer into a gang's
+// padding.
+pub spec fn ShortAnswer.offers(
+  self,
+  dictionary: Dictionary,
+  priced: Priced,
+  site: ShortSite,
+) -> Bool {
+  opaque
+
+  piece = site.piece(priced.number, has_reversal(priced.exact()))
+  priced.is_for(dictionary, piece) and (site.end > @size or @has(dictionary, piece, site))
 }
 
 // Returns whether the entry of the site's size with that number is a piece there, and whether it's
