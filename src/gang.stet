@@ -5,7 +5,7 @@
 import ./hashing { Boundary, HashedSlice, base }
 import ./rough_cost { max_letters }
 import ./short_answer { ShortAnswer }
-import ./short_pieces { short_base, short_digit }
+import ./short_pieces { Capital, are_capitals, exact_hash, max_tabled, short_base, short_digit }
 import ./short_sites { Place, ShortSite, place_count }
 
 pub const lane_count = 16
@@ -15,14 +15,23 @@ pub type Lanes = [u32; lane_count]
 
 // `prefixes`, `suffixes` and `short_prefixes` have each lane's hashes at each place.
 pub type Gang {
-  pub readonly sizes: Lanes = [0; lane_count],
-  pub readonly longest: Place = 0,
-  pub readonly answers: [ShortAnswer; lane_count] = [ShortAnswer.of(""); lane_count],
-  prefixes: [Lanes; place_count] = [[0; lane_count]; place_count],
-  suffixes: [Lanes; place_count] = [[0; lane_count]; place_count],
-  short_prefixes: [Lanes; place_count] = [[0; lane_count]; place_count],
+  pub readonly sizes: Lanes,
+  pub readonly longest: Place,
+  pub readonly answers: [ShortAnswer; lane_count],
+  prefixes: [Lanes; place_count],
+  suffixes: [Lanes; place_count],
+  short_prefixes: [Lanes; place_count],
 }
+  claim every lane in 0..lane_count {
+    @sizes[lane] == @answers[lane].size and every at in 0..@answers[lane].size {
+      letter = @answers[lane].padded[at]
+      'A' <= letter <= 'Z'
+        and @short_prefixes[at + 1][lane]
+          == @short_prefixes[at][lane] *% short_base +% short_digit(letter)
+    }
+  }
 
+const no_hashes = [[u32(0); lane_count]; place_count]
 const powers = powers_of(base)
 const short_powers = powers_of(short_base)
 
@@ -33,25 +42,65 @@ fn powers_of(number: u32) -> [u32; place_count] {
 }
 
 pub simd fn Gang.of(answers: [[u8]]) -> Gang {
-  var gang = Gang {}, columns = [[u32('A'); lane_count]; max_letters]
-  for lane, answer in answers {
-    gang.sizes[lane] = u32(answer.size)
-    gang.longest = max(gang.longest, Place(answer.size))
-    gang.answers[lane] = ShortAnswer.of(answer)
-    for at, letter in answer { columns[at][lane] = letter }
-  }
+  require answers.size <= lane_count
+  claim every lane, answer in answers { result.answers[lane].letters() == answer }
 
-  for at in 0..max_letters {
-    back = max_letters - 1 - at
-    for k in 0..lane_count {
-      gang.prefixes[at + 1][k] = gang.prefixes[at][k] *% base +% columns[at][k]
-      gang.suffixes[back][k] = gang.suffixes[back + 1][k] *% base +% columns[back][k]
-      gang.short_prefixes[at + 1][k] =
-        gang.short_prefixes[at][k] *% short_base +% short_digit(columns[at][k])
+  var members = [ShortAnswer.of(""); lane_count], sizes = [u32(0); lane_count], longest: Place = 0
+  var columns = [[u32('A'); lane_count]; max_letters]
+  for lane, answer in answers {
+    invariant every done in 0..lane { members[done].letters() == answers[done] }
+    invariant every k in 0..lane_count {
+      sizes[k] == members[k].size and is_in_columns(members[k], columns, k)
+    }
+
+    members[lane] = ShortAnswer.of(answer)
+    sizes[lane] = u32(answer.size)
+    longest = max(longest, Place(answer.size))
+    for at, letter in answer {
+      invariant every k in 0..lane_count { k == lane or is_in_columns(members[k], columns, k) }
+      invariant every done in 0..at {
+        columns[done][lane] == answer[done] and 'A' <= answer[done] <= 'Z'
+      }
+
+      columns[at][lane] = Capital(letter)
     }
   }
 
-  gang
+  var prefixes = no_hashes, suffixes = no_hashes, short_prefixes = no_hashes
+  for at in 0..max_letters {
+    invariant every done in 0..at {
+      every k in 0..lane_count {
+        short_prefixes[done + 1][k]
+          == short_prefixes[done][k] *% short_base +% short_digit(columns[done][k])
+      }
+    }
+
+    back = max_letters - 1 - at
+    prefixes[at + 1] = extended(prefixes[at], base, columns[at], letter => letter)
+    suffixes[back] = extended(suffixes[back + 1], base, columns[back], letter => letter)
+    short_prefixes[at + 1] = extended(short_prefixes[at], short_base, columns[at], short_digit)
+  }
+
+  Gang { sizes, longest, answers: members, prefixes, suffixes, short_prefixes }
+}
+
+spec fn is_in_columns(answer: ShortAnswer, columns: [Lanes; max_letters], lane: Lane) -> Bool {
+  every at in 0..answer.size {
+    columns[at][lane] == answer.padded[at] and 'A' <= answer.padded[at] <= 'Z'
+  }
+}
+
+inline fn extended(
+  hashes: Lanes,
+  factor: u32,
+  letters: Lanes,
+  digit: pure fn(u32) -> u32,
+) -> Lanes {
+  claim every k in 0..lane_count { result[k] == hashes[k] *% factor +% digit(letters[k]) }
+
+  var next = hashes
+  for k in 0..lane_count { next[k] = hashes[k] *% factor +% digit(letters[k]) }
+  next
 }
 
 pub inline fn Gang.key(self, lane: Lane, site: ShortSite) -> u32 {
@@ -67,8 +116,76 @@ inline fn Gang.boundary(self, lane: Lane, at: Place) -> Boundary {
 }
 
 pub inline fn Gang.short_hash(self, lane: Lane, site: ShortSite) -> u32 {
+  claim if site.size() <= max_tabled and site.end <= @answers[lane].size {
+    letters = @answers[lane].letters_at(site)
+    are_capitals(letters) and result == exact_hash(letters)
+  }
+
+  proof if site.size() <= max_tabled and site.end <= @answers[lane].size {
+    slice_hash(self, lane, site.start, site.cut)
+    slice_hash(self, lane, site.resume, site.end)
+    joined_hash(
+      @answers[lane].padded[site.start..site.cut],
+      @answers[lane].padded[site.resume..site.end],
+    )
+  }
+
   head = @short_prefixes[site.cut][lane]
     -% @short_prefixes[site.start][lane] *% short_powers[site.cut - site.start]
-  (head -% @short_prefixes[site.resume][lane]) *% short_powers[site.end - site.resume]
+  prove every size in 0..5 { short_powers[size] == short_power(size) }
+  prove if site.size() <= max_tabled and site.end <= @answers[lane].size {
+    head == exact_hash(@answers[lane].padded[site.start..site.cut])
+  } by {
+    cases site.cut - site.start
+  }
+
+  hash = (head -% @short_prefixes[site.resume][lane]) *% short_powers[site.end - site.resume]
     +% @short_prefixes[site.end][lane]
+  prove if site.size() <= max_tabled and site.end <= @answers[lane].size {
+    hash
+      == head * short_power(site.end - site.resume)
+        + exact_hash(@answers[lane].padded[site.resume..site.end])
+  } by {
+    cases site.end - site.resume
+  }
+
+  hash
+}
+
+spec fn short_power(size: Int) -> Int {
+  match size {
+    0 => 1
+    1 => 26
+    2 => 676
+    3 => 17_576
+    else => 456_976
+  }
+}
+
+proof fn slice_hash(gang: Gang, lane: Lane, start: Place, end: Place) {
+  require start <= end <= gang.answers[lane].size, end - start <= max_tabled
+  claim 0 <= exact_hash(gang.answers[lane].padded[start..end]) < 2 * short_power(end - start) - 1
+    or start == end
+  claim gang.short_prefixes[end][lane]
+    == (
+      gang.short_prefixes[start][lane] * short_power(end - start)
+        + exact_hash(gang.answers[lane].padded[start..end])
+    ) % (1 << 32)
+  decreases end
+
+  if start < end {
+    slice_hash(gang, lane, start, end - 1)
+    prove gang.answers[lane].padded[start..end][..end - start - 1]
+      == gang.answers[lane].padded[start..end - 1]
+  }
+}
+
+proof fn joined_hash(head: [u8], tail: [u8]) {
+  require tail.size <= max_tabled
+  claim exact_hash(head + tail) == exact_hash(head) * short_power(tail.size) + exact_hash(tail)
+
+  if tail.size > 0 {
+    joined_hash(head, tail[..tail.size - 1])
+    prove (head + tail)[..head.size + tail.size - 1] == head + tail[..tail.size - 1]
+  }
 }

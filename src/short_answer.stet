@@ -18,6 +18,10 @@ pub inline fn ShortAnswer.of(letters: [u8]) -> ShortAnswer {
 
 pub inline fn ShortAnswer.letters(self) -> [u8] { @padded[..@size] }
 
+pub spec fn ShortAnswer.letters_at(self, site: ShortSite) -> [u8] {
+  @padded[site.start..site.cut] + @padded[site.resume..site.end]
+}
+
 // The piece has exactly the answer's letters at the site, and isn't the answer itself.
 pub spec fn ShortAnswer.has(self, dictionary: Dictionary, piece: Piece, site: ShortSite) -> Bool {
   is_genuine(site.holding(piece), dictionary, @letters())
