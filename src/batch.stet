@@ -7,11 +7,12 @@ import ./gang { Gang, Lane, lane_count }
 import ./gang_chart { GangChart }
 import ./probes { Marked, Prober, Spot, take_mark }
 import ./report { answer_report }
-import ./rough_cost { Priced, highest_cost, max_letters }
+import ./rough_cost { highest_cost, max_letters, unbuildable }
 import ./search { Limits }
-import ./short_pieces { ShortPieces }
+import ./short_answer { ShortAnswer }
+import ./short_pieces { ShortPieces, max_tabled }
 import ./short_report { Page, ShortReport }
-import ./short_sites { Place, Row, ShortSite, SiteTable, place_count }
+import ./short_sites { Row, ShortSite, SiteTable }
 import ./shortlist { Ranker, Shortlist }
 import ./site_costs { SiteCosts }
 
@@ -30,6 +31,8 @@ pub fn Reporter.report(
   answers: [[u8]],
   limits: Limits,
 ) -> List<u8> {
+  proved require short_pieces.is_for(dictionary)
+
   edit page = @page
   edit search = @search
   page.clear()
@@ -41,24 +44,24 @@ pub fn Reporter.report(
     answers.count(answer => answer.size <= max_letters)
   }
 
-  for rank, at in by_size {
-    lane = rank % lane_count
-    if rank < short_count and lane == 0 {
-      members = by_size[rank..short_count].first_items(lane_count)
-      search.start(
-        dictionary,
-        short_pieces,
-        Gang.of(members.map(member => answers[member])),
-        limits,
-      )
-    }
+  for members in by_size[..short_count].chunks(lane_count) {
+    gang = Gang.of(members.map(member => answers[member]))
+    search.start(dictionary, short_pieces, gang, limits)
+    for lane, at in members {
+      invariant are_genuine(search.shortlists, dictionary, gang)
 
+      start = page.size
+      if not search.write_report(edit page, dictionary, lane, gang.answers[lane], limits.count) {
+        page.add(answer_report(dictionary, answers[at], limits))
+      }
+
+      extents[at] = (start, page.size)
+    }
+  }
+
+  for at in by_size[short_count..] {
     start = page.size
-    if rank >= short_count
-        or not search.write_report(edit page, dictionary, lane, answers[at], limits.count) {
-      page.add(answer_report(dictionary, answers[at], limits))
-    }
-
+    page.add(answer_report(dictionary, answers[at], limits))
     extents[at] = (start, page.size)
   }
 
@@ -71,13 +74,27 @@ pub fn Reporter.report(
 // A site that a lane needs, and its slot in ShortPieces.
 data Needed { row: Row, lane: u8 where it < lane_count, slot: u16 }
 
+type Shortlists = [Shortlist; lane_count]
+
+// Each piece on a lane's shortlist is an entry with exactly that answer's letters at its site, and
+// isn't the answer itself.
+spec fn are_genuine(shortlists: Shortlists, dictionary: Dictionary, gang: Gang) -> Bool {
+  every lane in 0..lane_count { shortlists[lane].is_for(dictionary, gang.answers[lane]) }
+}
+
+spec fn Needed.is_in(self, short_pieces: ShortPieces, gang: Gang, sites: [ShortSite]) -> Bool {
+  @row < sites.size
+    and sites[@row].size() <= max_tabled
+    and short_pieces.gives(gang.short_hash(@lane, sites[@row]), @slot)
+}
+
 // The stages of a gang's search, each with its scratch space.
 type GangSearch {
   sites: SiteCosts = SiteCosts.new(),
   chart: GangChart = GangChart.new(),
   marked: List<Marked> = [],
   prober: Prober = Prober.new(),
-  shortlists: List<Shortlist> = List.filled(lane_count, Shortlist.new()),
+  shortlists: Shortlists = [Shortlist.new(); lane_count],
   needed: List<Needed> = [],
   ranker: Ranker = Ranker.new(),
   report: ShortReport = ShortReport.new(),
@@ -91,10 +108,17 @@ simd fn GangSearch.start(
   gang: Gang,
   limits: Limits,
 ) {
+  proved require short_pieces.is_for(dictionary)
+  claim are_genuine(@shortlists, dictionary, gang)
+
   table = SiteTable.of(gang.longest, short_pieces.longest)
   @sites.find(edit @prober, dictionary, short_pieces, gang, table)
   @chart.fill(gang, table, edit @sites.costs, limits.count, highest_cost(limits.max_pieces))
-  for edit shortlist in @shortlists { shortlist.clear() }
+  for lane in 0..lane_count {
+    invariant every done in 0..lane { @shortlists[done].count == 0 }
+
+    @shortlists[lane].clear()
+  }
 
   // The short pieces are fetched while the long ones are looked up.
   @chart.mark_needed(edit @marked, @sites.costs, table.tabled)
@@ -102,12 +126,22 @@ simd fn GangSearch.start(
   @chart.mark_needed(edit @marked, @sites.costs, table.hashed)
   @prober.look_up(dictionary, gang, table.sites, edit @marked)
   for hit in @prober.found() {
+    invariant are_genuine(@shortlists, dictionary, gang)
+
     Spot { row, lane, .. } = hit.spot
     site = table.sites[row]
-    @shortlists[lane].add_if(true, site, hit.priced, @chart.best_cost(lane, site.cut, site.resume))
+    gap_cost = @chart.best_cost(lane, site.cut, site.resume)
+    @shortlists[lane].add_if(
+      true,
+      site,
+      hit.priced,
+      gap_cost,
+      proof_only(dictionary),
+      proof_only(gang.answers[lane]),
+    )
   }
 
-  @shortlist_needed(short_pieces, gang, table.sites)
+  @shortlist_needed(dictionary, short_pieces, gang, table.sites)
 }
 
 simd fn GangSearch.list_needed(
@@ -116,11 +150,17 @@ simd fn GangSearch.list_needed(
   gang: Gang,
   sites: [ShortSite],
 ) {
+  claim every needed in @needed { needed.is_in(short_pieces, gang, sites) }
+
   @needed.clear()
   @needed.grow_to(@marked.sum(mark => mark.lanes.count_ones()), Needed { row: 0, lane: 0, slot: 0 })
   var at = 0
-  for edit needed in @needed {
+  for number, edit needed in @needed {
+    invariant every done in 0..number { @needed[done].is_in(short_pieces, gang, sites) }
+
     (row, lane) = take_mark(edit @marked, edit at)
+    if sites[row].size() > max_tabled { panic("the site is too long for the table") }
+
     needed = Needed {
       row,
       lane: u8(lane),
@@ -134,22 +174,42 @@ simd fn GangSearch.list_needed(
 // The better reading at each site is needed, and the other is if it isn't much worse.
 simd fn GangSearch.shortlist_needed(
   edit self,
+  dictionary: Dictionary,
   short_pieces: ShortPieces,
   gang: Gang,
   sites: [ShortSite],
 ) {
+  proved require short_pieces.is_for(dictionary)
+  proved require every needed in @needed { needed.is_in(short_pieces, gang, sites) }
+  proved require are_genuine(@shortlists, dictionary, gang)
+  claim are_genuine(@shortlists, dictionary, gang)
+
   for needed in @needed {
+    invariant are_genuine(@shortlists, dictionary, gang)
+
     Needed { row, lane, slot } = needed
     site = sites[row]
-    var readings = short_pieces.readings_in(slot)
-    if u32(site.size()) == gang.sizes[lane] { readings.forward = Priced.missing() }
-
+    readings = gang.readings_at(lane, site, short_pieces, slot, proof_only(dictionary))
     leeway = @chart.limits[lane] - @sites.costs[row][lane]
-    highest = min(readings.forward.rough, readings.backward.rough) + leeway
+    highest = min(min(readings.forward.rough, readings.backward.rough) + leeway, unbuildable - 1)
     gap_cost = @chart.best_cost(lane, site.cut, site.resume)
     edit shortlist = @shortlists[lane]
-    shortlist.add_if(readings.forward.rough <= highest, site, readings.forward, gap_cost)
-    shortlist.add_if(readings.backward.rough <= highest, site, readings.backward, gap_cost)
+    shortlist.add_if(
+      readings.forward.rough <= highest,
+      site,
+      readings.forward,
+      gap_cost,
+      proof_only(dictionary),
+      proof_only(gang.answers[lane]),
+    )
+    shortlist.add_if(
+      readings.backward.rough <= highest,
+      site,
+      readings.backward,
+      gap_cost,
+      proof_only(dictionary),
+      proof_only(gang.answers[lane]),
+    )
   }
 }
 
@@ -159,10 +219,12 @@ fn GangSearch.write_report(
   edit page: Page,
   dictionary: Dictionary,
   lane: Lane,
-  answer: [u8],
+  answer: ShortAnswer,
   count: Size,
 ) -> Bool {
-  if not @ranker.rank(@shortlists[lane], @chart, lane, Place(answer.size), count) { return false }
+  proved require @shortlists[lane].is_for(dictionary, answer)
+
+  if not @ranker.rank(@shortlists[lane], @chart, lane, answer.size, count) { return false }
 
   @report.write(edit page, dictionary, answer, @shortlists[lane], @ranker.best())
   true

@@ -2,10 +2,14 @@
 //
 // They all visit the same sites in the same order, so there are few branches to mispredict. A
 // shorter answer is padded, and what's found in its padding is never part of a construction.
+import ./dictionary { Dictionary, EntryId }
 import ./hashing { Boundary, HashedSlice, base }
-import ./rough_cost { max_letters }
+import ./rough_cost { Priced, max_letters, unbuildable }
 import ./short_answer { ShortAnswer }
-import ./short_pieces { Capital, are_capitals, exact_hash, max_tabled, short_base, short_digit }
+import ./short_pieces {
+  Capital, Readings, ShortPieces, are_capitals, exact_hash, hashes_differ, is_reading, max_tabled,
+  short_base, short_digit,
+}
 import ./short_sites { Place, ShortSite, place_count }
 
 pub const lane_count = 16
@@ -150,6 +154,68 @@ pub inline fn Gang.short_hash(self, lane: Lane, site: ShortSite) -> u32 {
   }
 
   hash
+}
+
+// Returns the pieces at a site of a few letters, from the slot of its hash. No letters are
+// compared.
+pub inline fn Gang.readings_at(
+  self,
+  lane: Lane,
+  site: ShortSite,
+  short_pieces: ShortPieces,
+  slot: u16,
+  dictionary: ProofOnly<Dictionary>,
+) -> Readings {
+  require site.end <= @sizes[lane]
+  proved require short_pieces.is_for(dictionary), site.size() <= max_tabled
+  proved require short_pieces.gives(@short_hash(lane, site), slot)
+  claim result.forward.rough == unbuildable
+    or @answers[lane].offers(dictionary, result.forward, site)
+  claim result.backward.rough == unbuildable
+    or @answers[lane].offers(dictionary, result.backward, site)
+
+  var readings = short_pieces.readings_in(slot)
+  proof {
+    spec hash = @short_hash(lane, site)
+    prove readings.are_for(dictionary, hash)
+    prove every size in 1..5 {
+      if is_reading(readings.forward, dictionary, size, false, hash)
+          and site.size() != @sizes[lane] {
+        @answers[lane].offers(dictionary, readings.forward, site)
+      }
+    } by {
+      reading_is_offered(@answers[lane], site, readings.forward, dictionary, size, false)
+    }
+
+    prove every size in 1..5 {
+      if is_reading(readings.backward, dictionary, size, true, hash) {
+        @answers[lane].offers(dictionary, readings.backward, site)
+      }
+    } by {
+      reading_is_offered(@answers[lane], site, readings.backward, dictionary, size, true)
+    }
+  }
+
+  if u32(site.size()) == @sizes[lane] { readings.forward = Priced.missing() }
+  readings
+}
+
+proof fn reading_is_offered(
+  answer: ShortAnswer,
+  site: ShortSite,
+  priced: Priced,
+  dictionary: Dictionary,
+  size: Size,
+  is_reversed: Bool,
+) {
+  require site.end <= answer.size, are_capitals(answer.letters_at(site))
+  require is_reading(priced, dictionary, size, is_reversed, exact_hash(answer.letters_at(site)))
+  require is_reversed or site.size() != answer.size
+  claim answer.offers(dictionary, priced, site)
+
+  spec word = dictionary.spelling(EntryId { size, number: priced.number })
+  hashes_differ(if is_reversed { word.reversed() } else { word }, answer.letters_at(site))
+  prove if site.size() == answer.size { answer.letters_at(site) == answer.letters() }
 }
 
 spec fn short_power(size: Int) -> Int {

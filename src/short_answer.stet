@@ -27,8 +27,7 @@ pub spec fn ShortAnswer.has(self, dictionary: Dictionary, piece: Piece, site: Sh
   is_genuine(site.holding(piece), dictionary, @letters())
 }
 
-// The priced piece is genuine at the site, unless that reaches past the answer into a gang's
-// padding.
+// The priced piece is genuine at the site.
 pub spec fn ShortAnswer.offers(
   self,
   dictionary: Dictionary,
@@ -38,7 +37,7 @@ pub spec fn ShortAnswer.offers(
   opaque
 
   piece = site.piece(priced.number, has_reversal(priced.exact()))
-  priced.is_for(dictionary, piece) and (site.end > @size or @has(dictionary, piece, site))
+  priced.is_for(dictionary, piece) and @has(dictionary, piece, site)
 }
 
 // Returns whether the entry of the site's size with that number is a piece there, and whether it's
@@ -49,7 +48,8 @@ pub inline fn ShortAnswer.match_entry(
   site: ShortSite,
   number: u32,
 ) -> (Bool, Bool) {
-  claim if result.0 and site.end <= @size { @has(dictionary, site.piece(number, result.1), site) }
+  require site.end <= @size
+  claim if result.0 { @has(dictionary, site.piece(number, result.1), site) }
 
   entry = EntryId { size: site.size(), number }
   window = dictionary.spelling_window(entry)

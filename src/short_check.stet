@@ -182,9 +182,7 @@ inline fn are_genuine(
   claim if result {
     every pick in 0..64 {
       candidate = shortlist.candidates[pick]
-      if has_bit(picks, pick) and candidate.site.end <= answer.size {
-        answer.has(dictionary, candidate.piece(), candidate.site)
-      }
+      if has_bit(picks, pick) { answer.has(dictionary, candidate.piece(), candidate.site) }
     }
   }
 
@@ -193,7 +191,7 @@ inline fn are_genuine(
     invariant if is_right {
       every pick in 0..64 {
         candidate = shortlist.candidates[pick]
-        if has_bit(picks, pick) and not has_bit(rest, pick) and candidate.site.end <= answer.size {
+        if has_bit(picks, pick) and not has_bit(rest, pick) {
           answer.has(dictionary, candidate.piece(), candidate.site)
         }
       }

@@ -55,15 +55,14 @@ pub spec fn is_reading(
   hash: Int,
 ) -> Bool {
   entry = EntryId { size, number: priced.number }
+  word = dictionary.spelling(entry)
   priced.is_for(dictionary, Piece { entry, is_reversed })
-    and if dictionary.spelling(entry) returns word {
-      word.size == size
-        and are_capitals(word)
-        and if is_reversed {
-          exact_hash(word.reversed()) == hash and exact_hash(word) != hash
-        } else {
-          exact_hash(word) == hash
-        }
+    and word.size == size
+    and are_capitals(word)
+    and if is_reversed {
+      exact_hash(word.reversed()) == hash and exact_hash(word) != hash
+    } else {
+      exact_hash(word) == hash
     }
 }
 
@@ -173,6 +172,10 @@ inline fn short_hash(letters: [u8], is_reversed: Bool) -> u32 {
   }
 
   hash
+}
+
+pub spec fn ShortPieces.gives(self, hash: u32, slot: u16) -> Bool {
+  hash < @slots.size and @slots[hash] == slot
 }
 
 pub inline fn ShortPieces.slot_of(self, hash: u32) -> u16 { @slots[hash] }

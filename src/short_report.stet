@@ -3,7 +3,6 @@
 // A bank of answers prints hundreds of megabytes. So text is copied in blocks of a fixed size, and
 // whatever is copied too far is written over, which avoids most branches.
 import ./dictionary { Dictionary, note_block }
-import ./rough_cost { max_letters }
 import ./short_answer { ShortAnswer }
 import ./short_check { Marks, builds, check }
 import ./short_sites { Letters, after, first_run, gap_of }
@@ -49,24 +48,23 @@ pub simd fn ShortReport.write(
   edit self,
   edit page: Page,
   dictionary: Dictionary,
-  answer: [u8],
+  answer: ShortAnswer,
   shortlist: Shortlist,
   best: [Draft],
 ) {
-  require 0 < answer.size <= max_letters
-  claim every draft in best { builds(draft, shortlist, dictionary, answer) }
+  require answer.size > 0
+  claim every draft in best { builds(draft, shortlist, dictionary, answer.letters()) }
 
-  page.add(answer)
+  page.add(answer.letters())
   page.add(if best.is_empty() { "\n  no constructions\n" } else { "\n" })
-  short = ShortAnswer.of(answer)
 
   @marks.grow_to(best.size, Marks {})
-  (used, most_marks) = check(edit @marks[..best.size], dictionary, short, shortlist, best)
+  (used, most_marks) = check(edit @marks[..best.size], dictionary, answer, shortlist, best)
   longest_label = @write_labels(dictionary, shortlist, used)
   for rank, draft in best {
     page.make_room(draft.piece_count() * longest_label + most_punctuation)
     edit line = page.bytes[page.size..]
-    put_diagram(edit line[..64], short.padded, @marks[rank])
+    put_diagram(edit line[..64], answer.padded, @marks[rank])
     page.size += put_recipe(
       edit line,
       answer.size + most_marks + 4,

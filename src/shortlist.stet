@@ -4,10 +4,13 @@
 // way to finish each, so none is begun that would go over. They're then sorted by their exact
 // costs.
 import masks
+import ./cost { Cost }
+import ./dictionary { Dictionary }
 import ./gang { Lane }
 import ./gang_chart { GangChart }
 import ./pieces { Piece }
-import ./rough_cost { Priced, has_reversal, piece_count }
+import ./rough_cost { Priced, has_reversal, packed, piece_count }
+import ./short_answer { ShortAnswer }
 import ./short_sites { Letters, Place, ShortSite, after, gap_of, place_count }
 
 // With more than these, as in an answer that's all one letter, the search for long answers is used.
@@ -29,17 +32,31 @@ pub type Candidate {
 
 pub inline fn Candidate.piece(self) -> Piece { @site.piece(@number, has_reversal(@cost)) }
 
+// The piece is genuine at its site, and `cost` is its Cost.
+pub spec fn Candidate.is_for(self, dictionary: Dictionary, answer: ShortAnswer) -> Bool {
+  opaque
+
+  answer.has(dictionary, @piece(), @site)
+    and if Cost.of_piece(dictionary, @piece()) returns cost { @cost == packed(cost) }
+}
+
 // `starting_at` has a bit for each candidate that starts at a place. If there are too many, the
 // last slot is written over, and only the count means anything.
 pub type Shortlist {
   pub readonly candidates: [Candidate; max_candidates] = [Candidate {}; max_candidates],
-  count: Size = 0,
+  pub readonly count: Size = 0,
   starting_at: [u64; place_count] = [0; place_count],
+}
+
+pub spec fn Shortlist.is_for(self, dictionary: Dictionary, answer: ShortAnswer) -> Bool {
+  every pick in 0..min(@count, max_candidates - 1) { @candidates[pick].is_for(dictionary, answer) }
 }
 
 pub fn Shortlist.new() -> Shortlist { Shortlist {} }
 
 pub inline fn Shortlist.clear(edit self) {
+  claim @count == 0
+
   @count = 0
   @starting_at = [0; place_count]
 }
@@ -51,7 +68,13 @@ pub inline fn Shortlist.add_if(
   site: ShortSite,
   priced: Priced,
   gap_cost: u32,
+  dictionary: ProofOnly<Dictionary>,
+  answer: ProofOnly<ShortAnswer>,
 ) {
+  proved require @is_for(dictionary, answer)
+  proved require if is_needed { answer.offers(dictionary, priced, site) }
+  claim @is_for(dictionary, answer)
+
   slot = min(@count, max_candidates - 1)
   @candidates[slot] = Candidate {
     cost: priced.exact(),
