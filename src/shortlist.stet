@@ -3,9 +3,9 @@
 // It builds every construction that's within a limit, from left to right. The chart knows the best
 // way to finish each, so none is begun that would go over. They're then sorted by their exact
 // costs.
-import masks
 import ./cost { Cost }
 import ./dictionary { Dictionary }
+import ./draft_sort { sort_by_cost }
 import ./gang { Lane }
 import ./gang_chart { GangChart }
 import ./pieces { Piece }
@@ -16,7 +16,7 @@ import ./short_sites { Letters, Place, ShortSite, after, gap_of, place_count }
 // With more than these, as in an answer that's all one letter, the search for long answers is used.
 pub const max_candidates = 64
 const max_drafts = 1024
-const max_complete = 256
+pub const max_complete = 256
 pub const max_picks = 9
 
 // A piece at a site. `cost` is its exact cost, and `filled` is its rough one with the best filling
@@ -91,7 +91,7 @@ pub inline fn Shortlist.add_if(
 // A construction, or the start of one. `picks` has six bits for each of its candidates, in the
 // order that they start. `left` has the letters that none has taken, and `outlook` is the rough
 // cost that it will have if it's finished in the best way.
-pub type Draft { picks: u64 = 0, cost: u64 = 0, outlook: u32 = 0, left: Letters = 0 }
+pub type Draft { picks: u64 = 0, pub readonly cost: u64 = 0, outlook: u32 = 0, left: Letters = 0 }
 
 pub inline fn Draft.piece_count(self) -> Int { piece_count(@cost) }
 
@@ -198,23 +198,6 @@ simd fn Shortlist.build(
   }
 
   complete_end - max_drafts
-}
-
-// Each item's place is the number of keys below its own, which vectors count without a branch.
-inline fn sort_by_cost(items: [Draft], edit keys: [Int], edit sorted: [Draft]) {
-  padded = items.size.round_up(16)
-  if padded > 0 { keys[padded - 16..padded].copy_from([Int.max_value(); 16]) }
-  for at, item in items { keys[at] = Int(item.cost) * max_complete + at }
-  for at, item in items {
-    key = keys[at]
-    var place = 0
-    for block in 0..padded by 16 {
-      others = keys[block..block + 16]
-      place += masks.bitmask_x16(k => others[k] < key).count_ones()
-    }
-
-    sorted[place] = item
-  }
 }
 
 // Of the constructions that cost the same as the first, moves the one that's listed first to there.
