@@ -224,7 +224,9 @@ fn GangSearch.write_report(
 ) -> Bool {
   proved require @shortlists[lane].is_for(dictionary, answer)
 
-  if not @ranker.rank(@shortlists[lane], @chart, lane, answer.size, count) { return false }
+  if not @ranker.rank(@shortlists[lane], @chart, lane, answer, count, proof_only(dictionary)) {
+    return false
+  }
 
   @report.write(edit page, dictionary, answer, @shortlists[lane], @ranker.best())
   true

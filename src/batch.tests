@@ -1,6 +1,7 @@
 import random
-import ./fixtures { dictionary_of, random_dictionary, random_word }
+import ./fixtures { dictionary_of, random_dictionary, random_word, scored_dictionary }
 import ./hashing { Hashes }
+import ./listing { Score }
 
 // The search for long answers works for any answer, and search.tests compares it with the plain
 // one.
@@ -40,4 +41,12 @@ test "a word with the right key and the wrong letters isn't a piece" {
   expect Hashes.of("UXUOGRTJ").key() == Hashes.of("WSZKIXFN").key()
   dictionary = dictionary_of(each("a uxuogrtj", "a uxuogrtj wszkixfn nfxikzsw jtrgouxu"))
   expect_as_long_search(dictionary, ["WSZKIXFNA", "WSZAKIXFN", "UXUOGRTJ"], Limits { count: 10 })
+}
+
+test "the most reversals that an answer can have don't outweigh a point of score" {
+  var entries = "ba dc fe hg ji lk nm o".words().map(word => ("{word}", Score(50)))
+  entries.push(("mn", 49))
+  dictionary = scored_dictionary(entries)
+  expect_as_long_search(dictionary, ["ABCDEFGHIJKLMNO"], Limits { count: 2 })
+  expect answer_report(dictionary, "ABCDEFGHIJKLMNO", Limits { count: 1 }).count("reversed") == 7
 }

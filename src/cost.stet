@@ -9,6 +9,12 @@ pub data Cost { pieces: Int = 0, obscurity: Int = 0, reversals: Int = 0, list_po
 
 pub Cost is Ordered
 
+// This is the order that README.md promises.
+pub proof fn fewer_and_more_familiar_win(ours: Cost, theirs: Cost) {
+  claim if ours.pieces < theirs.pieces { ours < theirs }
+  claim if ours.pieces == theirs.pieces and ours.obscurity < theirs.obscurity { ours < theirs }
+}
+
 pub fn Cost.of_piece(dictionary: Dictionary, piece: Piece) -> Cost {
   Cost {
     pieces: 1,

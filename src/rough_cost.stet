@@ -52,7 +52,13 @@ pub spec fn Priced.is_for(self, dictionary: Dictionary, piece: Piece) -> Bool {
   @rough < unbuildable
     and @number == piece.entry.number
     and has_reversal(@exact()) == piece.is_reversed
-    and if Cost.of_piece(dictionary, piece) returns cost { @exact() == packed(cost) }
+    and is_cost_of(@exact(), dictionary, piece)
+}
+
+pub spec fn is_cost_of(exact: u64, dictionary: Dictionary, piece: Piece) -> Bool {
+  1 << 50 <= exact < (1 << 50) + 101 * (1 << 39)
+    and Cost.of_piece(dictionary, piece) returns _
+    and exact == packed(Cost.of_piece(dictionary, piece))
 }
 
 // A Cost as one number.
@@ -61,6 +67,18 @@ pub spec fn packed(cost: Cost) -> Int {
     + cost.obscurity * (1 << 39)
     + cost.reversals * (1 << 36)
     + cost.list_positions
+}
+
+// Each field has room for the sum over a short answer. A reversed piece has two letters or more.
+spec fn fits_packed(cost: Cost) -> Bool {
+  0 <= cost.obscurity <= max_score * max_letters
+    and 0 <= 2 * cost.reversals <= max_letters
+    and 0 <= cost.list_positions < max_letters * (1 << 32)
+}
+
+pub proof fn packing_keeps_order(ours: Cost, theirs: Cost) {
+  require fits_packed(ours), fits_packed(theirs)
+  claim (packed(ours) < packed(theirs)) == (ours < theirs)
 }
 
 // An exact Cost takes 54 bits, since the positions of 15 pieces need 36.

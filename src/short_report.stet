@@ -53,6 +53,7 @@ pub simd fn ShortReport.write(
   best: [Draft],
 ) {
   require answer.size > 0
+  proved require shortlist.is_for(dictionary, answer), shortlist.is_ranking(best)
   claim every draft in best { builds(draft, shortlist, dictionary, answer.letters()) }
 
   page.add(answer.letters())

@@ -17,6 +17,8 @@ pub ShortSite is Ordered
 
 pub inline fn ShortSite.size(self) -> Place { (@cut - @start) + (@end - @resume) }
 
+pub inline fn ShortSite.gap_size(self) -> Place { @resume - @cut }
+
 // The entry with that number among those of the site's size.
 pub inline fn ShortSite.piece(self, number: u32, is_reversed: Bool) -> Piece {
   Piece { entry: EntryId { size: @size(), number }, is_reversed }

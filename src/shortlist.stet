@@ -3,13 +3,13 @@
 // It builds every construction that's within a limit, from left to right. The chart knows the best
 // way to finish each, so none is begun that would go over. They're then sorted by their exact
 // costs.
-import ./cost { Cost }
+import masks
 import ./dictionary { Dictionary }
-import ./draft_sort { sort_by_cost }
+import ./draft_sort { is_sorted_by_cost, sort_by_cost }
 import ./gang { Lane }
 import ./gang_chart { GangChart }
 import ./pieces { Piece }
-import ./rough_cost { Priced, has_reversal, packed, piece_count }
+import ./rough_cost { Priced, has_reversal, is_cost_of, piece_count }
 import ./short_answer { ShortAnswer }
 import ./short_sites { Letters, Place, ShortSite, after, gap_of, place_count }
 
@@ -36,8 +36,7 @@ pub inline fn Candidate.piece(self) -> Piece { @site.piece(@number, has_reversal
 pub spec fn Candidate.is_for(self, dictionary: Dictionary, answer: ShortAnswer) -> Bool {
   opaque
 
-  answer.has(dictionary, @piece(), @site)
-    and if Cost.of_piece(dictionary, @piece()) returns cost { @cost == packed(cost) }
+  answer.has(dictionary, @piece(), @site) and is_cost_of(@cost, dictionary, @piece())
 }
 
 // `starting_at` has a bit for each candidate that starts at a place. If there are too many, the
@@ -47,6 +46,11 @@ pub type Shortlist {
   pub readonly count: Size = 0,
   starting_at: [u64; place_count] = [0; place_count],
 }
+  claim every place in 0..place_count {
+    every pick in 0..max_candidates {
+      if has_bit(@starting_at[place], pick) { pick < @count }
+    }
+  }
 
 pub spec fn Shortlist.is_for(self, dictionary: Dictionary, answer: ShortAnswer) -> Bool {
   every pick in 0..min(@count, max_candidates - 1) { @candidates[pick].is_for(dictionary, answer) }
@@ -97,6 +101,48 @@ pub inline fn Draft.piece_count(self) -> Int { piece_count(@cost) }
 
 pub inline fn Draft.pick(self, at: Int) -> Int { Int((@picks >> (6 * at)) & 63) }
 
+// The sum of the costs of a draft's first `count` pieces.
+pub spec fn Shortlist.total(self, draft: Draft, count: Int) -> Int {
+  require 0 <= count <= max_picks
+
+  if count == 0 {
+    0
+  } else {
+    @total(draft, count - 1) + @candidates[draft.pick(count - 1)].cost
+  }
+}
+
+// The draft's pieces are on the shortlist, and its cost is the sum of theirs.
+pub spec fn Shortlist.has(self, draft: Draft) -> Bool {
+  opaque
+
+  count = draft.piece_count()
+  count <= max_picks
+    and draft.picks < 1 << (6 * count)
+    and (every at in 0..count { draft.pick(at) < @count })
+    and draft.cost == @total(draft, count)
+    and draft.cost <= count * ((1 << 50) + 101 * (1 << 39))
+}
+
+// The same pieces, in the same order and with gaps of the same sizes, are arranged in the same way.
+pub spec fn Shortlist.are_alike(self, draft: Draft, other: Draft) -> Bool {
+  count = draft.piece_count()
+  count == other.piece_count() and count <= max_picks and every at in 0..count {
+    (ours, theirs) = (@candidates[draft.pick(at)], @candidates[other.pick(at)])
+    ours.piece() == theirs.piece()
+      and ours.site.resume - ours.site.cut == theirs.site.resume - theirs.site.cut
+  }
+}
+
+// They're made from the shortlist, none is better than an earlier one, and no two are alike.
+pub spec fn Shortlist.is_ranking(self, drafts: [Draft]) -> Bool {
+  every later in 0..drafts.size {
+    @has(drafts[later]) and every earlier in 0..later {
+      drafts[earlier].cost <= drafts[later].cost and not @are_alike(drafts[later], drafts[earlier])
+    }
+  }
+}
+
 // `drafts` has those that are unfinished, and from `max_drafts` on, those that are complete.
 pub type Ranker {
   drafts: [Draft; max_drafts + max_complete] = [Draft {}; max_drafts + max_complete],
@@ -117,17 +163,28 @@ pub simd fn Ranker.rank(
   shortlist: Shortlist,
   chart: GangChart,
   lane: Lane,
-  answer_size: Place,
+  answer: ShortAnswer,
   count: Size,
+  dictionary: ProofOnly<Dictionary>,
 ) -> Bool {
+  proved require shortlist.is_for(dictionary, answer)
+  claim if result { @best().size <= count and shortlist.is_ranking(@best()) }
+
   if shortlist.count >= max_candidates { return false }
 
-  built = shortlist.build(edit @drafts, chart, lane, answer_size) else return false
+  built = shortlist.build(edit @drafts, chart, lane, answer, dictionary) else return false
   edit ranked = @ranked[..built]
   sort_by_cost(@drafts[max_drafts..max_drafts + built], edit @keys, edit ranked)
 
   var kept = 0
   for at in 0..built {
+    invariant kept <= min(at, count) and shortlist.is_ranking(ranked[..kept])
+    invariant every later in at..built {
+      shortlist.has(ranked[later])
+        and (every earlier in 0..kept { ranked[earlier].cost <= ranked[later].cost })
+        and every earlier in at..later { ranked[earlier].cost <= ranked[later].cost }
+    }
+
     if kept == count { break }
     if at + 1 < built and ranked[at + 1].cost == ranked[at].cost {
       shortlist.settle_tie(edit ranked[at..])
@@ -138,6 +195,19 @@ pub simd fn Ranker.rank(
         and ranked[kept - 1].cost == draft.cost
         and shortlist.is_repeat(draft, ranked[..kept]) {
       continue
+    }
+
+    prove every earlier in 0..kept { not shortlist.are_alike(draft, ranked[earlier]) } by {
+      if shortlist.are_alike(draft, ranked[earlier]) {
+        alike_cost_the_same(
+          shortlist,
+          draft,
+          ranked[earlier],
+          draft.piece_count(),
+          dictionary,
+          answer,
+        )
+      }
     }
 
     ranked[kept] = draft
@@ -154,16 +224,27 @@ simd fn Shortlist.build(
   edit drafts: [Draft; max_drafts + max_complete],
   chart: GangChart,
   lane: Lane,
-  answer_size: Place,
+  answer: ShortAnswer,
+  dictionary: ProofOnly<Dictionary>,
 ) -> Size? {
-  drafts[0] = Draft {
-    left: Letters((1 << answer_size) - 1),
-    outlook: chart.best_cost(lane, 0, answer_size),
+  proved require @count < max_candidates, @is_for(dictionary, answer)
+  claim if result is some(built) {
+    built <= max_complete and every at in max_drafts..max_drafts + built { @has(drafts[at]) }
   }
 
+  drafts[0] = Draft {
+    left: Letters((1 << answer.size) - 1),
+    outlook: chart.best_cost(lane, 0, answer.size),
+  }
+
+  prove @has(drafts[0])
   limit = Int(chart.limits[lane])
   var next = 0, unfinished_end = 1, complete_end = max_drafts
   while next < unfinished_end {
+    invariant next >= 0
+      and @has_all(drafts, 0, unfinished_end)
+      and @has_all(drafts, max_drafts, complete_end)
+
     draft = drafts[next]
     next += 1
     if unfinished_end + max_candidates > max_drafts
@@ -178,20 +259,20 @@ simd fn Shortlist.build(
     elsewhere = Int(draft.outlook) - chart.best_cost(lane, start, end)
     var untried = @starting_at[start]
     while untried != 0 {
-      pick = untried.trailing_zeros()
-      untried &= untried - 1
-      candidate = @candidates[pick]
-      outlook = elsewhere + candidate.filled + chart.best_cost(lane, candidate.site.end, end)
-      left = draft.left & ~candidate.letters
-
-      // One that's over the limit is written but not counted, so there's no branch.
-      drafts[if left == 0 { complete_end } else { unfinished_end }] = Draft {
-        picks: draft.picks | (u64(pick) << (6 * draft.piece_count())),
-        cost: draft.cost + candidate.cost,
-        outlook: u32(outlook),
-        left,
+      invariant @has_all(drafts, 0, unfinished_end) and @has_all(drafts, max_drafts, complete_end)
+      invariant every pick in 0..max_candidates {
+        if has_bit(untried, pick) { pick < @count }
       }
 
+      pick = masks.first_set_bit(untried)
+      untried = masks.clear_first_set_bit(untried)
+      candidate = @candidates[pick]
+      outlook = elsewhere + candidate.filled + chart.best_cost(lane, candidate.site.end, end)
+      longer = @with_pick(draft, pick, u32(outlook), dictionary, proof_only(answer))
+      left = longer.left
+
+      // One that's over the limit is written but not counted, so there's no branch.
+      drafts[if left == 0 { complete_end } else { unfinished_end }] = longer
       unfinished_end += Int((outlook <= limit) & (left != 0))
       complete_end += Int((outlook <= limit) & (left == 0))
     }
@@ -200,9 +281,51 @@ simd fn Shortlist.build(
   complete_end - max_drafts
 }
 
+inline fn Shortlist.with_pick(
+  self,
+  draft: Draft,
+  pick: Int,
+  outlook: u32,
+  dictionary: ProofOnly<Dictionary>,
+  answer: ProofOnly<ShortAnswer>,
+) -> Draft {
+  proved require @is_for(dictionary, answer), 0 <= pick < @count < max_candidates
+  proved require @has(draft), draft.piece_count() < max_picks
+  claim @has(result)
+
+  count = draft.piece_count()
+  longer = Draft {
+    picks: draft.picks | (u64(pick) << (6 * count)),
+    cost: draft.cost + @candidates[pick].cost,
+    outlook,
+    left: draft.left & ~@candidates[pick].letters,
+  }
+
+  prove @candidates[pick].is_for(dictionary, answer)
+  prove longer.piece_count() == count + 1
+  prove longer.picks < 1 << (6 * (count + 1)) and longer.pick(count) == pick by { cases count }
+  prove every at in 0..9 {
+    if at < count { longer.pick(at) == draft.pick(at) }
+  } by {
+    cases count
+  }
+
+  proof same_costs_add_up(self, draft, longer, count)
+  longer
+}
+
 // Of the constructions that cost the same as the first, moves the one that's listed first to there.
 fn Shortlist.settle_tie(self, edit ranked: [Draft]) {
+  spec before = old ranked
+  claim every at in 0..ranked.size {
+    ranked[at].cost == before[at].cost and before.has(ranked[at])
+  }
+
   for at in 1..ranked.size {
+    invariant every k in 0..ranked.size {
+      ranked[k].cost == before[k].cost and before.has(ranked[k])
+    }
+
     if ranked[at].cost != ranked[0].cost { return }
     if @wins_tie(ranked[at], ranked[0]) { ranked.swap(0, at) }
   }
@@ -236,7 +359,13 @@ inline fn Shortlist.cost_within(self, draft: Draft, letters: Letters) -> u64 {
 
 // Whether it's the same breakdown as an earlier construction, which would cost the same.
 fn Shortlist.is_repeat(self, draft: Draft, earlier: [Draft]) -> Bool {
-  for other in reverse earlier {
+  proved require is_sorted_by_cost(earlier), every other in earlier { other.cost <= draft.cost }
+  proved require draft.piece_count() <= max_picks
+  claim result == any other in earlier { other.cost == draft.cost and @are_alike(draft, other) }
+
+  for at, other in reverse earlier {
+    invariant every done in at..earlier.size { not @are_alike(draft, earlier[done]) }
+
     if other.cost != draft.cost { return false }
     if @is_same_breakdown(draft, other) { return true }
   }
@@ -244,13 +373,52 @@ fn Shortlist.is_repeat(self, draft: Draft, earlier: [Draft]) -> Bool {
   false
 }
 
-// The same pieces, in the same order and with gaps of the same sizes, are arranged in the same way.
 inline fn Shortlist.is_same_breakdown(self, draft: Draft, other: Draft) -> Bool {
+  proved require draft.cost == other.cost, draft.piece_count() <= max_picks
+  claim result == @are_alike(draft, other)
+
   for at in 0..draft.piece_count() {
     (ours, theirs) = (@candidates[draft.pick(at)], @candidates[other.pick(at)])
     if ours.piece() != theirs.piece() { return false }
-    if gap_of(ours.letters).count_ones() != gap_of(theirs.letters).count_ones() { return false }
+    if ours.site.gap_size() != theirs.site.gap_size() { return false }
   }
 
   true
+}
+
+spec fn Shortlist.has_all(self, drafts: [Draft], start: Int, end: Int) -> Bool {
+  0 <= start <= end <= drafts.size and every at in start..end { @has(drafts[at]) }
+}
+
+proof fn same_costs_add_up(shortlist: Shortlist, draft: Draft, other: Draft, count: Int) {
+  require 0 <= count <= max_picks
+  require every at in 0..count {
+    shortlist.candidates[draft.pick(at)].cost == shortlist.candidates[other.pick(at)].cost
+  }
+
+  claim shortlist.total(draft, count) == shortlist.total(other, count)
+
+  if count > 0 { same_costs_add_up(shortlist, draft, other, count - 1) }
+}
+
+// So a repeat only has to be looked for among the constructions that cost the same.
+proof fn alike_cost_the_same(
+  shortlist: Shortlist,
+  draft: Draft,
+  other: Draft,
+  count: Int,
+  dictionary: Dictionary,
+  answer: ShortAnswer,
+) {
+  require shortlist.is_for(dictionary, answer), shortlist.count < max_candidates
+  require shortlist.has(draft), shortlist.has(other), shortlist.are_alike(draft, other)
+  require count == draft.piece_count()
+  claim draft.cost == other.cost
+
+  prove every at in 0..count {
+    shortlist.candidates[draft.pick(at)].is_for(dictionary, answer)
+      and shortlist.candidates[other.pick(at)].is_for(dictionary, answer)
+  }
+
+  same_costs_add_up(shortlist, draft, other, count)
 }
