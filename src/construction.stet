@@ -1,4 +1,5 @@
 // One way to build an answer, and how it's written for the setter.
+import ./cost { Cost }
 import ./dictionary { Dictionary }
 import ./pieces { Piece }
 
@@ -34,6 +35,30 @@ fn match_parts(parts: [Part], dictionary: Dictionary, answer: [u8], start: Int) 
 
 fn Part.letter(self, word: [u8], index: Int) -> u8 {
   word[if @piece.is_reversed { word.size - 1 - index } else { index }]
+}
+
+// The pieces in the order that they start, each with the number of parts inside it. It leaves out
+// where they're cut, so B(AN)ANA and BAN(AN)A are one breakdown.
+pub type Breakdown = List<(Piece, Size)>
+
+pub fn Construction.breakdown(self) -> Breakdown {
+  var breakdown = List<(Piece, Size)>()
+  breakdown.reserve(8)
+  add_pieces(edit breakdown, @parts)
+  breakdown
+}
+
+fn add_pieces(edit breakdown: Breakdown, parts: [Part]) {
+  for part in parts {
+    breakdown.push((part.piece, part.inside.size))
+    add_pieces(edit breakdown, part.inside)
+  }
+}
+
+pub fn cost_of(breakdown: [(Piece, Size)], dictionary: Dictionary) -> Cost {
+  var cost = Cost {}
+  for (piece, _) in breakdown { cost = cost.plus(Cost.of_piece(dictionary, piece)) }
+  cost
 }
 
 // Shows where the answer is split, as in PA(TIE)NT+S.

@@ -55,3 +55,16 @@ test "a recipe has brackets only where it could be misread" {
   expect shown([opened(:pant, 1, [opened(:it, 1, [whole(:e)])])])
     == ("P(I(E)T)ANT", "PANT around (IT around E)")
 }
+
+fn breakdown_of(take parts: List<Part>) -> Breakdown { Construction { parts }.breakdown() }
+
+test "a breakdown depends on how pieces are arranged, and not on where they're cut" {
+  (tie, s) = (whole(:tie), whole(:s))
+  around = breakdown_of([opened(:pant, 1, [tie]), s])
+  expect around == breakdown_of([opened(:pant, 3, [tie]), s])
+  expect around != breakdown_of([opened(:pant, 1, [tie, s])])
+  expect around != breakdown_of([whole(:pant), tie, s])
+  expect around != breakdown_of([opened(:pant, 1, [whole(:tie, is_reversed: true)]), s])
+  expect cost_of(around, sample_dictionary())
+    == Cost { pieces: 3, obscurity: 150, list_positions: 3 }
+}

@@ -4,7 +4,7 @@
 // next. A candidate refers to the constructions of smaller spans by their ranks, and those spans
 // are only ranked as far as some candidate needs. This is Huang and Chiang's lazy k-best algorithm.
 import ./chart { Chart }
-import ./construction { Construction, Part }
+import ./construction { Breakdown, Construction, Part, cost_of }
 import ./cost { Cost }
 import ./dictionary { Dictionary, EntryId }
 import ./pieces { Piece, Placement }
@@ -20,18 +20,58 @@ pub fn best_constructions(
   require not answer.is_empty()
   claim every construction in result { construction.builds(dictionary, answer) }
 
+  // No breakdown is listed twice, and none is better than one before it.
+  claim every later in 0..result.size {
+    every earlier in 0..later {
+      (ours, theirs) = (result[earlier].breakdown(), result[later].breakdown())
+      ours != theirs and cost_of(ours, dictionary) <= cost_of(theirs, dictionary)
+    }
+  }
+
   chart = Chart.new(dictionary, answer)
   var search = Search { dictionary, chart }, found = List<Construction>()
+  var checker = OrderChecker {}
   for rank in 0..limits.count {
+    invariant every construction in found { checker.has_seen(construction.breakdown(), dictionary) }
+
     node = search.nth_best(0, answer.size, rank) else break
     if limits.max_pieces is some(most) and search.nodes[node].cost.pieces > most { break }
 
     construction = Construction { parts: search.parts_of(node) }
     if not construction.builds(dictionary, answer) { panic("a construction is wrong") }
+    if not checker.accepts(construction.breakdown(), dictionary) {
+      panic("a construction is out of place")
+    }
+
     found.push(construction)
   }
 
   found
+}
+
+// A repeat would cost the same, so only breakdowns that were level with the next go in the set.
+type OrderChecker { latest: Breakdown = [], cost: Cost = Cost {}, level: Set<Breakdown> = Set() }
+
+spec fn OrderChecker.has_seen(self, breakdown: Breakdown, dictionary: Dictionary) -> Bool {
+  cost = cost_of(breakdown, dictionary)
+  cost < @cost or (cost == @cost and (breakdown == @latest or @level.has(breakdown)))
+}
+
+// Returns false if the breakdown is a repeat, or is better than the latest.
+inline fn OrderChecker.accepts(
+  edit self,
+  take breakdown: Breakdown,
+  dictionary: Dictionary,
+) -> Bool {
+  cost = cost_of(breakdown, dictionary)
+  if cost < @cost { return false }
+  if cost == @cost {
+    _ = @level.add(@latest.take())
+    if @level.has(breakdown) { return false }
+  }
+
+  (@latest, @cost) = (breakdown, cost)
+  true
 }
 
 // Constructions have the same shape if they arrange the same pieces in the same way. A shape leaves
