@@ -114,13 +114,30 @@ inline fn key_of_line(text: [u8]) -> (u32, Size) {
 pub fn Answers.batch_count(self) -> Size { @batch_bounds.size - 1 }
 
 pub fn Answers.batch(self, number: Size) -> List<[u8]> {
-  @letters[@batch_bounds[number]..@batch_bounds[number + 1] - 1].split('\n').list()
+  claim every answer in result { answer.size <= @longest }
+
+  batch = @letters[@batch_bounds[number]..@batch_bounds[number + 1] - 1].split('\n').list()
+  if batch.any(answer => answer.size > @longest) { panic("an answer is longer than the longest") }
+
+  batch
 }
 
 // A filter is only made if that's much quicker than storing lists of that many bytes would be.
 pub fn Answers.sieve(self, list_bytes: Int) -> Sieve {
+  claim every number in 0..@batch_count() {
+    if @batch(number) returns batch {
+      every answer in batch { result.serves(answer) }
+    }
+  }
+
   var answers = List<[u8]>(), sites = 0
   for number in 0..@batch_count() {
+    invariant every done in 0..number {
+      if @batch(done) returns batch {
+        every answer in batch { answers.has(answer) }
+      }
+    }
+
     batch = @batch(number)
     sites += batch.sum(answer => most_sites(answer.size))
     if sites > list_bytes / 16 { return Sieve.up_to(@longest) }

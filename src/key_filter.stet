@@ -10,12 +10,34 @@ pub fn KeyFilter.new(bits: Size) -> KeyFilter {
   KeyFilter { words: List.filled(1 << min((bits / 32).bit_width(), 32), u32(0)) }
 }
 
-pub inline fn KeyFilter.add(edit self, key: u32) { @words[@place_of(key)] |= bits_of(key) }
+pub inline fn KeyFilter.add(edit self, key: u32) {
+  claim @may_have(key) and @includes(old self)
+
+  spec before = self
+  @words[@place_of(key)] |= bits_of(key)
+  prove every other: u32 {
+    if before.may_have(other) { @may_have(other) }
+  } by {
+    more_bits_pass(before.words[@place_of(key)], bits_of(key), bits_of(other))
+  }
+}
+
+proof fn more_bits_pass(word: u32, added: u32, wanted: u32) {
+  claim if ~word & wanted == 0 { ~(word | added) & wanted == 0 } by bits
+}
+
+pub spec fn KeyFilter.includes(self, other: KeyFilter) -> Bool {
+  every key: u32 {
+    if other.may_have(key) { @may_have(key) }
+  }
+}
 
 pub inline fn KeyFilter.may_have(self, key: u32) -> Bool { passes(@words[@place_of(key)], key) }
 
 // `fetch_words` and `passes` are the two halves of `may_have`, for many keys at once.
 pub inline fn KeyFilter.fetch_words(self, edit words: [u32; 16], keys: [u32; 16]) {
+  claim every k in 0..16 { passes(words[k], keys[k]) == @may_have(keys[k]) }
+
   for k in 0..16 { words[k] = @words[@place_of(keys[k])] }
 }
 

@@ -2,8 +2,11 @@
 //
 // If a word is a piece at some site, its first six letters are at a site too. So for a grid's few
 // answers, a filter of what's at each site of up to six letters keeps about one word in eighty.
+part proofs/sieve
+
 import masks
 import ./key_filter { KeyFilter, passes }
+import ./pieces { Site }
 
 const head_size = 6
 const filter_bits_per_head = 12
@@ -11,52 +14,187 @@ const filter_bits_per_head = 12
 // With no filter, it only turns away entries that are longer than every answer.
 pub type Sieve { pub readonly longest: Int, heads: KeyFilter? = none }
 
-pub fn Sieve.up_to(longest: Int) -> Sieve { Sieve { longest } }
+// No word that's at a site of the answer, in either direction, is turned away.
+pub spec fn Sieve.serves(self, answer: [u8]) -> Bool {
+  opaque
+
+  every word: List<u8> {
+    every site: Site {
+      if lies_at(word, answer, site) { @admits(word) }
+    }
+  }
+}
+
+spec fn lies_at(word: [u8], answer: [u8], site: Site) -> Bool {
+  Site { start, cut, resume, end } = site
+  if not start <= cut <= resume <= end <= answer.size { return false }
+
+  letters = answer[start..cut] + answer[resume..end]
+  word == letters or word.reversed() == letters
+}
+
+// The word is kept, however many of its first letters are looked at.
+pub spec fn Sieve.admits(self, word: [u8]) -> Bool {
+  word.size <= @longest
+    and if @heads is some(heads) {
+      every size in 1..min(word.size, head_size) + 1 { has_head(heads, word[..size]) }
+    }
+}
+
+pub fn Sieve.up_to(longest: Int) -> Sieve {
+  claim every answer: List<u8> {
+    if answer.size <= longest { result.serves(answer) }
+  }
+
+  Sieve { longest }
+}
 
 // Returns a number that's no less than the number of sites of up to six letters in an answer.
 pub fn most_sites(answer_size: Size) -> Int { 8 * answer_size * answer_size }
 
 pub fn Sieve.for_answers(answers: [[u8]]) -> Sieve {
+  claim every answer in answers { result.serves(answer) }
+
   var heads = KeyFilter.new(filter_bits_per_head * answers.sum(answer => most_sites(answer.size)))
-  for answer in answers {
-    eights = List.filled_by(answer.size, at => answer[at..].load_le64_padded())
-    for start in 0..answer.size {
-      for first_size in 1..=min(head_size, answer.size - start) {
-        first = eights[start] & low_bytes(first_size)
-        add_both_ways(edit heads, first, first_size)
-        for size in first_size + 1..=head_size {
-          for resume in start + first_size + 1..=answer.size - (size - first_size) {
-            add_both_ways(
-              edit heads,
-              (first | (eights[resume] <<% (8 * first_size))) & low_bytes(size),
-              size,
-            )
-          }
-        }
-      }
+  var longest = 0
+  for at, answer in answers {
+    invariant every done in 0..at {
+      answers[done].size <= longest and has_sites(heads, answers[done])
     }
+
+    add_answer(edit heads, answer)
+    longest = max(longest, answer.size)
   }
 
-  Sieve { longest: answers.map(answer => answer.size).max() else 0, heads }
+  spec filter = heads
+  sieve = Sieve { longest, heads }
+  prove every answer in answers { sieve.serves(answer) } by {
+    heads_are_enough(sieve, filter, answer)
+  }
+
+  sieve
 }
 
-inline fn add_both_ways(edit heads: KeyFilter, letters: u64, size: Int) {
+inline fn add_answer(edit heads: KeyFilter, answer: [u8]) {
+  claim heads.includes(old heads) and has_sites(heads, answer)
+
+  eights = List.filled_by(answer.size, at => answer[at..].load_le64_padded())
+  prove every at in 0..answer.size { holds(eights[at], answer[at..]) }
+  for start in 0..answer.size {
+    invariant heads.includes(old heads)
+    invariant every done in 0..start {
+      every cut in done + 1..min(done + head_size, answer.size) + 1 {
+        has_tails(heads, answer, done, cut)
+      }
+    }
+
+    spec before = heads
+    for cut in start + 1..min(start + head_size, answer.size) + 1 {
+      invariant heads.includes(before)
+      invariant every done in start + 1..cut { has_tails(heads, answer, start, done) }
+
+      add_tails(edit heads, answer, eights, start, cut)
+    }
+  }
+}
+
+// Adds `start..cut` by itself, and with each tail that fits in a head.
+inline fn add_tails(edit heads: KeyFilter, answer: [u8], eights: [u64], start: Size, cut: Size) {
+  require start < cut <= answer.size, cut - start <= head_size, eights.size == answer.size
+  proved require every at in 0..answer.size { holds(eights[at], answer[at..]) }
+  claim heads.includes(old heads) and has_tails(heads, answer, start, cut)
+
+  first_size = cut - start
+  first = joined(0, 0, eights[start], first_size)
+  prove holds(first, answer[start..cut])
+  add_both_ways(edit heads, first, first_size, proof_only(answer[start..cut]))
+  for tail_size in 1..head_size - first_size + 1 {
+    invariant heads.includes(old heads) and has_both_ways(heads, answer[start..cut])
+    invariant every size in 1..tail_size {
+      every resume in cut + 1..answer.size - size + 1 {
+        has_tail(heads, answer, start, cut, resume, size)
+      }
+    }
+
+    spec before = heads
+    for resume in cut + 1..answer.size - tail_size + 1 {
+      invariant heads.includes(before)
+      invariant every done in cut + 1..resume {
+        has_tail(heads, answer, start, cut, done, tail_size)
+      }
+
+      spec word = answer[start..cut] + answer[resume..resume + tail_size]
+      letters = joined(first, first_size, eights[resume], tail_size)
+      prove holds(letters, word)
+      add_both_ways(edit heads, letters, first_size + tail_size, proof_only(word))
+    }
+  }
+}
+
+// Puts the first bytes of `tail` after those of `first`, which has no others.
+inline fn joined(first: u64, first_size: Int, tail: u64, tail_size: Int) -> u64 {
+  require 0 <= first_size, 0 <= tail_size, first_size + tail_size <= head_size
+  claim every k in 0..8 {
+    byte_of(result, k)
+      == if k < first_size {
+        byte_of(first, k)
+      } else if k < first_size + tail_size {
+        byte_of(first, k) | byte_of(tail, k - first_size)
+      } else {
+        0
+      }
+  } by {
+    cases first_size
+  }
+
+  (first | (tail <<% (8 * first_size))) & low_bytes(first_size + tail_size)
+}
+
+inline fn add_both_ways(edit heads: KeyFilter, letters: u64, size: Int, word: ProofOnly<List<u8>>) {
+  require 1 <= size <= head_size
+  proved require word.size == size, holds(letters, word)
+  claim heads.includes(old heads) and has_both_ways(heads, word)
+
+  backward = reversed_bytes(letters, size)
+  prove holds(backward, word.reversed())
+  proof {
+    head_is_read(letters, word)
+    head_is_read(backward, word.reversed())
+  }
+
   heads.add(head_key(letters))
-  heads.add(head_key(letters.swap_bytes() >> (64 - 8 * size)))
+  heads.add(head_key(backward))
+}
+
+inline fn reversed_bytes(bytes: u64, size: Int) -> u64 {
+  require 1 <= size <= head_size
+  claim every k in 0..8 {
+    byte_of(result, k) == if k < size { byte_of(bytes, size - 1 - k) } else { 0 }
+  } by {
+    cases size
+  }
+
+  bytes.swap_bytes() >> (64 - 8 * size)
 }
 
 inline fn low_bytes(count: Int) -> u64 { (u64(1) << (8 * count)) - 1 }
 
 // The key of the first six of some letters, in either case, which are followed by zeros.
-inline fn head_key(letters: u64) -> u32 {
-  u32(((letters & 0x1f1f_1f1f_1f1f) *% 0x9e37_79b9_7f4a_7c15) >> 32)
-}
+inline fn head_key(letters: u64) -> u32 { scrambled(letters & head_bits) }
+
+const head_bits: u64 = 0x1f1f_1f1f_1f1f
+
+inline fn scrambled(head: u64) -> u32 { u32((head *% 0x9e37_79b9_7f4a_7c15) >> 32) }
 
 pub fn Sieve.keeps(self, letters: [u8]) -> Bool {
+  claim if letters.size > 0 and @admits(letters) { result }
+
   if letters.size > @longest { return false }
 
   heads = @heads else return true
-  heads.may_have(head_key(letters.load_le64_padded()))
+  eight = letters.load_le64_padded()
+  proof head_is_read(eight, letters[..min(letters.size, head_size)])
+  heads.may_have(head_key(eight))
 }
 
 // Returns a bit for each of 64 plain lines whose entry may be kept. Each stage is a loop of its
