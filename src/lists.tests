@@ -81,3 +81,13 @@ test "plain lines are read as any other line would be" (seed: u32) {
   expect found.entries() == expected.entries()
   expect found.counts() == expected.counts()
 }
+
+test "a sieve drops no line that's an answer, and moves no entry" (seed: u32) {
+  var rng = random.new(seed)
+  text = concat([List.filled_by(150, _ => random_line(edit rng) + "\n").join("")])
+  entries = read_part(keeps_all, :words, text, 0).entries()
+  wanted = rng.sample(entries.filter(entry => entry.1.size <= 20), 5)
+  sieve = Sieve.for_answers(wanted.map(entry => entry.1.bytes))
+  kept = read_part(sieve, :words, text, 0).entries()
+  expect wanted.all(entry => kept.has(entry)) and kept.all(entry => entries.has(entry))
+}

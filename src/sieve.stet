@@ -2,7 +2,7 @@
 //
 // If a word is a piece at some site, its first six letters are at a site too. So for a grid's few
 // answers, a filter of what's at each site of up to six letters keeps about one word in eighty.
-part proofs/sieve
+part proofs/sieve, proofs/sieve_lines
 
 import masks
 import ./key_filter { KeyFilter, passes }
@@ -197,31 +197,104 @@ pub fn Sieve.keeps(self, letters: [u8]) -> Bool {
   heads.may_have(head_key(eight))
 }
 
+// The text begins with a line that has only ASCII letters, digits and the usual punctuation.
+spec fn is_plain(text: [u8]) -> Bool {
+  first = text.first() else return false
+  first is '\n' | '\r' or ((first.is_letter() or first is ' '..='?') and is_plain(text[1..]))
+}
+
+// The letters of the first line, as capitals.
+spec fn letters_of_line(text: [u8]) -> [u8] {
+  first = text.first() else return []
+  if first is '\n' | '\r' { return [] }
+  if first.is_letter() {
+    [first.upper_ascii()] + letters_of_line(text[1..])
+  } else {
+    letters_of_line(text[1..])
+  }
+}
+
+spec fn Sieve.admits_line(self, text: [u8], start: Int) -> Bool {
+  0 <= start < text.size
+    and text[start].is_letter()
+    and is_plain(text[start..])
+    and @admits(letters_of_line(text[start..]))
+}
+
 // Returns a bit for each of 64 plain lines whose entry may be kept. Each stage is a loop of its
 // own, which keeps the processor busier than one long loop would.
 pub fn Sieve.may_keep_lines(self, text: [u8], starts: [Size]) -> u64 {
   require starts.size == 64
+  claim every k in 0..64 {
+    if @admits_line(text, starts[k]) { has_bit(result, k) }
+  }
 
   heads = @heads else return u64.max_value()
   var lines = [u64(0); 64], keys = [[u32(0); 16]; 4], words = [[u32(0); 16]; 4]
-  for k in 0..64 { lines[k] = text.load_le64(starts[k]) }
+  for k in 0..64 {
+    invariant every done in 0..k {
+      starts[done] + 8 <= text.size and begins(lines[done], text[starts[done]..], 8)
+    }
+
+    lines[k] = text.load_le64(starts[k])
+    proof load_is_bytes(text, starts[k])
+  }
+
   find_keys(edit keys, lines)
-  for row in 0..4 { heads.fetch_words(edit words[row], keys[row]) }
+  for row in 0..4 {
+    invariant every done in 0..row {
+      every k in 0..16 {
+        passes(words[done][k], keys[done][k]) == heads.may_have(keys[done][k])
+      }
+    }
+
+    heads.fetch_words(edit words[row], keys[row])
+  }
+
+  prove every k in 0..64 {
+    if @admits_line(text, starts[k]) { heads.may_have(line_key(lines[k])) }
+  } by {
+    line_is_kept(self, heads, text[starts[k]..], lines[k])
+  }
+
   passing(words, keys)
 }
 
 simd fn find_keys(edit keys: [[u32; 16]; 4], lines: [u64; 64]) {
+  claim every line in 0..64 { keys[line / 16][line % 16] == line_key(lines[line]) }
+
   for row in 0..4 {
+    invariant every line in 0..16 * row { keys[line / 16][line % 16] == line_key(lines[line]) }
+
     for k in 0..16 {
-      keys[row][k] = head_key(leading_letters(without_mark(without_mark(lines[16 * row + k]))))
+      invariant every line in 0..16 * row + k {
+        keys[line / 16][line % 16] == line_key(lines[line])
+      }
+
+      keys[row][k] = line_key(lines[16 * row + k])
     }
   }
 }
 
+inline fn line_key(bytes: u64) -> u32 {
+  head_key(leading_letters(without_mark(without_mark(bytes))))
+}
+
 simd fn passing(words: [[u32; 16]; 4], keys: [[u32; 16]; 4]) -> u64 {
+  claim every line in 0..64 {
+    has_bit(result, line) == passes(words[line / 16][line % 16], keys[line / 16][line % 16])
+  }
+
   var lines: u64 = 0
   for row in 0..4 {
-    lines |= u64(masks.bitmask_x16(k => passes(words[row][k], keys[row][k]))) << (16 * row)
+    invariant every line in 0..64 {
+      has_bit(lines, line)
+        == (line < 16 * row and passes(words[line / 16][line % 16], keys[line / 16][line % 16]))
+    }
+
+    passed = masks.bitmask_x16(k => passes(words[row][k], keys[row][k]))
+    proof bits_are_placed(lines, passed, row)
+    lines |= u64(passed) << (16 * row)
   }
 
   lines
