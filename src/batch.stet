@@ -12,15 +12,19 @@ import ./search { Limits }
 import ./short_answer { ShortAnswer }
 import ./short_pieces { ShortPieces, max_tabled }
 import ./short_report { Page, ShortReport }
-import ./short_sites { Row, ShortSite, SiteTable }
+import ./short_sites { Place, Row, ShortSite, SiteTable }
 import ./shortlist { Ranker, Shortlist }
 import ./site_costs { SiteCosts }
 
 // For more constructions than this, a shortlist would usually overflow.
 const max_gang_count = 32
 
-// It's used for one batch after another, so that its lists are only allocated once.
-pub type Reporter { page: Page, search: Box<GangSearch> }
+// It's used for one batch after another, so that its lists and tables are only made once.
+pub type Reporter {
+  page: Page,
+  search: Box<GangSearch>,
+  tables: Map<(Place, Size), SiteTable> = Map(),
+}
 
 pub fn Reporter.new() -> Reporter { Reporter { page: Page.new(), search: Box.of(GangSearch {}) } }
 
@@ -46,7 +50,9 @@ pub fn Reporter.report(
 
   for members in by_size[..short_count].chunks(lane_count) {
     gang = Gang.of(members.map(member => answers[member]))
-    search.start(dictionary, short_pieces, gang, limits)
+    sizes = (gang.longest, short_pieces.longest)
+    edit table = @tables.get_or_insert_by(sizes, () => SiteTable.new(sizes.0, sizes.1))
+    search.start(dictionary, short_pieces, gang, table, limits)
     for lane, at in members {
       invariant are_genuine(search.shortlists, dictionary, gang)
 
@@ -106,12 +112,12 @@ simd fn GangSearch.start(
   dictionary: Dictionary,
   short_pieces: ShortPieces,
   gang: Gang,
+  table: SiteTable,
   limits: Limits,
 ) {
   proved require short_pieces.is_for(dictionary)
   claim are_genuine(@shortlists, dictionary, gang)
 
-  table = SiteTable.of(gang.longest, short_pieces.longest)
   @sites.find(edit @prober, dictionary, short_pieces, gang, table)
   @chart.fill(gang, table, edit @sites.costs, limits.count, highest_cost(limits.max_pieces))
   for lane in 0..lane_count {

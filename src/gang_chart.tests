@@ -18,7 +18,7 @@ fn needed(count: Size, max_pieces: Int? = none) -> List<Text> {
     ("arp", 50),
   ])
   gang = Gang.of(["OTHERLETTERS", answer])
-  table = SiteTable.of(gang.longest, 2)
+  table = SiteTable.new(gang.longest, 2)
   var sites = SiteCosts.new()
   var prober = Prober.new()
   var chart = GangChart.new()

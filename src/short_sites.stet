@@ -2,7 +2,6 @@
 import ./dictionary { EntryId }
 import ./pieces { Piece, Placement, Site }
 import ./rough_cost { max_letters }
-import ./short_pieces { max_tabled }
 
 // A place between two letters of a short answer, or at one of its ends.
 pub type Place = u8 where it <= max_letters
@@ -63,41 +62,102 @@ pub type Row = u16
 // `sites` are in order, and those that start at a place are
 // `bounds[place]..bounds[place + 1]`. Each is in `tabled` if it has few enough letters for
 // ShortPieces, and otherwise in `hashed`.
-pub data SiteTable {
-  sites: List<ShortSite> = [],
-  bounds: [Row; place_count] = [0; place_count],
-  tabled: List<Row> = [],
-  hashed: List<Row> = [],
+pub type SiteTable {
+  pub readonly longest: Place,
+  pub readonly sites: List<ShortSite>,
+  pub readonly bounds: [Row; place_count],
+  pub readonly tabled: List<Row>,
+  pub readonly hashed: List<Row>,
+}
+  claim are_all_sites(@sites, @longest) and are_grouped(@sites, @bounds, @longest)
+  claim are_all_rows(@tabled, @hashed, @sites.size)
+
+pub spec fn are_all_sites(sites: [ShortSite], longest: Place) -> Bool {
+  opaque
+
+  every site: ShortSite { sites.has(site) == (site.end <= longest) }
 }
 
-// The tables are made as the program is built, for each of ShortPieces' possible lengths.
-const site_tables = List.filled_by(max_tabled + 1, longest_tabled => {
-  List.filled_by(place_count, answer_size => SiteTable.new(Place(answer_size), longest_tabled))
-})
+spec fn are_all_rows(tabled: [Row], hashed: [Row], count: Int) -> Bool {
+  opaque
 
-pub fn SiteTable.of(answer_size: Place, longest_tabled: Size) -> read SiteTable {
-  site_tables[longest_tabled][answer_size]
+  every row in 0..count {
+    (any listed in tabled { listed == row }) or any listed in hashed { listed == row }
+  }
 }
 
-fn SiteTable.new(answer_size: Place, longest_tabled: Size) -> SiteTable {
-  var table = SiteTable {}
-  for start in 0..answer_size {
-    for cut in start + 1..=answer_size {
-      table.sites.push(ShortSite { start, cut, resume: cut, end: cut })
-      for resume in cut + 1..answer_size {
-        for end in resume + 1..=answer_size {
-          table.sites.push(ShortSite { start, cut, resume, end })
-        }
+pub spec fn are_grouped(sites: [ShortSite], bounds: [Row; place_count], end: Place) -> Bool {
+  opaque
+
+  bounds[end] == sites.size
+    and (every site in sites { site.start < end })
+    and every start in 0..end {
+      bounds[start + 1] <= sites.size and every row in 0..sites.size {
+        (bounds[start] <= row < bounds[start + 1]) == (sites[row].start == start)
       }
     }
+}
 
-    table.bounds[start + 1] = u16(table.sites.size)
+pub fn SiteTable.new(longest: Place, longest_tabled: Size) -> SiteTable {
+  var sites = List<ShortSite>(), bounds = [Row(0); place_count]
+  for start in 0..longest {
+    invariant are_grouped(sites, bounds, start)
+    invariant every site: ShortSite {
+      sites.has(site) == (site.start < start and site.end <= longest)
+    }
+
+    sites.append(sites_from(start, longest))
+    bounds[start + 1] = Row(sites.size)
   }
 
-  for row, site in table.sites {
-    edit rows = if site.size() <= longest_tabled { table.tabled } else { table.hashed }
-    rows.push(u16(row))
+  var tabled = List<Row>(), hashed = List<Row>()
+  for row, site in sites {
+    invariant are_all_rows(tabled, hashed, row)
+
+    if site.size() <= longest_tabled { tabled.push(Row(row)) } else { hashed.push(Row(row)) }
   }
 
-  table
+  SiteTable { longest, sites, bounds, tabled, hashed }
+}
+
+fn sites_from(start: Place, longest: Place) -> List<ShortSite> {
+  claim every site: ShortSite {
+    result.has(site) == (site.start == start and site.end <= longest)
+  }
+
+  var sites = List<ShortSite>()
+  for cut in start + 1..longest + 1 {
+    invariant every site: ShortSite {
+      sites.has(site) == (site.start == start and site.end <= longest and site.cut < cut)
+    }
+
+    spec before = sites
+    sites.push(ShortSite { start, cut, resume: cut, end: cut })
+    for resume in cut + 1..longest {
+      invariant every site: ShortSite {
+        sites.has(site)
+          == (before.has(site)
+            or (site.start == start
+              and site.end <= longest
+              and site.cut == cut
+              and site.resume < resume))
+      }
+
+      spec so_far = sites
+      for end in resume + 1..longest + 1 {
+        invariant every site: ShortSite {
+          sites.has(site)
+            == (so_far.has(site)
+              or (site.start == start
+                and site.cut == cut
+                and site.resume == resume
+                and site.end < end))
+        }
+
+        sites.push(ShortSite { start, cut, resume, end })
+      }
+    }
+  }
+
+  sites
 }

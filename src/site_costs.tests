@@ -22,7 +22,7 @@ test "each lane has the pieces that its answer has by itself" {
     answers =
       List.filled_by(count, _ => random_word(edit rng, "ABZ", longest).pad_end(shortest, 'A'))
     gang = Gang.of(answers.map(answer => answer.bytes))
-    table = SiteTable.of(gang.longest, short_pieces.longest)
+    table = SiteTable.new(gang.longest, short_pieces.longest)
     found.find(edit prober, dictionary, short_pieces, gang, table)
     for lane, answer in answers {
       for row, site in table.sites {
