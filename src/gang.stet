@@ -27,7 +27,7 @@ pub type Gang {
   short_prefixes: [Lanes; place_count],
 }
   claim every lane in 0..lane_count {
-    @sizes[lane] == @answers[lane].size and every at in 0..@answers[lane].size {
+    @sizes[lane] == @answers[lane].size <= @longest and every at in 0..@answers[lane].size {
       letter = @answers[lane].padded[at]
       'A' <= letter <= 'Z'
         and @short_prefixes[at + 1][lane]
@@ -54,7 +54,7 @@ pub simd fn Gang.of(answers: [[u8]]) -> Gang {
   for lane, answer in answers {
     invariant every done in 0..lane { members[done].letters() == answers[done] }
     invariant every k in 0..lane_count {
-      sizes[k] == members[k].size and is_in_columns(members[k], columns, k)
+      sizes[k] == members[k].size <= longest and is_in_columns(members[k], columns, k)
     }
 
     members[lane] = ShortAnswer.of(answer)

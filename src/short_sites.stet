@@ -98,6 +98,17 @@ pub spec fn are_grouped(sites: [ShortSite], bounds: [Row; place_count], end: Pla
     }
 }
 
+pub proof fn SiteTable.has_rows_from(self, start: Place) {
+  require start < @longest
+  claim @bounds[start + 1] <= @sites.size
+  claim every row, site in @sites {
+    site.end <= @longest and (@bounds[start] <= row < @bounds[start + 1]) == (site.start == start)
+  }
+
+  unfold are_grouped(@sites, @bounds, @longest)
+  unfold are_all_sites(@sites, @longest)
+}
+
 pub fn SiteTable.new(longest: Place, longest_tabled: Size) -> SiteTable {
   var sites = List<ShortSite>(), bounds = [Row(0); place_count]
   for start in 0..longest {
