@@ -7,14 +7,15 @@ import ./gang { Gang, Lane, lane_count }
 import ./gang_chart { GangChart }
 import ./probes { Marked, Prober, Spot, take_mark }
 import ./report { answer_report }
-import ./rough_cost { highest_cost, max_letters, unbuildable }
+import ./rough_cost { highest_cost, max_letters, position_shift, unbuildable }
 import ./search { Limits }
 import ./short_answer { ShortAnswer }
 import ./short_pieces { ShortPieces, max_tabled }
 import ./short_report { Page, ShortReport }
 import ./short_sites { Place, Row, ShortSite, SiteTable }
-import ./shortlist { Ranker, Shortlist }
+import ./shortlist { Draft, Ranker, Shortlist }
 import ./site_costs { SiteCosts }
+import ./ways { Way, is_high_enough }
 
 // For more constructions than this, a shortlist would usually overflow.
 const max_gang_count = 32
@@ -57,7 +58,7 @@ pub fn Reporter.report(
       invariant are_genuine(search.shortlists, dictionary, gang)
 
       start = page.size
-      if not search.write_report(edit page, dictionary, lane, gang.answers[lane], limits.count) {
+      if not search.write_report(edit page, dictionary, lane, gang.answers[lane], limits) {
         page.add(answer_report(dictionary, answers[at], limits))
       }
 
@@ -226,14 +227,41 @@ fn GangSearch.write_report(
   dictionary: Dictionary,
   lane: Lane,
   answer: ShortAnswer,
-  count: Size,
+  limits: Limits,
 ) -> Bool {
   proved require @shortlists[lane].is_for(dictionary, answer)
 
-  if not @ranker.rank(@shortlists[lane], @chart, lane, answer, count, proof_only(dictionary)) {
+  // The limit that the sites were narrowed by lets through all that's as good as what's listed.
+  claim if result {
+    last = last_cost(@ranker.best(), limits.count)
+    every way: Way {
+      if way.is_wanted(last, limits.max_pieces, position_shift(dictionary)) {
+        way.rough() <= @chart.limits[lane]
+      }
+    }
+  }
+
+  if not @ranker.rank(
+    @shortlists[lane],
+    @chart,
+    lane,
+    answer,
+    limits.count,
+    proof_only(dictionary),
+  ) {
     return false
+  }
+
+  last = last_cost(@ranker.best(), limits.count)
+  if not is_high_enough(@chart.limits[lane], last, limits.max_pieces, position_shift(dictionary)) {
+    panic("a construction may have been lost")
   }
 
   @report.write(edit page, dictionary, answer, @shortlists[lane], @ranker.best())
   true
+}
+
+// Returns none if there's room for more.
+inline fn last_cost(best: [Draft], count: Int) -> u64? {
+  if best.size < count { none } else { best.last()?.cost }
 }

@@ -36,15 +36,35 @@ pub type Priced {
 pub inline fn Priced.missing() -> Priced { Priced {} }
 
 pub inline fn Priced.of(dictionary: Dictionary, piece: Piece) -> Priced {
-  claim result.is_for(dictionary, piece)
+  claim result.is_for(dictionary, piece) and result.is_rounded(position_shift(dictionary))
 
   obscurity = u32(max_score - dictionary.score(piece.entry))
   position = dictionary.position(piece.entry)
   rough = (1 << pieces_shift)
     | (obscurity << obscurity_shift)
     | (u32(Int(piece.is_reversed)) << reversals_shift)
-    | u32(u8(position >> max(dictionary.listed.bit_width() - 8, 0)))
+    | u32(u8(position >> position_shift(dictionary)))
   Priced { rough, position, number: piece.entry.number }
+}
+
+// How many bits of a list position a rough cost drops.
+pub inline fn position_shift(dictionary: Dictionary) -> Shift {
+  max(dictionary.listed.bit_width() - 8, 0)
+}
+
+pub type Shift = Int where 0 <= it <= 24
+
+// It's one piece, and its rough cost is its exact one with the position rounded down.
+pub spec fn Priced.is_rounded(self, shift: Shift) -> Bool {
+  1 << 26 <= @rough < (1 << 26) + 101 * (1 << 15)
+    and @rough % 4096 == @position / (1 << shift) < 256
+}
+
+pub spec fn Priced.list_position(self) -> Int { @position }
+
+// Returns a rough cost that's no lower than that of any construction with at most that exact cost.
+pub inline fn rough_ceiling(exact: u64, shift: Shift) -> Int {
+  Int(exact >> 36) * 4096 + Int(exact & ((1 << 36) - 1)) / (1 << shift)
 }
 
 // It stands for that piece, and has the cost that the search for long answers would give it.

@@ -1,6 +1,7 @@
-// Any way to build a short answer, whether or not the search finds it. It's only for claims.
+// Any way to build a short answer, whether or not the search finds it. Claims use these to say that
+// nothing is lost.
 import ./gang { Lane, Lanes }
-import ./rough_cost { Priced }
+import ./rough_cost { Priced, Shift, highest_cost, max_letters, rough_ceiling }
 import ./short_sites { ShortSite }
 
 // A first piece at the site in some row, the way that its gap is filled, and the way that the rest
@@ -41,4 +42,82 @@ pub spec fn Way.is_kept(self, costs: [Lanes], totals: [Lanes], lane: Lane, limit
     and totals[row][lane] + (priced.rough - costs[row][lane]) <= limit
     and inside.is_kept(costs, totals, lane, limit)
     and rest.is_kept(costs, totals, lane, limit)
+}
+
+pub spec fn Way.exact(self) -> Int {
+  :first(_, priced, inside, rest) = self else return 0
+  priced.exact() + inside.exact() + rest.exact()
+}
+
+pub spec fn Way.piece_count(self) -> Int {
+  claim result >= 0
+
+  :first(_, _, inside, rest) = self else return 0
+  1 + inside.piece_count() + rest.piece_count()
+}
+
+// Its pieces have the costs that `Priced.of` gives.
+pub spec fn Way.is_rounded(self, shift: Shift) -> Bool {
+  :first(_, priced, inside, rest) = self else return true
+  priced.is_rounded(shift) and inside.is_rounded(shift) and rest.is_rounded(shift)
+}
+
+// Returns true if no way that the setter should see has a rough cost above the limit. `last` is the
+// exact cost of the last construction that's listed, or none if there are fewer than she asked for.
+pub inline fn is_high_enough(limit: u32, last: u64?, max_pieces: Int?, shift: Shift) -> Bool {
+  claim every way: Way {
+    if result and way.is_wanted(last, max_pieces, shift) { way.rough() <= limit }
+  } by {
+    fields_add_up(way, shift)
+    if last is some(exact) { ceiling_is_above(way, exact, shift) }
+  }
+
+  limit >= highest_cost(max_pieces)
+    or (last is some(exact) and rough_ceiling(exact, shift) <= limit)
+}
+
+// It has no more pieces than are allowed, and is as good as the last that's listed.
+pub spec fn Way.is_wanted(self, last: u64?, max_pieces: Int?, shift: Shift) -> Bool {
+  @is_rounded(shift)
+    and @piece_count() <= min(max_pieces else max_letters, max_letters)
+    and if last is some(exact) { @exact() <= exact }
+}
+
+// The sums of the rough costs' rounded positions, and of the real ones.
+spec fn Way.rounded_positions(self) -> Int {
+  :first(_, priced, inside, rest) = self else return 0
+  priced.rough % 4096 + inside.rounded_positions() + rest.rounded_positions()
+}
+
+spec fn Way.positions(self) -> Int {
+  :first(_, priced, inside, rest) = self else return 0
+  priced.list_position() + inside.positions() + rest.positions()
+}
+
+spec fn Way.upper_fields(self) -> Int {
+  :first(_, priced, inside, rest) = self else return 0
+  priced.rough / 4096 + inside.upper_fields() + rest.upper_fields()
+}
+
+proof fn fields_add_up(way: Way, shift: Shift) {
+  claim if way.is_rounded(shift) {
+    way.rough() == way.upper_fields() * 4096 + way.rounded_positions()
+      and way.exact() == way.upper_fields() * (1 << 36) + way.positions()
+      and 0 <= way.rounded_positions() <= 255 * way.piece_count()
+      and way.rounded_positions() * (1 << shift) <= way.positions()
+      and way.rough() <= way.piece_count() * ((1 << 26) + 101 * (1 << 15))
+  }
+
+  if way is :first(_, _, inside, rest) {
+    fields_add_up(inside, shift)
+    fields_add_up(rest, shift)
+  }
+}
+
+proof fn ceiling_is_above(way: Way, exact: u64, shift: Shift) {
+  claim if way.is_rounded(shift) and way.piece_count() <= max_letters and way.exact() <= exact {
+    way.rough() <= rough_ceiling(exact, shift)
+  }
+
+  fields_add_up(way, shift)
 }
