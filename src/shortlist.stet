@@ -143,11 +143,21 @@ pub spec fn Shortlist.is_ranking(self, drafts: [Draft]) -> Bool {
   }
 }
 
+// The draft's breakdown is listed, or else the list is full of others that are as good.
+spec fn Shortlist.accounts_for(self, draft: Draft, best: [Draft], count: Size) -> Bool {
+  @lists(draft, best) or (best.size == count and every other in best { other.cost <= draft.cost })
+}
+
+spec fn Shortlist.lists(self, draft: Draft, best: [Draft]) -> Bool {
+  any other in best { other == draft or @are_alike(draft, other) }
+}
+
 // `drafts` has those that are unfinished, and from `max_drafts` on, those that are complete.
 pub type Ranker {
   drafts: [Draft; max_drafts + max_complete] = [Draft {}; max_drafts + max_complete],
   keys: [Int; max_complete] = [0; max_complete],
   ranked: [Draft; max_complete] = [Draft {}; max_complete],
+  built: Size = 0,
   count: Size = 0,
 }
 
@@ -169,6 +179,11 @@ pub simd fn Ranker.rank(
 ) -> Bool {
   proved require shortlist.is_for(dictionary, answer)
   claim if result { @best().size <= count and shortlist.is_ranking(@best()) }
+  claim if result {
+    every at in 0..@built {
+      shortlist.accounts_for(@drafts[max_drafts + at], @best(), count)
+    }
+  }
 
   if shortlist.count >= max_candidates { return false }
 
@@ -176,9 +191,12 @@ pub simd fn Ranker.rank(
   edit ranked = @ranked[..built]
   sort_by_cost(@drafts[max_drafts..max_drafts + built], edit @keys, edit ranked)
 
+  spec complete = @drafts[max_drafts..max_drafts + built]
   var kept = 0
   for at in 0..built {
     invariant kept <= min(at, count) and shortlist.is_ranking(ranked[..kept])
+    invariant shortlist.loses_none(complete, ranked[..kept], ranked[at..])
+
     invariant every later in at..built {
       shortlist.has(ranked[later])
         and (every earlier in 0..kept { ranked[earlier].cost <= ranked[later].cost })
@@ -190,10 +208,14 @@ pub simd fn Ranker.rank(
       shortlist.settle_tie(edit ranked[at..])
     }
 
+    prove shortlist.loses_none(complete, ranked[..kept], ranked[at..])
     draft = ranked[at]
+    spec (listed, waiting) = (ranked[..kept], ranked[at..])
     if kept > 0
         and ranked[kept - 1].cost == draft.cost
         and shortlist.is_repeat(draft, ranked[..kept]) {
+      proof first_is_settled(shortlist, complete, listed, waiting, listed)
+      prove waiting[1..] == ranked[at + 1..]
       continue
     }
 
@@ -212,9 +234,11 @@ pub simd fn Ranker.rank(
 
     ranked[kept] = draft
     kept += 1
+    prove ranked[..kept] == listed + [draft] and waiting[1..] == ranked[at + 1..]
+    proof first_is_settled(shortlist, complete, listed, waiting, ranked[..kept])
   }
 
-  @count = kept
+  (@built, @count) = (built, kept)
   true
 }
 
@@ -259,6 +283,8 @@ simd fn Shortlist.build(
     elsewhere = Int(draft.outlook) - chart.best_cost(lane, start, end)
     var untried = @starting_at[start]
     while untried != 0 {
+      // An unfinished draft never lands among the complete ones.
+      invariant unfinished_end + untried.count_ones() <= max_drafts
       invariant @has_all(drafts, 0, unfinished_end) and @has_all(drafts, max_drafts, complete_end)
       invariant every pick in 0..max_candidates {
         if has_bit(untried, pick) { pick < @count }
@@ -317,11 +343,13 @@ inline fn Shortlist.with_pick(
 // Of the constructions that cost the same as the first, moves the one that's listed first to there.
 fn Shortlist.settle_tie(self, edit ranked: [Draft]) {
   spec before = old ranked
+  claim every draft in before { ranked.has(draft) }
   claim every at in 0..ranked.size {
     ranked[at].cost == before[at].cost and before.has(ranked[at])
   }
 
   for at in 1..ranked.size {
+    invariant every draft in before { ranked.has(draft) }
     invariant every k in 0..ranked.size {
       ranked[k].cost == before[k].cost and before.has(ranked[k])
     }
@@ -421,4 +449,20 @@ proof fn alike_cost_the_same(
   }
 
   same_costs_add_up(shortlist, draft, other, count)
+}
+
+spec fn Shortlist.loses_none(self, drafts: [Draft], listed: [Draft], waiting: [Draft]) -> Bool {
+  every draft in drafts { @lists(draft, listed) or waiting.has(draft) }
+}
+
+proof fn first_is_settled(
+  shortlist: Shortlist,
+  drafts: [Draft],
+  before: [Draft],
+  waiting: [Draft],
+  listed: [Draft],
+) {
+  require shortlist.loses_none(drafts, before, waiting), waiting.size > 0
+  require before.is_prefix_of(listed), shortlist.lists(waiting[0], listed)
+  claim shortlist.loses_none(drafts, listed, waiting[1..])
 }
