@@ -26,3 +26,10 @@ test "a bad answer is quoted without its line ending" {
     message: "the answer \"4x4\" isn't written with A to Z",
   }
 }
+
+test "answers with the same key aren't taken for repeats" {
+  expect key_of_line("ULKMRDU\n") == key_of_line("LMCGIXK\n")
+  var given = Given.new()
+  given.add_lines("ULKMRDU\nLMCGIXK\nULKMRDU\n")
+  expect Answers.new(given, 4).batch(0).map(answer => answer.utf8_lossy()) == ["ULKMRDU", "LMCGIXK"]
+}

@@ -53,6 +53,7 @@ test "answers can come from standard input, and repeats add nothing" with scenar
   with_tool(() => {
     expect run_command("-w words -w words", input: "# across\nPatient\r\n\npa-tient")
       == printed(["PATIENT", "  PA(TIE)NT  PANT around TIE"])
+    expect run_command("-w words", input: "\u{feff}patient\n") == run_command("-w words patient")
     expect run_command("-w words", input: "") == CommandResult {}
   })
 }

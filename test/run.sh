@@ -28,6 +28,12 @@ mkfifo piped
 { cat words > piped; echo patient; } | expect_exit 0 "$PROGRAM" --words piped
 diff expected out
 
+# Output that's lost isn't a success.
+if [ -w /dev/full ]; then
+  expect_exit 3 sh -c '"$PROGRAM" --words words patient > /dev/full'
+  expect_text err 'the output is incomplete'
+fi
+
 expect_exit 2 "$PROGRAM" --words missing patient
 expect_text err 'no such file or folder'
 
