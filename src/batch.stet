@@ -55,8 +55,6 @@ pub fn Reporter.report(
     edit table = @tables.get_or_insert_by(sizes, () => SiteTable.new(sizes.0, sizes.1))
     search.start(dictionary, short_pieces, gang, table, limits)
     for lane, at in members {
-      invariant are_genuine(search.shortlists, dictionary, gang)
-
       start = page.size
       if not search.write_report(edit page, dictionary, lane, gang.answers[lane], limits) {
         page.add(answer_report(dictionary, answers[at], limits))
@@ -162,9 +160,7 @@ simd fn GangSearch.list_needed(
   @needed.clear()
   @needed.grow_to(@marked.sum(mark => mark.lanes.count_ones()), Needed { row: 0, lane: 0, slot: 0 })
   var at = 0
-  for number, edit needed in @needed {
-    invariant every done in 0..number { @needed[done].is_in(short_pieces, gang, sites) }
-
+  for edit needed in @needed {
     (row, lane) = take_mark(edit @marked, edit at)
     if sites[row].size() > max_tabled { panic("the site is too long for the table") }
 

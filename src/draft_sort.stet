@@ -18,12 +18,7 @@ pub inline fn sort_by_cost(items: [Draft], edit keys: [Int], edit sorted: [Draft
 
   padded = items.size.round_up(16)
   if padded > 0 { keys[padded - 16..padded].copy_from([Int.max_value(); 16]) }
-  for at, item in items {
-    invariant every done in 0..at { keys[done] == key_of(items, done) }
-    invariant every spare in items.size..padded { keys[spare] == Int.max_value() }
-
-    keys[at] = Int(item.cost) * max_complete + at
-  }
+  for at, item in items { keys[at] = Int(item.cost) * max_complete + at }
 
   proof places_are_in_order(items)
   for at, item in items {
@@ -31,7 +26,6 @@ pub inline fn sort_by_cost(items: [Draft], edit keys: [Int], edit sorted: [Draft
 
     place = count_below(keys[..padded], keys[at])
     proof counts_agree(keys[..padded], items, keys[at], padded)
-    prove place == place_of(items, at)
     sorted[place] = item
   }
 
@@ -48,7 +42,6 @@ inline fn count_below(keys: [Int], key: Int) -> Int {
 
     others = keys[16 * block..16 * block + 16]
     below = masks.bitmask_x16(k => others[k] < key)
-    proof ones_are_counted(below)
     prove every k in 0..17 {
       keys_below(keys, 16 * block + k, key) == count + ones_in(below, k)
     }
@@ -95,10 +88,6 @@ spec fn ones_in(mask: u16, end: Int) -> Int {
   if end == 0 { 0 } else { ones_in(mask, end - 1) + Int(has_bit(mask, end - 1)) }
 }
 
-proof fn ones_are_counted(mask: u16) {
-  claim ones_in(mask, 16) == mask.count_ones() by { unfold ones_in(mask, 16) 17 }
-}
-
 proof fn counts_agree(keys: [Int], items: [Draft], key: Int, end: Int) {
   require 0 <= end <= keys.size, items.size <= keys.size
   require every at in 0..items.size { keys[at] == key_of(items, at) }
@@ -108,26 +97,14 @@ proof fn counts_agree(keys: [Int], items: [Draft], key: Int, end: Int) {
   if end > 0 { counts_agree(keys, items, key, end - 1) }
 }
 
-proof fn more_are_below(items: [Draft], end: Int, at: Int, higher: Int) {
-  require 0 <= end <= items.size, 0 <= at < items.size, key_of(items, at) < higher
-  claim items_below(items, end, key_of(items, at)) + Int(at < end)
-    <= items_below(items, end, higher)
-
-  if end > 0 { more_are_below(items, end - 1, at, higher) }
-}
-
 proof fn places_are_in_order(items: [Draft]) {
   require items.size <= max_complete
-  claim every at in 0..items.size { 0 <= place_of(items, at) < items.size } by {
-    more_are_below(items, items.size, at, key_of(items, at) + 1)
-  }
+  claim every at in 0..items.size { 0 <= place_of(items, at) < items.size }
 
   claim every at in 0..items.size {
     every other in 0..items.size {
       if key_of(items, at) < key_of(items, other) { place_of(items, at) < place_of(items, other) }
     }
-  } by {
-    more_are_below(items, items.size, at, key_of(items, other))
   }
 
   claim every at in 0..items.size {
@@ -145,14 +122,10 @@ proof fn places_are_filled(items: [Draft], sorted: [Draft]) {
   claim is_sorted_by_cost(sorted)
   claim every draft in sorted { items.has(draft) }
 
-  places_are_in_order(items)
   pigeonhole_in_range(
     range_list(0, items.size),
     at => if 0 <= at < items.size { place_of(items, at) } else { 0 },
     0,
     items.size,
   )
-  prove every place in 0..items.size {
-    any at in 0..items.size { place_of(items, at) == place }
-  }
 }

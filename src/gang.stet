@@ -52,7 +52,6 @@ pub simd fn Gang.of(answers: [[u8]]) -> Gang {
   var members = [ShortAnswer.of(""); lane_count], sizes = [u32(0); lane_count], longest: Place = 0
   var columns = [[u32('A'); lane_count]; max_letters]
   for lane, answer in answers {
-    invariant every done in 0..lane { members[done].letters() == answers[done] }
     invariant every k in 0..lane_count {
       sizes[k] == members[k].size <= longest and is_in_columns(members[k], columns, k)
     }
@@ -61,7 +60,6 @@ pub simd fn Gang.of(answers: [[u8]]) -> Gang {
     sizes[lane] = u32(answer.size)
     longest = max(longest, Place(answer.size))
     for at, letter in answer {
-      invariant every k in 0..lane_count { k == lane or is_in_columns(members[k], columns, k) }
       invariant every done in 0..at {
         columns[done][lane] == answer[done] and 'A' <= answer[done] <= 'Z'
       }
@@ -139,8 +137,6 @@ pub inline fn Gang.short_hash(self, lane: Lane, site: ShortSite) -> u32 {
   prove every size in 0..5 { short_powers[size] == short_power(size) }
   prove if site.size() <= max_tabled and site.end <= @answers[lane].size {
     head == exact_hash(@answers[lane].padded[site.start..site.cut])
-  } by {
-    cases site.cut - site.start
   }
 
   hash = (head -% @short_prefixes[site.resume][lane]) *% short_powers[site.end - site.resume]
@@ -149,8 +145,6 @@ pub inline fn Gang.short_hash(self, lane: Lane, site: ShortSite) -> u32 {
     hash
       == head * short_power(site.end - site.resume)
         + exact_hash(@answers[lane].padded[site.resume..site.end])
-  } by {
-    cases site.end - site.resume
   }
 
   hash
@@ -215,7 +209,6 @@ proof fn reading_is_offered(
 
   spec word = dictionary.spelling(EntryId { size, number: priced.number })
   hashes_differ(if is_reversed { word.reversed() } else { word }, answer.letters_at(site))
-  prove if site.size() == answer.size { answer.letters_at(site) == answer.letters() }
 }
 
 spec fn short_power(size: Int) -> Int {
@@ -239,19 +232,12 @@ proof fn slice_hash(gang: Gang, lane: Lane, start: Place, end: Place) {
     ) % (1 << 32)
   decreases end
 
-  if start < end {
-    slice_hash(gang, lane, start, end - 1)
-    prove gang.answers[lane].padded[start..end][..end - start - 1]
-      == gang.answers[lane].padded[start..end - 1]
-  }
+  if start < end { slice_hash(gang, lane, start, end - 1) }
 }
 
 proof fn joined_hash(head: [u8], tail: [u8]) {
   require tail.size <= max_tabled
   claim exact_hash(head + tail) == exact_hash(head) * short_power(tail.size) + exact_hash(tail)
 
-  if tail.size > 0 {
-    joined_hash(head, tail[..tail.size - 1])
-    prove (head + tail)[..head.size + tail.size - 1] == head + tail[..tail.size - 1]
-  }
+  if tail.size > 0 { joined_hash(head, tail[..tail.size - 1]) }
 }

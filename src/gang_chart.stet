@@ -109,6 +109,7 @@ simd fn GangChart.fill_best(edit self, table: SiteTable, costs: [Lanes]) {
   longest = table.longest
   @best[longest][longest] = [0; lane_count]
   for start in reverse 0..longest {
+    // Spans from later starts are finished first, since those from this one are made of them.
     invariant @has_best(table, costs, start)
 
     fill_best_from(edit @best, edit @best_part[start], table, costs, start)
@@ -127,7 +128,6 @@ inline fn fill_best_from(
   claim every k in 0..lane_count { best[start][start][k] == 0 }
   claim every later in start + 1..place_count { best[later] == (old best)[later] }
 
-  proof table.has_rows_from(start)
   parts.fill(none_built)
   for row in table.bounds[start]..table.bounds[start + 1] {
     invariant every done in table.bounds[start]..row {
@@ -142,12 +142,6 @@ inline fn fill_best_from(
   best[start][start] = [0; lane_count]
   for end in start + 1..table.longest + 1 {
     invariant every k in 0..lane_count { best[start][start][k] == 0 }
-    invariant every later in start + 1..place_count { best[later] == (old best)[later] }
-    invariant every done in start + 1..end {
-      every middle in start + 1..done + 1 {
-        is_within(best[start][done], parts[middle], best[middle][done])
-      }
-    }
 
     var cost = none_built
     for middle in start + 1..end + 1 {
@@ -179,7 +173,6 @@ simd fn GangChart.fill_totals(edit self, gang: Gang, table: SiteTable, edit cost
   var outside_parts = [none_built; place_count]
   for start in 0..table.longest {
     invariant @has_totals(table, old costs, costs, start)
-    invariant every lane in 0..lane_count { @outside[0][gang.sizes[lane]][lane] == 0 }
 
     pass_on(edit @outside, edit outside_parts, @best, @best_part[start], start, table.longest)
     total_sites(edit @outside, edit costs, outside_parts, @best, table, start)
@@ -202,12 +195,6 @@ inline fn pass_on(
   }
 
   for middle in start + 1..longest + 1 {
-    invariant is_lowered_after(outside, old outside, start)
-    invariant every done in start + 1..middle {
-      passes_on(outside, parts, start, done, longest)
-        and is_outside_part(outside_parts[done], outside[start], best, done, longest)
-    }
-
     spec before = outside
     var cost = none_built
     for end in middle..longest + 1 {
@@ -247,17 +234,7 @@ inline fn total_sites(
     }
   }
 
-  proof table.has_rows_from(start)
   for row in table.bounds[start]..table.bounds[start + 1] {
-    invariant is_lowered_after(outside, old outside, start)
-    invariant every done, site in table.sites {
-      if table.bounds[start] <= done < row {
-        is_total(costs[done], (old costs)[done], outside, best, site, table.longest)
-      } else {
-        costs[done] == (old costs)[done]
-      }
-    }
-
     site = table.sites[row]
     around_gap = sum(outside_parts[site.end], costs[row])
     outside[site.cut][site.resume] = lower(outside[site.cut][site.resume], around_gap)
@@ -301,10 +278,7 @@ pub simd fn GangChart.mark_needed(self, edit marked: List<Marked>, totals: [Lane
   marked.grow_to(rows.size, Marked { row: 0, lanes: 0 })
   limits = @limits
   var count = 0
-  for at, row in rows {
-    invariant count <= at
-      and every done in 0..at { @is_marked(marked[..count], totals, rows[done]) }
-
+  for row in rows {
     total = totals[row]
     lanes = masks.bitmask_x16(k => total[k] <= limits[k])
     marked[count] = Marked { row, lanes }

@@ -127,9 +127,6 @@ simd fn confirm(
 
   var count = 0
   for suspect in suspects {
-    invariant count <= hits.size
-      and every at in 0..count { hits[at].is_genuine(dictionary, gang, sites) }
-
     Suspect { spot, number } = suspect
     site = sites[spot.row]
     (is_piece, is_reversed) = gang.answers[spot.lane].match_entry(dictionary, site, number)

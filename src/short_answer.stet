@@ -54,7 +54,6 @@ pub inline fn ShortAnswer.match_entry(
   entry = EntryId { size: site.size(), number }
   window = dictionary.spelling_window(entry)
   (is_piece, is_reversed) = @match_word(site, window)
-  prove window[16..16 + site.size()] == dictionary.spelling(entry)
   (is_piece, is_reversed)
 }
 

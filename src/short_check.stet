@@ -118,6 +118,13 @@ inline fn fit_together(draft: Draft, shortlist: Shortlist, answer_size: Place) -
       taking_after(site_of(draft, shortlist, at), site_of(draft, shortlist, done), left)
     }
 
+    // This step keeps the search for the proof short.
+    prove every place in 0..answer_size {
+      if has_bit32(left, place) and not has_bit32(left & ~letters, place) {
+        site_of(draft, shortlist, at).takes(place)
+      }
+    }
+
     tail = letters ^ first_run(letters)
     strays |= strays_of(letters, left)
     left &= ~letters
@@ -167,9 +174,6 @@ proof fn taking_after(site: ShortSite, earlier: ShortSite, left: Letters) {
   }
 
   claim site.follows(earlier)
-
-  prove has_bit32(left, site.start)
-  prove if earlier.resume < earlier.end { not has_bit32(left, earlier.resume) }
 }
 
 // Compares each of these candidates' entries with the answer.

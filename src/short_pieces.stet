@@ -128,7 +128,6 @@ fn ShortPieces.add(edit self, dictionary: Dictionary, entry: EntryId) {
   if @readings[slot].forward.rough != unbuildable { return }  // It's a repeat.
 
   forward = Priced.of(dictionary, Piece { entry, is_reversed: false })
-  prove is_reading(forward, dictionary, entry.size, false, exact_hash(word))
   @readings[slot].forward = forward
   prove @is_for(dictionary)
   @best_costs[slot] = min(@best_costs[slot], forward.rough)
@@ -163,12 +162,7 @@ inline fn short_hash(letters: [u8], is_reversed: Bool) -> u32 {
     invariant are_capitals(as_read[..at]) and hash == exact_hash(as_read[..at])
 
     letter = Capital(letters[if is_reversed { letters.size - 1 - at } else { at }])
-    prove as_read[..at + 1][..at] == as_read[..at] and as_read[at] == letter
     hash = hash * short_base + short_digit(letter)
-  }
-
-  prove every at in 0..letters.size {
-    letters[at] == as_read[if is_reversed { letters.size - 1 - at } else { at }]
   }
 
   hash

@@ -72,7 +72,7 @@ pub type SiteTable {
   claim are_all_sites(@sites, @longest) and are_grouped(@sites, @bounds, @longest)
   claim are_all_rows(@tabled, @hashed, @sites.size)
 
-pub spec fn are_all_sites(sites: [ShortSite], longest: Place) -> Bool {
+spec fn are_all_sites(sites: [ShortSite], longest: Place) -> Bool {
   opaque
 
   every site: ShortSite { sites.has(site) == (site.end <= longest) }
@@ -86,7 +86,7 @@ spec fn are_all_rows(tabled: [Row], hashed: [Row], count: Int) -> Bool {
   }
 }
 
-pub spec fn are_grouped(sites: [ShortSite], bounds: [Row; place_count], end: Place) -> Bool {
+spec fn are_grouped(sites: [ShortSite], bounds: [Row; place_count], end: Place) -> Bool {
   opaque
 
   bounds[end] == sites.size
@@ -98,21 +98,9 @@ pub spec fn are_grouped(sites: [ShortSite], bounds: [Row; place_count], end: Pla
     }
 }
 
-pub proof fn SiteTable.has_rows_from(self, start: Place) {
-  require start < @longest
-  claim @bounds[start + 1] <= @sites.size
-  claim every row, site in @sites {
-    site.end <= @longest and (@bounds[start] <= row < @bounds[start + 1]) == (site.start == start)
-  }
-
-  unfold are_grouped(@sites, @bounds, @longest)
-  unfold are_all_sites(@sites, @longest)
-}
-
 pub fn SiteTable.new(longest: Place, longest_tabled: Size) -> SiteTable {
   var sites = List<ShortSite>(), bounds = [Row(0); place_count]
   for start in 0..longest {
-    invariant are_grouped(sites, bounds, start)
     invariant every site: ShortSite {
       sites.has(site) == (site.start < start and site.end <= longest)
     }
@@ -123,8 +111,6 @@ pub fn SiteTable.new(longest: Place, longest_tabled: Size) -> SiteTable {
 
   var tabled = List<Row>(), hashed = List<Row>()
   for row, site in sites {
-    invariant are_all_rows(tabled, hashed, row)
-
     if site.size() <= longest_tabled { tabled.push(Row(row)) } else { hashed.push(Row(row)) }
   }
 

@@ -194,6 +194,7 @@ pub simd fn Ranker.rank(
   spec complete = @drafts[max_drafts..max_drafts + built]
   var kept = 0
   for at in 0..built {
+    // Those that are kept are a ranking, and come before all that are still to be looked at.
     invariant kept <= min(at, count) and shortlist.is_ranking(ranked[..kept])
     invariant shortlist.loses_none(complete, ranked[..kept], ranked[at..])
 
@@ -210,12 +211,9 @@ pub simd fn Ranker.rank(
 
     prove shortlist.loses_none(complete, ranked[..kept], ranked[at..])
     draft = ranked[at]
-    spec (listed, waiting) = (ranked[..kept], ranked[at..])
     if kept > 0
         and ranked[kept - 1].cost == draft.cost
         and shortlist.is_repeat(draft, ranked[..kept]) {
-      proof first_is_settled(shortlist, complete, listed, waiting, listed)
-      prove waiting[1..] == ranked[at + 1..]
       continue
     }
 
@@ -234,8 +232,6 @@ pub simd fn Ranker.rank(
 
     ranked[kept] = draft
     kept += 1
-    prove ranked[..kept] == listed + [draft] and waiting[1..] == ranked[at + 1..]
-    proof first_is_settled(shortlist, complete, listed, waiting, ranked[..kept])
   }
 
   (@built, @count) = (built, kept)
@@ -328,12 +324,9 @@ inline fn Shortlist.with_pick(
   }
 
   prove @candidates[pick].is_for(dictionary, answer)
-  prove longer.piece_count() == count + 1
-  prove longer.picks < 1 << (6 * (count + 1)) and longer.pick(count) == pick by { cases count }
+  prove longer.picks < 1 << (6 * (count + 1)) and longer.pick(count) == pick
   prove every at in 0..9 {
     if at < count { longer.pick(at) == draft.pick(at) }
-  } by {
-    cases count
   }
 
   proof same_costs_add_up(self, draft, longer, count)
@@ -349,11 +342,6 @@ fn Shortlist.settle_tie(self, edit ranked: [Draft]) {
   }
 
   for at in 1..ranked.size {
-    invariant every draft in before { ranked.has(draft) }
-    invariant every k in 0..ranked.size {
-      ranked[k].cost == before[k].cost and before.has(ranked[k])
-    }
-
     if ranked[at].cost != ranked[0].cost { return }
     if @wins_tie(ranked[at], ranked[0]) { ranked.swap(0, at) }
   }
@@ -391,9 +379,7 @@ fn Shortlist.is_repeat(self, draft: Draft, earlier: [Draft]) -> Bool {
   proved require draft.piece_count() <= max_picks
   claim result == any other in earlier { other.cost == draft.cost and @are_alike(draft, other) }
 
-  for at, other in reverse earlier {
-    invariant every done in at..earlier.size { not @are_alike(draft, earlier[done]) }
-
+  for other in reverse earlier {
     if other.cost != draft.cost { return false }
     if @is_same_breakdown(draft, other) { return true }
   }
@@ -443,26 +429,9 @@ proof fn alike_cost_the_same(
   require count == draft.piece_count()
   claim draft.cost == other.cost
 
-  prove every at in 0..count {
-    shortlist.candidates[draft.pick(at)].is_for(dictionary, answer)
-      and shortlist.candidates[other.pick(at)].is_for(dictionary, answer)
-  }
-
   same_costs_add_up(shortlist, draft, other, count)
 }
 
 spec fn Shortlist.loses_none(self, drafts: [Draft], listed: [Draft], waiting: [Draft]) -> Bool {
   every draft in drafts { @lists(draft, listed) or waiting.has(draft) }
-}
-
-proof fn first_is_settled(
-  shortlist: Shortlist,
-  drafts: [Draft],
-  before: [Draft],
-  waiting: [Draft],
-  listed: [Draft],
-) {
-  require shortlist.loses_none(drafts, before, waiting), waiting.size > 0
-  require before.is_prefix_of(listed), shortlist.lists(waiting[0], listed)
-  claim shortlist.loses_none(drafts, listed, waiting[1..])
 }

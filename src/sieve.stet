@@ -57,11 +57,7 @@ pub fn Sieve.for_answers(answers: [[u8]]) -> Sieve {
 
   var heads = KeyFilter.new(filter_bits_per_head * answers.sum(answer => most_sites(answer.size)))
   var longest = 0
-  for at, answer in answers {
-    invariant every done in 0..at {
-      answers[done].size <= longest and has_sites(heads, answers[done])
-    }
-
+  for answer in answers {
     add_answer(edit heads, answer)
     longest = max(longest, answer.size)
   }
@@ -79,9 +75,7 @@ inline fn add_answer(edit heads: KeyFilter, answer: [u8]) {
   claim heads.includes(old heads) and has_sites(heads, answer)
 
   eights = List.filled_by(answer.size, at => answer[at..].load_le64_padded())
-  prove every at in 0..answer.size { holds(eights[at], answer[at..]) }
   for start in 0..answer.size {
-    invariant heads.includes(old heads)
     invariant every done in 0..start {
       every cut in done + 1..min(done + head_size, answer.size) + 1 {
         has_tails(heads, answer, done, cut)
@@ -106,10 +100,8 @@ inline fn add_tails(edit heads: KeyFilter, answer: [u8], eights: [u64], start: S
 
   first_size = cut - start
   first = joined(0, 0, eights[start], first_size)
-  prove holds(first, answer[start..cut])
   add_both_ways(edit heads, first, first_size, proof_only(answer[start..cut]))
   for tail_size in 1..head_size - first_size + 1 {
-    invariant heads.includes(old heads) and has_both_ways(heads, answer[start..cut])
     invariant every size in 1..tail_size {
       every resume in cut + 1..answer.size - size + 1 {
         has_tail(heads, answer, start, cut, resume, size)
@@ -125,7 +117,6 @@ inline fn add_tails(edit heads: KeyFilter, answer: [u8], eights: [u64], start: S
 
       spec word = answer[start..cut] + answer[resume..resume + tail_size]
       letters = joined(first, first_size, eights[resume], tail_size)
-      prove holds(letters, word)
       add_both_ways(edit heads, letters, first_size + tail_size, proof_only(word))
     }
   }
@@ -143,8 +134,6 @@ inline fn joined(first: u64, first_size: Int, tail: u64, tail_size: Int) -> u64 
       } else {
         0
       }
-  } by {
-    cases first_size
   }
 
   (first | (tail <<% (8 * first_size))) & low_bytes(first_size + tail_size)
@@ -156,7 +145,6 @@ inline fn add_both_ways(edit heads: KeyFilter, letters: u64, size: Int, word: Pr
   claim heads.includes(old heads) and has_both_ways(heads, word)
 
   backward = reversed_bytes(letters, size)
-  prove holds(backward, word.reversed())
   proof {
     head_is_read(letters, word)
     head_is_read(backward, word.reversed())
@@ -170,8 +158,6 @@ inline fn reversed_bytes(bytes: u64, size: Int) -> u64 {
   require 1 <= size <= head_size
   claim every k in 0..8 {
     byte_of(result, k) == if k < size { byte_of(bytes, size - 1 - k) } else { 0 }
-  } by {
-    cases size
   }
 
   bytes.swap_bytes() >> (64 - 8 * size)
@@ -232,10 +218,6 @@ pub fn Sieve.may_keep_lines(self, text: [u8], starts: [Size]) -> u64 {
   heads = @heads else return u64.max_value()
   var lines = [u64(0); 64], keys = [[u32(0); 16]; 4], words = [[u32(0); 16]; 4]
   for k in 0..64 {
-    invariant every done in 0..k {
-      starts[done] + 8 <= text.size and begins(lines[done], text[starts[done]..], 8)
-    }
-
     lines[k] = text.load_le64(starts[k])
     proof load_is_bytes(text, starts[k])
   }
@@ -264,8 +246,6 @@ simd fn find_keys(edit keys: [[u32; 16]; 4], lines: [u64; 64]) {
   claim every line in 0..64 { keys[line / 16][line % 16] == line_key(lines[line]) }
 
   for row in 0..4 {
-    invariant every line in 0..16 * row { keys[line / 16][line % 16] == line_key(lines[line]) }
-
     for k in 0..16 {
       invariant every line in 0..16 * row + k {
         keys[line / 16][line % 16] == line_key(lines[line])
@@ -293,7 +273,6 @@ simd fn passing(words: [[u32; 16]; 4], keys: [[u32; 16]; 4]) -> u64 {
     }
 
     passed = masks.bitmask_x16(k => passes(words[row][k], keys[row][k]))
-    proof bits_are_placed(lines, passed, row)
     lines |= u64(passed) << (16 * row)
   }
 

@@ -131,12 +131,6 @@ proof fn best_is_lowest(
     spec site = table.sites[row]
     best_is_lowest(chart, table, costs, lane, inside, site.cut, site.resume)
     best_is_lowest(chart, table, costs, lane, rest, site.end, end)
-    prove is_best_from(chart.best, chart.best_part[start], table, costs, start)
-    prove is_within(
-      chart.best[start][end],
-      chart.best_part[start][site.end],
-      chart.best[site.end][end],
-    )
   }
 }
 
@@ -162,14 +156,6 @@ proof fn totals_are_lowest(
     spec site = table.sites[row]
     best_is_lowest(chart, table, costs, lane, inside, site.cut, site.resume)
     best_is_lowest(chart, table, costs, lane, rest, site.end, end)
-    prove is_best_from(chart.best, chart.best_part[start], table, costs, start)
-    prove is_total(totals[row], costs[row], chart.outside, chart.best, site, table.longest)
-    prove passes_on(chart.outside, chart.best_part[start], start, site.end, table.longest)
-    prove is_within(
-      chart.outside[site.end][end],
-      chart.outside[start][end],
-      chart.best_part[start][site.end],
-    )
     totals_are_lowest(chart, table, costs, totals, lane, inside, site.cut, site.resume, limit)
     totals_are_lowest(chart, table, costs, totals, lane, rest, site.end, end, limit)
   }

@@ -63,8 +63,6 @@ spec fn has_sites(heads: KeyFilter, answer: [u8]) -> Bool {
 proof fn head_is_read(bytes: u64, word: [u8]) {
   require every k in 0..6 { u64(byte_of(bytes, k) & 31) == digit(word, k) }
   claim bytes & head_bits == head_of(word)
-
-  unfold head_of(word)
 }
 
 proof fn site_is_there(
@@ -88,7 +86,6 @@ proof fn site_is_there(
     prove letters == answer[start..end] and has_tails(heads, answer, start, end)
   } else {
     spec size = end - resume
-    prove has_tails(heads, answer, start, cut)
     prove has_tail(heads, answer, start, cut, resume, size)
   }
 }
@@ -109,7 +106,6 @@ proof fn head_is_there(heads: KeyFilter, answer: [u8], word: [u8], site: Site, s
     spec resume = max(site.resume, site.end - size)
     spec start = site.cut - size + (site.end - resume)
     site_is_there(heads, answer, start, site.cut, resume, site.end)
-    prove word[..size] == (answer[start..site.cut] + answer[resume..site.end]).reversed()
   }
 }
 

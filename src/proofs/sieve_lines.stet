@@ -40,16 +40,6 @@ proof fn load_is_bytes(text: [u8], start: Int) {
   claim begins(text.load_le64(start), text[start..], 8)
 }
 
-proof fn bits_are_placed(lines: u64, passed: u16, row: Int) {
-  require 0 <= row < 4
-  claim every line in 0..64 {
-    has_bit(lines | (u64(passed) << (16 * row)), line)
-      == (has_bit(lines, line) or (line / 16 == row and has_bit(passed, line % 16)))
-  } by {
-    cases row
-  }
-}
-
 proof fn mark_is_dropped(bytes: u64, at: Int) {
   require 0 <= at <= 7, at == 7 or is_mark(byte_of(bytes, at))
   require every k in 0..7 {
@@ -81,12 +71,7 @@ proof fn marks_dont_count(text: [u8], at: Int) {
   require is_plain(text), 0 <= at < text.size, is_mark(text[at])
   claim is_plain(text.without(at)) and letters_of_line(text.without(at)) == letters_of_line(text)
 
-  if at == 0 {
-    prove text.without(0) == text[1..]
-  } else if text[0] is not '\n' | '\r' {
-    marks_dont_count(text[1..], at - 1)
-    prove text.without(at)[1..] == text[1..].without(at - 1)
-  }
+  if at > 0 and text[0] is not '\n' | '\r' { marks_dont_count(text[1..], at - 1) }
 }
 
 // The text as `without_mark` leaves it, when `count` of the bytes are the text's.
@@ -111,10 +96,7 @@ proof fn letters_lead(text: [u8], count: Int) {
   claim count <= letters_of_line(text).size
   claim every k in 0..count { letters_of_line(text)[k] & 31 == text[k] & 31 }
 
-  if count > 0 {
-    letters_lead(text[1..], count - 1)
-    prove text[0].is_letter() and text[0].upper_ascii() & 31 == text[0] & 31
-  }
+  if count > 0 { letters_lead(text[1..], count - 1) }
 }
 
 proof fn line_is_kept(sieve: Sieve, heads: KeyFilter, text: [u8], bytes: u64) {
@@ -128,9 +110,7 @@ proof fn line_is_kept(sieve: Sieve, heads: KeyFilter, text: [u8], bytes: u64) {
   spec count = letter_count(left)
   line_is_unchanged(text, bytes, 8)
   line_is_unchanged(once, without_mark(bytes), 7)
-  prove count >= 1
   letters_lead(twice, count)
   rest_is_cleared(left, count)
   head_is_read(leading_letters(left), letters_of_line(text)[..count])
-  prove has_head(heads, letters_of_line(text)[..count])
 }
