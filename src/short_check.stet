@@ -1,5 +1,7 @@
 // Checks a short answer's constructions against the entries' own letters, before they're printed.
 // It uses no hash or table from the search.
+part proofs/short_check
+
 import masks
 import ./dictionary { Dictionary }
 import ./pieces { is_genuine }
@@ -74,11 +76,6 @@ pub inline fn check(
   (used, most)
 }
 
-spec fn is_among(draft: Draft, picks: u64) -> Bool {
-  draft.piece_count() <= max_picks
-    and every at in 0..draft.piece_count() { has_bit(picks, draft.pick(at)) }
-}
-
 // Returns the marks and a bit for each candidate, unless the sites don't fit.
 inline fn fit_together(draft: Draft, shortlist: Shortlist, answer_size: Place) -> (Marks, u64)? {
   claim if result is some((_, picked)) {
@@ -143,37 +140,6 @@ inline fn fit_together(draft: Draft, shortlist: Shortlist, answer_size: Place) -
 // This is 0 if the piece starts the first run of letters that are left, and ends within it.
 inline fn strays_of(letters: Letters, left: Letters) -> Letters {
   (letters & ~first_run(left)) | (lowest(letters) ^ lowest(left))
-}
-
-// None of the site's letters is left, and nor is any before them.
-spec fn is_behind(site: ShortSite, left: Letters) -> Bool {
-  every place in 0..15 {
-    if has_bit32(left, place) { place > site.start and not site.takes(place) }
-  }
-}
-
-proof fn taking(site: ShortSite, left: Letters, answer_size: Place) {
-  require left < 1 << answer_size
-  claim left & ~site.letters() < 1 << answer_size by bits
-  claim every place in 0..15 {
-    has_bit32(left & ~site.letters(), place) == (has_bit32(left, place) and not site.takes(place))
-  } by bits
-
-  claim if strays_of(site.letters(), left) == 0 { site.end <= answer_size } by bits
-  claim if strays_of(site.letters(), left) == 0 {
-    every place in 0..15 {
-      if place < site.end { has_bit32(left, place) == (place >= site.start) }
-    }
-  } by bits
-}
-
-proof fn taking_after(site: ShortSite, earlier: ShortSite, left: Letters) {
-  require is_behind(earlier, left)
-  require every place in 0..15 {
-    if site.start <= place < site.end { has_bit32(left, place) }
-  }
-
-  claim site.follows(earlier)
 }
 
 // Compares each of these candidates' entries with the answer.

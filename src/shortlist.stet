@@ -3,6 +3,8 @@
 // It builds every construction that's within a limit, from left to right. The chart knows the best
 // way to finish each, so none is begun that would go over. They're then sorted by their exact
 // costs.
+part proofs/shortlist
+
 import masks
 import ./dictionary { Dictionary }
 import ./draft_sort { is_sorted_by_cost, sort_by_cost }
@@ -398,40 +400,4 @@ inline fn Shortlist.is_same_breakdown(self, draft: Draft, other: Draft) -> Bool 
   }
 
   true
-}
-
-spec fn Shortlist.has_all(self, drafts: [Draft], start: Int, end: Int) -> Bool {
-  0 <= start <= end <= drafts.size and every at in start..end { @has(drafts[at]) }
-}
-
-proof fn same_costs_add_up(shortlist: Shortlist, draft: Draft, other: Draft, count: Int) {
-  require 0 <= count <= max_picks
-  require every at in 0..count {
-    shortlist.candidates[draft.pick(at)].cost == shortlist.candidates[other.pick(at)].cost
-  }
-
-  claim shortlist.total(draft, count) == shortlist.total(other, count)
-
-  if count > 0 { same_costs_add_up(shortlist, draft, other, count - 1) }
-}
-
-// So a repeat only has to be looked for among the constructions that cost the same.
-proof fn alike_cost_the_same(
-  shortlist: Shortlist,
-  draft: Draft,
-  other: Draft,
-  count: Int,
-  dictionary: Dictionary,
-  answer: ShortAnswer,
-) {
-  require shortlist.is_for(dictionary, answer), shortlist.count < max_candidates
-  require shortlist.has(draft), shortlist.has(other), shortlist.are_alike(draft, other)
-  require count == draft.piece_count()
-  claim draft.cost == other.cost
-
-  same_costs_add_up(shortlist, draft, other, count)
-}
-
-spec fn Shortlist.loses_none(self, drafts: [Draft], listed: [Draft], waiting: [Draft]) -> Bool {
-  every draft in drafts { @lists(draft, listed) or waiting.has(draft) }
 }

@@ -1,3 +1,4 @@
+// Why a filter of the sites of up to six letters has the start of every piece.
 part of sieve
 
 spec fn byte_of(bytes: u64, at: Int) -> u8 {
