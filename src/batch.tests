@@ -50,3 +50,24 @@ test "the most reversals that an answer can have don't outweigh a point of score
   expect_as_long_search(dictionary, ["ABCDEFGHIJKLMNO"], Limits { count: 2 })
   expect answer_report(dictionary, "ABCDEFGHIJKLMNO", Limits { count: 1 }).count("reversed") == 7
 }
+
+// A gang that always gave up would keep every claim, and print the same, only far more slowly.
+test "an ordinary answer doesn't need the search for long answers" {
+  var rng = random.new(1), search = GangSearch {}, page = Page.new()
+  entries =
+    List.filled_by(3000, _ => (random_word(edit rng, "ACEILNORST", 6), Score(rng.below(101))))
+  dictionary = scored_dictionary(entries)
+  answers = List.filled_by(lane_count, _ => random_word(edit rng, "ACEILNORST", max_letters))
+  gang = Gang.of(answers.map(answer => answer.bytes))
+  limits = Limits { count: 10 }
+  search.start(
+    dictionary,
+    ShortPieces.new(dictionary, 3),
+    gang,
+    SiteTable.new(gang.longest, 3),
+    limits,
+  )
+  for lane, answer in gang.answers {
+    expect search.write_report(edit page, dictionary, lane, answer, limits)
+  }
+}
