@@ -26,7 +26,10 @@ pub type Shelf {
   pub readonly meanings: List<(u32, Text)> = [],
 }
 
+// What follows the last entry may look like letters, and mustn't pass for a word.
 pub inline fn Shelf.spelling(self, number: u32) -> [u8] {
+  require number < @count
+
   start = @start_of(number)
   @records[start..start + @size]
 }
@@ -35,6 +38,8 @@ pub inline fn Shelf.padded_spelling(self, number: u32) -> [u8] { @records[@start
 
 // Returns the spelling with a block on each side.
 pub inline fn Shelf.spelling_window(self, number: u32) -> [u8] {
+  require number < @count
+
   start = @start_of(number)
   @records[start - spelling_block..start + @size + spelling_block]
 }
