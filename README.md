@@ -54,27 +54,49 @@ its letters. Strings of up to four letters each have a hash of their own (src/sh
   It's 10 to 20 times slower. It's often used with `--top` above 20, and always above 32.
 
 With 600,000 made-up entries and 2,000 abbreviations, on four cores, a grid of 32 answers took
-2.5 ms and 4 MB, and a bank of 300,000 answers took 0.21 s and 31 MB. bench/make_load.py writes
+2.5 ms and 4 MB, and a bank of 300,000 answers took 0.22 s and 31 MB. bench/make_load.py writes
 those files. Memory grows with the square of an answer's length, and time with its cube: 500 letters
 took 0.5 s and 68 MB.
 
 ## What's proved, checked and tested
 
-**Proved, for longer answers:** every piece that's put in the chart is a dictionary entry with
-exactly the answer's letters at its place, even if hashes collide, and is never the answer itself.
+"Short" means searched sixteen at a time, and "long" is the other search. The proofs start from the
+entries and answers as they were stored, and stop before the text is written. `stet prove
+--list-claims` has their exact terms.
 
-**Proved, for answers of up to 15 letters:** the comparison that confirms a hit accepts a word
-exactly when it has the answer's letters at that place, forward or reversed, and isn't the answer.
-Handing it the right word and letters is only tested. So is the table of strings of up to four
-letters, which takes the place of that comparison.
+**A construction spells the answer from entries, and none of those is the answer.**
+- Proved: every piece that either search builds with is an entry with exactly the answer's letters
+  at its place, even if hashes collide, and isn't the answer. That includes the pieces of up to four
+  letters that come from a table, since no two such strings have the same hash.
+- Checked on every run: each construction is spelled out again from its entries, and the program
+  stops if it's wrong. For short answers, it's proved that this passes only pieces that have the
+  right letters, nest properly and take every letter once (src/short_check.stet).
 
-The trick that tells whether a slot of the table has a tag is proved too.
+**No breakdown is listed twice, and better ones come first.**
+- Proved for short answers: no two that are listed have the same pieces in the same arrangement, and
+  their costs never go down. A cost is the sum of the pieces' costs, packed in one number. Packing
+  keeps the order above while each field fits, and it's only tested that seven reversals, the most
+  that 15 letters allow, do fit.
+- Checked on every run for long answers, from the pieces themselves.
+- Only tested: that entries with the same letters become one piece, and the order of exact ties.
 
-**Checked on every run:** a longer answer's constructions are each spelled out again from their
-entries. For a short answer, each construction's pieces have to fit together and take every letter
-once. If not, the program stops.
+**Nothing better is left out.** This is proved for the steps that throw things away, one at a time,
+and not from end to end.
+- The sieve keeps every word that lies at a site of any answer, forward or reversed. So does its
+  quick look at a line's first eight bytes, if the line starts with a letter and has only the usual
+  characters. It's only tested that the reader gives it just such lines, and stores those it keeps.
+- A short answer's table has every site. Narrowing keeps each site of every construction whose rough
+  cost is within the limit, provided that the lookups found the best piece at each site.
+- It's checked on every run that the limit was high enough. It's proved that it then admits every
+  construction that's as good as the last one listed, despite the rounding, or every one that's
+  allowed if fewer were listed than were asked for.
+- Ranking the constructions that were built drops only repeats, and those that are no better than a
+  full list.
+- Only tested: that the lookups miss no entry, that the pieces at the sites that are kept reach the
+  shortlist, that every construction of those is built, and that the long search misses nothing.
 
-**Only tested:** that no breakdown is listed twice, that none is missed, and that the order is
-right. Both searches are compared with a plain version (src/plain.tests), and with each other.
-Reading the lists, dropping the entries that can't be used and printing the results are only tested
-too. test/large.py checks each line of a full-size run.
+**The tests** compare the whole output with a plain version (src/plain.tests), on answers of up to
+16 letters, with any scores, with abbreviations, and with and without the sieve. They also compare
+the two searches, and run the examples above. test/large.py checks each line of a full-size run, and
+checks 50 of its answers against a search of its own. Reading the lists and printing the results are
+only tested.
