@@ -1,5 +1,6 @@
 // These tests run the real main on a simulated machine.
 import random
+import tasks
 import server/scenarios { CommandResult, run_command, start_command, write_file }
 import ./fixtures { random_word }
 import ./plain { Entry }
@@ -197,6 +198,21 @@ test "a large list is read as if it were one part" with scenarios {
     write_file("large", lines + "\nd;x")
     expect run_command("-w large -w missing abc")
       == refused("large:10: the score has to be a whole number from 0 to 100")
+  })
+}
+
+// The list grows by four bytes, so its old end falls after ZE.
+test "a list that's edited while the answers are typed gives no cut word" with scenarios {
+  with_tool(() => {
+    list = "#{"x".repeat(140_000)}\nbra\nzealot"
+    write_file("large", list)
+    process = start_command("-w large")
+    _ = tasks.sleep(1s)
+    write_file("large", "cow\n" + list)
+    process.type_text("zebra\n")
+    process.close_input()
+    expect process.wait_for_exit(1m) == 0
+    expect process.stdout() == "ZEBRA\n  no constructions\n"
   })
 }
 
