@@ -1,5 +1,6 @@
 // These tests run the real main on a simulated machine.
 import random
+import sim
 import tasks
 import server/scenarios { CommandResult, run_command, start_command, write_file }
 import ./fixtures { random_word }
@@ -213,6 +214,36 @@ test "a list that's edited while the answers are typed gives no cut word" with s
     process.close_input()
     expect process.wait_for_exit(1m) == 0
     expect process.stdout() == "ZEBRA\n  no constructions\n"
+  })
+}
+
+// Each edit changes both ends, so a mix of two versions, or part of one, prints what neither does.
+test "whenever a list is rewritten, the run uses one whole version or stops" with scenarios {
+  set_time_limit(120s)
+  middle = "\n#{"x".repeat(each(10, 140_000))}\n"
+  before = "ab{middle}cd\n"
+  after = each("ba{middle}dc\n", "a\nb{middle}dc\nc\nd\n", "a{middle}bcd", before + "bcd\na\n", "")
+  with_tool(() => {
+    var allowed: List<CommandResult> = [refused("edited: it has changed since it was read")]
+    for version in [before, after] {
+      write_file("edited", version)
+      allowed.push(run_command("-w edited abcd"))
+    }
+
+    for operation in 1..100 {
+      write_file("edited", before)
+      (result, rewrite) = sim.pause_at_file_operation(
+        operation,
+        1m,
+        () => run_command("-w edited abcd"),
+        _ => write_file("edited", after),
+      )
+
+      expect allowed.has(result)
+      if rewrite is none { return }
+    }
+
+    panic("some file operations were left out")
   })
 }
 
