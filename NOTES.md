@@ -29,3 +29,5 @@
 - One bad answer, score or abbreviation line stops the run before anything is listed.
 - A problem with a list is reported ahead of one with an answer. A list that can't be opened is
   reported at once, but a bad line or a skipped entry only after all of the answers have been read.
+- A list that's edited during a run is used as it was either before or after, and never as a mix or
+  in part. If it changes just as it's being read, the run may stop with exit code 2 instead.

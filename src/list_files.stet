@@ -17,9 +17,17 @@ table part_size(kind: ListKind) -> Int {
 const largest_read_whole = 128 * 1024
 const most_open_files = 64
 
-type Contents = open(io.File) | whole(List<u8>)
+// An open file's bytes only count while it still has that Stat.
+type Contents = open(io.File, io.Stat) | whole(List<u8>)
 
-type ListFile { name: Text, kind: ListKind, size: Size, contents: Contents }
+type ListFile { name: Text, kind: ListKind, contents: Contents }
+
+fn ListFile.size(self) -> Size {
+  match @contents {
+    :open(_, stat) => stat.size
+    :whole(bytes) => bytes.size
+  }
+}
 
 // The lists up to the first that couldn't be opened. Its failure waits until they've been read, so
 // that problems are reported in order.
@@ -27,7 +35,7 @@ pub type ListFiles { files: List<ListFile> = [], failure: io.Error? = none }
 
 pub fn ListFiles.are_open(self) -> Bool { @failure is none }
 
-pub fn ListFiles.size(self) -> Int { @files.sum(list => list.size) }
+pub fn ListFiles.size(self) -> Int { @files.sum(list => list.size()) }
 
 pub fn ListFiles.open(words: [cli.File], abbreviations: [cli.File]) -> ListFiles {
   var lists = ListFiles {}
@@ -44,23 +52,26 @@ pub fn ListFiles.open(words: [cli.File], abbreviations: [cli.File]) -> ListFiles
 fn ListFiles.add(edit self, kind: ListKind, named: cli.File) {
   file = io.open(named.path())
   stat = file.stat()
-  open_count = @files.count(list => list.contents is :open(_))
-  if stat.kind is :file and stat.size > largest_read_whole and open_count < most_open_files {
-    @files.push(ListFile { name: named.text(), kind, size: stat.size, contents: :open(file) })
+  open_count = @files.count(list => list.contents is :open(_, _))
+  is_large = stat.kind is :file and stat.size > largest_read_whole
+  contents: Contents = if is_large and open_count < most_open_files {
+    :open(file, stat)
   } else {
-    bytes = file.into_reader().read_all()
-    @files.push(ListFile { name: named.text(), kind, size: bytes.size, contents: :whole(bytes) })
+    :whole(file.read_all())
   }
+
+  @files.push(ListFile { name: named.text(), kind, contents })
 }
 
 // Adds the list's bytes from `start` up to `end`, or to its own end.
 fn ListFile.append_to(self, edit text: List<u8>, start: Size, end: Size) {
-  size = min(end, @size) - start
+  size = min(end, @size()) - start
   match @contents {
     :whole(bytes) => text.extend(bytes[start..start + size])
-    :open(file) => {
+    :open(file, stat) => {
       text.grow_by(size, 0)
-      if file.read_at(start, edit text.last_items(size)) < size { fail file.error(:busy) }
+      count = file.read_at(start, edit text.last_items(size))
+      if count < size or file.stat() != stat { fail file.error(:changed) }
     }
   }
 }
@@ -73,7 +84,7 @@ fn ListFile.read(self, sieve: Sieve, start: Size, end: Size) -> Part {
   text.reserve_exact(end - first + 2 * spare)
   @append_to(edit text, first, end + spare)
 
-  own_size = min(end, @size) - first
+  own_size = min(end, @size()) - first
   var from = text[..own_size].find_or_end('\n') + 1
   if start == 0 {
     from = if text.starts_with("\u{feff}") { 3 } else { 0 }
@@ -81,7 +92,7 @@ fn ListFile.read(self, sieve: Sieve, start: Size, end: Size) -> Part {
 
   if from >= own_size { return Part.new() }
 
-  while not text[own_size - 1..].has('\n') and first + text.size < @size {
+  while not text[own_size - 1..].has('\n') and first + text.size < @size() {
     spare *= 2
     @append_to(edit text, first + text.size, end + spare)
   }
@@ -102,11 +113,16 @@ data Progress {
   first_skipped: Int? = none,
 }
 
-pub fn ListFiles.read(self, sieve: Sieve) -> Listing {
+pub fn ListFiles.read(edit self, sieve: Sieve) -> Listing {
+  // The setter may have edited a list while she typed her answers.
+  for edit list in @files {
+    if edit list.contents is :open(file, stat) { stat = file.stat() }
+  }
+
   var jobs = List<Job>()
   for file, list in @files {
     step = part_size(list.kind)
-    for start in 0..list.size by step { jobs.push(Job { file, start, end: start + step }) }
+    for start in 0..list.size() by step { jobs.push(Job { file, start, end: start + step }) }
   }
 
   progress = cores.fold(
@@ -117,7 +133,7 @@ pub fn ListFiles.read(self, sieve: Sieve) -> Listing {
     (edit progress, take done) => {
       (job, part) = done
       list = @files[job.file]
-      parts_left = max(list.size - job.end, 0).ceil_div(part_size(list.kind))
+      parts_left = max(list.size() - job.end, 0).ceil_div(part_size(list.kind))
       progress.add(list.name, part, parts_left)
       if parts_left == 0 { progress.end_list(list.name) }
     },

@@ -61,7 +61,7 @@ fn read_answers(operands: [Text]) -> Given {
 // The answers are read first, so that only the entries that they might use are kept. But a problem
 // with a list is reported first, and one that's missing is reported without waiting for answers.
 fn read_input(options: Options) -> (Dictionary, Answers) {
-  lists = ListFiles.open(options.words, options.abbreviations)
+  var lists = ListFiles.open(options.words, options.abbreviations)
   given = (if lists.are_open() {
     read_answers(options.answers)
   } else {
