@@ -9,6 +9,7 @@ test "case, spaces and punctuation don't count" {
 test "accents are dropped and ligatures are spelled out" {
   expect in_grid("café") == "CAFE" and in_grid("cafe\u{301}") == "CAFE"
   expect in_grid("Straße") == "STRASSE"
+  expect in_grid("STRAẞE") == "STRASSE"
   expect in_grid("hors d’œuvre") == "HORSDOEUVRE"
   expect in_grid("smørrebrød") == "SMORREBROD"
 }
