@@ -1,3 +1,5 @@
+import unicode
+
 fn in_grid(text: Str) -> Text? { (try grid_letters(text)).utf8_lossy() }
 
 test "case, spaces and punctuation don't count" {
@@ -12,6 +14,18 @@ test "accents are dropped and ligatures are spelled out" {
   expect in_grid("STRAẞE") == "STRASSE"
   expect in_grid("hors d’œuvre") == "HORSDOEUVRE"
   expect in_grid("smørrebrød") == "SMORREBROD"
+}
+
+test "case never matters, for any character" {
+  var differing = ""
+  for code in 0..=0x10_ffff {
+    char = Char.of(u32(code)) else continue
+    for other in [unicode.lower_char(char), unicode.upper_char(char)] {
+      if other != char and in_grid("a{char}") != in_grid("a{other}") { differing.push_char(char) }
+    }
+  }
+
+  expect differing == ""
 }
 
 test "what a grid can't hold is refused whole" {
