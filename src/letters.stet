@@ -49,6 +49,7 @@ table ascii_spelling(char: Char) -> Str? {
   '‘' or '’' or '“' or '”' => "'"
   'Æ'                      => "AE"
   'Œ'                      => "OE"
+  'ẞ'                      => "SS"
   'Ø'                      => "O"
   'Ł'                      => "L"
   else                     => none
