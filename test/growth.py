@@ -1,0 +1,39 @@
+#!/usr/bin/env python3
+"""Checks that the built program, $PROGRAM, takes no longer on odd lists than on ordinary ones."""
+import os
+import random
+import resource
+import subprocess
+
+LETTERS = "EEEEEETTTTAAAAOOOIIINNNSSSRRRHHLLDDCUMFPGWYBVKXJQZ"
+rng = random.Random(1)
+
+
+def random_word(size):
+    return "".join(rng.choices(LETTERS, k=size))
+
+
+def seconds_for(answer, words, abbreviations=()):
+    """Returns the processor's time, which depends less than the clock's on what else is running."""
+    for name, lines in ("words", words), ("abbreviations", abbreviations):
+        with open(name, "w") as file:
+            file.writelines(line + "\n" for line in lines)
+
+    before = resource.getrusage(resource.RUSAGE_CHILDREN).ru_utime
+    command = [os.environ["PROGRAM"], "-w", "words", "-a", "abbreviations", answer]
+    subprocess.run(command, stdout=subprocess.DEVNULL, check=True, timeout=60)
+    return resource.getrusage(resource.RUSAGE_CHILDREN).ru_utime - before
+
+
+def expect_level(case, odd, ordinary):
+    assert odd < 4 * ordinary + 0.5, f"{case}: {odd:.2f} s, where {ordinary:.2f} s is ordinary"
+
+
+def check_long_entries():
+    answer = random_word(500)
+    words = list(LETTERS) + [random_word(rng.randint(2, 15)) for _ in range(1000)]
+    ordinary = seconds_for(answer, words)
+    expect_level("the answer is listed", seconds_for(answer, words + [answer]), ordinary)
+
+
+check_long_entries()
