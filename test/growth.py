@@ -35,5 +35,13 @@ def check_long_entries():
     ordinary = seconds_for(answer, words)
     expect_level("the answer is listed", seconds_for(answer, words + [answer]), ordinary)
 
+    # An entry costs little however long it is, whether it's a piece, nearly one, or too long to be.
+    for size in rng.randint(200, 400), rng.randint(400, 499), 2000:
+        head = (answer + random_word(size))[:size]
+        for entry in head, head[::-1], head[:50] + random_word(size - 50):
+            case = f"an entry of {size} letters"
+            expect_level(case, seconds_for(answer, words + [entry]), ordinary)
+            expect_level(case, seconds_for(answer, words, [entry + "=quotation"]), ordinary)
+
 
 check_long_entries()
