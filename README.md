@@ -56,7 +56,7 @@ its letters. Strings of up to four letters each have a hash of their own (src/sh
 With 600,000 made-up entries and 2,000 abbreviations, on four cores, a grid of 32 answers took
 2.5 ms and 4 MB, and a bank of 300,000 answers took 0.22 s and 31 MB. bench/make_load.py writes
 those files. Memory grows with the square of an answer's length, and time with its cube: 500 letters
-took 0.5 s and 68 MB.
+took 0.5 s and 68 MB. Time also grows with the number of different sizes that long entries have.
 
 ## What's proved, checked and tested
 

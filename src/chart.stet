@@ -51,16 +51,21 @@ fn Chart.find_placements(
 ) -> List<Placement> {
   claim every placement in result { is_genuine(placement, dictionary, answer) }
 
+  sizes = dictionary.entry_sizes
   var found = List<Placement>()
   for cut in start + 1..=min(start + dictionary.longest_entry(), answer.size) {
     head = prefixes.slice(start, cut)
     probe(edit found, dictionary, answer, Site.unbroken(start, cut), head.hashes)
 
-    longest_tail = dictionary.longest_entry() - (cut - start)
+    // Only the sizes that entries have are tried, so that one long entry doesn't add all below it.
+    longer_sizes = sizes[sizes.partition_point(size => size <= cut - start)..]
     for resume in cut + 1..answer.size {
       if @best(cut, resume) is none { continue }
 
-      for end in resume + 1..=min(resume + longest_tail, answer.size) {
+      for size in longer_sizes {
+        end = resume + size - (cut - start)
+        if end > answer.size { break }
+
         hashes = head.followed_by(prefixes.slice(resume, end))
         probe(edit found, dictionary, answer, Site { start, cut, resume, end }, hashes)
       }

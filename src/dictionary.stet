@@ -75,7 +75,11 @@ inline fn Section.first_spelled_like(self, number: u32, key: u32) -> u32? {
 
 // Two ids that were looked up are equal if their letters are. `listed` counts every entry in the
 // lists, even those that weren't kept.
-pub type Dictionary { sections: List<Section>, pub readonly listed: u32 }
+pub type Dictionary {
+  sections: List<Section>,
+  pub readonly listed: u32,
+  pub readonly entry_sizes: List<Size>,  // each that some entry has, from the lowest
+}
 
 pub fn Dictionary.new(take listing: Listing) -> Dictionary {
   listed = listing.count
@@ -90,7 +94,12 @@ pub fn Dictionary.new(take listing: Listing) -> Dictionary {
     for edit section in sections { section.prepare() }
   }
 
-  Dictionary { sections, listed }
+  var entry_sizes = List<Size>()
+  for size, section in sections {
+    if section.shelf.count > 0 { entry_sizes.push(size) }
+  }
+
+  Dictionary { sections, listed, entry_sizes }
 }
 
 pub inline fn Dictionary.longest_entry(self) -> Size { max(@sections.size - 1, 0) }
