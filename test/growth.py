@@ -44,4 +44,12 @@ def check_long_entries():
             expect_level(case, seconds_for(answer, words, [entry + "=quotation"]), ordinary)
 
 
+def check_many_meanings():
+    meanings = [f"sense {number}" for number in range(100_000)]
+    ordinary = seconds_for("TEA", [], [f"{random_word(3)}={meaning}" for meaning in meanings])
+    odd = seconds_for("TEA", [], [f"T={meaning}" for meaning in meanings])
+    expect_level("one abbreviation has every meaning", odd, ordinary)
+
+
 check_long_entries()
+check_many_meanings()
