@@ -45,18 +45,17 @@ simd fn Section.index_entries(edit self) {
 // A note is what's printed after an entry, such as " [east, energy]". The entries after the last
 // that has one share an empty note.
 fn Section.write_notes(edit self) {
-  var meanings = List<(u32, Str)>()
+  var meanings = List<(u32, Str)>(), seen = Set<(u32, Text)>()
   for (number, meaning) in @shelf.meanings {
     first = @first_spelled_like(number, Hashes.of(@shelf.spelling(number)).key())
       else panic("every spelling was indexed")
-    meanings.push((first, meaning[..]))
+    if seen.add((first, meaning)) { meanings.push((first, meaning[..])) }
   }
 
   meanings.sort_by_int(((first, _)) => Int(first))
   for group in meanings.chunks_by(((first, _)) => first) {
     @note_bounds.grow_to(Int(group[0].0) + 1, @notes.size)
     for at, meaning in group {
-      if group[..at].has(meaning) { continue }
       @notes.extend(if at == 0 { " [" } else { ", " })
       @notes.extend(meaning.1)
     }
