@@ -73,6 +73,8 @@ entries and answers as they were stored, and stop before the text is written. `s
   right letters, nest properly and take every letter once (src/short_check.stet).
 
 **No breakdown is listed twice, and better ones come first.**
+- Proved: neither search reverses a palindrome or a single letter, which would show a breakdown
+  again in other words.
 - Proved for short answers: no two that are listed have the same pieces in the same arrangement, and
   their costs never go down. A cost is the sum of the pieces' costs, packed in one number. Packing
   keeps the order above while each field fits, and it's only tested that seven reversals, the most

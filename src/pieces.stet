@@ -14,14 +14,17 @@ pub inline fn Site.is_opened(self) -> Bool { @cut < @resume }
 
 pub data Placement { piece: Piece, site: Site }
 
-// The entry has exactly the answer's letters at that site, and isn't the answer itself.
+// The entry has exactly the answer's letters at that site, and isn't the answer itself. It's only
+// reversed if that changes it, since a reversed palindrome would repeat a breakdown.
 pub spec fn is_genuine(placement: Placement, dictionary: Dictionary, answer: [u8]) -> Bool {
   Site { start, cut, resume, end } = placement.site
   if not start <= cut <= resume <= end <= answer.size { return false }
 
   word = dictionary.spelling(placement.piece.entry)
   as_placed = if placement.piece.is_reversed { word.reversed() } else { word }
-  as_placed == answer[start..cut] + answer[resume..end] and word != answer
+  as_placed == answer[start..cut] + answer[resume..end]
+    and word != answer
+    and if placement.piece.is_reversed { as_placed != word }
 }
 
 // Adds the pieces that fit a site, given the hashes of its letters.
@@ -48,9 +51,11 @@ pub inline fn probe(
     found.push(Placement { piece: Piece { entry, is_reversed: false }, site })
   }
 
-  // Reversing a palindrome changes nothing, so it would only repeat a breakdown.
-  backward = dictionary.find(size, key, word => reads_backward(word, head, tail) and word != answer)
-  if backward is some(entry) and backward != forward {
+  backward = dictionary.find(size, key, word => {
+    reads_backward(word, head, tail) and not reads_forward(word, head, tail) and word != answer
+  })
+
+  if backward is some(entry) {
     found.push(Placement { piece: Piece { entry, is_reversed: true }, site })
   }
 }
