@@ -9,6 +9,14 @@
   to 100, as crossword word lists do. A list's order only settles ties.
 - **May one word be opened at two places?** Taken as no, since the spec speaks of pairs of slices.
   What goes into the one gap can be any construction.
+- **Should a very long answer be refused?** The spec sets no limit, so there's none. With a full
+  list, 1,000 letters take 3 s. With any list, 16,000 take 5 GB, so a chapter of prose on one line
+  can use up the memory.
+- **Does a carriage return by itself end a line,** as in old Mac files? Taken as no, so such a file
+  is one line. That usually gets a warning or a refusal. But if it begins with `#`, all of it is a
+  comment, and nothing is said. The alternative is to end lines there too.
+- **How are Đ, Ħ, Þ and Ð written in a grid?** They have no accent to drop, so they're refused or
+  skipped, as are marks such as ¿ and «. The alternative is to give each a spelling, as Ø has.
 
 ## Rules that must always hold
 1. Every construction spells my answer exactly.
@@ -23,6 +31,8 @@
 - A palindrome is never shown reversed.
 - Entries with the same letters are one piece, within a list or across lists. It has their best
   score, their earliest position and all of their meanings. Word lists count as before abbreviations.
+- Æ, Œ and ß, in either case, are AE, OE and SS. Ø is O, and Ł is L. Curly quotes and dashes are
+  ignored, as plain ones are.
 - A piece may be used more than once in a construction.
 - An answer needn't be in the lists. One that's given twice is reported once, where it first came.
 - An answer that can't be built gets the line "no constructions", and that isn't a failure.

@@ -30,11 +30,13 @@ For a whole grid, give one answer on each line of standard input:
 | `-p`, `--max-pieces N` | Leave out constructions with more pieces than this. |
 
 The number after `;` scores familiarity from 0 to 100, and is 50 if it's left out. Fewer pieces come
-first, and then a higher total score. Ties go to fewer reversals, and then to earlier entries.
+first, and then a higher total score. Ties go to fewer reversals, and then to earlier entries, by
+the sum of their positions in the lists.
 
 Case, accents, spaces and the marks `-'".,!?` are ignored, as are blank lines and lines that begin
 with `#`. An entry that still isn't all A to Z, such as `4x4`, is skipped with a warning, and such an
-answer is refused. The exit code is 2 for bad input, and 3 if the output couldn't be written.
+answer is refused. The exit code is 2 for bad input, 3 if the output couldn't be written, and 141 if
+what was reading it stopped, as `head` does.
 
 ## How it works
 
@@ -100,5 +102,6 @@ and not from end to end.
 **The tests** compare the whole output with a plain version (src/plain.tests), on answers of up to
 16 letters, with any scores, with abbreviations, and with and without the sieve. They also compare
 the two searches, and run the examples above. test/large.py checks each line of a full-size run, and
-checks 50 of its answers against a search of its own. Reading the lists and printing the results are
-only tested.
+checks 50 of its answers against a search of its own. test/growth.py checks that a long entry, or an
+abbreviation with many meanings, doesn't slow a run. Reading the lists, even as they're rewritten,
+printing the results, and keeping to `--max-pieces` and `--top` are only tested.
