@@ -1,38 +1,32 @@
 # Notes
 
 ## Open questions about the spec
-- **Is a whole word reversed "the whole answer as its own piece"?** Taken as no. STRESSED is listed
-  as DESSERTS reversed, since the piece is another word. LEVEL is never LEVEL reversed.
-- **When are two breakdowns the same?** Taken as: when a setter would clue them alike. AN goes into
-  BANA at two places to make BANANA, and that is one breakdown.
-- **What makes a word familiar?** The spec names no measure, so the lists give it, by a score from 0
-  to 100, as crossword word lists do. A list's order only settles ties.
-- **May one word be opened at two places?** Taken as no, since the spec speaks of pairs of slices.
-  What goes into the one gap can be any construction.
-- **Should a very long answer be refused?** The spec sets no limit, so there's none. With a full
-  list, 1,000 letters take 3 s. With any list, 16,000 take 5 GB, so a chapter of prose on one line
-  can use up the memory.
-- **Does a carriage return by itself end a line,** as in old Mac files? Taken as no, so such a file
-  is one line. That usually gets a warning or a refusal. But if it begins with `#`, all of it is a
-  comment, and nothing is said. The alternative is to end lines there too.
-- **How are Đ, Ħ, Þ and Ð written in a grid?** They have no accent to drop, so they're refused or
-  skipped, as are marks such as ¿ and «. The alternative is to give each a spelling, as Ø has.
+None.
 
 ## Rules that must always hold
 1. Every construction spells my answer exactly.
-2. Every piece is in the lists that I supplied, letter for letter. Equal hashes aren't enough.
-3. My answer is never offered as a piece of itself.
+2. Every piece is in the lists that I supplied, letter for letter. Equal hashes aren't enough. With
+   `--shorten`, a construction may drop one letter from one entry, the very one that its label names.
+3. My answer is never offered as a piece of itself, whole or shortened.
 4. I never see the same breakdown twice.
 5. I see fewer pieces first, and then more familiar ones.
-6. Nothing that's left out is better than something that I'm shown.
+6. Nothing that the rules allow and that's left out is better than something that I'm shown.
 
 ## Other rules
+- Another word reversed may be the whole construction, as DESSERTS is for STRESSED.
+- Breakdowns that would be clued alike are the same. AN goes into BANA at two places to make BANANA,
+  and that is one breakdown.
+- Familiarity is the list's score. A list's order only settles ties.
+- A word is opened at one place only. What goes into the gap can be any construction.
+- An answer's length has no limit.
+- A carriage return by itself doesn't end a line.
 - Reversal is always shown piece by piece. (A + B) reversed is listed as B reversed + A reversed.
-- A palindrome is never shown reversed.
+- A piece whose letters are a palindrome is never shown reversed. For a shortened piece, those are
+  the letters that are left, so SEE may be SEES headless reversed.
 - Entries with the same letters are one piece, within a list or across lists. It has their best
   score, their earliest position and all of their meanings. Word lists count as before abbreviations.
 - Æ, Œ and ß, in either case, are AE, OE and SS. Ø is O, and Ł is L. Curly quotes and dashes are
-  ignored, as plain ones are.
+  ignored, as plain ones are. Đ, Ħ, Þ and Ð get no spelling.
 - A piece may be used more than once in a construction.
 - An answer needn't be in the lists. One that's given twice is reported once, where it first came.
 - An answer that can't be built gets the line "no constructions", and that isn't a failure.
@@ -41,3 +35,18 @@
   reported at once, but a bad line or a skipped entry only after all of the answers have been read.
 - A list that's edited during a run is used as it was either before or after, and never as a mix or
   in part. If it changes just as it's being read, the run may stop with exit code 2 instead.
+
+With `--shorten`:
+- A piece may be an entry that has lost one letter: `headless` the first, `endless` the last unless
+  it's an S, or `heartless` the middle one of an odd number. A construction has at most one.
+- The entry needs three letters or more, and has to be in a word list. If it's an abbreviation too,
+  it keeps its meanings and its best score. It may be shortened to the whole answer.
+- It's one piece, with the entry's score and position. It's shortened first, and may then be
+  reversed, opened or put inside another.
+- Any string of letters, as they stand in the answer, has at most one shortened piece: the highest
+  score, then one that isn't reversed, then the earliest entry, then headless, endless, heartless.
+  It has to score strictly higher than each whole entry, other than the answer, that gives those
+  letters forward or reversed. The ways that lose aren't pieces.
+- A tie in pieces and score goes to a construction with no shortened piece, ahead of fewer reversals.
+  `--top` and `--max-pieces` apply to the one combined list.
+- The recipe gives the whole entry, any meanings, the label, and then any `reversed`.
