@@ -38,6 +38,10 @@ with `#`. An entry that still isn't all A to Z, such as `4x4`, is skipped with a
 answer is refused. The exit code is 2 for bad input, 3 if the output couldn't be written, and 141 if
 what was reading it stopped, as `head` does.
 
+In the lists and on standard input, a line ends with a line feed (LF), or a carriage return and a
+line feed (CR LF). The last line needs neither. A carriage return by itself doesn't end a line, so an
+old Mac file is all one line, and all a comment if it begins with `#`.
+
 ## How it works
 
 Prefix hashes give the hash of any slice of the answer, or any pair of slices, in both directions

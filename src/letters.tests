@@ -29,7 +29,7 @@ test "case never matters, for any character" {
 }
 
 test "what a grid can't hold is refused whole" {
-  text = each("", " - ", "4x4", "R&B", "cat\t50", "слово")
+  text = each("", " - ", "4x4", "R&B", "cat\t50", "слово", "Đak", "Ħal", "Þorn", "eÐ")
   var letters = copy "KEPT".bytes
   expect not append_grid_letters(edit letters, text)
   expect letters == "KEPT".bytes

@@ -60,6 +60,18 @@ test "answers can come from standard input, and repeats add nothing" with scenar
   })
 }
 
+test "a carriage return by itself doesn't end a line" with scenarios {
+  with_tool(() => {
+    write_file("returns", "# old\rtie\npant\ntie\rit\n")
+    expect run_command("-w returns patient") == CommandResult {
+      stdout: "PATIENT\n  no constructions\n",
+      stderr: "wordplay: returns: skipped 1 entry not written with A to Z, starting at line 3\n",
+    }
+
+    expect run_command("-w words", input: "# across\rpatient\n") == CommandResult {}
+  })
+}
+
 test "entries that a grid can't hold are skipped, with a warning" with scenarios {
   with_tool(() => {
     expect run_command("-w words -w odd abroad") == CommandResult {
