@@ -9,10 +9,14 @@ pub data Part { piece: Piece, cut: Size, inside: List<Part> }
 // The parts are laid end to end.
 pub data Construction { parts: List<Part> }
 
-// Whether the pieces' own letters spell the answer, with none of them being the answer itself. It
-// uses neither hashes nor positions from the search.
+// Whether the pieces' own letters spell the answer, with none of them being the answer itself, and
+// at most one being shortened. It uses neither hashes nor positions from the search.
 pub fn Construction.builds(self, dictionary: Dictionary, answer: [u8]) -> Bool {
-  match_parts(@parts, dictionary, answer, 0) == answer.size
+  match_parts(@parts, dictionary, answer, 0) == answer.size and shortened_count(@parts) <= 1
+}
+
+fn shortened_count(parts: [Part]) -> Int {
+  parts.sum(part => Int(part.piece.is_shortened()) + shortened_count(part.inside))
 }
 
 // Returns where the parts end, if the answer has them at `start`.
@@ -21,20 +25,22 @@ fn match_parts(parts: [Part], dictionary: Dictionary, answer: [u8], start: Int) 
   for part in parts {
     word = dictionary.spelling(part.piece.entry)
     if word == answer { return none }
-    if not part.inside.is_empty() and not 0 < part.cut < word.size { return none }
+    if part.piece.shortening is some(shortening)
+        and not (dictionary.is_word(part.piece.entry) and shortening.suits(word)) {
+      return none
+    }
 
-    for index in 0..word.size {
+    size = part.piece.size(word)
+    if not part.inside.is_empty() and not 0 < part.cut < size { return none }
+
+    for index in 0..size {
       if index == part.cut { at = try match_parts(part.inside, dictionary, answer, at) }
-      if answer.get(at) != part.letter(word, index) { return none }
+      if answer.get(at) != part.piece.letter(word, index) { return none }
       at += 1
     }
   }
 
   at
-}
-
-fn Part.letter(self, word: [u8], index: Int) -> u8 {
-  word[if @piece.is_reversed { word.size - 1 - index } else { index }]
 }
 
 // The pieces in the order that they start, each with the number of parts inside it. It leaves out
@@ -73,14 +79,14 @@ fn add_diagram(edit text: Text, parts: [Part], dictionary: Dictionary) {
     if position > 0 { text.add("+") }
 
     word = dictionary.spelling(part.piece.entry)
-    for index in 0..word.size {
+    for index in 0..part.piece.size(word) {
       if index == part.cut and not part.inside.is_empty() {
         text.add("(")
         add_diagram(edit text, part.inside, dictionary)
         text.add(")")
       }
 
-      text.push(part.letter(word, index))
+      text.push(part.piece.letter(word, index))
     }
   }
 }
@@ -119,5 +125,6 @@ fn add_piece(edit text: Text, piece: Piece, dictionary: Dictionary) {
   for letter in dictionary.spelling(piece.entry) { text.push(letter) }
 
   text.add(dictionary.note(piece.entry))
+  if piece.shortening is some(shortening) { text.add(" {shortening.name}") }
   if piece.is_reversed { text.add(" reversed") }
 }

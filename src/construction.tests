@@ -1,12 +1,14 @@
 import ./fixtures { id_of }
 import ./listing { Listing }
+import ./shortening { Shortening }
 
-type Word = pant | tie | s | it | e | patient
+type Word = pant | tie | s | it | e | patient | ties
 
 fn sample_dictionary() -> Dictionary {
   var listing = Listing.new()
   for word in Word.all { _ = listing.add(word.name, 50) }
   for meaning in ["south", "small"] { _ = listing.add("s", 50, meaning) }
+  for letters in ["ties", "raf"] { _ = listing.add(letters, 50, "link") }
   Dictionary.new(listing)
 }
 
@@ -17,6 +19,10 @@ fn whole(word: Word, is_reversed: Bool = false) -> Part {
 
 fn opened(word: Word, cut: Size, take inside: List<Part>) -> Part {
   Part { ..whole(word), cut, inside }
+}
+
+fn shortened(take part: Part, shortening: Shortening) -> Part {
+  Part { ..part, piece: Piece { ..part.piece, shortening } }
 }
 
 fn builds(take parts: List<Part>, answer: Str) -> Bool {
@@ -44,6 +50,42 @@ test "the check refuses the answer itself, and a container that isn't around any
   expect not builds([whole(:patient)], "PATIENT")
   expect not builds([opened(:tie, 0, [whole(:s)])], "STIE")
   expect not builds([opened(:tie, 3, [whole(:e)]), whole(:s)], "TIES")
+}
+
+test "the check accepts one lost letter, if it's the one that's named" {
+  shortening = each(Shortening.all)
+  expect builds([shortened(whole(:tie), shortening)], "IE") == (shortening is :headless)
+  expect builds([shortened(whole(:tie, is_reversed: true), shortening)], "IT")
+    == (shortening is :endless)
+  expect builds([shortened(opened(:tie, 1, [whole(:s)]), shortening)], "TSE")
+    == (shortening is :heartless)
+}
+
+test "the check refuses what can't be shortened" {
+  expect not builds([shortened(whole(:ties), :endless)], "TIE")
+  expect not builds([shortened(whole(:it), :headless)], "T")
+  expect not builds([shortened(whole(:pant), :heartless)], each("PAT", "PNT"))
+  expect not builds([shortened(whole(:tie), :endless), whole(:e)], "TIE")
+
+  entry = id_of(sample_dictionary(), "RAF") else panic("it's a sample")
+  expect not builds(
+    [shortened(Part { ..whole(:tie), piece: Piece { entry, is_reversed: false } }, :endless)],
+    "RA",
+  )
+}
+
+test "the check refuses a second lost letter, and a shortened container that isn't around anything" {
+  ant = shortened(whole(:pant), :headless)
+  expect not builds([ant, ant], "ANTANT")
+  expect not builds([Part { ..ant, cut: 1, inside: [ant] }], "AANTNT")
+  expect not builds([Part { ..ant, cut: 3, inside: [whole(:s)] }], "ANT")
+}
+
+test "a shortened piece is whole in the recipe, with its label before any reversal" {
+  expect shown([shortened(opened(:pant, 2, [whole(:e)]), :headless)])
+    == ("AN(E)T", "PANT headless around E")
+  expect shown([shortened(whole(:ties, is_reversed: true), :headless)])
+    == ("SEI", "TIES [link] headless reversed")
 }
 
 test "a recipe has brackets only where it could be misread" {

@@ -119,6 +119,11 @@ pub inline fn Dictionary.position(self, id: EntryId) -> u32 {
   @sections[id.size].shelf.position(id.number)
 }
 
+// Whether the entry is in a word list, as it may be even if it's also an abbreviation.
+pub inline fn Dictionary.is_word(self, id: EntryId) -> Bool {
+  id.number < @sections[id.size].shelf.word_count()
+}
+
 pub inline fn Dictionary.padded_spelling(self, id: EntryId) -> [u8] {
   @sections[id.size].shelf.padded_spelling(id.number)
 }

@@ -26,6 +26,9 @@ pub type Shelf {
   pub readonly meanings: List<(u32, Text)> = [],
 }
 
+// Word lists are read first, so their entries are those before the first abbreviation.
+pub inline fn Shelf.word_count(self) -> u32 { @meanings.first()?.0 else @count }
+
 // What follows the last entry may look like letters, and mustn't pass for a word.
 pub inline fn Shelf.spelling(self, number: u32) -> [u8] {
   require number < @count

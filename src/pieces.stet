@@ -1,8 +1,21 @@
 // Decides which entries can be pieces of an answer, and where.
 import ./dictionary { Dictionary, EntryId }
 import ./hashing { Hashes }
+import ./shortening { Shortening }
 
-pub data Piece { entry: EntryId, is_reversed: Bool }
+// It's shortened before it's reversed.
+pub data Piece { entry: EntryId, is_reversed: Bool, shortening: Shortening? = none }
+
+pub inline fn Piece.is_shortened(self) -> Bool { @shortening is not none }
+
+// How many letters the piece puts in the answer, given its entry's spelling.
+pub inline fn Piece.size(self, word: [u8]) -> Int { word.size - Int(@is_shortened()) }
+
+// One of those letters, in the answer's order.
+pub inline fn Piece.letter(self, word: [u8], index: Int) -> u8 {
+  at = if @is_reversed { @size(word) - 1 - index } else { index }
+  if @shortening is some(shortening) { shortening.letter(word, at) } else { word[at] }
+}
 
 // Where a piece lies in the answer: its head is start..cut and its tail is resume..end. Other
 // pieces fill the gap between them. If it isn't opened, both the gap and the tail are empty.
