@@ -51,7 +51,7 @@ fn Chart.find_placements(
 ) -> List<Placement> {
   claim every placement in result { is_genuine(placement, dictionary, answer) }
 
-  sizes = dictionary.entry_sizes
+  sizes = dictionary.piece_sizes
   var found = List<Placement>()
   for cut in start + 1..=min(start + dictionary.longest_entry(), answer.size) {
     head = prefixes.slice(start, cut)

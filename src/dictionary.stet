@@ -3,6 +3,7 @@ import ./hash_index { FewIds, HashIndex }
 import ./hashing { Hashes }
 import ./key_filter { KeyFilter }
 import ./listing { Listing, Score, Shelf }
+import ./shortening { Shortening }
 
 const filter_bits_per_entry = 12
 
@@ -13,17 +14,21 @@ pub const note_block = 64
 pub data EntryId { size: Size, number: u32 }
 
 // The entries of one size. The index has only the first with each spelling, which takes the best
-// score and all the meanings of its repeats.
+// score and all the meanings of its repeats. The shortened index has each way to shorten a word,
+// under the key of the letters that are left.
 type Section {
   shelf: Shelf,
   index: HashIndex = HashIndex.new(0),
   filter: KeyFilter = KeyFilter.new(0),
+  shortened_index: HashIndex = HashIndex.new(0),
+  shortened_filter: KeyFilter = KeyFilter.new(0),
   notes: List<u8> = [],
   note_bounds: List<Size> = [0],
 }
 
-fn Section.prepare(edit self) {
+fn Section.prepare(edit self, shortens: Bool) {
   @index_entries()
+  if shortens { @index_shortened() }
   @write_notes()
 }
 
@@ -40,6 +45,44 @@ simd fn Section.index_entries(edit self) {
       @filter.add(key)
     }
   }
+}
+
+// The best go in first, so they're the first to be found. Those that lose are kept too, since the
+// best may be the answer, which is never shortened.
+fn Section.index_shortened(edit self) {
+  var words = List.filled_by(@shelf.word_count(), number => u32(number)), left = List<u8>()
+  words.retain(number => {
+    @first_spelled_like(number, Hashes.of(@shelf.spelling(number)).key()) == number
+  })
+
+  words.sort_by_int(number => -Int(@shelf.score(number)))
+  ways = shortening_count * @shelf.word_count()
+  @shortened_index = HashIndex.new(ways, per_bucket: 4)
+  @shortened_filter = KeyFilter.new(filter_bits_per_entry * ways)
+  for number in words {
+    word = @shelf.spelling(number)
+    for shortening in Shortening.all {
+      if not shortening.suits(word) { continue }
+
+      left.clear()
+      for index in 0..word.size - 1 { left.push(shortening.letter(word, index)) }
+      key = Hashes.of(left).key()
+      @shortened_index.add(key, way_id(number, shortening))
+      @shortened_filter.add(key)
+    }
+  }
+}
+
+const shortening_count = u32(Shortening.all.size)
+
+inline fn way_id(number: u32, shortening: Shortening) -> u32 {
+  claim way_with_id(result) == (number, shortening)
+
+  number * shortening_count + u32(Int(shortening))
+}
+
+inline fn way_with_id(id: u32) -> (u32, Shortening) {
+  (id / shortening_count, Shortening.all[id % shortening_count])
 }
 
 // A note is what's printed after an entry, such as " [east, energy]". The entries after the last
@@ -77,10 +120,11 @@ inline fn Section.first_spelled_like(self, number: u32, key: u32) -> u32? {
 pub type Dictionary {
   sections: List<Section>,
   pub readonly listed: u32,
-  pub readonly entry_sizes: List<Size>,  // each that some entry has, from the lowest
+  pub readonly shortens: Bool,           // whether a word may lose a letter
+  pub readonly piece_sizes: List<Size>,  // each that a piece may have, from the lowest
 }
 
-pub fn Dictionary.new(take listing: Listing) -> Dictionary {
+pub fn Dictionary.new(take listing: Listing, shortens: Bool = false) -> Dictionary {
   listed = listing.count
   var sections = List<Section>()
   for shelf in take listing.into_shelves() { sections.push(Section { shelf }) }
@@ -88,17 +132,18 @@ pub fn Dictionary.new(take listing: Listing) -> Dictionary {
   // Starting threads would take longer than indexing a few entries.
   is_large = sections.sum(section => Int(section.shelf.count)) > 2000
   if is_large {
-    sections.parallel_each((_, edit section) => section.prepare())
+    sections.parallel_each((_, edit section) => section.prepare(shortens))
   } else {
-    for edit section in sections { section.prepare() }
+    for edit section in sections { section.prepare(shortens) }
   }
 
-  var entry_sizes = List<Size>()
+  var piece_sizes = List<Size>()
   for size, section in sections {
-    if section.shelf.count > 0 { entry_sizes.push(size) }
+    longer_words = sections.get(size + 1)?.shelf.word_count() else 0
+    if section.shelf.count > 0 or (shortens and longer_words > 0) { piece_sizes.push(size) }
   }
 
-  Dictionary { sections, listed, entry_sizes }
+  Dictionary { sections, listed, shortens, piece_sizes }
 }
 
 pub inline fn Dictionary.longest_entry(self) -> Size { max(@sections.size - 1, 0) }
@@ -193,4 +238,29 @@ pub inline fn Dictionary.find(
   section = try @sections.get(size)
   number = try section.index.find(key, number => is_wanted(section.shelf.spelling(number)))
   EntryId { size, number }
+}
+
+// Finds a word that has `size` letters once it's shortened. Of the ways with that key which
+// `is_wanted` accepts, it has the highest score, then the earliest entry, then the first
+// Shortening.
+pub inline fn Dictionary.find_shortened(
+  self,
+  size: Size,
+  key: u32,
+  is_wanted: pure fn([u8], Shortening) -> Bool,
+) -> (EntryId, Shortening)? {
+  claim if result is some((id, shortening)) {
+    @is_word(id) and is_wanted(@spelling(id), shortening)
+  }
+
+  section = try @sections.get(size + 1)
+  if not section.shortened_filter.may_have(key) { return none }
+
+  found = try section.shortened_index.find(key, id => {
+    (number, shortening) = way_with_id(id)
+    number < section.shelf.word_count() and is_wanted(section.shelf.spelling(number), shortening)
+  })
+
+  (number, shortening) = way_with_id(found)
+  (EntryId { size: size + 1, number }, shortening)
 }

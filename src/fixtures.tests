@@ -4,13 +4,13 @@ import ./dictionary { Dictionary, EntryId }
 import ./hashing { Hashes }
 import ./listing { Listing, Score }
 
-pub fn scored_dictionary(entries: [(Text, Score)]) -> Dictionary {
+pub fn scored_dictionary(entries: [(Text, Score)], shortens: Bool = false) -> Dictionary {
   var listing = Listing.new()
   for (word, score) in entries {
     if not listing.add(word, score) { panic("a test's word should fit a grid") }
   }
 
-  Dictionary.new(listing)
+  Dictionary.new(listing, shortens)
 }
 
 // The words are separated by spaces, and all have one score.

@@ -22,7 +22,8 @@ pub fn HashIndex.new(capacity: u32, per_bucket: Int = 6) -> HashIndex {
   }
 }
 
-// Returns an id that `is_wanted` accepts, if one was added with this key.
+// Returns an id that `is_wanted` accepts, if one was added with this key. Those with the key are
+// tried in the order that they were added.
 pub inline fn HashIndex.find(self, key: u32, is_wanted: pure fn(u32) -> Bool) -> u32? {
   claim if result is some(id) { is_wanted(id) }
 

@@ -16,6 +16,8 @@ test "equal keys spill from the last bucket into the first" {
   expect index.home(key) == index.buckets.size - 1 and is_full(index.buckets[0])
   for id in 0..30 { expect index.find(key, found => found == u32(id)) == u32(id) }
 
+  for id in 0..30 { expect index.find(key, found => found >= u32(id)) == u32(id) }
+
   expect index.find(key, found => found == 30) is none
 }
 

@@ -8,6 +8,11 @@ pub data Piece { entry: EntryId, is_reversed: Bool, shortening: Shortening? = no
 
 pub inline fn Piece.is_shortened(self) -> Bool { @shortening is not none }
 
+// What's left of its entry's spelling, or none if that can't be shortened as the piece is.
+pub spec fn Piece.letters_left(self, word: [u8]) -> [u8]? {
+  if @shortening is some(shortening) { shortening.of(word) } else { word }
+}
+
 // How many letters the piece puts in the answer, given its entry's spelling.
 pub inline fn Piece.size(self, word: [u8]) -> Int { word.size - Int(@is_shortened()) }
 
@@ -27,20 +32,23 @@ pub inline fn Site.is_opened(self) -> Bool { @cut < @resume }
 
 pub data Placement { piece: Piece, site: Site }
 
-// The entry has exactly the answer's letters at that site, and isn't the answer itself. It's only
-// reversed if that changes it, since a reversed palindrome would repeat a breakdown.
+// The piece has exactly the answer's letters at that site, and its entry isn't the answer itself.
+// Only a word is shortened, and it loses the letter that its label names. A piece is only reversed
+// if that changes it, since a reversed palindrome would repeat a breakdown.
 pub spec fn is_genuine(placement: Placement, dictionary: Dictionary, answer: [u8]) -> Bool {
   Site { start, cut, resume, end } = placement.site
   if not start <= cut <= resume <= end <= answer.size { return false }
 
   word = dictionary.spelling(placement.piece.entry)
-  as_placed = if placement.piece.is_reversed { word.reversed() } else { word }
+  letters = placement.piece.letters_left(word) else return false
+  as_placed = if placement.piece.is_reversed { letters.reversed() } else { letters }
   as_placed == answer[start..cut] + answer[resume..end]
     and word != answer
-    and if placement.piece.is_reversed { as_placed != word }
+    and (if placement.piece.is_shortened() { dictionary.is_word(placement.piece.entry) })
+    and if placement.piece.is_reversed { as_placed != letters }
 }
 
-// Adds the pieces that fit a site, given the hashes of its letters.
+// Adds the whole pieces that fit a site, given the hashes of its letters.
 pub inline fn probe(
   edit found: List<Placement>,
   dictionary: Dictionary,
@@ -71,6 +79,75 @@ pub inline fn probe(
   if backward is some(entry) {
     found.push(Placement { piece: Piece { entry, is_reversed: true }, site })
   }
+}
+
+// Adds the one shortened piece that fits a site, unless a whole piece there scores as much. Those
+// are the last in `found`, since `probe` has just been given the same site.
+pub inline fn probe_shortened(
+  edit found: List<Placement>,
+  dictionary: Dictionary,
+  answer: [u8],
+  site: Site,
+  hashes: Hashes,
+) {
+  require site.start <= site.cut <= site.resume <= site.end <= answer.size
+  claim every placement in found {
+    (old found).has(placement) or is_genuine(placement, dictionary, answer)
+  }
+
+  piece = best_shortened(dictionary, answer, site, hashes.key()) else return
+  score = dictionary.score(piece.entry)
+  for whole in found.last_items(2) {
+    if whole.site == site and dictionary.score(whole.piece.entry) >= score { return }
+  }
+
+  found.push(Placement { piece, site })
+}
+
+// A reversal has to score higher to win.
+inline fn best_shortened(dictionary: Dictionary, answer: [u8], site: Site, key: u32) -> Piece? {
+  require site.start <= site.cut <= site.resume <= site.end <= answer.size
+  claim if result is some(piece) { is_genuine(Placement { piece, site }, dictionary, answer) }
+
+  head = answer[site.start..site.cut]
+  tail = answer[site.resume..site.end]
+  size = head.size + tail.size
+  forward = dictionary.find_shortened(size, key, (word, shortening) => {
+    leaves(word, shortening, false, head, tail) and word != answer
+  })
+
+  backward = dictionary.find_shortened(size, key, (word, shortening) => {
+    leaves(word, shortening, true, head, tail)
+      and not leaves(word, shortening, false, head, tail)
+      and word != answer
+  })
+
+  if backward is some((entry, shortening))
+      and not (forward is some((rival, _)) and dictionary.score(rival) >= dictionary.score(entry)) {
+    return Piece { entry, is_reversed: true, shortening }
+  }
+
+  (entry, shortening) = try forward
+  Piece { entry, is_reversed: false, shortening }
+}
+
+// Whether the word can be shortened in that way, and then reads as the head and the tail.
+fn leaves(word: [u8], shortening: Shortening, is_reversed: Bool, head: [u8], tail: [u8]) -> Bool {
+  claim result
+    == (shortening.of(word) is some(left)
+      and (if is_reversed { left.reversed() } else { left }) == head + tail)
+
+  size = head.size + tail.size
+  if word.size != size + 1 or not shortening.suits(word) { return false }
+
+  for at in 0..size {
+    wanted = if at < head.size { head[at] } else { tail[at - head.size] }
+    if shortening.letter(word, if is_reversed { size - 1 - at } else { at }) != wanted {
+      return false
+    }
+  }
+
+  true
 }
 
 fn reads_forward(word: [u8], head: [u8], tail: [u8]) -> Bool {
