@@ -5,7 +5,13 @@ import ./pieces { Piece }
 
 // Lower is better, and an earlier field outweighs a later one. Each is a sum over the pieces, so
 // the best construction of a span is made from the best constructions of its parts.
-pub data Cost { pieces: Int = 0, obscurity: Int = 0, reversals: Int = 0, list_positions: Int = 0 }
+pub data Cost {
+  pieces: Int = 0,
+  obscurity: Int = 0,
+  shortenings: Int = 0,
+  reversals: Int = 0,
+  list_positions: Int = 0,
+}
 
 pub Cost is Ordered
 
@@ -13,12 +19,16 @@ pub Cost is Ordered
 pub proof fn fewer_and_more_familiar_win(ours: Cost, theirs: Cost) {
   claim if ours.pieces < theirs.pieces { ours < theirs }
   claim if ours.pieces == theirs.pieces and ours.obscurity < theirs.obscurity { ours < theirs }
+  claim if ours.pieces == theirs.pieces and ours.obscurity == theirs.obscurity {
+    if ours.shortenings < theirs.shortenings { ours < theirs }
+  }
 }
 
 pub fn Cost.of_piece(dictionary: Dictionary, piece: Piece) -> Cost {
   Cost {
     pieces: 1,
     obscurity: max_score - dictionary.score(piece.entry),
+    shortenings: Int(piece.is_shortened()),
     reversals: Int(piece.is_reversed),
     list_positions: dictionary.position(piece.entry),
   }
@@ -28,6 +38,7 @@ pub fn Cost.plus(self, other: Cost) -> Cost {
   Cost {
     pieces: @pieces + other.pieces,
     obscurity: @obscurity + other.obscurity,
+    shortenings: @shortenings + other.shortenings,
     reversals: @reversals + other.reversals,
     list_positions: @list_positions + other.list_positions,
   }

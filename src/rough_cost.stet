@@ -77,11 +77,12 @@ pub spec fn Priced.is_for(self, dictionary: Dictionary, piece: Piece) -> Bool {
 
 pub spec fn is_cost_of(exact: u64, dictionary: Dictionary, piece: Piece) -> Bool {
   1 << 50 <= exact < (1 << 50) + 101 * (1 << 39)
+    and not piece.is_shortened()
     and Cost.of_piece(dictionary, piece) returns _
     and exact == packed(Cost.of_piece(dictionary, piece))
 }
 
-// A Cost as one number.
+// A Cost with no shortening, as one number.
 pub spec fn packed(cost: Cost) -> Int {
   cost.pieces * (1 << 50)
     + cost.obscurity * (1 << 39)
@@ -92,6 +93,7 @@ pub spec fn packed(cost: Cost) -> Int {
 // Each field has room for the sum over a short answer. A reversed piece has two letters or more.
 spec fn fits_packed(cost: Cost) -> Bool {
   0 <= cost.obscurity <= max_score * max_letters
+    and cost.shortenings == 0
     and 0 <= 2 * cost.reversals <= max_letters
     and 0 <= cost.list_positions < max_letters * (1 << 32)
 }

@@ -3,7 +3,9 @@
 // Each span keeps the constructions that it has ranked so far, and a heap of candidates for its
 // next. A candidate refers to the constructions of smaller spans by their ranks, and those spans
 // are only ranked as far as some candidate needs. This is Huang and Chiang's lazy k-best algorithm.
-import ./chart { Chart }
+// A span's constructions with a shortened piece are ranked apart from those with none, and the two
+// rankings of the whole answer are merged.
+import ./chart { Chart, Loss, each_loss }
 import ./construction { Breakdown, Construction, Part, cost_of }
 import ./cost { Cost }
 import ./dictionary { Dictionary, EntryId }
@@ -31,10 +33,10 @@ pub fn best_constructions(
   chart = Chart.new(dictionary, answer)
   var search = Search { dictionary, chart }, found = List<Construction>()
   var checker = OrderChecker {}
-  for rank in 0..limits.count {
+  for _ in 0..limits.count {
     invariant every construction in found { checker.has_seen(construction.breakdown(), dictionary) }
 
-    node = search.nth_best(0, answer.size, rank) else break
+    node = search.next_best(answer.size) else break
     if limits.max_pieces is some(most) and search.nodes[node].cost.pieces > most { break }
 
     construction = Construction { parts: search.parts_of(node) }
@@ -94,9 +96,9 @@ const empty_node = Node {
   shape: 0,
 }
 
-// A first piece, by its position among the chart's placements from the span's start, and the ranks
-// of what goes inside it and after it.
-type Choice { placement: Size, inside_rank: Size = 0, rest_rank: Size = 0 }
+// A first piece, by its position among the chart's placements from the span's start, where a
+// letter is lost, and the ranks of what goes inside the piece and after it.
+type Choice { placement: Size, loss: Loss, inside_rank: Size = 0, rest_rank: Size = 0 }
 
 // The choice settles a tie in cost, so no two candidates are ever level.
 type Candidate { cost: Cost, choice: Choice }
@@ -104,7 +106,7 @@ type Candidate { cost: Cost, choice: Choice }
 Choice is Ordered
 Candidate is Ordered
 
-// The progress on one span.
+// The progress on one span's constructions that have a shortened piece, or on those that have none.
 type Ranking {
   start: Size,
   end: Size,
@@ -120,19 +122,35 @@ type Search {
   chart: read Chart,
   nodes: List<Node> = [empty_node],
   rankings: List<Ranking> = [],
-  ranking_of_span: Map<(Size, Size), RankingId> = Map(),
+  ranking_of_span: Map<(Size, Size, Bool), RankingId> = Map(),
   shapes: Map<(Piece, Shape, Shape), Shape> = Map(),
   ranked_shapes: Set<(RankingId, Shape)> = Set(),
+  whole_listed: Size = 0,
+  shortened_listed: Size = 0,
+}
+
+// Returns the answer's best construction that hasn't been returned yet.
+fn Search.next_best(edit self, answer_size: Size) -> NodeId? {
+  whole = @nth_best(0, answer_size, false, @whole_listed)
+  if @chart.best(0, answer_size, is_shortened: true) is not none
+      and @nth_best(0, answer_size, true, @shortened_listed) is some(shortened)
+      and not (whole is some(rival) and @nodes[rival].cost < @nodes[shortened].cost) {
+    @shortened_listed += 1
+    return shortened
+  }
+
+  @whole_listed += 1
+  whole
 }
 
 // Returns none if the span has too few constructions. The best has rank 0.
-fn Search.nth_best(edit self, start: Size, end: Size, rank: Size) -> NodeId? {
+fn Search.nth_best(edit self, start: Size, end: Size, is_shortened: Bool, rank: Size) -> NodeId? {
   if start == end {
-    return if rank == 0 { nothing } else { none }
+    return if rank == 0 and not is_shortened { nothing } else { none }
   }
 
-  id = @ranking_of_span.get_or_insert((start, end), @rankings.size)
-  if id == @rankings.size { @rankings.push(@new_ranking(start, end)) }
+  id = @ranking_of_span.get_or_insert((start, end, is_shortened), @rankings.size)
+  if id == @rankings.size { @rankings.push(@new_ranking(start, end, is_shortened)) }
 
   while @rankings[id].ranked.size <= rank {
     if @rankings[id].taken.take() is some(taken) { @offer_successors(id, taken) }
@@ -147,15 +165,20 @@ fn Search.nth_best(edit self, start: Size, end: Size, rank: Size) -> NodeId? {
 
 // Starts with the best candidate for each first piece. The chart has their costs, so no smaller
 // span has to be ranked yet.
-fn Search.new_ranking(self, start: Size, end: Size) -> Ranking {
+fn Search.new_ranking(self, start: Size, end: Size, is_shortened: Bool) -> Ranking {
   var candidates = List<Candidate>()
-  for position, placement in @chart.placements_from(start) {
-    if placement.site.end > end { continue }
+  each_loss(is_shortened, loss => {
+    for position, placement in @chart.placements_from(start) {
+      if placement.site.end > end { continue }
 
-    rest = @chart.best(placement.site.end, end) else continue
-    cost = @chart.filled_cost(@dictionary, placement).plus(rest)
-    candidates.push(Candidate { cost, choice: Choice { placement: position } })
-  }
+      rest = @chart.best(placement.site.end, end, loss.in_rest) else continue
+      first = @chart.filled_cost(@dictionary, placement, loss) else continue
+      candidates.push(Candidate {
+        cost: first.plus(rest),
+        choice: Choice { placement: position, loss },
+      })
+    }
+  })
 
   Ranking { start, end, candidates: Heap.of(candidates, (a, b) => a < b) }
 }
@@ -189,8 +212,8 @@ fn Search.rank_if_new(edit self, id: RankingId, candidate: Candidate) {
 // Returns the first piece, the node inside it and the node after it, unless a rank is too high.
 fn Search.resolve(edit self, id: RankingId, choice: Choice) -> (Placement, NodeId, NodeId)? {
   first = @chart.placements_from(@rankings[id].start)[choice.placement]
-  inside = try @nth_best(first.site.cut, first.site.resume, choice.inside_rank)
-  rest = try @nth_best(first.site.end, @rankings[id].end, choice.rest_rank)
+  inside = try @nth_best(first.site.cut, first.site.resume, choice.loss.in_gap, choice.inside_rank)
+  rest = try @nth_best(first.site.end, @rankings[id].end, choice.loss.in_rest, choice.rest_rank)
   (first, inside, rest)
 }
 

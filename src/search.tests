@@ -55,11 +55,37 @@ test "an answer with astronomically many constructions is quick" {
   expect Set.of(found).size == 500
 }
 
+fn with_shortening(words: Str) -> Dictionary {
+  scored_dictionary(words.words().map(word => ("{word}", Score(50))), shortens: true)
+}
+
+test "one piece may be shortened, wherever it is, but not two" {
+  expect recipes(with_shortening("pant tier"), "PATIENT") == ["PANT around TIER endless"]
+  expect recipes(with_shortening("pants tie spant"), "PATIENT") == ["SPANT headless around TIE"]
+  expect recipes(with_shortening("pant tie spot"), "PATIENTPOT")
+    == ["(PANT around TIE) + SPOT headless"]
+  expect recipes(with_shortening("pant tier spot"), "PATIENTPOT").is_empty()
+  expect recipes(with_shortening("spant tier"), "PATIENT").is_empty()
+}
+
+test "a shortening loses a tie in score, even to reversals" {
+  expect recipes(with_shortening("snow here on erehw"), "NOWHERE")
+    == ["ON reversed + EREHW reversed", "SNOW headless + HERE"]
+}
+
+test "a long answer may lose a letter at any of many places" {
+  found = recipes(with_shortening("aaaa"), "A".repeat(99), 500)
+  expect Set.of(found).size == 500 and found.all(recipe => recipe.count("headless") == 1)
+}
+
 // Returns how many breakdowns there are.
-fn expect_as_plain(entries: [(Text, Int)], answer: Str) -> Int {
-  dictionary = scored_dictionary(entries.map(((word, score)) => (word, Score(score))))
-  expected =
-    plain.all_breakdowns(entries.map(((word, score)) => plain.Entry { word, score }), answer)
+fn expect_as_plain(entries: [(Text, Int)], answer: Str, shorten: Bool) -> Int {
+  dictionary = scored_dictionary(entries.map(((word, score)) => (word, Score(score))), shorten)
+  expected = plain.all_breakdowns(
+    entries.map(((word, score)) => plain.Entry { word, score }),
+    answer,
+    shorten,
+  )
   found = recipes(dictionary, answer)
   expect found.sorted() == expected.keys().sorted()
   expect found.map(recipe => expected.get(recipe) else panic("it was just compared")).is_sorted()
@@ -72,7 +98,7 @@ fn expect_as_plain(entries: [(Text, Int)], answer: Str) -> Int {
 
 // Few letters and few scores make repeats, palindromes and ties common.
 test "it lists what the plain version finds, in order of rank" {
-  alphabet = each("AB", "ABC", "ABCD")
+  (alphabet, shorten) = (each("AB", "ABC", "ABCD", "AS", "ABS"), each(false, true))
   var rng = random.new(each(1, 2, 3)), compared = 0
   for _ in 0..100 {
     var entries = List<(Text, Int)>()
@@ -80,7 +106,7 @@ test "it lists what the plain version finds, in order of rank" {
       entries.push((random_word(edit rng, alphabet, 4), 50 * rng.below(3)))
     }
 
-    compared += expect_as_plain(entries, random_word(edit rng, alphabet, 8))
+    compared += expect_as_plain(entries, random_word(edit rng, alphabet, 8), shorten)
   }
 
   expect compared > 100
