@@ -146,3 +146,19 @@ pub fn Answers.sieve(self, list_bytes: Int) -> Sieve {
 
   Sieve.for_answers(answers)
 }
+
+// A word that loses a letter isn't at any site, and may be longer than the answer. So only sizes
+// are sieved.
+pub fn Answers.sieve_for_shortening(self) -> Sieve {
+  claim every number in 0..@batch_count() {
+    if @batch(number) returns batch {
+      every answer in batch {
+        every word: List<u8> {
+          if word.size <= answer.size + 1 { result.admits(word) }
+        }
+      }
+    }
+  }
+
+  Sieve.up_to(@longest + 1)
+}

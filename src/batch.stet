@@ -1,7 +1,8 @@
 // Searches a batch of answers, and writes their reports.
 //
 // Answers that fit an ordinary grid are sorted by size and searched in gangs. Any others, and any
-// that have too many good constructions for a shortlist, get the search for long answers.
+// that have too many good constructions for a shortlist, get the search for long answers. So do
+// all of them if words may be shortened, since gangs only know whole pieces.
 import ./dictionary { Dictionary }
 import ./gang { Gang, Lane, lane_count }
 import ./gang_chart { GangChart }
@@ -43,7 +44,7 @@ pub fn Reporter.report(
   page.clear()
   var extents = List.filled(answers.size, (0, 0))
   by_size = List.filled_by(answers.size, at => at).sorted_by(at => answers[at].size)
-  short_count = if limits.count > max_gang_count {
+  short_count = if limits.count > max_gang_count or dictionary.shortens {
     0
   } else {
     answers.count(answer => answer.size <= max_letters)

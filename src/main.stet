@@ -1,4 +1,4 @@
-// wordplay --words FILE [--abbreviations FILE] [ANSWER...]
+// wordplay --words FILE [--abbreviations FILE] [--shorten] [ANSWER...]
 //
 // Lists ways to build each answer from joined, reversed and nested entries of the lists.
 import cli
@@ -23,6 +23,7 @@ data Options {
   abbreviations: List<cli.File>,  // a list with LETTERS=MEANING or LETTERS=MEANING;SCORE
   top: Positive = 10,             // how many constructions to list for each answer
   max_pieces: Positive?,          // leave out constructions with more pieces than this
+  shorten: Bool,                  // let one word lose its first, last or middle letter
 } where not words.is_empty(), "--words is needed"
 
 type Positive = Int where it >= 1, "has to be at least 1"
@@ -32,7 +33,8 @@ Options is cli.Cli {
   words as "-w --words FILE",
   abbreviations as "-a --abbreviations FILE",
   top as "-n --top",
-  max_pieces as "-p --max-pieces"
+  max_pieces as "-p --max-pieces",
+  shorten as "-s --shorten"
 }
 
 fn read_answers(operands: [Text]) -> Given {
@@ -72,7 +74,8 @@ fn read_input(options: Options) -> (Dictionary, Answers) {
   }
 
   answers = Answers.new(given, batch_size)
-  (Dictionary.new(lists.read(answers.sieve(lists.size()))), answers)
+  sieve = if options.shorten { answers.sieve_for_shortening() } else { answers.sieve(lists.size()) }
+  (Dictionary.new(lists.read(sieve), options.shorten), answers)
 }
 
 // The reporters that aren't at work. There's never need for more than one for each core.

@@ -51,6 +51,144 @@ test "--max-pieces leaves out longer constructions" with scenarios {
   })
 }
 
+// Spaces separate the lines of each list.
+fn expect_printed(words: Str, abbreviations: Str, arguments: Str, lines: [Str], input: Str = "") {
+  with_tool(() => {
+    write_file("listed", words.replace(" ", "\n"))
+    write_file("senses", abbreviations.replace(" ", "\n"))
+    expect run_command("-w listed -a senses {arguments}", input: input) == printed(lines)
+  })
+}
+
+test "with --shorten, a word may lose its first, last or middle letter" with scenarios {
+  expect_printed(
+    "crank rank state meant plant ward",
+    "ET=alien RE=about",
+    "--shorten rank statement planet reward",
+    [
+      "RANK",
+      "  RANK  CRANK headless",
+      "STATEMENT",
+      "  STATE+MENT  STATE + MEANT heartless",
+      "PLANET",
+      "  PLAN+ET  PLANT endless + ET [alien]",
+      "REWARD",
+      "  RE+WARD  RE [about] + WARD",
+    ],
+  )
+}
+
+test "without --shorten, none does" with scenarios {
+  expect_printed(
+    "crank rank state meant plant ward",
+    "ET=alien RE=about",
+    "rank statement planet reward",
+    [
+      "RANK",
+      "  no constructions",
+      "STATEMENT",
+      "  no constructions",
+      "PLANET",
+      "  no constructions",
+      "REWARD",
+      "  RE+WARD  RE [about] + WARD",
+    ],
+  )
+}
+
+test "a shortened word may be reversed, opened or put inside another" with scenarios {
+  expect_printed(
+    "trace want me pant tier",
+    "P=quiet E=east L=left",
+    "-s -p 3",
+    [
+      "CARPET",
+      "  CAR(P+E)T  TRACE endless reversed around (P [quiet] + E [east])",
+      "LAMENT",
+      "  L+A(ME)NT  L [left] + (WANT headless around ME)",
+      "PATIENT",
+      "  PA(TIE)NT  PANT around TIER endless",
+    ],
+    input: "carpet\nlament\npatient\n",
+  )
+}
+
+test "the one shortened piece is the one that helps most" with scenarios {
+  expect_printed("cart;90 ego;80", "G=good;10 O=love;10", "--shorten -n 1 cargo", [
+    "CARGO",
+    "  CAR+G+O  CART endless + G [good] + O [love]",
+  ])
+}
+
+test "some letters have only one shortened piece" with scenarios {
+  expect_printed("date;40 seta;70 late;70 gate;70 rot too", "N=north", "--shorten rotate ton", [
+    "ROTATE",
+    "  ROT+ATE  ROT + LATE headless",
+    "TON",
+    "  TO+N  TOO endless + N [north]",
+  ])
+}
+
+test "a shortened piece has to score higher than the whole ones" with scenarios {
+  expect_printed(
+    "plan;60 plant;60 pat;30 path;80 trap;60 party;60 ram",
+    "ET=alien IO=moon",
+    "--shorten planet patio rampart",
+    [
+      "PLANET",
+      "  PLAN+ET  PLAN + ET [alien]",
+      "PATIO",
+      "  PAT+IO  PATH endless + IO [moon]",
+      "  PAT+IO  PAT + IO [moon]",
+      "RAMPART",
+      "  RAM+PART  RAM + TRAP reversed",
+    ],
+  )
+}
+
+test "the answer, a last S, a two-letter word and a mere abbreviation aren't shortened"
+    with scenarios {
+  expect_printed(
+    "planet planets plane to bar",
+    "T=time RAF=airmen BAR=pub K=king X=ten",
+    "--shorten planet rat ox ark",
+    [
+      "PLANET",
+      "  PLANE+T  PLANE + T [time]",
+      "RAT",
+      "  RA+T  BAR [pub] headless reversed + T [time]",
+      "OX",
+      "  no constructions",
+      "ARK",
+      "  AR+K  BAR [pub] headless + K [king]",
+    ],
+  )
+}
+
+test "a tie goes to whole pieces, in answers of any length" with scenarios {
+  expect_printed(
+    "snow on where here there the middle of in",
+    "W=west",
+    "--shorten -n 3 nowhere 'in the middle of nowhere'",
+    [
+      "NOWHERE",
+      "  NO+WHERE   ON reversed + WHERE",
+      "  NOW+HERE   SNOW headless + HERE",
+      "  NO+W+HERE  ON reversed + W [west] + HERE",
+      "INTHEMIDDLEOFNOWHERE",
+      "  IN+THE+MIDDLE+OF+NO+WHERE   IN + THE + MIDDLE + OF + ON reversed + WHERE",
+      "  IN+THE+MIDDLE+OF+NOW+HERE   IN + THE + MIDDLE + OF + SNOW headless + HERE",
+      "  IN+THE+MIDDLE+OF+NO+W+HERE  IN + THE + MIDDLE + OF + ON reversed + W [west] + HERE",
+    ],
+  )
+}
+
+test "--shorten takes no value" with scenarios {
+  with_tool(() => {
+    expect run_command("-w words --shorten=1 patient").exit_code == 2
+  })
+}
+
 test "answers can come from standard input, and repeats add nothing" with scenarios {
   with_tool(() => {
     expect run_command("-w words -w words", input: "# across\nPatient\r\n\npa-tient")
@@ -106,7 +244,7 @@ test "a reader that goes away ends the tool with 141" with scenarios {
 
 // Few letters and few scores make repeats, palindromes and ties common.
 test "it prints what the plain version does, down to the order of ties" with scenarios {
-  alphabet = each("AB", "ABC", "ABCDE")
+  (alphabet, shorten) = (each("AB", "ABC", "ABCDE", "ABS"), each(false, true))
   var rng = random.new(each(1, 2))
   with_tool(() => {
     for (count, max_pieces) in [(1, 9), (4, 3), (10, 9), (100, 4)] {
@@ -115,12 +253,18 @@ test "it prints what the plain version does, down to the order of ties" with sce
       })
 
       answers = Set.of(List.filled_by(20, _ => random_word(edit rng, alphabet, 7))).keys()
-      reports = answers.map(answer => plain.report(entries, answer, count, max_pieces))
+      reports = answers.map(answer => plain.report(entries, answer, count, max_pieces, shorten))
       write_file("drawn", list_text(entries))
-      expect run_command("-w drawn -n {count} -p {max_pieces}", input: answers.join("\n"))
-        == CommandResult { stdout: reports.join("") }
+      expect run_command(
+        "-w drawn -n {count} -p {max_pieces}{shorten_flag(shorten)}",
+        input: answers.join("\n"),
+      ) == CommandResult { stdout: reports.join("") }
     }
   })
+}
+
+fn shorten_flag(shorten: Bool) -> Str {
+  if shorten { " -s" } else { "" }
 }
 
 fn list_text(entries: [Entry]) -> Text {
@@ -193,6 +337,45 @@ test "it does for answers of every size, with any scores and abbreviations" with
     expect run_command(
       "-w drawn -a senses -n {count} -p {max_pieces}",
       input: (answers + others).join("\n"),
+    ) == CommandResult { stdout: expected.join("") }
+  })
+}
+
+// Adds a letter at the start, the end or the middle, or somewhere that it can't be dropped from.
+fn lengthened(edit rng: random.Rng, word: Str) -> Text {
+  at = [0, word.size, word.size / 2, rng.between(0, word.size)][rng.below(4)]
+  word[..at] + random_word(edit rng, "AES", 1) + word[at..]
+}
+
+// The list is large enough to be sieved, if words couldn't be shortened.
+test "with --shorten, it does for answers of every size too" with scenarios {
+  set_time_limit(120s)
+  scores = each(1, 3, 101)
+  (count, max_pieces) = each((1, 16), (10, 16), (40, 3), (200, 5))
+  var rng = random.new(1000 * count + scores)
+  sizes = [rng.between(1, 3), rng.between(4, 8), rng.between(9, 14), 16]
+  answers = sizes.map(size => {
+    List.filled_by(size, _ => "ACEILNORSTUZ".bytes[rng.below(12)]).utf8_lossy()
+  })
+
+  entries = lists_for(edit rng, answers, scores).map(entry => {
+    if rng.below(2) == 0 {
+      entry
+    } else {
+      Entry { ..entry, word: lengthened(edit rng, entry.word) }
+    }
+  })
+
+  with_tool(() => {
+    words = list_text(entries.filter(entry => entry.meaning is none))
+    write_file("drawn", words + "#".repeat(120_000))
+    write_file("senses", list_text(entries.filter(entry => entry.meaning is not none)))
+    expected =
+      answers.map(answer => plain.report(entries, answer, count, max_pieces, shorten: true))
+    expect expected.any(report => report.contains("less"))
+    expect run_command(
+      "-w drawn -a senses -s -n {count} -p {max_pieces}",
+      input: answers.join("\n"),
     ) == CommandResult { stdout: expected.join("") }
   })
 }
