@@ -4,12 +4,13 @@ import ./listing { max_score }
 import ./pieces { Piece }
 
 // Lower is better, and an earlier field outweighs a later one. Each is a sum over the pieces, so
-// the best construction of a span is made from the best constructions of its parts.
+// the best construction of a span is made from the best constructions of its parts. The chart
+// has one for every span, so two fields share eight bytes.
 pub data Cost {
   pieces: Int = 0,
   obscurity: Int = 0,
-  shortenings: Int = 0,
-  reversals: Int = 0,
+  shortenings: u32 = 0,
+  reversals: u32 = 0,
   list_positions: Int = 0,
 }
 
@@ -28,8 +29,8 @@ pub fn Cost.of_piece(dictionary: Dictionary, piece: Piece) -> Cost {
   Cost {
     pieces: 1,
     obscurity: max_score - dictionary.score(piece.entry),
-    shortenings: Int(piece.is_shortened()),
-    reversals: Int(piece.is_reversed),
+    shortenings: u32(Int(piece.is_shortened())),
+    reversals: u32(Int(piece.is_reversed)),
     list_positions: dictionary.position(piece.entry),
   }
 }
