@@ -94,6 +94,8 @@ fn Chart.find_placements(
   sizes = dictionary.piece_sizes
   var found = List<Placement>()
   for cut in start + 1..=min(start + dictionary.longest_entry(), answer.size) {
+    invariant every placement in found { is_genuine(placement, dictionary, answer) }
+
     head = prefixes.slice(start, cut)
     probe(edit found, dictionary, answer, Site.unbroken(start, cut), head.hashes)
     if dictionary.shortens {
@@ -103,10 +105,14 @@ fn Chart.find_placements(
     // Only the sizes that entries have are tried, so that one long entry doesn't add all below it.
     longer_sizes = sizes[sizes.partition_point(size => size <= cut - start)..]
     for resume in cut + 1..answer.size {
+      invariant every placement in found { is_genuine(placement, dictionary, answer) }
+
       has_whole_filling = @best(cut, resume) is not none
       if not has_whole_filling and @best(cut, resume, is_shortened: true) is none { continue }
 
       for size in longer_sizes {
+        invariant every placement in found { is_genuine(placement, dictionary, answer) }
+
         end = resume + size - (cut - start)
         if end > answer.size { break }
 

@@ -14,10 +14,18 @@ pub spec fn Piece.letters_left(self, word: [u8]) -> [u8]? {
 }
 
 // How many letters the piece puts in the answer, given its entry's spelling.
-pub inline fn Piece.size(self, word: [u8]) -> Int { word.size - Int(@is_shortened()) }
+pub inline fn Piece.size(self, word: [u8]) -> Int {
+  claim if @letters_left(word) is some(left) { result == left.size }
+
+  word.size - Int(@is_shortened())
+}
 
 // One of those letters, in the answer's order.
 pub inline fn Piece.letter(self, word: [u8], index: Int) -> u8 {
+  claim if @letters_left(word) is some(left) {
+    result == (if @is_reversed { left.reversed() } else { left })[index]
+  }
+
   at = if @is_reversed { @size(word) - 1 - index } else { index }
   if @shortening is some(shortening) { shortening.letter(word, at) } else { word[at] }
 }
@@ -93,6 +101,18 @@ pub inline fn probe_shortened(
   require site.start <= site.cut <= site.resume <= site.end <= answer.size
   claim every placement in found {
     (old found).has(placement) or is_genuine(placement, dictionary, answer)
+  }
+
+  // There's one more piece at most, and it scores higher than those that `probe` added.
+  claim found == old found
+    or (found.size == (old found).size + 1 and found[..found.size - 1] == old found)
+  claim if found.size > (old found).size {
+    added = found[found.size - 1]
+    added.site == site and every whole in (old found).last_items(2) {
+      if whole.site == site {
+        dictionary.score(whole.piece.entry) < dictionary.score(added.piece.entry)
+      }
+    }
   }
 
   piece = best_shortened(dictionary, answer, site, hashes.key()) else return

@@ -36,6 +36,7 @@ pub type Priced {
 pub inline fn Priced.missing() -> Priced { Priced {} }
 
 pub inline fn Priced.of(dictionary: Dictionary, piece: Piece) -> Priced {
+  proved require not piece.is_shortened()
   claim result.is_for(dictionary, piece) and result.is_rounded(position_shift(dictionary))
 
   obscurity = u32(max_score - dictionary.score(piece.entry))
