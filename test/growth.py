@@ -13,14 +13,14 @@ def random_word(size):
     return "".join(rng.choices(LETTERS, k=size))
 
 
-def seconds_for(answer, words, abbreviations=()):
+def seconds_for(answer, words, abbreviations=(), options=()):
     """Returns the processor's time, which depends less than the clock's on what else is running."""
     for name, lines in ("words", words), ("abbreviations", abbreviations):
         with open(name, "w") as file:
             file.writelines(line + "\n" for line in lines)
 
     before = resource.getrusage(resource.RUSAGE_CHILDREN).ru_utime
-    command = [os.environ["PROGRAM"], "-w", "words", "-a", "abbreviations", answer]
+    command = [os.environ["PROGRAM"], "-w", "words", "-a", "abbreviations", *options, answer]
     subprocess.run(command, stdout=subprocess.DEVNULL, check=True, timeout=60)
     return resource.getrusage(resource.RUSAGE_CHILDREN).ru_utime - before
 
@@ -51,5 +51,22 @@ def check_many_meanings():
     expect_level("one abbreviation has every meaning", odd, ordinary)
 
 
+def check_shortening():
+    def seconds_shortening(answer, words):
+        return seconds_for(answer, words, options=["--shorten"])
+
+    ordinary = seconds_shortening("PLANET", [random_word(5) for _ in range(300_000)])
+    odd = seconds_shortening("PLANET", ["PLANT"] * 300_000)
+    expect_level("one word is on every line", odd, ordinary)
+
+    answer = random_word(300)
+    words = list(LETTERS) + [random_word(rng.randint(2, 15)) for _ in range(1000)]
+    ordinary = seconds_shortening(answer, words)
+    for entry in answer, answer + "A", answer[:200]:
+        case = f"an entry of {len(entry)} letters may be shortened"
+        expect_level(case, seconds_shortening(answer, words + [entry]), ordinary)
+
+
 check_long_entries()
 check_many_meanings()
+check_shortening()

@@ -4,6 +4,8 @@ import functools
 import os
 import random
 import re
+import resource
+import string
 import subprocess
 
 LETTERS = "EEEEEETTTTAAAAOOOIIINNNSSSRRRHHLLDDCUMFPGWYBVKXJQZ"
@@ -28,26 +30,57 @@ def pieces_of_diagram(diagram):
     return pieces
 
 
-def rank_of(word, is_reversed, listed):
+def as_placed(word, label, is_reversed):
+    """Returns the letters that a piece puts in the answer, or None if it can't be shortened so."""
+    middle = len(word) // 2
+    if label and len(word) < 3:
+        return None
+    if label == "endless" and word[-1] == "S" or label == "heartless" and len(word) % 2 == 0:
+        return None
+    left = {"": word, "headless": word[1:], "endless": word[:-1],
+            "heartless": word[:middle] + word[middle + 1:]}[label]
+    return left[::-1] if is_reversed else left
+
+
+def pieces_for(letters, answer, listed, shorten):
+    """Returns each piece with those letters. Shortened ones are found by putting a letter back."""
+    readings = {letters[::-1]: True, letters: False}.items()
+    whole = [(word, "", is_reversed) for word, is_reversed in readings
+             if word in listed and word != answer]
+    if not shorten:
+        return whole
+
+    ways = []
+    for left, is_reversed in readings:
+        places = [("headless", 0), ("endless", len(left)), ("heartless", len(left) // 2)]
+        for order, (label, at) in enumerate(places):
+            for word in (left[:at] + lost + left[at:] for lost in string.ascii_uppercase):
+                piece = (word, label, is_reversed)
+                if word in listed and word != answer and as_placed(*piece) == letters:
+                    ways.append((-listed[word][0], is_reversed, listed[word][1], order, piece))
+    return whole + [piece for *_, piece in sorted(ways)[:1]
+                    if all(listed[piece[0]][0] > listed[word][0] for word, _, _ in whole)]
+
+
+def rank_of(word, label, is_reversed, listed):
     """A construction's rank is the sum of these over its pieces, and lower is better."""
     score, position = listed[word]
-    return (1, 100 - score, int(is_reversed), position)
+    return (1, 100 - score, int(label != ""), int(is_reversed), position)
 
 
 def total(ranks):
-    return tuple(map(sum, zip((0, 0, 0, 0), *ranks)))
+    return tuple(map(sum, zip((0, 0, 0, 0, 0), *ranks)))
 
 
-def best_ranks(answer, listed):
+def best_ranks(answer, listed, shorten):
     """Returns the ranks of the ten best breakdowns, with no hashes, sieve or rough costs."""
 
     @functools.cache
     def pieces(letters):
-        readings = {letters[::-1]: True, letters: False}.items()
-        return [(word, is_reversed) for word, is_reversed in readings
-                if word in listed and word != answer]
+        return pieces_for(letters, answer, listed, shorten)
 
-    # A breakdown is its first piece, the breakdown inside that and the one after it.
+    # A breakdown is its first piece, the breakdown inside that and the one after it. The ten best
+    # with no shortened piece are kept, and the ten best with one.
     @functools.cache
     def best(letters):
         if not letters:
@@ -59,29 +92,56 @@ def best_ranks(answer, listed):
                 for piece in pieces(letters[:cut] + letters[resume:end]):
                     for inside_rank, inside in best(letters[cut:resume]):
                         for rest_rank, rest in best(letters[end:]):
+                            if bool(piece[1]) + inside_rank[2] + rest_rank[2] > 1:
+                                continue
                             rank = total([rank_of(*piece, listed), inside_rank, rest_rank])
                             found[piece, inside, rest] = rank
-        return sorted((rank, breakdown) for breakdown, rank in found.items())[:10]
+        ranked = sorted((rank, breakdown) for breakdown, rank in found.items())
+        return [way for lost in (0, 1) for way in [way for way in ranked if way[0][2] == lost][:10]]
 
-    return [rank for rank, _ in best(answer)]
+    return sorted(rank for rank, _ in best(answer))[:10]
 
 
-def check_answer(answer, lines, listed):
+def check_answer(answer, lines, listed, shorten):
     """Returns the rank of each line."""
     recipes, ranks = set(), []
     for line in lines:
         diagram, recipe = line.split(maxsplit=1)
-        pieces = re.findall(r"([A-Z]+)( reversed)?", recipe)
-        as_placed = [word[::-1] if is_reversed else word for word, is_reversed in pieces]
+        named = re.findall(r"([A-Z]+)(?: ([a-z]+less))?( reversed)?", recipe)
+        pieces = [(word, label, bool(back)) for word, label, back in named]
         assert re.sub(r"[+()]", "", diagram) == answer, line
-        assert pieces_of_diagram(diagram) == as_placed, line
-        assert all(word in listed and word != answer for word, _ in pieces), line
+        assert pieces_of_diagram(diagram) == [as_placed(*piece) for piece in pieces], line
+        assert all(word in listed and word != answer for word, _, _ in pieces), line
+        shortened = [piece for piece in pieces if piece[1]]
+        assert len(shortened) <= int(shorten), line
+        for piece in shortened:
+            assert piece in pieces_for(as_placed(*piece), answer, listed, shorten), line
         recipes.add(recipe)
-        ranks.append(total(rank_of(word, bool(back), listed) for word, back in pieces))
+        ranks.append(total(rank_of(*piece, listed) for piece in pieces))
 
     assert len(recipes) == len(lines) == 10, answer
     assert ranks == sorted(ranks), answer
     return ranks
+
+
+def check_run(answers, listed, shorten):
+    command = [os.environ["PROGRAM"], "--words", "words"] + (["--shorten"] if shorten else [])
+    output = subprocess.check_output(command, input="\n".join(answers), text=True, timeout=60)
+    reports = [report.splitlines() for report in re.split(r"\n(?=[A-Z])", output)]
+    assert [report[0] for report in reports] == answers
+    for number, (answer, *lines) in enumerate(reports):
+        ranks = check_answer(answer, lines, listed, shorten)
+
+        # With shortened pieces, the search here takes seconds for each longer answer.
+        if number < 50 and (len(answer) <= 12 or not shorten):
+            assert ranks == best_ranks(answer, listed, shorten), answer
+
+    # For one grid, more of the list is sieved out as it's read, and that mustn't change a line.
+    before = resource.getrusage(resource.RUSAGE_CHILDREN).ru_utime
+    grid = subprocess.check_output(command + answers[:32], text=True, timeout=60)
+    seconds = resource.getrusage(resource.RUSAGE_CHILDREN).ru_utime - before
+    assert grid.splitlines() == [line for report in reports[:32] for line in report]
+    assert seconds < 1, f"a grid took {seconds:.2f} s of the processor's time"
 
 
 def main():
@@ -93,23 +153,9 @@ def main():
 
     # There are several batches of answers, and the last answer is far longer than any grid's.
     answers = [word for word in scores if len(word) >= 6][:5000] + [random_word(200)]
-    output = subprocess.check_output(
-        [os.environ["PROGRAM"], "--words", "words"], input="\n".join(answers), text=True, timeout=60
-    )
-
-    reports = [report.splitlines() for report in re.split(r"\n(?=[A-Z])", output)]
-    assert [report[0] for report in reports] == answers
     listed = {word: (score, position) for position, (word, score) in enumerate(scores.items())}
-    for number, (answer, *lines) in enumerate(reports):
-        ranks = check_answer(answer, lines, listed)
-        if number < 50:
-            assert ranks == best_ranks(answer, listed), answer
-
-    # For one grid, most of the list is sieved out as it's read, and that mustn't change a line.
-    grid = subprocess.check_output(
-        [os.environ["PROGRAM"], "--words", "words", *answers[:32]], text=True, timeout=60
-    )
-    assert grid.splitlines() == [line for report in reports[:32] for line in report]
+    for shorten in False, True:
+        check_run(answers, listed, shorten)
 
 
 main()
