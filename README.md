@@ -22,16 +22,31 @@ For a whole grid, give one answer on each line of standard input:
       PA(T(I)EN)T  TAP reversed around (TEN around I)
     ...
 
+With `--shorten`, one word in a construction may lose a letter:
+
+    $ tmp/wordplay -w demo/words.txt -a demo/abbreviations.txt -s -n 3 lament
+    LAMENT
+      LA(MEN)T  LATE endless around MEN
+      LAME+NT   LAME + NOT heartless
+      LAME+NT   LAME + NT [books]
+
 | Option | |
 |-|-|
 | `-w`, `--words FILE` | A word list, with lines such as `pant` or `pant;40`. It may be repeated. |
 | `-a`, `--abbreviations FILE` | A list with lines such as `AB=sailor` or `AB=sailor;80`. It may be repeated. |
 | `-n`, `--top N` | How many constructions to list for each answer. The default is 10. |
 | `-p`, `--max-pieces N` | Leave out constructions with more pieces than this. |
+| `-s`, `--shorten` | Let one piece be a word that has lost a letter. |
 
 The number after `;` scores familiarity from 0 to 100, and is 50 if it's left out. Fewer pieces come
-first, and then a higher total score. Ties go to fewer reversals, and then to earlier entries, by
-the sum of their positions in the lists.
+first, and then a higher total score. Ties go to a construction with no shortened piece, then to
+fewer reversals, and then to earlier entries, by the sum of their positions in the lists.
+
+A shortened word is `headless` (CRANK gives RANK), `endless` (PLANT gives PLAN, but a last S stays)
+or `heartless` (MEANT gives MENT, for an odd number of letters). It has to be in a word list, have
+three letters or more, and not be the answer. It keeps its score and position, and may then be
+reversed or nested like any piece. For any letters, only the best shortened piece is offered, and
+only if it scores higher than each whole entry that gives them. NOTES.md has the exact rule.
 
 Case, accents, spaces and the marks `-'".,!?` are ignored, as are blank lines and lines that begin
 with `#`. An entry that still isn't all A to Z, such as `4x4`, is skipped with a warning, and such an
@@ -58,11 +73,17 @@ its letters. Strings of up to four letters each have a hash of their own (src/sh
 - **Longer answers,** and any with too many constructions for that, get a chart of the best cost of
   every span (src/chart.stet), and constructions are drawn from it best first (src/search.stet).
   It's 10 to 20 times slower. It's often used with `--top` above 20, and always above 32.
+- **With `--shorten`,** each size of entry has a second table, of the ways to shorten its words, best
+  first (src/shortening.stet, src/dictionary.stet). Every answer gets the search for longer answers,
+  which ranks constructions with a shortened piece apart from those with none, and merges the two.
+  Entries are only dropped for being too long.
 
 With 600,000 made-up entries and 2,000 abbreviations, on four cores, a grid of 32 answers took
 2.5 ms and 4 MB, and a bank of 300,000 answers took 0.22 s and 31 MB. bench/make_load.py writes
 those files. Memory grows with the square of an answer's length, and time with its cube: 500 letters
 took 0.5 s and 68 MB. Time also grows with the number of different sizes that long entries have.
+With `--shorten`, on a machine that took twice as long over that bank, the grid took 0.07 s and
+39 MB, the bank 13 s and 51 MB, and 500 letters 2.7 s and 107 MB.
 
 ## What's proved, checked and tested
 
@@ -71,28 +92,37 @@ entries and answers as they were stored, and stop before the text is written. `s
 --list-claims` has their exact terms.
 
 **A construction spells the answer from entries, and none of those is the answer.**
-- Proved: every piece that either search builds with is an entry with exactly the answer's letters
-  at its place, even if hashes collide, and isn't the answer. That includes the pieces of up to four
-  letters that come from a table, since no two such strings have the same hash.
+- Proved: every piece that either search builds with has exactly the answer's letters at its place,
+  even if hashes collide, and comes from an entry that isn't the answer. That includes the pieces of
+  up to four letters that come from a table, since no two such strings have the same hash.
+- Proved: a piece is a whole entry, or one of three letters or more that has lost just the letter
+  that its label names. That's never a last S that's called endless, or a middle that isn't one.
 - Checked on every run: each construction is spelled out again from its entries, and the program
-  stops if it's wrong. For short answers, it's proved that this passes only pieces that have the
-  right letters, nest properly and take every letter once (src/short_check.stet).
+  stops if it's wrong, or has two shortened pieces. For short answers, it's proved that this passes
+  only pieces that have the right letters, nest properly and take every letter once
+  (src/short_check.stet).
+- Proved: a shortened entry comes before the first abbreviation of its size. It's only tested that
+  those are the word lists' entries, and that nothing is shortened without `--shorten`.
 
 **No breakdown is listed twice, and better ones come first.**
-- Proved: neither search reverses a palindrome or a single letter, which would show a breakdown
-  again in other words.
+- Proved: neither search reverses a piece that's a palindrome or a single letter, which would show a
+  breakdown again in other words.
 - Proved for short answers: no two that are listed have the same pieces in the same arrangement, and
   their costs never go down. A cost is the sum of the pieces' costs, packed in one number. Packing
   keeps the order above while each field fits, and it's only tested that seven reversals, the most
   that 15 letters allow, do fit.
 - Checked on every run for long answers, from the pieces themselves.
-- Only tested: that entries with the same letters become one piece, and the order of exact ties.
+- Proved: looking for a shortened piece at a site adds one at most, and it scores higher than the
+  whole pieces that were just found there.
+- Only tested: that entries with the same letters become one piece, that the same letters always get
+  the same shortened piece and it's the best one, and the order of exact ties.
 
 **Nothing better is left out.** This is proved for the steps that throw things away, one at a time,
 and not from end to end.
 - The sieve keeps every word that lies at a site of any answer, forward or reversed. So does its
   quick look at a line's first eight bytes, if the line starts with a letter and has only the usual
   characters. It's only tested that the reader gives it just such lines, and stores those it keeps.
+  With `--shorten`, it keeps every word that's at most one letter longer than an answer.
 - A short answer's table has every site. Narrowing keeps each site of every construction whose rough
   cost is within the limit, provided that the lookups found the best piece at each site.
 - It's checked on every run that the limit was high enough. It's proved that it then admits every
@@ -101,11 +131,14 @@ and not from end to end.
 - Ranking the constructions that were built drops only repeats, and those that are no better than a
   full list.
 - Only tested: that the lookups miss no entry, that the pieces at the sites that are kept reach the
-  shortlist, that every construction of those is built, and that the long search misses nothing.
+  shortlist, that every construction of those is built, and that the long search misses nothing,
+  with or without shortened pieces.
 
 **The tests** compare the whole output with a plain version (src/plain.tests), on answers of up to
-16 letters, with any scores, with abbreviations, and with and without the sieve. They also compare
-the two searches, and run the examples above. test/large.py checks each line of a full-size run, and
-checks 50 of its answers against a search of its own. test/growth.py checks that a long entry, or an
-abbreviation with many meanings, doesn't slow a run. Reading the lists, even as they're rewritten,
-printing the results, and keeping to `--max-pieces` and `--top` are only tested.
+16 letters, with any scores, with abbreviations, and with and without the sieve and `--shorten`. They
+also compare the two searches, and run the examples above. test/large.py checks each line of a
+full-size run, with and without `--shorten`, and checks 50 of its answers against a search of its own
+(with `--shorten`, those of the 50 that have up to 12 letters). test/growth.py checks that a long
+entry, a word on every line or an abbreviation with many meanings doesn't slow a run. Reading the
+lists, even as they're rewritten, printing the results, and keeping to `--max-pieces` and `--top` are
+only tested.
