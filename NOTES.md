@@ -6,7 +6,8 @@ None.
 ## Rules that must always hold
 1. Every construction spells my answer exactly.
 2. Every piece is in the lists that I supplied, letter for letter. Equal hashes aren't enough. With
-   `--shorten`, a construction may drop one letter from one entry, the very one that its label names.
+   `--shorten`, a construction may drop one letter from one entry, the very one that its label
+   names.
 3. My answer is never offered as a piece of itself, whole or shortened.
 4. I never see the same breakdown twice.
 5. I see fewer pieces first, and then more familiar ones.
@@ -24,7 +25,8 @@ None.
 - A piece whose letters are a palindrome is never shown reversed. For a shortened piece, those are
   the letters that are left, so SEE may be SEES headless reversed.
 - Entries with the same letters are one piece, within a list or across lists. It has their best
-  score, their earliest position and all of their meanings. Word lists count as before abbreviations.
+  score, their earliest position and all of their meanings. Word lists count as before
+  abbreviations.
 - Æ, Œ and ß, in either case, are AE, OE and SS. Ø is O, and Ł is L. Curly quotes and dashes are
   ignored, as plain ones are. Đ, Ħ, Þ and Ð get no spelling.
 - A piece may be used more than once in a construction.
@@ -47,6 +49,6 @@ With `--shorten`:
   score, then one that isn't reversed, then the earliest entry, then headless, endless, heartless.
   It has to score strictly higher than each whole entry, other than the answer, that gives those
   letters forward or reversed. The ways that lose aren't pieces.
-- A tie in pieces and score goes to a construction with no shortened piece, ahead of fewer reversals.
-  `--top` and `--max-pieces` apply to the one combined list.
+- A tie in pieces and score goes to a construction with no shortened piece, ahead of fewer
+  reversals. `--top` and `--max-pieces` apply to the one combined list.
 - The recipe gives the whole entry, any meanings, the label, and then any `reversed`.

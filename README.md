@@ -49,13 +49,13 @@ reversed or nested like any piece. For any letters, only the best shortened piec
 only if it scores higher than each whole entry that gives them. NOTES.md has the exact rule.
 
 Case, accents, spaces and the marks `-'".,!?` are ignored, as are blank lines and lines that begin
-with `#`. An entry that still isn't all A to Z, such as `4x4`, is skipped with a warning, and such an
-answer is refused. The exit code is 2 for bad input, 3 if the output couldn't be written, and 141 if
-what was reading it stopped, as `head` does.
+with `#`. An entry that still isn't all A to Z, such as `4x4`, is skipped with a warning, and such
+an answer is refused. The exit code is 2 for bad input, 3 if the output couldn't be written, and 141
+if what was reading it stopped, as `head` does.
 
 In the lists and on standard input, a line ends with a line feed (LF), or a carriage return and a
-line feed (CR LF). The last line needs neither. A carriage return by itself doesn't end a line, so an
-old Mac file is all one line, and all a comment if it begins with `#`.
+line feed (CR LF). The last line needs neither. A carriage return by itself doesn't end a line, so
+an old Mac file is all one line, and all a comment if it begins with `#`.
 
 ## How it works
 
@@ -73,16 +73,16 @@ its letters. Strings of up to four letters each have a hash of their own (src/sh
 - **Longer answers,** and any with too many constructions for that, get a chart of the best cost of
   every span (src/chart.stet), and constructions are drawn from it best first (src/search.stet).
   It's 10 to 20 times slower. It's often used with `--top` above 20, and always above 32.
-- **With `--shorten`,** each size of entry has a second table, of the ways to shorten its words, best
-  first (src/shortening.stet, src/dictionary.stet). Every answer gets the search for longer answers,
-  which ranks constructions with a shortened piece apart from those with none, and merges the two.
-  Entries are only dropped for being too long.
+- **With `--shorten`,** each size of entry has a second table, of the ways to shorten its words,
+  best first (src/shortening.stet, src/dictionary.stet). Every answer gets the search for longer
+  answers, which ranks constructions with a shortened piece apart from those with none, and merges
+  the two. Entries are only dropped for being too long.
 
 With 600,000 made-up entries and 2,000 abbreviations, on four cores, a grid of 32 answers took
 2.5 ms and 4 MB, and a bank of 300,000 answers took 0.22 s and 31 MB. bench/make_load.py writes
 those files. Memory grows with the square of an answer's length, and time with its cube: 500 letters
 took 0.5 s and 68 MB. Time also grows with the number of different sizes that long entries have.
-With `--shorten`, on a machine that took twice as long over that bank, the grid took 0.07 s and
+With `--shorten`, on a machine where that bank took 0.55 s without it, the grid took 0.07 s and
 39 MB, the bank 13 s and 51 MB, and 500 letters 2.7 s and 107 MB.
 
 ## What's proved, checked and tested
@@ -135,10 +135,10 @@ and not from end to end.
   with or without shortened pieces.
 
 **The tests** compare the whole output with a plain version (src/plain.tests), on answers of up to
-16 letters, with any scores, with abbreviations, and with and without the sieve and `--shorten`. They
-also compare the two searches, and run the examples above. test/large.py checks each line of a
-full-size run, with and without `--shorten`, and checks 50 of its answers against a search of its own
-(with `--shorten`, those of the 50 that have up to 12 letters). test/growth.py checks that a long
-entry, a word on every line or an abbreviation with many meanings doesn't slow a run. Reading the
-lists, even as they're rewritten, printing the results, and keeping to `--max-pieces` and `--top` are
-only tested.
+16 letters, with any scores, with abbreviations, and with and without the sieve and `--shorten`.
+They also compare the two searches, and run the examples above. test/large.py checks each line of a
+full-size run, with and without `--shorten`, and checks 50 of its answers against a search of its
+own (with `--shorten`, those of the 50 that have up to 12 letters). test/growth.py checks that a
+long entry, a word on every line or an abbreviation with many meanings doesn't slow a run. Reading
+the lists, even as they're rewritten, printing the results, and keeping to `--max-pieces` and
+`--top` are only tested.
