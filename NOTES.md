@@ -1,7 +1,10 @@
 # Notes
 
 ## Open questions about the spec
-None.
+- How should the same letters be shown when they're given with different enumerations, or with and
+  without one, as in `no way (2,3)`, `noway (5)` and `noway`? Rule 7 needs a heading for each
+  enumeration, and rule 4 forbids listing the breakdowns under each. For now the headings go one
+  below another, where the letters first came, and the constructions follow once.
 
 ## Rules that must always hold
 1. Every construction spells my answer exactly.
@@ -12,6 +15,8 @@ None.
 4. I never see the same breakdown twice.
 5. I see fewer pieces first, and then more familiar ones.
 6. Nothing that the rules allow and that's left out is better than something that I'm shown.
+7. Every enumeration that I give is shown in a heading, with the letters that I gave it for.
+8. I never see an enumeration that doesn't add up to its answer.
 
 ## Other rules
 - Another word reversed may be the whole construction, as DESSERTS is for STRESSED.
@@ -30,13 +35,25 @@ None.
 - Æ, Œ and ß, in either case, are AE, OE and SS. Ø is O, and Ł is L. Curly quotes and dashes are
   ignored, as plain ones are. Đ, Ħ, Þ and Ð get no spelling.
 - A piece may be used more than once in a construction.
-- An answer needn't be in the lists. One that's given twice is reported once, where it first came.
+- An answer needn't be in the lists. Letters that are given twice are reported once, where they
+  first came, under each different heading that they were given, in that order.
 - An answer that can't be built gets the line "no constructions", and that isn't a failure.
 - One bad answer, score or abbreviation line stops the run before anything is listed.
 - A problem with a list is reported ahead of one with an answer. A list that can't be opened is
   reported at once, but a bad line or a skipped entry only after all of the answers have been read.
 - A list that's edited during a run is used as it was either before or after, and never as a mix or
   in part. If it changes just as it's being read, the run may stop with exit code 2 instead.
+
+With an enumeration:
+- An answer may end with round brackets around numbers, with a comma or a plain hyphen between each
+  two. A number is 1 or more, with no leading zero and no upper limit. Spaces may come around the
+  brackets and the numbers. Any other brackets are refused, as not written with A to Z.
+- A tab isn't a space there, though one at either end of the whole answer is ignored.
+- The heading is the letters, one space, and the enumeration without its spaces. (2,3) and (2-3) are
+  different headings.
+- The numbers have to add up to the letters as the grid holds them, and only the total is checked. A
+  wrong total is a bad answer, even in a repeat. Its message quotes the answer, with both counts.
+- An entry in a list takes no enumeration, so `tie (3)` is skipped with a warning.
 
 With `--shorten`:
 - A piece may be an entry that has lost one letter: `headless` the first, `endless` the last unless
