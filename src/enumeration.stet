@@ -1,0 +1,35 @@
+// The sizes of an answer's words, as a clue gives them: (7), (2,3) or (4-2-2).
+import big { Nat }
+
+const separators = ascii_set(",-")
+
+// `text` is what's between the brackets, without its spaces.
+pub type Enumeration { pub readonly text: Text }
+
+// Returns what comes before the enumeration that ends an answer, or all of it if none does.
+pub fn cut_enumeration(answer: [u8]) -> ([u8], Enumeration?) {
+  if answer.strip_suffix(")") is some(unclosed)
+      and unclosed.cut_last('(') is (words, some(inside))
+      and inside.utf8() is some(text)
+      and text.split_in(separators).all(part => is_number(part.trim_chars(" "))) {
+    return (words, Enumeration { text: text.replace(" ", "") })
+  }
+
+  (answer, none)
+}
+
+fn is_number(text: [u8]) -> Bool {
+  not text.is_empty() and text[0] != '0' and text.all(byte => byte.is_digit())
+}
+
+// A number may have any number of digits, so the total may not fit an Int.
+pub fn Enumeration.total(self) -> Nat {
+  var total = Nat.zero()
+  for digits in @text.split_in(separators) {
+    total = total.add(Nat.parse_decimal(digits, digits.size) else panic("it's a number"))
+  }
+
+  total
+}
+
+pub fn Enumeration.adds_up_to(self, size: Size) -> Bool { @total().to_u64() == u64(size) }
