@@ -7,7 +7,7 @@ import ./dictionary { Dictionary }
 import ./gang { Gang, Lane, lane_count }
 import ./gang_chart { GangChart }
 import ./probes { Marked, Prober, Spot, take_mark }
-import ./report { answer_report }
+import ./report { construction_lines }
 import ./rough_cost { highest_cost, max_letters, position_shift, unbuildable }
 import ./search { Limits }
 import ./short_answer { ShortAnswer }
@@ -58,7 +58,7 @@ pub fn Reporter.report(
     for lane, at in members {
       start = page.size
       if not search.write_report(edit page, dictionary, lane, gang.answers[lane], limits) {
-        page.add(answer_report(dictionary, answers[at], limits))
+        page.add(construction_lines(dictionary, answers[at], limits))
       }
 
       extents[at] = (start, page.size)
@@ -67,13 +67,18 @@ pub fn Reporter.report(
 
   for at in by_size[short_count..] {
     start = page.size
-    page.add(answer_report(dictionary, answers[at], limits))
+    page.add(construction_lines(dictionary, answers[at], limits))
     extents[at] = (start, page.size)
   }
 
   var text = List<u8>()
-  text.reserve_exact(page.size)
-  for (start, end) in extents { text.extend(page.text()[start..end]) }
+  text.reserve_exact(page.size + answers.sum(answer => answer.size + 1))
+  for at, (start, end) in extents {
+    text.extend(answers[at])
+    text.push('\n')
+    text.extend(page.text()[start..end])
+  }
+
   text
 }
 

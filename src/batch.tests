@@ -6,7 +6,7 @@ import ./listing { Score }
 // The search for long answers works for any answer, and search.tests compares it with the plain
 // one.
 fn expect_as_long_search(dictionary: Dictionary, answers: [Text], limits: Limits) {
-  expected = answers.map(answer => answer_report(dictionary, answer, limits))
+  expected = answers.map(answer => "{answer}\n" + construction_lines(dictionary, answer, limits))
   var reporter = Reporter.new()
   report = reporter.report(
     dictionary,
@@ -48,7 +48,8 @@ test "the most reversals that an answer can have don't outweigh a point of score
   entries.push(("mn", 49))
   dictionary = scored_dictionary(entries)
   expect_as_long_search(dictionary, ["ABCDEFGHIJKLMNO"], Limits { count: 2 })
-  expect answer_report(dictionary, "ABCDEFGHIJKLMNO", Limits { count: 1 }).count("reversed") == 7
+  expect construction_lines(dictionary, "ABCDEFGHIJKLMNO", Limits { count: 1 }).count("reversed")
+    == 7
 }
 
 // A gang that always gave up would keep every claim, and print the same, only far more slowly.

@@ -8,7 +8,7 @@ import ./short_check { Marks, builds, check }
 import ./short_sites { Letters, after, first_run, gap_of }
 import ./shortlist { Draft, Shortlist, max_candidates }
 
-// The reports so far are the first `size` bytes.
+// The lines so far are the first `size` bytes.
 pub type Page { bytes: List<u8> = [], pub readonly size: Size = 0 }
 
 pub fn Page.new() -> Page { Page {} }
@@ -56,8 +56,7 @@ pub simd fn ShortReport.write(
   proved require shortlist.is_for(dictionary, answer), shortlist.is_ranking(best)
   claim every draft in best { builds(draft, shortlist, dictionary, answer.letters()) }
 
-  page.add(answer.letters())
-  page.add(if best.is_empty() { "\n  no constructions\n" } else { "\n" })
+  if best.is_empty() { page.add("  no constructions\n") }
 
   @marks.grow_to(best.size, Marks {})
   (used, most_marks) = check(edit @marks[..best.size], dictionary, answer, shortlist, best)
