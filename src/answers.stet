@@ -1,5 +1,7 @@
 // The setter's answers, as the letters that a grid would hold.
+import ./enumeration { Enumeration, cut_enumeration }
 import ./hash_index { HashIndex }
+import ./headings { Headings }
 import ./letters { append_grid_letters }
 import ./lists { BadInput, is_blank_or_comment }
 import ./plain_lines { Spelling, padding }
@@ -8,18 +10,39 @@ import ./sieve { Sieve, most_sites }
 const prefetch_distance = 16
 
 // The answers as they were given, repeats and all. The first `size` of `letters` are in use, and
-// have a line feed after each answer.
-pub type Given { letters: List<u8> = [], size: Size = 0, count: u32 = 0, longest: Size = 0 }
+// have a line feed after each answer. `enumerations` only goes as far as the last answer that has
+// one.
+pub type Given {
+  letters: List<u8> = [],
+  enumerations: List<Enumeration?> = [],
+  size: Size = 0,
+  count: u32 = 0,
+  longest: Size = 0,
+}
 
 pub fn Given.new() -> Given { Given {} }
 
 pub fn Given.add(edit self, text: [u8]) {
   @letters.truncate(@size)
-  if not append_grid_letters(edit @letters, text.trim()) {
+  (words, enumeration) = cut_enumeration(text.trim())
+  if not append_grid_letters(edit @letters, words) {
     fail BadInput { message: "the answer \"{text.utf8_lossy()}\" isn't written with A to Z" }
   }
 
   size = @letters.size - @size
+  if enumeration is some(given) {
+    if not given.adds_up_to(size) {
+      noun = if size == 1 { "letter" } else { "letters" }
+      fail BadInput {
+        message: "the answer \"{text.utf8_lossy()}\" has {size} {noun}, "
+          + "but its enumeration adds up to {given.total().decimal()}",
+      }
+    }
+
+    @enumerations.grow_to(@count, none)
+    @enumerations.push(given)
+  }
+
   @letters.push(0)
   @end_answer(size)
 }
@@ -55,13 +78,31 @@ inline fn Given.end_answer(edit self, size: Size) {
   @longest = max(@longest, size)
 }
 
+// With no enumerations, nothing needs storing, since each answer is its own heading.
+fn Given.headings(self) -> Headings {
+  var headings = Headings.new()
+  if @enumerations.is_empty() { return headings }
+
+  for number, letters in @letters[..@size - 1].split('\n').list() {
+    headings.add(letters, @enumerations.get(number) else none)
+  }
+
+  headings
+}
+
 // Each answer once, in the order that they first came, in batches.
-pub type Answers { letters: List<u8>, batch_bounds: List<Size>, longest: Size }
+pub type Answers {
+  letters: List<u8>,
+  batch_bounds: List<Size>,
+  longest: Size,
+  pub readonly headings: Headings,
+}
 
 // A repeat is dropped, so that its breakdowns aren't listed twice.
 pub simd fn Answers.new(take given: Given, batch_size: Size) -> Answers {
   require batch_size > 0
 
+  headings = given.headings()
   var index = HashIndex.new(given.count, per_bucket: 4), letters = take given.letters
   letters.truncate(given.size)
   letters.grow_by(8, 0)
@@ -96,7 +137,7 @@ pub simd fn Answers.new(take given: Given, batch_size: Size) -> Answers {
 
   batch_bounds =
     List.filled_by(kept.ceil_div(batch_size) + 1, batch => starts[min(batch * batch_size, kept)])
-  Answers { letters, batch_bounds, longest: given.longest }
+  Answers { letters, batch_bounds, longest: given.longest, headings }
 }
 
 // Returns a key for the first line, and its size. Eight bytes are hashed at a time.

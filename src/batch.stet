@@ -6,6 +6,7 @@
 import ./dictionary { Dictionary }
 import ./gang { Gang, Lane, lane_count }
 import ./gang_chart { GangChart }
+import ./headings { Headings }
 import ./probes { Marked, Prober, Spot, take_mark }
 import ./report { construction_lines }
 import ./rough_cost { highest_cost, max_letters, position_shift, unbuildable }
@@ -35,6 +36,7 @@ pub fn Reporter.report(
   dictionary: Dictionary,
   short_pieces: ShortPieces,
   answers: [[u8]],
+  headings: Headings,
   limits: Limits,
 ) -> List<u8> {
   proved require short_pieces.is_for(dictionary)
@@ -74,8 +76,7 @@ pub fn Reporter.report(
   var text = List<u8>()
   text.reserve_exact(page.size + answers.sum(answer => answer.size + 1))
   for at, (start, end) in extents {
-    text.extend(answers[at])
-    text.push('\n')
+    headings.write(edit text, answers[at])
     text.extend(page.text()[start..end])
   }
 

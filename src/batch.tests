@@ -12,6 +12,7 @@ fn expect_as_long_search(dictionary: Dictionary, answers: [Text], limits: Limits
     dictionary,
     ShortPieces.new(dictionary, 2),
     answers.map(answer => answer.bytes),
+    Headings.new(),
     limits,
   )
   expect report.utf8_lossy() == expected.join("")

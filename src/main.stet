@@ -18,7 +18,9 @@ const batch_size = 256
 
 // Finds ways to build crossword answers from joined, reversed and nested words.
 data Options {
-  answers: List<Text>,            // with none, each line of standard input is an answer
+  // each may end with an enumeration, as in "no way (2,3)";
+  // with no answers, each line of standard input is an answer
+  answers: List<Text>,
   words: List<cli.File>,          // a list with WORD or WORD;SCORE on each line
   abbreviations: List<cli.File>,  // a list with LETTERS=MEANING or LETTERS=MEANING;SCORE
   top: Positive = 10,             // how many constructions to list for each answer
@@ -97,7 +99,8 @@ fn print_reports(dictionary: Dictionary, answers: Answers, limits: Limits) {
       (),
       number => {
         var reporter = Reporters.borrow() else Reporter.new()
-        text = reporter.report(dictionary, short_pieces, answers.batch(number), limits)
+        text =
+          reporter.report(dictionary, short_pieces, answers.batch(number), answers.headings, limits)
         Reporters.give_back(reporter)
         text
       },

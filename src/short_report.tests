@@ -1,13 +1,19 @@
 import ./batch { Reporter }
 import ./fixtures { dictionary_of }
+import ./headings { Headings }
 import ./listing { Listing }
 import ./search { Limits }
 import ./short_pieces { ShortPieces }
 
 fn best_line(dictionary: Dictionary, answer: Str) -> Text {
   var reporter = Reporter.new()
-  report =
-    reporter.report(dictionary, ShortPieces.new(dictionary, 2), [answer], Limits { count: 1 })
+  report = reporter.report(
+    dictionary,
+    ShortPieces.new(dictionary, 2),
+    [answer],
+    Headings.new(),
+    Limits { count: 1 },
+  )
   report.lines()[1].utf8_lossy()
 }
 
