@@ -566,6 +566,38 @@ test "batches that share the cores come out in order" with scenarios {
   })
 }
 
+fn random_enumeration(edit rng: random.Rng, size: Int) -> Text {
+  first = rng.between(1, size)
+  if first == size { return "{size}" }
+
+  "{first}{[",", "-"][rng.below(2)]}{random_enumeration(edit rng, size - first)}"
+}
+
+// There are several batches, and many repeats. Plain lines are read with vectors, and others
+// aren't.
+test "enumerations stay with their letters, among repeats and plain answers" with scenarios {
+  one_in = each(1, 2, 200)
+  var rng = random.new(one_in), answers = List<(Text, Text)>(), input = ""
+  for _ in 0..1500 {
+    letters = random_word(edit rng, "ABCDE", 5)
+    ending = if rng.below(one_in) == 0 {
+      " ({random_enumeration(edit rng, letters.size)})"
+    } else {
+      ""
+    }
+
+    answers.push((letters, letters + ending))
+    input.add(letters.lower_ascii() + ending + ["\n", "\n", "\r\n", "\n\n# (1)\n"][rng.below(4)])
+  }
+
+  entries = "A B CD EA E".words().map(word => Entry { word })
+  with_tool(() => {
+    write_file("few", list_text(entries))
+    expect run_command("-w few -n 3", input: input)
+      == CommandResult { stdout: plain.reports(entries, answers, 3) }
+  })
+}
+
 const readme: [u8] = embed "../README.md"
 const demo = embed "../demo/"
 

@@ -106,6 +106,18 @@ pub fn report(
   text
 }
 
+// The reports of a run. Each answer is its letters and its heading, and may be a repeat.
+pub fn reports(entries: [Entry], answers: [(Text, Text)], count: Int) -> Text {
+  var text = ""
+  for letters in Set.of(answers.map(answer => answer.0)) {
+    headings = answers.filter(answer => answer.0 == letters).map(answer => answer.1)
+    for heading in Set.of(headings) { text.add("{heading}\n") }
+    text.add(report(entries, letters, count)[letters.size + 1..])
+  }
+
+  text
+}
+
 fn ways_to_spell(words: Words, answer: Str, letters: Str) -> List<Breakdown> {
   var ways = single_parts(words, answer, letters)
   for split in 1..letters.size {

@@ -1,5 +1,6 @@
 #!/usr/bin/env python3
-"""Checks that the built program, $PROGRAM, takes no longer on odd lists than on ordinary ones."""
+"""Checks that the built program, $PROGRAM, takes no longer on odd input than on ordinary input."""
+import itertools
 import os
 import random
 import resource
@@ -67,6 +68,20 @@ def check_shortening():
         expect_level(case, seconds_shortening(answer, words + [entry]), ordinary)
 
 
+def check_many_enumerations():
+    def seconds_reading(answers):
+        before = resource.getrusage(resource.RUSAGE_CHILDREN).ru_utime
+        subprocess.run([os.environ["PROGRAM"], "-w", os.devnull], input="\n".join(answers),
+                       text=True, stdout=subprocess.DEVNULL, check=True, timeout=60)
+        return resource.getrusage(resource.RUSAGE_CHILDREN).ru_utime - before
+
+    endings = ["(1" + "1".join(marks) + "1)" for marks in itertools.product(",-", repeat=16)]
+    ordinary = seconds_reading(random_word(17) + ending for ending in endings)
+    odd = seconds_reading("A" * 17 + ending for ending in endings)
+    expect_level("one answer has every enumeration", odd, ordinary)
+
+
 check_long_entries()
 check_many_meanings()
 check_shortening()
+check_many_enumerations()

@@ -144,6 +144,23 @@ def check_run(answers, listed, shorten):
     assert seconds < 1, f"a grid took {seconds:.2f} s of the processor's time"
 
 
+def check_enumerations(answers):
+    """Enumerations change only the headings, and those of the same letters share a report."""
+    def run(lines):
+        command = [os.environ["PROGRAM"], "--words", "words", "--top", "1"]
+        return subprocess.check_output(command, input="\n".join(lines), text=True, timeout=60)
+
+    given, headings = [], {}
+    for answer in answers + rng.choices(answers, k=len(answers) // 10):
+        cut = rng.randint(1, len(answer) - 1)
+        ending = rng.choice(["", f" ({len(answer)})", f" ({cut},{len(answer) - cut})"])
+        given.append(answer.lower() + ending.replace(",", " , "))
+        headings.setdefault(answer, {})[answer + ending] = None
+
+    expected = [shown for line in run(answers).splitlines() for shown in headings.get(line, [line])]
+    assert run(given).splitlines() == expected
+
+
 def main():
     scores = {}
     while len(scores) < 600_000:
@@ -156,6 +173,7 @@ def main():
     listed = {word: (score, position) for position, (word, score) in enumerate(scores.items())}
     for shorten in False, True:
         check_run(answers, listed, shorten)
+    check_enumerations([word for word in scores if 4 <= len(word) <= 15][:300_000])
 
 
 main()
