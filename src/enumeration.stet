@@ -22,14 +22,28 @@ fn is_number(text: [u8]) -> Bool {
   not text.is_empty() and text[0] != '0' and text.all(byte => byte.is_digit())
 }
 
+// What a reader would get by adding up the numbers in the text.
+pub spec fn Enumeration.sum(self) -> Int {
+  @text.split_in(separators).sum(digits => value_of_digits(digits, 10))
+}
+
 // A number may have any number of digits, so the total may not fit an Int.
 pub fn Enumeration.total(self) -> Nat {
+  claim result.value() == @sum()
+
+  numbers = @text.split_in(separators)
   var total = Nat.zero()
-  for digits in @text.split_in(separators) {
+  for at, digits in numbers {
+    invariant total.value() == numbers[..at].sum(done => value_of_digits(done, 10))
+
     total = total.add(Nat.parse_decimal(digits, digits.size) else panic("it's a number"))
   }
 
   total
 }
 
-pub fn Enumeration.adds_up_to(self, size: Size) -> Bool { @total().to_u64() == u64(size) }
+pub fn Enumeration.adds_up_to(self, size: Size) -> Bool {
+  claim result == (@sum() == size)
+
+  @total().to_u64() == u64(size)
+}
