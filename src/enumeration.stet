@@ -31,11 +31,8 @@ pub spec fn Enumeration.sum(self) -> Int {
 pub fn Enumeration.total(self) -> Nat {
   claim result.value() == @sum()
 
-  numbers = @text.split_in(separators)
   var total = Nat.zero()
-  for at, digits in numbers {
-    invariant total.value() == numbers[..at].sum(done => value_of_digits(done, 10))
-
+  for digits in @text.split_in(separators) {
     total = total.add(Nat.parse_decimal(digits, digits.size) else panic("it's a number"))
   }
 
