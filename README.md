@@ -22,6 +22,16 @@ For a whole grid, give one answer on each line of standard input:
       PA(T(I)EN)T  TAP reversed around (TEN around I)
     ...
 
+An answer may end with its enumeration, as an argument or on standard input. The same letters get
+each heading that they were given, over one list of constructions:
+
+    $ tmp/wordplay -w demo/words.txt -n 1 'patient (7)' 'now here (3,4)' 'nowhere (7)'
+    PATIENT (7)
+      PA(TIE)NT  PANT around TIE
+    NOWHERE (3,4)
+    NOWHERE (7)
+      NOW+HERE  NOW + HERE
+
 With `--shorten`, one word in a construction may lose a letter:
 
     $ tmp/wordplay -w demo/words.txt -a demo/abbreviations.txt -s -n 3 lament
@@ -53,6 +63,12 @@ with `#`. An entry that still isn't all A to Z, such as `4x4`, is skipped with a
 an answer is refused. The exit code is 2 for bad input, 3 if the output couldn't be written, and 141
 if what was reading it stopped, as `head` does.
 
+An enumeration is round brackets around numbers, with a comma or a plain hyphen between each two, as
+in `(7)`, `(2,3)` or `(3,4-4)`. A number is 1 or more, with no leading zero, and spaces may come
+around it or the brackets. The numbers have to add up to the answer's letters as the grid holds
+them, so `Cæsar (6)` is right. A wrong total is bad input, and so is any other use of brackets in an
+answer. Entries in the lists don't take enumerations.
+
 In the lists and on standard input, a line ends with a line feed (LF), or a carriage return and a
 line feed (CR LF). The last line needs neither. A carriage return by itself doesn't end a line, so
 an old Mac file is all one line, and all a comment if it begins with `#`.
@@ -83,13 +99,14 @@ With 600,000 made-up entries and 2,000 abbreviations, on four cores, a grid of 3
 those files. Memory grows with the square of an answer's length, and time with its cube: 500 letters
 took 0.5 s and 68 MB. Time also grows with the number of different sizes that long entries have.
 With `--shorten`, on a machine where that bank took 0.55 s without it, the grid took 0.07 s and
-39 MB, the bank 13 s and 51 MB, and 500 letters 2.7 s and 107 MB.
+39 MB, the bank 13 s and 51 MB, and 500 letters 2.7 s and 107 MB. An enumeration on every answer
+took the bank from 0.32 s and 32 MB to 0.43 s and 98 MB.
 
 ## What's proved, checked and tested
 
 "Short" means searched sixteen at a time, and "long" is the other search. The proofs start from the
-entries and answers as they were stored, and stop before the text is written. `stet prove
---list-claims` has their exact terms.
+entries and answers as they were stored, and stop before a construction's text is written. `stet
+prove --list-claims` has their exact terms.
 
 **A construction spells the answer from entries, and none of those is the answer.**
 - Proved: every piece that either search builds with has exactly the answer's letters at its place,
@@ -134,11 +151,20 @@ and not from end to end.
   shortlist, that every construction of those is built, and that the long search misses nothing,
   with or without shortened pieces.
 
+**Every enumeration is shown with its letters, and adds up to them.**
+- Checked on every run, as each heading is stored: its numbers add up to its letters. It's proved
+  that the sum is exact, however large they are, and that no heading is stored without that check.
+- Proved: storing a heading loses no other, and what's written for some letters is just the headings
+  that were stored for them, or the letters alone if none were (src/headings.stet).
+- Only tested: reading an enumeration from an answer, that each is stored with its own answer's
+  letters, and that the headings are printed above that answer's constructions.
+
 **The tests** compare the whole output with a plain version (src/plain.tests), on answers of up to
 16 letters, with any scores, with abbreviations, and with and without the sieve and `--shorten`.
 They also compare the two searches, and run the examples above. test/large.py checks each line of a
 full-size run, with and without `--shorten`, and checks 50 of its answers against a search of its
-own (with `--shorten`, those of the 50 that have up to 12 letters). test/growth.py checks that a
-long entry, a word on every line or an abbreviation with many meanings doesn't slow a run. Reading
-the lists, even as they're rewritten, printing the results, and keeping to `--max-pieces` and
-`--top` are only tested.
+own (with `--shorten`, those of the 50 that have up to 12 letters). It also checks that enumerations
+change only the headings of a bank of 300,000. test/growth.py checks that a long entry, a word on
+every line, an abbreviation with many meanings or an answer with many enumerations doesn't slow a
+run. Reading the lists, even as they're rewritten, printing the results, and keeping to
+`--max-pieces` and `--top` are only tested.
