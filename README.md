@@ -104,60 +104,62 @@ took the bank from 0.32 s and 32 MB to 0.43 s and 98 MB.
 
 ## What's proved, checked and tested
 
-"Short" means searched sixteen at a time, and "long" is the other search. The proofs start from the
-entries and answers as they were stored, and stop before a construction's text is written. `stet
-prove --list-claims` has their exact terms.
+There are two searches. The *short* one takes answers of up to 15 letters. The *long* one takes
+longer answers, those with too many good constructions, and every answer if you use `--shorten` or a
+`--top` above 32. "Checked on every run" means that the program stops with an error if the
+check fails. `stet prove --list-claims` has the proofs' exact terms.
+
+The proofs start from the entries and answers as they were stored, and stop before a construction is
+printed. So for all of the rules below, these jobs are only tested:
+- Reading the lists and the answers, and turning their text into letters and scores. REVIEWS.md has
+  two known bugs there. The worse is that a list that's still being saved may be used in part.
+- Making one piece of the entries with the same letters, with their best score.
+- Reporting each answer once, even if it's given twice.
+- Printing the constructions, and keeping to `--max-pieces` and `--top`.
 
 **A construction spells the answer from entries, and none of those is the answer.**
-- Proved: every piece that either search builds with has exactly the answer's letters at its place,
-  even if hashes collide, and comes from an entry that isn't the answer. That includes the pieces of
-  up to four letters that come from a table, since no two such strings have the same hash.
+- Proved: every piece has exactly the answer's letters at its place, even if hashes collide, and
+  comes from an entry that isn't the answer.
 - Proved: a piece is a whole entry, or one of three letters or more that has lost just the letter
-  that its label names. That's never a last S that's called endless, or a middle that isn't one.
-- Checked on every run: each construction is spelled out again from its entries, and the program
-  stops if it's wrong, or has two shortened pieces. For short answers, it's proved that this passes
-  only pieces that have the right letters, nest properly and take every letter once
-  (src/short_check.stet).
-- Proved: a shortened entry comes before the first abbreviation of its size. It's only tested that
-  those are the word lists' entries, and that nothing is shortened without `--shorten`.
+  that its label names. An endless word never loses an S, and a heartless one has a true middle.
+- Checked on every run: the pieces fit together to spell the whole answer, and at most one is
+  shortened. For the short search, that check is itself proved right (src/short_check.stet).
+- Only tested: that a shortened word is from a word list, and that nothing is shortened without
+  `--shorten`.
 
 **No breakdown is listed twice, and better ones come first.**
-- Proved: neither search reverses a piece that's a palindrome or a single letter, which would show a
-  breakdown again in other words.
-- Proved for short answers: no two that are listed have the same pieces in the same arrangement, and
-  their costs never go down. A cost is the sum of the pieces' costs, packed in one number. Packing
-  keeps the order above while each field fits, and it's only tested that seven reversals, the most
-  that 15 letters allow, do fit.
-- Checked on every run for long answers, from the pieces themselves.
-- Proved: looking for a shortened piece at a site adds one at most, and it scores higher than the
-  whole pieces that were just found there.
-- Only tested: that entries with the same letters become one piece, that the same letters always get
-  the same shortened piece and it's the best one, and the order of exact ties.
+- Proved: a palindrome or a single letter is never reversed, which would repeat a breakdown.
+- Proved for the short search: no two constructions have the same pieces in the same arrangement,
+  and they're in order of rank. The rank is packed into one number, and it's only tested that this
+  has room for the most reversals that an answer can have.
+- Checked on every run for the long search: the same two things.
+- Proved: at any one place in the answer, at most one shortened piece is offered, and it scores
+  higher than the whole pieces that were found there.
+- Only tested: that the shortened piece is the best one for its letters, wherever they are, and the
+  order of exact ties.
 
-**Nothing better is left out.** This is proved for the steps that throw things away, one at a time,
-and not from end to end.
-- The sieve keeps every word that lies at a site of any answer, forward or reversed. So does its
-  quick look at a line's first eight bytes, if the line starts with a letter and has only the usual
-  characters. It's only tested that the reader gives it just such lines, and stores those it keeps.
-  With `--shorten`, it keeps every word that's at most one letter longer than an answer.
-- A short answer's table has every site. Narrowing keeps each site of every construction whose rough
-  cost is within the limit, provided that the lookups found the best piece at each site.
-- It's checked on every run that the limit was high enough. It's proved that it then admits every
-  construction that's as good as the last one listed, despite the rounding, or every one that's
-  allowed if fewer were listed than were asked for.
-- Ranking the constructions that were built drops only repeats, and those that are no better than a
-  full list.
-- Only tested: that the lookups miss no entry, that the pieces at the sites that are kept reach the
-  shortlist, that every construction of those is built, and that the long search misses nothing,
-  with or without shortened pieces.
+**Nothing better is left out.** As a whole, this is only tested. Some of the steps that throw things
+away are proved, each by itself:
+- Proved: the sieve, which drops entries as they're read, passes every word that fits in any answer,
+  forward or reversed, whole or opened. With `--shorten`, it passes every word that's at most one
+  letter longer than an answer. It's only tested that the lists are fed to it rightly.
+- The short search sets a cutoff, and drops the places in the answer that only worse constructions
+  use. It's proved that it considers every place, and keeps those of each construction within the
+  cutoff, provided that the lookups found the best piece at each.
+- Checked on every run, by a check that's proved right: that cutoff lets through every construction
+  that's as good as the last one listed, or every allowed one if the list isn't full.
+- Proved: of the constructions that the short search builds, it drops only repeats, and those that
+  are no better than any in a full list.
+- Only tested: that the lookups miss no entry, that the short search builds every construction
+  within its cutoff, and that the long search misses nothing.
 
 **Every enumeration is shown with its letters, and adds up to them.**
-- Checked on every run, as each heading is stored: its numbers add up to its letters. It's proved
-  that the sum is exact, however large they are, and that no heading is stored without that check.
-- Proved: storing a heading loses no other, and what's written for some letters is just the headings
-  that were stored for them, or the letters alone if none were (src/headings.stet).
-- Only tested: reading an enumeration from an answer, that each is stored with its own answer's
-  letters, and that the headings are printed above that answer's constructions.
+- Checked on every run: each heading's numbers add up to its letters. It's proved that the sum is
+  exact, however large they are, and that no heading is stored without that check.
+- Proved: storing a heading loses no other. The headings that are written for some letters are just
+  those that were stored for them, or the letters alone if none were (src/headings.stet).
+- Only tested: that each enumeration is read rightly, is stored with its own answer's letters, and
+  is printed above that answer's constructions.
 
 **The tests** compare the whole output with a plain version (src/plain.tests), on answers of up to
 16 letters, with any scores, with abbreviations, and with and without the sieve and `--shorten`.
@@ -166,5 +168,4 @@ full-size run, with and without `--shorten`, and checks 50 of its answers agains
 own (with `--shorten`, those of the 50 that have up to 12 letters). It also checks that enumerations
 change only the headings of a bank of 300,000. test/growth.py checks that a long entry, a word on
 every line, an abbreviation with many meanings or an answer with many enumerations doesn't slow a
-run. Reading the lists, even as they're rewritten, printing the results, and keeping to
-`--max-pieces` and `--top` are only tested.
+run. The tests of a list that's edited during a run only cover edits that are saved all at once.
