@@ -65,3 +65,61 @@ README.md or NOTES.md names each of these, so they aren't counted as bugs.
   for answers. Each run used one whole version.
 - The program's output as its input. It's refused at the first `+` or bracket of a construction.
   The line "no constructions" is read as an answer.
+
+## 2027-01-09, a second review, at ab57202
+
+No new bug was found. Both bugs above are still there, and the first reaches further than it says.
+
+### Bug 1 also affects small lists
+
+A list of any size is used in part if its save is under way when the run starts. Here the save ends
+a second before the answer is given.
+
+    list() { printf 'et\nplan'; sleep $1; printf 't\nplane\nt\n'; }
+    list 0 > words; list 2 > words &
+    sleep 1; { sleep 2; echo planet; } | tmp/main -w words
+
+- Right: `PLANE+T  PLANE + T`, or exit code 2, by the same rule of NOTES.md.
+- Seen: only `PLAN+ET  PLAN + ET`, with exit code 0 and no warning. PLAN is in neither version.
+
+### For the owner to decide
+
+None of these breaks a rule as it's written. Each of the first four exits with 0 and no warning.
+
+- **A word that's moved between lists during a run can be lost.** Start `-w small -w large`, where
+  `small` has `tie`, and `large` is 180 KB and has `pant`. While it waits for answers, add `pant` to
+  `small`, and then save `large` without it. PATIENT gets "no constructions", though PANT was in a
+  list all along. NOTES.md only speaks of each list by itself. Should all be from the same moment?
+- **Alternatives on one line become one entry,** since commas and spaces are ignored. The
+  abbreviation `N, S=pole` gives the piece `NS [pole]`, and neither N nor S. Should a comma before
+  the `=` get a warning?
+- **`-w *.txt` takes the second list as an answer.** With common.txt and extra.txt, it prints
+  EXTRATXT and "no constructions". The second list isn't read, and nor is a grid on standard input.
+  Should an answer that names a file get a warning?
+- **`#MeToo (2,3)` on standard input is a comment,** so it gets no heading. As an argument it's
+  refused. Should a comment that ends with an enumeration get a warning, given rule 7?
+- **A very large `--top` takes much memory,** and README.md only warns of long answers. With
+  bench/make_load.py's lists, its grid of 32 took 0.9 GB with `-n 100000`, and 7.2 GB and 23 s with
+  `-n 1000000`. That's about twice the size of the output.
+- **Low quotes aren't ignored.** `„tie“` is refused with a message, and so is `itʼs` with U+02BC.
+  Do these count among the curly quotes in NOTES.md?
+
+### What was tried
+
+- About 4,000 random runs, with 29,000 of their answers checked against a new search, for pieces,
+  recipes, meanings and rank. Every heading and warning was checked too. The runs aimed at what the
+  first review left out: answers of up to about 50 letters, entries of up to 36, 62 to 70 large
+  lists at once, lines that cross the parts that a list is read in, about 32,767 entries of one
+  short size, and banks of 6,000 over small alphabets. Some had `STET_CORES` at 1 or 32, and some
+  ran under valgrind, which has no AVX-512. There was no difference.
+- 272 pairs of words whose hashes collide, in both searches and with `-s`. None was mixed up.
+- 400 bad scores at random lines of a large list, with good and bad answers. Each line was named
+  rightly, and nothing was listed.
+- Each assigned Unicode character inside an entry. ℠, №, ℡, ℻ and ₨ become letters, as ™ does in
+  bug 2, and so do Roman numerals and circled letters.
+- Lists with odd names, behind links, or given as /dev/stdin, /dev/fd/3 or a slow pipe. 3,000 lists
+  at once, and lists joined by `cat` with a byte order mark in the middle.
+- Standard input that's partly read already, that comes a byte or two at a time, or that has a line
+  of 50 MB. Pipes that don't block, a slow reader, a limit on the output's size, and an interrupt.
+- Full-size runs with no scores, with accents throughout, with 600,000 abbreviations, and with
+  30,000 long phrases. None took more than 2 s.
