@@ -510,6 +510,51 @@ test "a large list is read as if it were one part" with scenarios {
   })
 }
 
+// The run has opened its lists, and is waiting for its answers, when `meanwhile` is called.
+fn run_waiting(arguments: Str, input: Str, meanwhile: fn()) -> CommandResult {
+  process = start_command(arguments)
+  _ = tasks.sleep(1s)
+  meanwhile()
+  process.type_text(input)
+  process.close_input()
+  exit_code = process.wait_for_exit(1m) else panic("it has had all of its input")
+  CommandResult { exit_code, stdout: process.stdout(), stderr: process.stderr() }
+}
+
+fn refused_as_changed(names: Str) -> CommandResult {
+  refused("{names}: changed while the input was being read")
+}
+
+// A list that begins with this is read in parts, and only after the answers.
+const long_comment = "#{"x".repeat(180_000)}\n"
+
+test "a large list that's half saved while the run waits for answers is refused" with scenarios {
+  with_tool(() => {
+    write_file("large", long_comment + "et\nplant\nplane\nt\n")
+    expect run_waiting("-w large", "planet\n", () => write_file("large", long_comment + "et\nplan"))
+      == refused_as_changed("large")
+  })
+}
+
+test "a small list whose save is under way as the run starts is refused" with scenarios {
+  with_tool(() => {
+    write_file("small", "et\nplan")
+    expect run_waiting("-w small", "planet\n", () => write_file("small", "et\nplant\nplane\nt\n"))
+      == refused_as_changed("small")
+  })
+}
+
+test "a run is refused if a word moves from one of its lists to another" with scenarios {
+  with_tool(() => {
+    write_file("small", "tie\n")
+    write_file("large", long_comment + "pant\n")
+    expect run_waiting("-w small -w large", "patient\n", () => {
+      write_file("small", "tie\npant\n")
+      write_file("large", long_comment)
+    }) == refused_as_changed("small, large")
+  })
+}
+
 // The list grows by four bytes, so its old end falls after ZE.
 test "a list that's edited while the answers are typed gives no cut word" with scenarios {
   with_tool(() => {
