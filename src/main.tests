@@ -555,36 +555,42 @@ test "a run is refused if a word moves from one of its lists to another" with sc
   })
 }
 
-// The list grows by four bytes, so its old end falls after ZE.
-test "a list that's edited while the answers are typed gives no cut word" with scenarios {
+test "any write to any list while the run waits for answers is refused" with scenarios {
+  set_time_limit(120s)
+  (option, line) = each(("-w", "ab;50\n"), ("-a", "AB=sailor;50\n"))
+  before = each("", long_comment) + line
+  input = each("abroad\n", "4x4\n", "")
+
+  // No more than 64 large lists are kept open.
+  others = " -w other".repeat(each(0, 65))
   with_tool(() => {
-    list = "#{"x".repeat(140_000)}\nbra\nzealot"
-    write_file("large", list)
-    process = start_command("-w large")
-    _ = tasks.sleep(1s)
-    write_file("large", "cow\n" + list)
-    process.type_text("zebra\n")
-    process.close_input()
-    expect process.wait_for_exit(1m) == 0
-    expect process.stdout() == "ZEBRA\n  no constructions\n"
+    write_file("other", long_comment)
+
+    // A cut may leave a bad line, but it's the change that has to be reported.
+    cuts = List.filled_by(line.size, lost => "{before[..before.size - 1 - lost]}")
+    for after in cuts + ["", before, before.replace("50", "60"), before + line, line + before] {
+      write_file("edited", before)
+      expect run_waiting("-w words{others} {option} edited -a short", input, () => {
+        write_file("edited", after)
+      }) == refused_as_changed("edited")
+    }
   })
 }
 
 // Each edit changes both ends, so a mix of two versions, or part of one, prints what neither does.
-test "whenever a list is rewritten, the run uses one whole version or stops" with scenarios {
+test "a write is refused from when the list is opened until it has all been read" with scenarios {
   set_time_limit(120s)
   middle = "\n#{"x".repeat(each(10, 140_000))}\n"
   before = "ab{middle}cd\n"
   after = each("ba{middle}dc\n", "a\nb{middle}dc\nc\nd\n", "a{middle}bcd", before + "bcd\na\n", "")
   with_tool(() => {
-    var allowed: List<CommandResult> = [refused("edited: it has changed since it was read")]
-    for version in [before, after] {
-      write_file("edited", version)
-      allowed.push(run_command("-w edited abcd"))
-    }
+    write_file("edited", after)
+    of_new_list = run_command("-w edited abcd")
 
+    var results = List<CommandResult>()
     for operation in 1..100 {
       write_file("edited", before)
+      _ = tasks.sleep(1s)
       (result, rewrite) = sim.pause_at_file_operation(
         operation,
         1m,
@@ -592,8 +598,14 @@ test "whenever a list is rewritten, the run uses one whole version or stops" wit
         _ => write_file("edited", after),
       )
 
-      expect allowed.has(result)
-      if rewrite is none { return }
+      if rewrite is none {
+        // Only a write that comes before the run has looked at the list may be used.
+        expect results.size > 1 and results[0] == of_new_list
+        for later in results[1..] { expect later == refused_as_changed("edited") }
+        return
+      }
+
+      results.push(result)
     }
 
     panic("some file operations were left out")
