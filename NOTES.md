@@ -5,6 +5,8 @@
   without one, as in `no way (2,3)`, `noway (5)` and `noway`? Rule 7 needs a heading for each
   enumeration, and rule 4 forbids listing the breakdowns under each. For now the headings go one
   below another, where the letters first came, and the constructions follow once.
+- Should a list be refused if only its permissions, owner or links change during a run? For now it
+  is, since that can't be told from a write that keeps the size and puts the time back (rule 9).
 
 ## Rules that must always hold
 1. Every construction spells my answer exactly.
@@ -17,6 +19,7 @@
 6. Nothing that the rules allow and that's left out is better than something that I'm shown.
 7. Every enumeration that I give is shown in a heading, with the letters that I gave it for.
 8. I never see an enumeration that doesn't add up to its answer.
+9. I never get constructions from a list that was written to while the run was reading its input.
 
 ## Other rules
 - Another word reversed may be the whole construction, as DESSERTS is for STRESSED.
@@ -41,8 +44,8 @@
 - One bad answer, score or abbreviation line stops the run before anything is listed.
 - A problem with a list is reported ahead of one with an answer. A list that can't be opened is
   reported at once, but a bad line or a skipped entry only after all of the answers have been read.
-- A list that's edited during a run is used as it was either before or after, and never as a mix or
-  in part. If it changes just as it's being read, the run may stop with exit code 2 instead.
+- A list that changed is reported ahead of any other problem, once the rest of the input has been
+  read. The one message names each list that changed.
 
 With an enumeration:
 - An answer may end with round brackets around numbers, with a comma or a plain hyphen between each

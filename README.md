@@ -73,6 +73,14 @@ In the lists and on standard input, a line ends with a line feed (LF), or a carr
 line feed (CR LF). The last line needs neither. A carriage return by itself doesn't end a line, so
 an old Mac file is all one line, and all a comment if it begins with `#`.
 
+If a list is written to between the run's opening it and its having read all of the lists and
+answers, nothing is listed, the exit code is 2, and the message says which list changed. So it is if
+the list is deleted, renamed over or given other permissions. Pipes are simply read to their end.
+
+A change is seen by the file's size and times. So **a save that stands still for all of that time
+can't be told from a finished list,** and is used as far as it has got. A write that keeps the size
+may be missed too, if the disk gives it no new time, as within a tick of its clock from the last.
+
 ## How it works
 
 Prefix hashes give the hash of any slice of the answer, or any pair of slices, in both directions
@@ -111,8 +119,7 @@ check fails. `stet prove --list-claims` has the proofs' exact terms.
 
 The proofs start from the entries and answers as they were stored, and stop before a construction is
 printed. So for all of the rules below, these jobs are only tested:
-- Reading the lists and the answers, and turning their text into letters and scores. REVIEWS.md has
-  two known bugs there. The worse is that a list that's still being saved may be used in part.
+- Reading the lists and the answers, and turning their text into letters and scores.
 - Making one piece of the entries with the same letters, with their best score.
 - Reporting each answer once, even if it's given twice.
 - Printing the constructions, and keeping to `--max-pieces` and `--top`.
@@ -161,6 +168,11 @@ away are proved, each by itself:
 - Only tested: that each enumeration is read rightly, is stored with its own answer's letters, and
   is printed above that answer's constructions.
 
+**Nothing is listed from a list that was written to while the input was being read.**
+- Proved: nothing is listed unless the check for changed lists has passed, after the answers and the
+  lists' lines were read.
+- Only tested: that the check covers every list, and notices each write (src/watch.stet).
+
 **The tests** compare the whole output with a plain version (src/plain.tests), on answers of up to
 16 letters, with any scores, with abbreviations, and with and without the sieve and `--shorten`.
 They also compare the two searches, and run the examples above. test/large.py checks each line of a
@@ -168,4 +180,4 @@ full-size run, with and without `--shorten`, and checks 50 of its answers agains
 own (with `--shorten`, those of the 50 that have up to 12 letters). It also checks that enumerations
 change only the headings of a bank of 300,000. test/growth.py checks that a long entry, a word on
 every line, an abbreviation with many meanings or an answer with many enumerations doesn't slow a
-run. The tests of a list that's edited during a run only cover edits that are saved all at once.
+run. test/changes.py writes to real lists during a run.

@@ -6,6 +6,7 @@ import system
 import ./listing { Listing }
 import ./lists { BadInput, ListKind, Part, read_part }
 import ./sieve { Sieve }
+import ./watch { Watch }
 
 // A line of abbreviations takes far longer to read than a line of words.
 table part_size(kind: ListKind) -> Int {
@@ -17,21 +18,25 @@ table part_size(kind: ListKind) -> Int {
 const largest_read_whole = 128 * 1024
 const most_open_files = 64
 
-// An open file's bytes only count while it still has that Stat.
-type Contents = open(io.File, io.Stat) | whole(List<u8>)
+// An open file has the size that it had when it was opened.
+type Contents = open(io.File, Size) | whole(List<u8>)
 
 type ListFile { name: Text, kind: ListKind, contents: Contents }
 
 fn ListFile.size(self) -> Size {
   match @contents {
-    :open(_, stat) => stat.size
+    :open(_, size) => size
     :whole(bytes) => bytes.size
   }
 }
 
 // The lists up to the first that couldn't be opened. Its failure waits until they've been read, so
 // that problems are reported in order.
-pub type ListFiles { files: List<ListFile> = [], failure: io.Error? = none }
+pub type ListFiles {
+  files: List<ListFile> = [],
+  failure: io.Error? = none,
+  watch: Watch = Watch.new(),
+}
 
 pub fn ListFiles.are_open(self) -> Bool { @failure is none }
 
@@ -50,12 +55,13 @@ pub fn ListFiles.open(words: [cli.File], abbreviations: [cli.File]) -> ListFiles
 }
 
 fn ListFiles.add(edit self, kind: ListKind, named: cli.File) {
+  @watch.add(named)
   file = io.open(named.path())
   stat = file.stat()
   open_count = @files.count(list => list.contents is :open(_, _))
   is_large = stat.kind is :file and stat.size > largest_read_whole
   contents: Contents = if is_large and open_count < most_open_files {
-    :open(file, stat)
+    :open(file, stat.size)
   } else {
     :whole(file.read_all())
   }
@@ -68,10 +74,10 @@ fn ListFile.append_to(self, edit text: List<u8>, start: Size, end: Size) {
   size = min(end, @size()) - start
   match @contents {
     :whole(bytes) => text.extend(bytes[start..start + size])
-    :open(file, stat) => {
+    :open(file, _) => {
       text.grow_by(size, 0)
       count = file.read_at(start, edit text.last_items(size))
-      if count < size or file.stat() != stat { fail file.error(:changed) }
+      if count < size { fail file.error(:changed) }
     }
   }
 }
@@ -113,12 +119,19 @@ data Progress {
   first_skipped: Int? = none,
 }
 
-pub fn ListFiles.read(edit self, sieve: Sieve) -> Listing {
-  // The setter may have edited a list while she typed her answers.
-  for edit list in @files {
-    if edit list.contents is :open(file, stat) { stat = file.stat() }
+// Call this after the answers have been read. A change is reported ahead of any other problem,
+// since a list that's half saved may end with a bad line.
+pub fn ListFiles.read(self, sieve: Sieve) -> Listing {
+  listing = @read_parts(sieve) catch failure {
+    @watch.fail_if_changed()
+    fail failure
   }
 
+  @watch.fail_if_changed()
+  listing
+}
+
+fn ListFiles.read_parts(self, sieve: Sieve) -> Listing {
   var jobs = List<Job>()
   for file, list in @files {
     step = part_size(list.kind)

@@ -12,6 +12,14 @@ import ./lists { BadInput }
 import ./search { Limits }
 import ./short_pieces { ShortPieces }
 import ./sieve { Sieve }
+import ./watch { Watch }
+
+// Nothing is listed unless the lists were found unchanged after the last of the input was read.
+claim before print_reports {
+  Watch.fail_if_changed returned _
+    and after read_answers returned _ { Watch.fail_if_changed returned _ }
+    and after ListFiles.read_parts returned _ { Watch.fail_if_changed returned _ }
+}
 
 // Answers are shared among the cores a batch at a time, so that their reports don't pile up.
 const batch_size = 256
@@ -65,7 +73,7 @@ fn read_answers(operands: [Text]) -> Given {
 // The answers are read first, so that only the entries that they might use are kept. But a problem
 // with a list is reported first, and one that's missing is reported without waiting for answers.
 fn read_input(options: Options) -> (Dictionary, Answers) {
-  var lists = ListFiles.open(options.words, options.abbreviations)
+  lists = ListFiles.open(options.words, options.abbreviations)
   given = (if lists.are_open() {
     read_answers(options.answers)
   } else {

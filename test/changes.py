@@ -72,6 +72,13 @@ def check_each_write():
             assert result == expected, (name, len(comment), action.__name__, result)
 
 
+def check_replacing():
+    for action in lambda: os.remove("list"), lambda: os.rename("other", "list"):
+        write("list", "pant\n")
+        write("other", "pant\n")
+        assert run(["-w", "list"], action) == refused("list")
+
+
 def check_more_lists_than_can_be_open():
     def limit_open_files():
         resource.setrlimit(resource.RLIMIT_NOFILE, (128, 128))
@@ -88,4 +95,5 @@ def check_more_lists_than_can_be_open():
 
 os.mkfifo("pipe")
 check_each_write()
+check_replacing()
 check_more_lists_than_can_be_open()
