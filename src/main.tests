@@ -332,6 +332,25 @@ test "entries that a grid can't hold are skipped, with a warning" with scenarios
   })
 }
 
+test "alternatives on one line of abbreviations are refused" with scenarios {
+  with_tool(() => {
+    write_file("listed", "to\n")
+    write_file("senses", "E=east\nN, S=pole\n")
+    expect run_command("-w listed -a senses tons toe")
+      == refused("senses:2: there's a comma before the =, so give each abbreviation its own line")
+  })
+}
+
+test "a comma may be in a meaning, a word, an answer or a comment" with scenarios {
+  with_tool(() => {
+    write_file("listed", "# mine\r\nto\r\noh, no\r\n")
+    write_file("senses", "# N, S=pole\r\nN=north, pole\r\nS=pole\r\n")
+    input = "# grid\r\r\n#MeToo (2,3)\r\nton\r\noh, nos\r\n"
+    expect run_command("-w listed -a senses", input: input)
+      == printed(["TON", "  TO+N  TO + N [north, pole]", "OHNOS", "  OHNO+S  OHNO + S [pole]"])
+  })
+}
+
 test "bad input is refused before anything is listed" with scenarios {
   with_tool(() => {
     expect run_command("-w missing patient") == refused("missing: no such file or folder")
