@@ -27,6 +27,33 @@ test "an abbreviation has a meaning" {
   expect entry_of(:abbreviations, ['A', '=', 0xff]) fails :bad_meaning
 }
 
+// The last three are the vertical, small and full-width commas, which are ignored as a plain one
+// is.
+fn any_comma() -> Str { each(",", "\u{fe10}", "\u{fe50}", "\u{ff0c}") }
+
+fn problem_of(line: Str) -> Str? {
+  _ = entry_of(:abbreviations, line) catch problem { return problem.message }
+  none
+}
+
+test "a comma is refused anywhere before the first =, and is kept anywhere in a meaning" {
+  (comma, letters) = (any_comma(), each("", "NS", " n.s. ", "4x4", "N;80 S;70"))
+  for at in 0..=letters.size {
+    for rest in ["pole", "pole;80", "a=b", "", "pole;x"] {
+      expect problem_of("{letters[..at]}{comma}{letters[at..]}={rest}") is some(message)
+        and message.contains("its own line")
+    }
+  }
+
+  for at in 0..=3 {
+    meaning = "a=b"[..at] + comma + "a=b"[at..]
+    expect entry_of(:abbreviations, "N={meaning};80") == ("N", 80, " [{meaning}]")
+  }
+
+  expect entry_of(:abbreviations, "N{comma} S") fails :no_meaning
+  expect entry_of(:words, "oh{comma} no") == ("OHNO", 50, "")
+}
+
 test "a score outside the scale is refused" {
   score = each("", "101", "256", "-1", "5.5", "high", "50;50", "99999999999999999999999")
   expect entry_of(:words, "cat;{score}") fails :bad_score
