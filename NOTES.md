@@ -42,10 +42,11 @@
   first came, under each different heading that they were given, in that order.
 - An answer that can't be built gets the line "no constructions", and that isn't a failure.
 - One bad answer, score or abbreviation line stops the run before anything is listed.
+- A full-width, small or vertical comma before an abbreviation's `=` is refused, as a plain one is.
 - A problem with a list is reported ahead of one with an answer. A list that can't be opened is
   reported at once, but a bad line or a skipped entry only after all of the answers have been read.
-- A list that changed is reported ahead of any other problem, once the rest of the input has been
-  read. The one message names each list that changed.
+- A list that changed is reported ahead of any other problem. The one message names each list that
+  changed.
 
 With an enumeration:
 - An answer may end with round brackets around numbers, with a comma or a plain hyphen between each

@@ -63,6 +63,8 @@ with `#`. An entry that still isn't all A to Z, such as `4x4`, is skipped with a
 an answer is refused. The exit code is 2 for bad input, 3 if the output couldn't be written, and 141
 if what was reading it stopped, as `head` does.
 
+Each abbreviation needs its own line. A comma before the first `=`, as in `N, S=pole`, is bad input.
+
 An enumeration is round brackets around numbers, with a comma or a plain hyphen between each two, as
 in `(7)`, `(2,3)` or `(3,4-4)`. A number is 1 or more, with no leading zero, and spaces may come
 around it or the brackets. The numbers have to add up to the answer's letters as the grid holds

@@ -15,6 +15,11 @@ pub fn append_grid_letters(edit letters: List<u8>, text: [u8]) -> Bool {
   append_ascii(edit letters, text) or append_ascii(edit letters, simplified(text.utf8_lossy()))
 }
 
+// Full-width commas and the like count, since they're ignored as a plain one is.
+pub fn has_comma(text: [u8]) -> Bool {
+  if text.is_ascii() { text.has(',') } else { simplified(text.utf8_lossy()).has(',') }
+}
+
 fn append_ascii(edit letters: List<u8>, text: [u8]) -> Bool {
   start = letters.size
   for byte in text {

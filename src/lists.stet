@@ -1,5 +1,6 @@
 // Reads the lines of the setter's lists: WORD;SCORE for words, and LETTERS=MEANING;SCORE for
 // abbreviations. The score may be left out.
+import ./letters { has_comma }
 import ./listing { Listing, Score }
 import ./plain_lines { LineStarts, Spelling, find_plain_lines, padding, plain_score, run_size }
 import ./sieve { Sieve }
@@ -15,6 +16,7 @@ pub table BadLine | message: Str {
   bad_score       | "the score has to be a whole number from 0 to 100"
   no_meaning      | "expected an abbreviation and its meaning, such as AB=sailor"
   bad_meaning     | "the meaning has to be printable UTF-8 text"
+  alternatives    | "there's a comma before the =, so give each abbreviation its own line"
 }
 
 // What some lines of a list held. Lines are counted from 1, up to the first that has a problem.
@@ -105,6 +107,10 @@ pub fn is_blank_or_comment(line: [u8]) -> Bool {
 
 // Returns false, and adds nothing, if the line is well formed but a grid can't hold its entry.
 fn add_line(edit listing: Listing, sieve: Sieve, kind: ListKind, line: [u8]) -> Bool {
+  if kind is :abbreviations and line.cut('=') is (before, some(_)) and has_comma(before) {
+    fail BadLine.alternatives
+  }
+
   (entry, score_text) = line.cut(';')
   score = if score_text is some(text) { parse_score(text) } else { default_score }
   match kind {
