@@ -323,6 +323,19 @@ test "a carriage return by itself doesn't end a line" with scenarios {
   })
 }
 
+test "an old Mac file that begins with a comment isn't taken for an empty one" with scenarios {
+  with_tool(() => {
+    write_file("mac", "# mine\rpant\rtie\r")
+    expect run_command("-w mac patient") == CommandResult {
+      stdout: "PATIENT\n  no constructions\n",
+      stderr: "wordplay: mac: skipped 1 entry not written with A to Z, starting at line 1\n",
+    }
+
+    expect run_command("-w words", input: "# grid\rpatient\rpant\r")
+      == refused("the answer \"# grid\\x0dpatient\\x0dpant\\x0d\" isn't written with A to Z")
+  })
+}
+
 test "entries that a grid can't hold are skipped, with a warning" with scenarios {
   with_tool(() => {
     expect run_command("-w words -w odd abroad") == CommandResult {
