@@ -1,4 +1,6 @@
 import random
+import unicode
+import ./answers { Answers, Given }
 import ./dictionary { Dictionary, EntryId }
 
 const keeps_all = Sieve.up_to(Int.max_value())
@@ -66,6 +68,39 @@ test "a line in another format doesn't become a word" {
 test "blank lines and comments are recognized" {
   expect is_blank_or_comment(each("", " \t", "# birds; 1", "  # birds"))
   expect not is_blank_or_comment("C#")
+}
+
+// An editor may show a carriage return as the end of a line. This is true if the setter would then
+// see nothing, or just one comment.
+fn looks_empty(line: Str) -> Bool {
+  shown = line.trim_start().split('\r').list()
+  (shown[0].is_empty() or shown[0].starts_with("#"))
+    and shown[1..].all(later => unicode.trim(later).is_empty())
+}
+
+fn is_dropped_silently(kind: ListKind, line: Str) -> Bool {
+  part = read_part(keeps_all, kind, concat([line, "\n"]), 0)
+  part.listing.count == 0 and part.skipped_count == 0 and part.problem is none
+}
+
+fn is_dropped_from_answers(text: Str) -> Bool {
+  var given = Given.new()
+  given.add_lines(text) catch _ { return false }
+  Answers.new(given, 1).batch_count() == 0
+}
+
+test "just the lines that look empty are dropped without a word, from lists and answers" {
+  var lines: List<Text> = [""]
+  for _ in 0..5 {
+    lines = lines.flat_map(line => ["#", "\r", " ", "\t", "\u{a0}", "a"].map(more => line + more))
+    for line in lines {
+      expected = (line, looks_empty(line))
+      for kind in ListKind.all { expect (line, is_dropped_silently(kind, line)) == expected }
+      for ending in ["", "\n"] {
+        expect (line, is_dropped_from_answers(line + ending)) == expected
+      }
+    }
+  }
 }
 
 test "no line causes a panic" (kind: ListKind, line: List<u8>) {
