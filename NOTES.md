@@ -28,7 +28,8 @@
 - Familiarity is the list's score. A list's order only settles ties.
 - A word is opened at one place only. What goes into the gap can be any construction.
 - An answer's length has no limit.
-- A carriage return by itself doesn't end a line.
+- A carriage return by itself doesn't end a line. After one in a comment, the whole rest of the line
+  has to be white space, by Unicode's definition. So `# mine\r  pant` isn't a comment.
 - Reversal is always shown piece by piece. (A + B) reversed is listed as B reversed + A reversed.
 - A piece whose letters are a palindrome is never shown reversed. For a shortened piece, those are
   the letters that are left, so SEE may be SEES headless reversed.

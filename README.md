@@ -73,7 +73,9 @@ answer. Entries in the lists don't take enumerations.
 
 In the lists and on standard input, a line ends with a line feed (LF), or a carriage return and a
 line feed (CR LF). The last line needs neither. A carriage return by itself doesn't end a line, so
-an old Mac file is all one line, and all a comment if it begins with `#`.
+an old Mac file is all one line. A line that begins with `#` isn't a comment if anything but white
+space comes after a carriage return in it. It's then skipped with a warning or refused, like any
+other line that can't be read.
 
 If a list is written to between the run's opening it and its having read all of the lists and
 answers, nothing is listed, the exit code is 2, and the message says which list changed. So it is if

@@ -100,9 +100,14 @@ fn Part.add(edit self, sieve: Sieve, kind: ListKind, line: [u8]) {
   }
 }
 
+// What follows a carriage return may be the rest of an old Mac file, so a comment can't hide it.
 pub fn is_blank_or_comment(line: [u8]) -> Bool {
   text = line.trim_start()
-  text.is_empty() or text[0] == '#'
+  text.is_empty() or (text[0] == '#' and is_white_space(text[text.find_or_end('\r')..]))
+}
+
+fn is_white_space(bytes: [u8]) -> Bool {
+  bytes.utf8() is some(text) and text.chars.all(char => char.is_space())
 }
 
 // Returns false, and adds nothing, if the line is well formed but a grid can't hold its entry.

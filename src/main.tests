@@ -316,10 +316,11 @@ test "a carriage return by itself doesn't end a line" with scenarios {
     write_file("returns", "# old\rtie\npant\ntie\rit\n")
     expect run_command("-w returns patient") == CommandResult {
       stdout: "PATIENT\n  no constructions\n",
-      stderr: "wordplay: returns: skipped 1 entry not written with A to Z, starting at line 3\n",
+      stderr: "wordplay: returns: skipped 2 entries not written with A to Z, starting at line 1\n",
     }
 
-    expect run_command("-w words", input: "# across\rpatient\n") == CommandResult {}
+    expect run_command("-w words", input: "# across\rpatient\n")
+      == refused("the answer \"# across\\x0dpatient\" isn't written with A to Z")
   })
 }
 
