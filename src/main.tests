@@ -346,6 +346,39 @@ test "entries that a grid can't hold are skipped, with a warning" with scenarios
   })
 }
 
+test "an entry with a symbol is skipped, but ligatures and the like are spelled out"
+    with scenarios {
+  with_tool(() => {
+    write_file("listed", "velcro™\n№\nⒶ\ns\nﬁn\nＨｅｎｒｙ\nⅧ\nit´s\n")
+    expect run_command("-w listed velcrotms nos as fins 'Henry Ⅷ (5,4)' sits") == CommandResult {
+      ..printed([
+        "VELCROTMS",
+        "  no constructions",
+        "NOS",
+        "  no constructions",
+        "AS",
+        "  no constructions",
+        "FINS",
+        "  FIN+S  FIN + S",
+        "HENRYVIII (5,4)",
+        "  HENRY+VIII  HENRY + VIII",
+        "SITS",
+        "  S+ITS  S + ITS",
+      ]),
+      stderr: "wordplay: listed: skipped 3 entries not written with A to Z, starting at line 1\n",
+    }
+  })
+}
+
+test "an answer with a symbol is refused" with scenarios {
+  answer = each("Velcro™ (8)", "Velcro™ (6)", "Velcro™", "Velcro®")
+  with_tool(() => {
+    write_file("listed", "velcro\ntm\n")
+    expect run_command("-w listed '{answer}'")
+      == refused("the answer \"{answer}\" isn't written with A to Z")
+  })
+}
+
 test "alternatives on one line of abbreviations are refused" with scenarios {
   with_tool(() => {
     write_file("listed", "to\n")
