@@ -28,6 +28,36 @@ test "case never matters, for any character" {
   expect differing == ""
 }
 
+fn chars_in(category: Str) -> List<Char> {
+  bounds = unicode.category_ranges(category) else panic("it's a category")
+  var chars = List<Char>()
+  for range in bounds.chunks(2) {
+    for code in range[0]..=range[1] { chars.push(Char.of(u32(code)) else panic("it's assigned")) }
+  }
+
+  chars
+}
+
+// These are accents that stand alone. All but the first line's are Greek.
+const ignored_symbols = "¨¯´¸˘˙˚˛˜\u{02dd}\u{ffe3}"
+  + "\u{384}\u{385}\u{1fbd}\u{1fbf}\u{1fc0}\u{1fc1}\u{1fcd}\u{1fce}\u{1fcf}"
+  + "\u{1fdd}\u{1fde}\u{1fdf}\u{1fed}\u{1fee}\u{1ffd}\u{1ffe}"
+
+test "no symbol becomes letters, and only accents that stand alone are ignored" {
+  (before, after) = each(("", ""), ("a", "b"), ("é ", "\u{301}ﬁ"), ("it´", ""))
+  for symbol in chars_in("S") {
+    expected = if ignored_symbols.contains("{symbol}") { in_grid(before + after) } else { none }
+    expect (symbol, in_grid("{before}{symbol}{after}")) == (symbol, expected)
+  }
+}
+
+test "every letter or numeral that's a form of A to Z keeps its spelling" {
+  for char in chars_in("L") + chars_in("N") {
+    spelling = unicode.nfkd("{char}").upper_ascii()
+    if spelling.bytes.all(byte => byte.is_letter()) { expect in_grid("{char}") == spelling }
+  }
+}
+
 test "what a grid can't hold is refused whole" {
   text = each("", " - ", "4x4", "R&B", "cat\t50", "слово", "Đak", "Ħal", "Þorn", "eÐ")
   var letters = copy "KEPT".bytes
