@@ -20,6 +20,7 @@
 7. Every enumeration that I give is shown in a heading, with the letters that I gave it for.
 8. I never see an enumeration that doesn't add up to its answer.
 9. I never get constructions from a list that was written to while the run was reading its input.
+10. No symbol that I write ever becomes letters.
 
 ## Other rules
 - Another word reversed may be the whole construction, as DESSERTS is for STRESSED.
@@ -37,7 +38,8 @@
   score, their earliest position and all of their meanings. Word lists count as before
   abbreviations.
 - Æ, Œ and ß, in either case, are AE, OE and SS. Ø is O, and Ł is L. Curly quotes and dashes are
-  ignored, as plain ones are. Đ, Ħ, Þ and Ð get no spelling.
+  ignored, as plain ones are. Đ, Ħ, Þ and Ð get no spelling. An accent that stands alone, such as ´,
+  is ignored, though Unicode classes it as a symbol.
 - A piece may be used more than once in a construction.
 - An answer needn't be in the lists. Letters that are given twice are reported once, where they
   first came, under each different heading that they were given, in that order.

@@ -63,6 +63,9 @@ with `#`. An entry that still isn't all A to Z, such as `4x4`, is skipped with a
 an answer is refused. The exit code is 2 for bad input, 3 if the output couldn't be written, and 141
 if what was reading it stopped, as `head` does.
 
+Ligatures, full-width letters and Roman numerals such as Ⅷ are spelled out. Nothing that Unicode
+classes as a symbol is, so `velcro™` is skipped or refused, as `velcro®` is.
+
 Each abbreviation needs its own line. A comma before the first `=`, as in `N, S=pole`, is bad input.
 
 An enumeration is round brackets around numbers, with a comma or a plain hyphen between each two, as
@@ -176,6 +179,8 @@ away are proved, each by itself:
 - Proved: nothing is listed unless the check for changed lists has passed, after the answers and the
   lists' lines were read.
 - Only tested: that the check covers every list, and notices each write (src/watch.stet).
+
+**No symbol becomes letters.** This is only tested, though with every symbol in Unicode.
 
 **The tests** compare the whole output with a plain version (src/plain.tests), on answers of up to
 16 letters, with any scores, with abbreviations, and with and without the sieve and `--shorten`.

@@ -12,7 +12,17 @@ pub fn grid_letters(text: [u8]) -> List<u8>? {
 
 // Like `grid_letters`, but adds to a list. If it returns false, it has added nothing.
 pub fn append_grid_letters(edit letters: List<u8>, text: [u8]) -> Bool {
-  append_ascii(edit letters, text) or append_ascii(edit letters, simplified(text.utf8_lossy()))
+  if append_ascii(edit letters, text) { return true }
+
+  written = text.utf8_lossy()
+  not written.chars.any(is_lettered_symbol) and append_ascii(edit letters, simplified(written))
+}
+
+// Simplifying would turn ™ into TM. A symbol that gives no letters, such as ´, may be ignored.
+fn is_lettered_symbol(char: Char) -> Bool {
+  char > '\u{7f}'
+    and unicode.category(char) is :math_symbol | :currency_symbol | :modifier_symbol | :other_symbol
+    and simplified("{char}").bytes.any(byte => byte.is_letter())
 }
 
 // Full-width commas and the like count, since they're ignored as a plain one is.
