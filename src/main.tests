@@ -279,6 +279,24 @@ test "any other use of brackets is refused" with scenarios {
   })
 }
 
+test "a pasted enumeration may have no-break and thin spaces" with scenarios {
+  expect_printed(
+    "pant tie on way",
+    "",
+    "",
+    ["PATIENT (7)", "  PA(TIE)NT  PANT around TIE", "NOWAY (2,3)", "  NO+WAY  ON reversed + WAY"],
+    input: "patient (7)\u{a0}\nno way (2,\u{a0}3)\nno way\u{202f}(\u{2009}2\u{202f},3\u{a0})\u{2009}\n",
+  )
+}
+
+test "no kind of space joins two numbers" with scenarios {
+  answer = each("well-intended (1 2)", "well-intended (1\u{a0}2)", "well-intended (1\u{202f}2)")
+  with_tool(() => {
+    expect run_command("-w words '{answer}'")
+      == refused("the answer \"{answer}\" isn't written with A to Z")
+  })
+}
+
 test "a tab is only ignored at either end of the whole answer" with scenarios {
   with_tool(() => {
     expect run_command("-w words", input: "\tpatient (7)\t\n")
