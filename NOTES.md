@@ -55,7 +55,8 @@ With an enumeration:
 - An answer may end with round brackets around numbers, with a comma or a plain hyphen between each
   two. A number is 1 or more, with no leading zero and no upper limit. Spaces may come around the
   brackets and the numbers. Any other brackets are refused, as not written with A to Z.
-- A tab isn't a space there, though one at either end of the whole answer is ignored.
+- A tab isn't a space there, though one at either end of the whole answer is ignored, even among
+  spaces of any kind after the closing bracket.
 - The heading is the letters, one space, and the enumeration without its spaces. (2,3) and (2-3) are
   different headings.
 - The numbers have to add up to the letters as the grid holds them, and only the total is checked. A

@@ -70,9 +70,10 @@ Each abbreviation needs its own line. A comma before the first `=`, as in `N, S=
 
 An enumeration is round brackets around numbers, with a comma or a plain hyphen between each two, as
 in `(7)`, `(2,3)` or `(3,4-4)`. A number is 1 or more, with no leading zero, and spaces may come
-around it or the brackets. The numbers have to add up to the answer's letters as the grid holds
-them, so `Cæsar (6)` is right. A wrong total is bad input, and so is any other use of brackets in an
-answer. Entries in the lists don't take enumerations.
+around it or the brackets. Any space that's ignored among letters will do, such as a no-break or a
+thin one. The numbers have to add up to the answer's letters as the grid holds them, so `Cæsar (6)`
+is right. A wrong total is bad input, and so is any other use of brackets in an answer. Entries in
+the lists don't take enumerations.
 
 In the lists and on standard input, a line ends with a line feed (LF), or a carriage return and a
 line feed (CR LF). The last line needs neither. A carriage return by itself doesn't end a line, so

@@ -1,5 +1,6 @@
 // The sizes of an answer's words, as a clue gives them: (7), (2,3) or (4-2-2).
 import big { Nat }
+import ./letters { with_plain_spaces }
 
 const separators = ascii_set(",-")
 
@@ -8,9 +9,9 @@ pub type Enumeration { pub readonly text: Text }
 
 // Returns what comes before the enumeration that ends an answer, or all of it if none does.
 pub fn cut_enumeration(answer: [u8]) -> ([u8], Enumeration?) {
-  if answer.strip_suffix(")") is some(unclosed)
-      and unclosed.cut_last('(') is (words, some(inside))
-      and inside.utf8() is some(text)
+  (words, some(rest)) = answer.cut_last('(') else return (answer, none)
+  ending = with_plain_spaces(rest.utf8() else return (answer, none))
+  if ending.trim_end().strip_suffix(")") is some(text)
       and text.split_in(separators).all(part => is_number(part.trim_chars(" "))) {
     return (words, Enumeration { text: text.replace(" ", "") })
   }

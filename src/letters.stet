@@ -30,6 +30,18 @@ pub fn has_comma(text: [u8]) -> Bool {
   if text.is_ascii() { text.has(',') } else { simplified(text.utf8_lossy()).has(',') }
 }
 
+// Puts a plain space for each kind that's ignored among letters, such as a no-break space.
+pub fn with_plain_spaces(text: Str) -> Text {
+  if text.is_ascii() { return text }
+
+  var plain = ""
+  for char in text.chars {
+    plain.push_char(if char.is_space() and simplified("{char}") == " " { ' ' } else { char })
+  }
+
+  plain
+}
+
 fn append_ascii(edit letters: List<u8>, text: [u8]) -> Bool {
   start = letters.size
   for byte in text {
