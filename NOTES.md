@@ -1,10 +1,6 @@
 # Notes
 
 ## Open questions about the spec
-- How should the same letters be shown when they're given with different enumerations, or with and
-  without one, as in `no way (2,3)`, `noway (5)` and `noway`? Rule 7 needs a heading for each
-  enumeration, and rule 4 forbids listing the breakdowns under each. For now the headings go one
-  below another, where the letters first came, and the constructions follow once.
 - Should a list be refused if only its permissions, owner or links change during a run? For now it
   is, since that can't be told from a write that keeps the size and puts the time back (rule 9).
 
@@ -28,7 +24,8 @@
   and that is one breakdown.
 - Familiarity is the list's score. A list's order only settles ties.
 - A word is opened at one place only. What goes into the gap can be any construction.
-- An answer's length has no limit.
+- An answer's length has no limit, and nor has `--top`.
+- A line of standard input that begins with `#` is a comment even if it ends with an enumeration.
 - A carriage return by itself doesn't end a line. After one in a comment, the whole rest of the line
   has to be white space, by Unicode's definition. So `# mine\r  pant` isn't a comment.
 - Reversal is always shown piece by piece. (A + B) reversed is listed as B reversed + A reversed.
@@ -38,11 +35,12 @@
   score, their earliest position and all of their meanings. Word lists count as before
   abbreviations.
 - Æ, Œ and ß, in either case, are AE, OE and SS. Ø is O, and Ł is L. Curly quotes and dashes are
-  ignored, as plain ones are. Đ, Ħ, Þ and Ð get no spelling. An accent that stands alone, such as ´,
-  is ignored, though Unicode classes it as a symbol.
+  ignored, as plain ones are, but „ and ʼ (U+02BC) aren't. Đ, Ħ, Þ and Ð get no spelling. An accent
+  that stands alone, such as ´, is ignored, though Unicode classes it as a symbol.
 - A piece may be used more than once in a construction.
 - An answer needn't be in the lists. Letters that are given twice are reported once, where they
-  first came, under each different heading that they were given, in that order.
+  first came, under each different heading that they were given. The headings go one below another,
+  in that order, and the constructions follow once.
 - An answer that can't be built gets the line "no constructions", and that isn't a failure.
 - One bad answer, score or abbreviation line stops the run before anything is listed.
 - A full-width, small or vertical comma before an abbreviation's `=` is refused, as a plain one is.

@@ -48,6 +48,10 @@ With `--shorten`, one word in a construction may lose a letter:
 | `-p`, `--max-pieces N` | Leave out constructions with more pieces than this. |
 | `-s`, `--shorten` | Let one piece be a word that has lost a letter. |
 
+Each list needs its own option, as in `-w common.txt -w extra.txt`. With `-w *.txt`, the names after
+the first are taken as answers. `--top` has no limit, but a very large one takes much memory:
+`-n 1000000` took 7 GB for a grid of 32 answers.
+
 The number after `;` scores familiarity from 0 to 100, and is 50 if it's left out. Fewer pieces come
 first, and then a higher total score. Ties go to a construction with no shortened piece, then to
 fewer reversals, and then to earlier entries, by the sum of their positions in the lists.
@@ -82,12 +86,12 @@ space comes after a carriage return in it. It's then skipped with a warning or r
 other line that can't be read.
 
 If a list is written to between the run's opening it and its having read all of the lists and
-answers, nothing is listed, the exit code is 2, and the message says which list changed. So it is if
-the list is deleted, renamed over or given other permissions. Pipes are simply read to their end.
+answers, nothing is listed, the exit code is 2, and the message says which list changed. The same
+goes for one that's deleted, renamed over or given other permissions. A pipe is read to its end.
 
 A change is seen by the file's size and times. So **a save that stands still for all of that time
 can't be told from a finished list,** and is used as far as it has got. A write that keeps the size
-may be missed too, if the disk gives it no new time, as within a tick of its clock from the last.
+is missed too if the disk gives it no new time, as can happen just after an earlier write.
 
 ## How it works
 

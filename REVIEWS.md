@@ -1,5 +1,8 @@
 # Reviews
 
+Both of the bugs below have since been fixed, and the owner has decided each of the questions.
+README.md and NOTES.md say what holds now.
+
 ## 2027-01-09, at de446f9
 
 Two bugs were found, both in reading input. None was found in the search or the enumerations.
