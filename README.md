@@ -87,7 +87,8 @@ other line that can't be read.
 
 If a list is written to between the run's opening it and its having read all of the lists and
 answers, nothing is listed, the exit code is 2, and the message says which list changed. The same
-goes for one that's deleted, renamed over or given other permissions. A pipe is read to its end.
+goes for one that's deleted or renamed over, or whose permissions, owner or links change. A pipe is
+read to its end.
 
 A change is seen by the file's size and times. So **a save that stands still for all of that time
 can't be told from a finished list,** and is used as far as it has got. A write that keeps the size
@@ -116,8 +117,8 @@ its letters. Strings of up to four letters each have a hash of their own (src/sh
 
 With 600,000 made-up entries and 2,000 abbreviations, on four cores, a grid of 32 answers took
 2.5 ms and 4 MB, and a bank of 300,000 answers took 0.22 s and 31 MB. bench/make_load.py writes
-those files. Memory grows with the square of an answer's length, and time with its cube: 500 letters
-took 0.5 s and 68 MB. Time also grows with the number of different sizes that long entries have.
+those files. An answer's length has no limit, but memory grows with its square, and time with
+its cube: 500 letters took 0.5 s and 68 MB. Time also grows with the number of different sizes that long entries have.
 With `--shorten`, on a machine where that bank took 0.55 s without it, the grid took 0.07 s and
 39 MB, the bank 13 s and 51 MB, and 500 letters 2.7 s and 107 MB. An enumeration on every answer
 took the bank from 0.32 s and 32 MB to 0.43 s and 98 MB.
