@@ -1,16 +1,13 @@
 // These tests run the real main on a simulated machine.
-import random
-import sim
-import tasks
 import server/scenarios { CommandResult, run_command, start_command, write_file }
-import ./fixtures { random_word }
-import ./plain { Entry }
 
-fn with_tool(scene: fn()) {
-  scenarios.run(
-    main,
-    autostart: false,
-    files: [
+pub fn with_files(files: [(Str, [u8])], scene: fn()) {
+  scenarios.run(main, autostart: false, files: files, scene)
+}
+
+pub fn with_tool(scene: fn()) {
+  with_files(
+    [
       ("words", "\u{feff}pant\r\ntie;60\r\n\r\n# more\r\npatient\r\nit\r\nroad"),
       ("short", "AB=sailor\nE=east\nE=energy;70\n"),
       ("odd", "TIE\nR2D2\nab\n4x4\n"),
@@ -22,7 +19,7 @@ fn with_tool(scene: fn()) {
 
 fn printed(lines: [Str]) -> CommandResult { CommandResult { stdout: lines.join("\n") + "\n" } }
 
-fn refused(message: Str) -> CommandResult {
+pub fn refused(message: Str) -> CommandResult {
   CommandResult { exit_code: 2, stderr: "wordplay: {message}\n" }
 }
 
@@ -439,144 +436,6 @@ test "a reader that goes away ends the tool with 141" with scenarios {
   })
 }
 
-// Few letters and few scores make repeats, palindromes and ties common.
-test "it prints what the plain version does, down to the order of ties" with scenarios {
-  (alphabet, shorten) = (each("AB", "ABC", "ABCDE", "ABS"), each(false, true))
-  var rng = random.new(each(1, 2))
-  with_tool(() => {
-    for (count, max_pieces) in [(1, 9), (4, 3), (10, 9), (100, 4)] {
-      entries = List.filled_by(rng.below(8 * alphabet.size), _ => {
-        Entry { word: random_word(edit rng, alphabet, 5), score: 50 * rng.below(3) }
-      })
-
-      answers = Set.of(List.filled_by(20, _ => random_word(edit rng, alphabet, 7))).keys()
-      reports = answers.map(answer => plain.report(entries, answer, count, max_pieces, shorten))
-      write_file("drawn", list_text(entries))
-      expect run_command(
-        "-w drawn -n {count} -p {max_pieces}{shorten_flag(shorten)}",
-        input: answers.join("\n"),
-      ) == CommandResult { stdout: reports.join("") }
-    }
-  })
-}
-
-fn shorten_flag(shorten: Bool) -> Str {
-  if shorten { " -s" } else { "" }
-}
-
-fn list_text(entries: [Entry]) -> Text {
-  lines = entries.map(entry => match entry.meaning {
-    some(meaning) => "{entry.word}={meaning};{entry.score}\n"
-    none => "{entry.word};{entry.score}\n"
-  })
-
-  lines.join("")
-}
-
-// Breaks some letters into pieces at random, and adds the words that those would be.
-fn add_pieces(edit words: List<Text>, edit rng: random.Rng, letters: Str) {
-  if letters.is_empty() { return }
-
-  end = rng.between(1, letters.size)
-  cut = rng.between(1, end)
-  resume = if rng.below(2) == 0 { cut } else { rng.between(cut, max(cut, end - 1)) }
-  piece = letters[..cut] + letters[resume..end]
-  words.push(if rng.below(3) == 0 { piece.bytes.reversed().utf8_lossy() } else { piece })
-  add_pieces(edit words, edit rng, letters[cut..resume])
-  add_pieces(edit words, edit rng, letters[end..])
-}
-
-// Returns lists that can build each answer in many ways, with abbreviations last. With over 256
-// entries, rough costs lose some of a position, and that matters most when scores are level.
-fn lists_for(edit rng: random.Rng, answers: [Text], scores: Int) -> List<Entry> {
-  var words = copy answers
-  for answer in answers {
-    for _ in 0..7 { add_pieces(edit words, edit rng, answer) }
-  }
-
-  for _ in 0..600 { words.push("Q" + random_word(edit rng, "AEQZ", 9)) }
-  rng.shuffle(edit words)
-  entries = words.map(word => Entry {
-    word,
-    score: 100 - rng.below(scores),
-    meaning: if word.size <= 5 and rng.below(3) == 0 { "sense {rng.below(3)}" } else { none },
-  })
-
-  entries.sorted_by(entry => entry.meaning is not none)
-}
-
-// Comments make a list large enough to be sieved, and many answers get the four-letter table.
-type Setting = few_answers | sieved | many_answers
-
-test "it does for answers of every size, with any scores and abbreviations" with scenarios {
-  set_time_limit(120s)
-  (setting, scores) = (each(Setting.all), each(1, 3, 101))
-  (count, max_pieces) = each((1, 16), (3, 16), (10, 16), (32, 4))
-  var rng = random.new(1000 * count + 3 * scores + Int(setting))
-  sizes = [rng.between(3, 8), rng.between(9, 11), rng.between(12, 14), 15, 16]
-  answers = sizes.map(size => {
-    List.filled_by(size, _ => "ACEILNORSTUZ".bytes[rng.below(12)]).utf8_lossy()
-  })
-
-  entries = lists_for(edit rng, answers, scores)
-  comment = if setting is :sieved { "#".repeat(120_000) } else { "" }
-
-  // Nothing builds these, since no entry has a B.
-  others = List.filled_by(if setting is :many_answers { 2100 } else { 0 }, number => {
-    List.filled_by(3, at => u8('J' + (number >> (4 * at)) % 16)).utf8_lossy() + "B"
-  })
-
-  with_tool(() => {
-    write_file("drawn", list_text(entries.filter(entry => entry.meaning is none)) + comment)
-    write_file("senses", list_text(entries.filter(entry => entry.meaning is not none)))
-    expected = answers.map(answer => plain.report(entries, answer, count, max_pieces))
-      + others.map(answer => "{answer}\n  no constructions\n")
-    expect run_command(
-      "-w drawn -a senses -n {count} -p {max_pieces}",
-      input: (answers + others).join("\n"),
-    ) == CommandResult { stdout: expected.join("") }
-  })
-}
-
-// Adds a letter at the start, the end or the middle, or somewhere that it can't be dropped from.
-fn lengthened(edit rng: random.Rng, word: Str) -> Text {
-  at = [0, word.size, word.size / 2, rng.between(0, word.size)][rng.below(4)]
-  word[..at] + random_word(edit rng, "AES", 1) + word[at..]
-}
-
-// The list is large enough to be sieved, if words couldn't be shortened.
-test "with --shorten, it does for answers of every size too" with scenarios {
-  set_time_limit(120s)
-  scores = each(1, 3, 101)
-  (count, max_pieces) = each((1, 16), (10, 16), (40, 3), (200, 5))
-  var rng = random.new(1000 * count + scores)
-  sizes = [rng.between(1, 3), rng.between(4, 8), rng.between(9, 14), 16]
-  answers = sizes.map(size => {
-    List.filled_by(size, _ => "ACEILNORSTUZ".bytes[rng.below(12)]).utf8_lossy()
-  })
-
-  entries = lists_for(edit rng, answers, scores).map(entry => {
-    if rng.below(2) == 0 {
-      entry
-    } else {
-      Entry { ..entry, word: lengthened(edit rng, entry.word) }
-    }
-  })
-
-  with_tool(() => {
-    words = list_text(entries.filter(entry => entry.meaning is none))
-    write_file("drawn", words + "#".repeat(120_000))
-    write_file("senses", list_text(entries.filter(entry => entry.meaning is not none)))
-    expected =
-      answers.map(answer => plain.report(entries, answer, count, max_pieces, shorten: true))
-    expect expected.any(report => report.contains("less"))
-    expect run_command(
-      "-w drawn -a senses -s -n {count} -p {max_pieces}",
-      input: answers.join("\n"),
-    ) == CommandResult { stdout: expected.join("") }
-  })
-}
-
 // The comments are long, so that lines fall across the parts that different cores read.
 test "a large list is read as if it were one part" with scenarios {
   padding = each(131_064, 131_065, 131_066, 131_067, 300_000)
@@ -591,191 +450,5 @@ test "a large list is read as if it were one part" with scenarios {
     write_file("large", lines + "\nd;x")
     expect run_command("-w large -w missing abc")
       == refused("large:10: the score has to be a whole number from 0 to 100")
-  })
-}
-
-// The run has opened its lists, and is waiting for its answers, when `meanwhile` is called.
-fn run_waiting(arguments: Str, input: Str, meanwhile: fn()) -> CommandResult {
-  process = start_command(arguments)
-  _ = tasks.sleep(1s)
-  meanwhile()
-  process.type_text(input)
-  process.close_input()
-  exit_code = process.wait_for_exit(1m) else panic("it has had all of its input")
-  CommandResult { exit_code, stdout: process.stdout(), stderr: process.stderr() }
-}
-
-fn refused_as_changed(names: Str) -> CommandResult {
-  refused("{names}: changed while the input was being read")
-}
-
-// A list that begins with this is read in parts, and only after the answers.
-const long_comment = "#{"x".repeat(180_000)}\n"
-
-test "a large list that's half saved while the run waits for answers is refused" with scenarios {
-  with_tool(() => {
-    write_file("large", long_comment + "et\nplant\nplane\nt\n")
-    expect run_waiting("-w large", "planet\n", () => write_file("large", long_comment + "et\nplan"))
-      == refused_as_changed("large")
-  })
-}
-
-test "a small list whose save is under way as the run starts is refused" with scenarios {
-  with_tool(() => {
-    write_file("small", "et\nplan")
-    expect run_waiting("-w small", "planet\n", () => write_file("small", "et\nplant\nplane\nt\n"))
-      == refused_as_changed("small")
-  })
-}
-
-test "a run is refused if a word moves from one of its lists to another" with scenarios {
-  with_tool(() => {
-    write_file("small", "tie\n")
-    write_file("large", long_comment + "pant\n")
-    expect run_waiting("-w small -w large", "patient\n", () => {
-      write_file("small", "tie\npant\n")
-      write_file("large", long_comment)
-    }) == refused_as_changed("small, large")
-  })
-}
-
-test "any write to any list while the run waits for answers is refused" with scenarios {
-  set_time_limit(120s)
-  (option, line) = each(("-w", "ab;50\n"), ("-a", "AB=sailor;50\n"))
-  before = each("", long_comment) + line
-  input = each("abroad\n", "4x4\n", "")
-
-  // No more than 64 large lists are kept open.
-  others = " -w other".repeat(each(0, 65))
-  with_tool(() => {
-    write_file("other", long_comment)
-
-    // A cut may leave a bad line, but it's the change that has to be reported.
-    cuts = List.filled_by(line.size, lost => "{before[..before.size - 1 - lost]}")
-    for after in cuts + ["", before, before.replace("50", "60"), before + line, line + before] {
-      write_file("edited", before)
-      expect run_waiting("-w words{others} {option} edited -a short", input, () => {
-        write_file("edited", after)
-      }) == refused_as_changed("edited")
-    }
-  })
-}
-
-// Each edit changes both ends, so a mix of two versions, or part of one, prints what neither does.
-test "a write is refused from when the list is opened until it has all been read" with scenarios {
-  set_time_limit(120s)
-  middle = "\n#{"x".repeat(each(10, 140_000))}\n"
-  before = "ab{middle}cd\n"
-  after = each("ba{middle}dc\n", "a\nb{middle}dc\nc\nd\n", "a{middle}bcd", before + "bcd\na\n", "")
-  with_tool(() => {
-    write_file("edited", after)
-    of_new_list = run_command("-w edited abcd")
-
-    var results = List<CommandResult>()
-    for operation in 1..100 {
-      write_file("edited", before)
-      _ = tasks.sleep(1s)
-      (result, rewrite) = sim.pause_at_file_operation(
-        operation,
-        1m,
-        () => run_command("-w edited abcd"),
-        _ => write_file("edited", after),
-      )
-
-      if rewrite is none {
-        // Only a write that comes before the run has looked at the list may be used.
-        expect results.size > 1 and results[0] == of_new_list
-        for later in results[1..] { expect later == refused_as_changed("edited") }
-        return
-      }
-
-      results.push(result)
-    }
-
-    panic("some file operations were left out")
-  })
-}
-
-test "batches that share the cores come out in order" with scenarios {
-  answers =
-    List.filled_by(600, number => number.to_radix(5, 4).bytes.map(digit => digit + 17).utf8_lossy())
-  entries = "A B CD EA E".words().map(word => Entry { word })
-  with_tool(() => {
-    write_file("few", entries.map(entry => entry.word).join("\n"))
-    expect run_command("-w few", input: answers.join("\n") + "\n" + answers[0])
-      == CommandResult { stdout: answers.map(answer => plain.report(entries, answer, 10)).join("") }
-  })
-}
-
-fn random_enumeration(edit rng: random.Rng, size: Int) -> Text {
-  first = rng.between(1, size)
-  if first == size { return "{size}" }
-
-  "{first}{[",", "-"][rng.below(2)]}{random_enumeration(edit rng, size - first)}"
-}
-
-// There are several batches, and many repeats. Plain lines are read with vectors, and others
-// aren't.
-test "enumerations stay with their letters, among repeats and plain answers" with scenarios {
-  one_in = each(1, 2, 200)
-  var rng = random.new(one_in), answers = List<(Text, Text)>(), input = ""
-  for _ in 0..1500 {
-    letters = random_word(edit rng, "ABCDE", 5)
-    ending = if rng.below(one_in) == 0 {
-      " ({random_enumeration(edit rng, letters.size)})"
-    } else {
-      ""
-    }
-
-    answers.push((letters, letters + ending))
-    input.add(letters.lower_ascii() + ending + ["\n", "\n", "\r\n", "\n\n# (1)\n"][rng.below(4)])
-  }
-
-  entries = "A B CD EA E".words().map(word => Entry { word })
-  with_tool(() => {
-    write_file("few", list_text(entries))
-    expect run_command("-w few -n 3", input: input)
-      == CommandResult { stdout: plain.reports(entries, answers, 3) }
-  })
-}
-
-const readme: [u8] = embed "../README.md"
-const demo = embed "../demo/"
-
-// A command that README.md shows, with the lines below it. A last line of ... stands for more.
-data Example { command: Text, output: Text = "" }
-
-fn readme_examples() -> List<Example> {
-  var examples = List<Example>(), is_output = false
-  for line in readme.utf8_lossy().lines() {
-    if line.strip_prefix("    $ tmp/wordplay ") is some(command) {
-      examples.push(Example { command })
-      is_output = true
-    } else if is_output and line.strip_prefix("    ") is some(output) {
-      examples[examples.size - 1].output.add("{output}\n")
-    } else {
-      is_output = false
-    }
-  }
-
-  examples
-}
-
-test "README.md's examples print what it shows" with scenarios {
-  files = Map.of(demo, ((name, bytes)) => ("demo/{name}", bytes.utf8_lossy()))
-  examples = readme_examples()
-  expect examples.size >= 2
-  scenarios.run(main, autostart: false, files: files.map((name, text) => (name, text)), () => {
-    for example in examples {
-      (arguments, redirect) = example.command.cut_text(" < ")
-      input = if redirect is some(name) { files.get(name) else panic("it's in demo/") } else { "" }
-      result = run_command(arguments, input: input)
-      expect result.exit_code == 0 and result.stderr.is_empty()
-      if example.output.strip_suffix("...\n") is some(beginning) {
-        expect result.stdout.first_bytes(beginning.size) == beginning
-      } else {
-        expect result.stdout == example.output
-      }
-    }
   })
 }
