@@ -1,0 +1,116 @@
+// How the lines of the lists and the answers are read.
+import server/scenarios { CommandResult, run_command, write_file }
+import /src/main { printed, refused, with_tool }
+
+test "answers can come from standard input, and repeats add nothing" with scenarios {
+  with_tool(() => {
+    expect run_command("-w words -w words", input: "# across\nPatient\r\n\npa-tient")
+      == printed(["PATIENT", "  PA(TIE)NT  PANT around TIE"])
+    expect run_command("-w words", input: "\u{feff}patient\n") == run_command("-w words patient")
+    expect run_command("-w words", input: "") == CommandResult {}
+  })
+}
+
+test "a carriage return by itself doesn't end a line" with scenarios {
+  with_tool(() => {
+    write_file("returns", "# old\rtie\npant\ntie\rit\n")
+    expect run_command("-w returns patient") == CommandResult {
+      stdout: "PATIENT\n  no constructions\n",
+      stderr: "wordplay: returns: skipped 2 entries not written with A to Z, starting at line 1\n",
+    }
+
+    expect run_command("-w words", input: "# across\rpatient\n")
+      == refused("the answer \"# across\\x0dpatient\" isn't written with A to Z")
+  })
+}
+
+test "an old Mac file that begins with a comment isn't taken for an empty one" with scenarios {
+  with_tool(() => {
+    write_file("mac", "# mine\rpant\rtie\r")
+    expect run_command("-w mac patient") == CommandResult {
+      stdout: "PATIENT\n  no constructions\n",
+      stderr: "wordplay: mac: skipped 1 entry not written with A to Z, starting at line 1\n",
+    }
+
+    expect run_command("-w words", input: "# grid\rpatient\rpant\r")
+      == refused("the answer \"# grid\\x0dpatient\\x0dpant\\x0d\" isn't written with A to Z")
+  })
+}
+
+test "entries that a grid can't hold are skipped, with a warning" with scenarios {
+  with_tool(() => {
+    expect run_command("-w words -w odd abroad") == CommandResult {
+      stdout: "ABROAD\n  AB+ROAD  AB + ROAD\n",
+      stderr: "wordplay: odd: skipped 2 entries not written with A to Z, starting at line 2\n",
+    }
+  })
+}
+
+test "an entry with a symbol is skipped, but ligatures and the like are spelled out"
+    with scenarios {
+  with_tool(() => {
+    write_file("listed", "velcro™\n№\nⒶ\ns\nﬁn\nＨｅｎｒｙ\nⅧ\nit´s\n")
+    expect run_command("-w listed velcrotms nos as fins 'Henry Ⅷ (5,4)' sits") == CommandResult {
+      ..printed([
+        "VELCROTMS",
+        "  no constructions",
+        "NOS",
+        "  no constructions",
+        "AS",
+        "  no constructions",
+        "FINS",
+        "  FIN+S  FIN + S",
+        "HENRYVIII (5,4)",
+        "  HENRY+VIII  HENRY + VIII",
+        "SITS",
+        "  S+ITS  S + ITS",
+      ]),
+      stderr: "wordplay: listed: skipped 3 entries not written with A to Z, starting at line 1\n",
+    }
+  })
+}
+
+test "an answer with a symbol is refused" with scenarios {
+  answer = each("Velcro™ (8)", "Velcro™ (6)", "Velcro™", "Velcro®")
+  with_tool(() => {
+    write_file("listed", "velcro\ntm\n")
+    expect run_command("-w listed '{answer}'")
+      == refused("the answer \"{answer}\" isn't written with A to Z")
+  })
+}
+
+test "alternatives on one line of abbreviations are refused" with scenarios {
+  with_tool(() => {
+    write_file("listed", "to\n")
+    write_file("senses", "E=east\nN, S=pole\n")
+    expect run_command("-w listed -a senses tons toe")
+      == refused("senses:2: there's a comma before the =, so give each abbreviation its own line")
+  })
+}
+
+test "a comma may be in a meaning, a word, an answer or a comment" with scenarios {
+  with_tool(() => {
+    write_file("listed", "# mine\r\nto\r\noh, no\r\n")
+    write_file("senses", "# N, S=pole\r\nN=north, pole\r\nS=pole\r\n")
+    input = "# grid\r\r\n#MeToo (2,3)\r\nton\r\noh, nos\r\n"
+    expect run_command("-w listed -a senses", input: input)
+      == printed(["TON", "  TO+N  TO + N [north, pole]", "OHNOS", "  OHNO+S  OHNO + S [pole]"])
+  })
+}
+
+// The comments are long, so that lines fall across the parts that different cores read.
+test "a large list is read as if it were one part" with scenarios {
+  padding = each(131_064, 131_065, 131_066, 131_067, 300_000)
+  with_tool(() => {
+    lines = "ba\n#{"x".repeat(padding)}\nab\r\n4x4\nc\n#{"x".repeat(140_000)}\nR2\nbc\na"
+    write_file("large", lines)
+    expect run_command("-w large -n 2 abc") == CommandResult {
+      stdout: "ABC\n  AB+C  AB + C\n  A+BC  A + BC\n",
+      stderr: "wordplay: large: skipped 2 entries not written with A to Z, starting at line 4\n",
+    }
+
+    write_file("large", lines + "\nd;x")
+    expect run_command("-w large -w missing abc")
+      == refused("large:10: the score has to be a whole number from 0 to 100")
+  })
+}
