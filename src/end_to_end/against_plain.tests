@@ -3,7 +3,7 @@
 import random
 import server/scenarios { CommandResult, run_command, write_file }
 import /src/fixtures { random_word }
-import /src/main { with_tool }
+import /src/main { sieved_comment, with_tool }
 import /src/plain { Entry }
 
 fn shorten_flag(shorten: Bool) -> Str {
@@ -99,7 +99,7 @@ test "it does for answers of every size, with any scores and abbreviations" with
   })
 
   entries = lists_for(edit rng, answers, scores)
-  comment = if setting is :sieved { "#".repeat(120_000) } else { "" }
+  comment = if setting is :sieved { sieved_comment } else { "" }
 
   // Nothing builds these, since no entry has a B.
   others = List.filled_by(if setting is :many_answers { 2100 } else { 0 }, number => {
@@ -139,7 +139,7 @@ test "with --shorten, it does for answers of every size too" with scenarios {
 
   with_tool(() => {
     words = list_text(entries.filter(entry => entry.meaning is none))
-    write_file("drawn", words + "#".repeat(120_000))
+    write_file("drawn", words + sieved_comment)
     write_file("senses", list_text(entries.filter(entry => entry.meaning is not none)))
     expected =
       answers.map(answer => plain.report(entries, answer, count, max_pieces, shorten: true))

@@ -2,10 +2,7 @@
 import sim
 import tasks
 import server/scenarios { CommandResult, run_command, start_command, write_file }
-import /src/main { refused, with_tool }
-
-// A list that begins with this is read in parts, and only after the answers.
-const long_comment = "#{"x".repeat(180_000)}\n"
+import /src/main { comment_line, large_comment, refused, with_tool }
 
 // The run has opened its lists, and is waiting for its answers, when `meanwhile` is called.
 fn run_waiting(arguments: Str, input: Str, meanwhile: fn()) -> CommandResult {
@@ -24,9 +21,12 @@ fn refused_as_changed(names: Str) -> CommandResult {
 
 test "a large list that's half saved while the run waits for answers is refused" with scenarios {
   with_tool(() => {
-    write_file("large", long_comment + "et\nplant\nplane\nt\n")
-    expect run_waiting("-w large", "planet\n", () => write_file("large", long_comment + "et\nplan"))
-      == refused_as_changed("large")
+    write_file("large", large_comment + "et\nplant\nplane\nt\n")
+    expect run_waiting(
+      "-w large",
+      "planet\n",
+      () => write_file("large", large_comment + "et\nplan"),
+    ) == refused_as_changed("large")
   })
 }
 
@@ -41,10 +41,10 @@ test "a small list whose save is under way as the run starts is refused" with sc
 test "a run is refused if a word moves from one of its lists to another" with scenarios {
   with_tool(() => {
     write_file("small", "tie\n")
-    write_file("large", long_comment + "pant\n")
+    write_file("large", large_comment + "pant\n")
     expect run_waiting("-w small -w large", "patient\n", () => {
       write_file("small", "tie\npant\n")
-      write_file("large", long_comment)
+      write_file("large", large_comment)
     }) == refused_as_changed("small, large")
   })
 }
@@ -52,13 +52,13 @@ test "a run is refused if a word moves from one of its lists to another" with sc
 test "any write to any list while the run waits for answers is refused" with scenarios {
   set_time_limit(120s)
   (option, line) = each(("-w", "ab;50\n"), ("-a", "AB=sailor;50\n"))
-  before = each("", long_comment) + line
+  before = each("", large_comment) + line
   input = each("abroad\n", "4x4\n", "")
 
   // No more than 64 large lists are kept open.
   others = " -w other".repeat(each(0, 65))
   with_tool(() => {
-    write_file("other", long_comment)
+    write_file("other", large_comment)
 
     // A cut may leave a bad line, but it's the change that has to be reported.
     cuts = List.filled_by(line.size, lost => "{before[..before.size - 1 - lost]}")
@@ -74,7 +74,7 @@ test "any write to any list while the run waits for answers is refused" with sce
 // Each edit changes both ends, so a mix of two versions, or part of one, prints what neither does.
 test "a write is refused from when the list is opened until it has all been read" with scenarios {
   set_time_limit(120s)
-  middle = "\n#{"x".repeat(each(10, 140_000))}\n"
+  middle = "\n" + each(comment_line(12), large_comment)
   before = "ab{middle}cd\n"
   after = each("ba{middle}dc\n", "a\nb{middle}dc\nc\nd\n", "a{middle}bcd", before + "bcd\na\n", "")
   with_tool(() => {

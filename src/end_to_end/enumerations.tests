@@ -1,6 +1,6 @@
 // Answers that end with an enumeration, and the headings that they get.
 import server/scenarios { CommandResult, run_command, write_file }
-import /src/main { expect_printed, refused, with_tool }
+import /src/main { expect_printed, refused, refused_answer, skipped, with_tool }
 
 test "an answer with an enumeration is reported under it" with scenarios {
   expect_printed("pant tie on way drawer", "", "'patient (7)' reward 'no way (2,3)'", [
@@ -87,8 +87,7 @@ test "a miscount is refused with both counts, even in a repeat" with scenarios {
 test "any other use of brackets is refused" with scenarios {
   answer = each("patient (7,)", "patient (0,7)", "no (2) way (3)", "patient ((7)", "(7)", "- (1)")
   with_tool(() => {
-    expect run_command("-w words '{answer}'")
-      == refused("the answer \"{answer}\" isn't written with A to Z")
+    expect run_command("-w words '{answer}'") == refused_answer(answer)
   })
 }
 
@@ -105,8 +104,7 @@ test "a pasted enumeration may have no-break and thin spaces" with scenarios {
 test "no kind of space joins two numbers" with scenarios {
   answer = each("well-intended (1 2)", "well-intended (1\u{a0}2)", "well-intended (1\u{202f}2)")
   with_tool(() => {
-    expect run_command("-w words '{answer}'")
-      == refused("the answer \"{answer}\" isn't written with A to Z")
+    expect run_command("-w words '{answer}'") == refused_answer(answer)
   })
 }
 
@@ -124,7 +122,7 @@ test "an entry in a list takes no enumeration" with scenarios {
     write_file("senses", "T=time\nIE=that is\n")
     expect run_command("-w listed -a senses 'patient (7)'") == CommandResult {
       stdout: "PATIENT (7)\n  PA(T+IE)NT  PANT around (T [time] + IE [that is])\n",
-      stderr: "wordplay: listed: skipped 1 entry not written with A to Z, starting at line 2\n",
+      stderr: skipped("listed", "1 entry", first_line: 2),
     }
   })
 }

@@ -1,6 +1,6 @@
 // Runs that fail, with their messages and exit codes.
 import server/scenarios { run_command, start_command }
-import /src/main { refused, with_tool }
+import /src/main { refused, refused_answer, with_tool }
 
 test "bad input is refused before anything is listed" with scenarios {
   with_tool(() => {
@@ -10,8 +10,7 @@ test "bad input is refused before anything is listed" with scenarios {
     expect run_command("-w bad 4x4") == run_command("-w bad patient")
     expect run_command("-w words -a words patient")
       == refused("words:1: expected an abbreviation and its meaning, such as AB=sailor")
-    expect run_command("-w words patient 4x4")
-      == refused("the answer \"4x4\" isn't written with A to Z")
+    expect run_command("-w words patient 4x4") == refused_answer("4x4")
     expect run_command("patient").exit_code == 2
     expect run_command("-w words -n 0 patient").exit_code == 2
   })

@@ -1,6 +1,9 @@
 // How the lines of the lists and the answers are read.
 import server/scenarios { CommandResult, run_command, write_file }
-import /src/main { printed, refused, with_tool }
+import /src/list_files { words_part_size }
+import /src/main {
+  comment_line, large_comment, printed, refused, refused_answer, skipped, with_tool,
+}
 
 test "answers can come from standard input, and repeats add nothing" with scenarios {
   with_tool(() => {
@@ -16,11 +19,11 @@ test "a carriage return by itself doesn't end a line" with scenarios {
     write_file("returns", "# old\rtie\npant\ntie\rit\n")
     expect run_command("-w returns patient") == CommandResult {
       stdout: "PATIENT\n  no constructions\n",
-      stderr: "wordplay: returns: skipped 2 entries not written with A to Z, starting at line 1\n",
+      stderr: skipped("returns", "2 entries", first_line: 1),
     }
 
     expect run_command("-w words", input: "# across\rpatient\n")
-      == refused("the answer \"# across\\x0dpatient\" isn't written with A to Z")
+      == refused_answer("# across\\x0dpatient")
   })
 }
 
@@ -29,11 +32,11 @@ test "an old Mac file that begins with a comment isn't taken for an empty one" w
     write_file("mac", "# mine\rpant\rtie\r")
     expect run_command("-w mac patient") == CommandResult {
       stdout: "PATIENT\n  no constructions\n",
-      stderr: "wordplay: mac: skipped 1 entry not written with A to Z, starting at line 1\n",
+      stderr: skipped("mac", "1 entry", first_line: 1),
     }
 
     expect run_command("-w words", input: "# grid\rpatient\rpant\r")
-      == refused("the answer \"# grid\\x0dpatient\\x0dpant\\x0d\" isn't written with A to Z")
+      == refused_answer("# grid\\x0dpatient\\x0dpant\\x0d")
   })
 }
 
@@ -41,7 +44,7 @@ test "entries that a grid can't hold are skipped, with a warning" with scenarios
   with_tool(() => {
     expect run_command("-w words -w odd abroad") == CommandResult {
       stdout: "ABROAD\n  AB+ROAD  AB + ROAD\n",
-      stderr: "wordplay: odd: skipped 2 entries not written with A to Z, starting at line 2\n",
+      stderr: skipped("odd", "2 entries", first_line: 2),
     }
   })
 }
@@ -65,7 +68,7 @@ test "an entry with a symbol is skipped, but ligatures and the like are spelled 
         "SITS",
         "  S+ITS  S + ITS",
       ]),
-      stderr: "wordplay: listed: skipped 3 entries not written with A to Z, starting at line 1\n",
+      stderr: skipped("listed", "3 entries", first_line: 1),
     }
   })
 }
@@ -74,8 +77,7 @@ test "an answer with a symbol is refused" with scenarios {
   answer = each("Velcro™ (8)", "Velcro™ (6)", "Velcro™", "Velcro®")
   with_tool(() => {
     write_file("listed", "velcro\ntm\n")
-    expect run_command("-w listed '{answer}'")
-      == refused("the answer \"{answer}\" isn't written with A to Z")
+    expect run_command("-w listed '{answer}'") == refused_answer(answer)
   })
 }
 
@@ -100,13 +102,14 @@ test "a comma may be in a meaning, a word, an answer or a comment" with scenario
 
 // The comments are long, so that lines fall across the parts that different cores read.
 test "a large list is read as if it were one part" with scenarios {
-  padding = each(131_064, 131_065, 131_066, 131_067, 300_000)
+  // The line after the comment starts just before the second part, right at it, or in the third.
+  ab_start = words_part_size + each(-3, -2, -1, 0, words_part_size * 5 / 4)
   with_tool(() => {
-    lines = "ba\n#{"x".repeat(padding)}\nab\r\n4x4\nc\n#{"x".repeat(140_000)}\nR2\nbc\na"
+    lines = "ba\n{comment_line(ab_start - "ba\n".size)}ab\r\n4x4\nc\n{large_comment}R2\nbc\na"
     write_file("large", lines)
     expect run_command("-w large -n 2 abc") == CommandResult {
       stdout: "ABC\n  AB+C  AB + C\n  A+BC  A + BC\n",
-      stderr: "wordplay: large: skipped 2 entries not written with A to Z, starting at line 4\n",
+      stderr: skipped("large", "2 entries", first_line: 4),
     }
 
     write_file("large", lines + "\nd;x")
