@@ -50,7 +50,7 @@ test "a space that's ignored among letters is a plain space anywhere in or aroun
   }
 }
 
-test "nothing else counts as a space there" {
+test "a blank that isn't ignored among letters, or a mark, is refused in an enumeration" {
   other = each("´", ".", "\u{b}", "\u{85}", "\u{1680}", "\u{200b}", "\u{2028}", "\u{feff}")
   expect heading_of(each("a (1){other}", "a ({other}1)", "ab (1,{other}1)")) is none
 }

@@ -2,7 +2,7 @@ import ./fixtures { colliding_words, dictionary_of, id_of }
 
 fn word_for(number: Int) -> Text { number.to_radix(2).replace("0", "A").replace("1", "B") }
 
-test "it has the words that were listed, and no others" (numbers: List<u8>) {
+test "a dictionary has the words that were listed, and no others" (numbers: List<u8>) {
   words = numbers.map(number => word_for(number))
   dictionary = dictionary_of(words.join(" "))
   for number in 0..256 {

@@ -18,7 +18,7 @@ fn expect_uncut(endings: [Str]) {
   for ending in endings { expect cut("a {ending}") == ("a {ending}", none) }
 }
 
-test "other brackets aren't an enumeration" {
+test "malformed brackets aren't an enumeration" {
   expect_uncut(["", "()", "( )", "(7,)", "(,7)", "(-7)", "(7-)", "(2,,3)", "(2,-3)", "(2, ,3)"])
   expect_uncut(["(0)", "(0,7)", "(07)", "(2,03)", "(+7)", "(1 0)", "(٧)", "(x)", "(2 words)"])
   expect_uncut(["(2 3)", "(2.3)", "(2;3)", "(2–3)", "(2,\t3)"])

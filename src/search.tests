@@ -97,7 +97,7 @@ fn expect_as_plain(entries: [(Text, Int)], answer: Str, shorten: Bool) -> Int {
 }
 
 // Few letters and few scores make repeats, palindromes and ties common.
-test "it lists what the plain version finds, in order of rank" {
+test "the search lists what the plain version finds, in order of rank" {
   (alphabet, shorten) = (each("AB", "ABC", "ABCD", "AS", "ABS"), each(false, true))
   var rng = random.new(each(1, 2, 3)), compared = 0
   for _ in 0..100 {

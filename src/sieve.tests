@@ -35,7 +35,7 @@ test "no piece of an answer is turned away, however it's written" {
   }
 }
 
-test "other entries are" {
+test "entries that fit no answer are turned away" {
   sieve = Sieve.for_answers(["PATIENT"])
   expect not sieve.keeps(each("Q", "PIN", "TAPE", "PATIENTS"))
   expect not sieve.may_keep_line(each("q\n", "tape;50\n", "pa t rol;50\n"))

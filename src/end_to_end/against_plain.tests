@@ -6,9 +6,8 @@ import /src/fixtures { random_word }
 import /src/main { sieved_comment, with_tool }
 import /src/plain { Entry }
 
-fn shorten_flag(shorten: Bool) -> Str {
-  if shorten { " -s" } else { "" }
-}
+// A comment makes a list large enough to be sieved, and many answers get the four-letter table.
+type Setting = few_answers | sieved | many_answers
 
 fn list_text(entries: [Entry]) -> Text {
   lines = entries.map(entry => match entry.meaning {
@@ -17,6 +16,30 @@ fn list_text(entries: [Entry]) -> Text {
   })
 
   lines.join("")
+}
+
+// The comment goes at the end of the word list.
+fn expect_reports(entries: [Entry], comment: Str, options: Str, answers: [Text], reports: [Text]) {
+  with_tool(() => {
+    write_file("drawn", list_text(entries.filter(entry => entry.meaning is none)) + comment)
+    write_file("senses", list_text(entries.filter(entry => entry.meaning is not none)))
+    expect run_command("-w drawn -a senses {options}", input: answers.join("\n"))
+      == CommandResult { stdout: reports.join("") }
+  })
+}
+
+fn answers_of_sizes(edit rng: random.Rng, sizes: [Int]) -> List<Text> {
+  letters = "ACEILNORSTUZ".bytes
+  sizes.map(size => List.filled_by(size, _ => letters[rng.below(letters.size)]).utf8_lossy())
+}
+
+// Counts from 0 through the words of that size, as in AAA, AAB, ABA.
+fn nth_word(number: Int, alphabet: [u8], size: Size) -> Text {
+  if size == 0 { return "" }
+
+  var word = nth_word(number / alphabet.size, alphabet, size - 1)
+  word.push(alphabet[number % alphabet.size])
+  word
 }
 
 // Breaks some letters into pieces at random, and adds the words that those would be.
@@ -64,11 +87,8 @@ fn random_enumeration(edit rng: random.Rng, size: Int) -> Text {
   "{first}{[",", "-"][rng.below(2)]}{random_enumeration(edit rng, size - first)}"
 }
 
-// Comments make a list large enough to be sieved, and many answers get the four-letter table.
-type Setting = few_answers | sieved | many_answers
-
 // Few letters and few scores make repeats, palindromes and ties common.
-test "it prints what the plain version does, down to the order of ties" with scenarios {
+test "the command prints what the plain version does, down to the order of ties" with scenarios {
   (alphabet, shorten) = (each("AB", "ABC", "ABCDE", "ABS"), each(false, true))
   var rng = random.new(each(1, 2))
   with_tool(() => {
@@ -81,54 +101,42 @@ test "it prints what the plain version does, down to the order of ties" with sce
       reports = answers.map(answer => plain.report(entries, answer, count, max_pieces, shorten))
       write_file("drawn", list_text(entries))
       expect run_command(
-        "-w drawn -n {count} -p {max_pieces}{shorten_flag(shorten)}",
+        "-w drawn -n {count} -p {max_pieces}{if shorten { " -s" } else { "" }}",
         input: answers.join("\n"),
       ) == CommandResult { stdout: reports.join("") }
     }
   })
 }
 
-test "it does for answers of every size, with any scores and abbreviations" with scenarios {
+test "answers of every size get the plain version's reports, with any scores and abbreviations"
+    with scenarios {
   set_time_limit(120s)
   (setting, scores) = (each(Setting.all), each(1, 3, 101))
   (count, max_pieces) = each((1, 16), (3, 16), (10, 16), (32, 4))
   var rng = random.new(1000 * count + 3 * scores + Int(setting))
   sizes = [rng.between(3, 8), rng.between(9, 11), rng.between(12, 14), 15, 16]
-  answers = sizes.map(size => {
-    List.filled_by(size, _ => "ACEILNORSTUZ".bytes[rng.below(12)]).utf8_lossy()
-  })
-
+  answers = answers_of_sizes(edit rng, sizes)
   entries = lists_for(edit rng, answers, scores)
-  comment = if setting is :sieved { sieved_comment } else { "" }
 
   // Nothing builds these, since no entry has a B.
   others = List.filled_by(if setting is :many_answers { 2100 } else { 0 }, number => {
-    List.filled_by(3, at => u8('J' + (number >> (4 * at)) % 16)).utf8_lossy() + "B"
+    nth_word(number, "JKLMNOPQRSTUVWXY", 3) + "B"
   })
 
-  with_tool(() => {
-    write_file("drawn", list_text(entries.filter(entry => entry.meaning is none)) + comment)
-    write_file("senses", list_text(entries.filter(entry => entry.meaning is not none)))
-    expected = answers.map(answer => plain.report(entries, answer, count, max_pieces))
-      + others.map(answer => "{answer}\n  no constructions\n")
-    expect run_command(
-      "-w drawn -a senses -n {count} -p {max_pieces}",
-      input: (answers + others).join("\n"),
-    ) == CommandResult { stdout: expected.join("") }
-  })
+  expected = answers.map(answer => plain.report(entries, answer, count, max_pieces))
+    + others.map(answer => "{answer}\n  no constructions\n")
+  comment = if setting is :sieved { sieved_comment[..] } else { "" }
+  expect_reports(entries, comment, "-n {count} -p {max_pieces}", answers + others, expected)
 }
 
 // The list is large enough to be sieved, if words couldn't be shortened.
-test "with --shorten, it does for answers of every size too" with scenarios {
+test "with --shorten, answers of every size get the plain version's reports" with scenarios {
   set_time_limit(120s)
   scores = each(1, 3, 101)
   (count, max_pieces) = each((1, 16), (10, 16), (40, 3), (200, 5))
   var rng = random.new(1000 * count + scores)
   sizes = [rng.between(1, 3), rng.between(4, 8), rng.between(9, 14), 16]
-  answers = sizes.map(size => {
-    List.filled_by(size, _ => "ACEILNORSTUZ".bytes[rng.below(12)]).utf8_lossy()
-  })
-
+  answers = answers_of_sizes(edit rng, sizes)
   entries = lists_for(edit rng, answers, scores).map(entry => {
     if rng.below(2) == 0 {
       entry
@@ -137,23 +145,13 @@ test "with --shorten, it does for answers of every size too" with scenarios {
     }
   })
 
-  with_tool(() => {
-    words = list_text(entries.filter(entry => entry.meaning is none))
-    write_file("drawn", words + sieved_comment)
-    write_file("senses", list_text(entries.filter(entry => entry.meaning is not none)))
-    expected =
-      answers.map(answer => plain.report(entries, answer, count, max_pieces, shorten: true))
-    expect expected.any(report => report.contains("less"))
-    expect run_command(
-      "-w drawn -a senses -s -n {count} -p {max_pieces}",
-      input: answers.join("\n"),
-    ) == CommandResult { stdout: expected.join("") }
-  })
+  expected = answers.map(answer => plain.report(entries, answer, count, max_pieces, shorten: true))
+  expect expected.any(report => report.contains("less"))
+  expect_reports(entries, sieved_comment, "-s -n {count} -p {max_pieces}", answers, expected)
 }
 
 test "batches that share the cores come out in order" with scenarios {
-  answers =
-    List.filled_by(600, number => number.to_radix(5, 4).bytes.map(digit => digit + 17).utf8_lossy())
+  answers = List.filled_by(600, number => nth_word(number, "ABCDE", 4))
   entries = "A B CD EA E".words().map(word => Entry { word })
   with_tool(() => {
     write_file("few", entries.map(entry => entry.word).join("\n"))

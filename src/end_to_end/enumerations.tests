@@ -69,7 +69,8 @@ test "the same letters get each of their headings once, over one report" with sc
   )
 }
 
-test "a miscount is refused with both counts, even in a repeat" with scenarios {
+test "an enumeration with the wrong total is refused with both counts, even in a repeat"
+    with scenarios {
   (answer, counts) = each(
     ("patient (8)", "7 letters, but its enumeration adds up to 8"),
     (" Cæsar ( 2, 3 ) ", "6 letters, but its enumeration adds up to 5"),
@@ -84,7 +85,7 @@ test "a miscount is refused with both counts, even in a repeat" with scenarios {
   })
 }
 
-test "any other use of brackets is refused" with scenarios {
+test "brackets that aren't an enumeration at the answer's end are refused" with scenarios {
   answer = each("patient (7,)", "patient (0,7)", "no (2) way (3)", "patient ((7)", "(7)", "- (1)")
   with_tool(() => {
     expect run_command("-w words '{answer}'") == refused_answer(answer)

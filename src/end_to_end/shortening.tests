@@ -20,7 +20,7 @@ test "with --shorten, a word may lose its first, last or middle letter" with sce
   )
 }
 
-test "without --shorten, none does" with scenarios {
+test "without --shorten, no word loses a letter" with scenarios {
   expect_printed(
     "crank rank state meant plant ward",
     "ET=alien RE=about",
@@ -62,7 +62,7 @@ test "the one shortened piece is the one that helps most" with scenarios {
   ])
 }
 
-test "some letters have only one shortened piece" with scenarios {
+test "only the best shortened piece is offered for the same letters" with scenarios {
   expect_printed("date;40 seta;70 late;70 gate;70 rot too", "N=north", "--shorten rotate ton", [
     "ROTATE",
     "  ROT+ATE  ROT + LATE headless",
