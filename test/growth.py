@@ -2,28 +2,17 @@
 """Checks that the built program, $PROGRAM, takes no longer on odd input than on ordinary input."""
 import itertools
 import os
-import random
-import resource
-import subprocess
 
-LETTERS = "EEEEEETTTTAAAAOOOIIINNNSSSRRRHHLLDDCUMFPGWYBVKXJQZ"
-rng = random.Random(1)
-
-
-def random_word(size):
-    return "".join(rng.choices(LETTERS, k=size))
+from helpers import LETTERS, random_word, rng, timed_run
 
 
 def seconds_for(answer, words, abbreviations=(), options=()):
-    """Returns the processor's time, which depends less than the clock's on what else is running."""
     for name, lines in ("words", words), ("abbreviations", abbreviations):
         with open(name, "w") as file:
             file.writelines(line + "\n" for line in lines)
 
-    before = resource.getrusage(resource.RUSAGE_CHILDREN).ru_utime
-    command = [os.environ["PROGRAM"], "-w", "words", "-a", "abbreviations", *options, answer]
-    subprocess.run(command, stdout=subprocess.DEVNULL, check=True, timeout=60)
-    return resource.getrusage(resource.RUSAGE_CHILDREN).ru_utime - before
+    _, seconds = timed_run(["-w", "words", "-a", "abbreviations", *options, answer])
+    return seconds
 
 
 def expect_level(case, odd, ordinary):
@@ -70,10 +59,8 @@ def check_shortening():
 
 def check_many_enumerations():
     def seconds_reading(answers):
-        before = resource.getrusage(resource.RUSAGE_CHILDREN).ru_utime
-        subprocess.run([os.environ["PROGRAM"], "-w", os.devnull], input="\n".join(answers),
-                       text=True, stdout=subprocess.DEVNULL, check=True, timeout=60)
-        return resource.getrusage(resource.RUSAGE_CHILDREN).ru_utime - before
+        _, seconds = timed_run(["-w", os.devnull], answers)
+        return seconds
 
     endings = ["(1" + "1".join(marks) + "1)" for marks in itertools.product(",-", repeat=16)]
     ordinary = seconds_reading(random_word(17) + ending for ending in endings)

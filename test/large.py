@@ -1,19 +1,10 @@
 #!/usr/bin/env python3
 """Runs the built program, $PROGRAM, on a full-size word list, and checks every line it prints."""
 import functools
-import os
-import random
 import re
-import resource
 import string
-import subprocess
 
-LETTERS = "EEEEEETTTTAAAAOOOIIINNNSSSRRRHHLLDDCUMFPGWYBVKXJQZ"
-rng = random.Random(1)
-
-
-def random_word(size):
-    return "".join(rng.choices(LETTERS, k=size))
+from helpers import random_word, rng, run, timed_run
 
 
 def pieces_of_diagram(diagram):
@@ -125,8 +116,8 @@ def check_answer(answer, lines, listed, shorten):
 
 
 def check_run(answers, listed, shorten):
-    command = [os.environ["PROGRAM"], "--words", "words"] + (["--shorten"] if shorten else [])
-    output = subprocess.check_output(command, input="\n".join(answers), text=True, timeout=60)
+    options = ["--words", "words"] + (["--shorten"] if shorten else [])
+    output = run(options, answers)
     reports = [report.splitlines() for report in re.split(r"\n(?=[A-Z])", output)]
     assert [report[0] for report in reports] == answers
     for number, (answer, *lines) in enumerate(reports):
@@ -137,18 +128,15 @@ def check_run(answers, listed, shorten):
             assert ranks == best_ranks(answer, listed, shorten), answer
 
     # For one grid, more of the list is sieved out as it's read, and that mustn't change a line.
-    before = resource.getrusage(resource.RUSAGE_CHILDREN).ru_utime
-    grid = subprocess.check_output(command + answers[:32], text=True, timeout=60)
-    seconds = resource.getrusage(resource.RUSAGE_CHILDREN).ru_utime - before
+    grid, seconds = timed_run(options + answers[:32])
     assert grid.splitlines() == [line for report in reports[:32] for line in report]
     assert seconds < 1, f"a grid took {seconds:.2f} s of the processor's time"
 
 
 def check_enumerations(answers):
     """Enumerations change only the headings, and those of the same letters share a report."""
-    def run(lines):
-        command = [os.environ["PROGRAM"], "--words", "words", "--top", "1"]
-        return subprocess.check_output(command, input="\n".join(lines), text=True, timeout=60)
+    def lines_for(inputs):
+        return run(["--words", "words", "--top", "1"], inputs).splitlines()
 
     given, headings = [], {}
     for answer in answers + rng.choices(answers, k=len(answers) // 10):
@@ -157,8 +145,8 @@ def check_enumerations(answers):
         given.append(answer.lower() + ending.replace(",", " , "))
         headings.setdefault(answer, {})[answer + ending] = None
 
-    expected = [shown for line in run(answers).splitlines() for shown in headings.get(line, [line])]
-    assert run(given).splitlines() == expected
+    expected = [shown for line in lines_for(answers) for shown in headings.get(line, [line])]
+    assert lines_for(given) == expected
 
 
 def main():
