@@ -56,6 +56,13 @@ test "a comma is refused anywhere before the first =, and is kept anywhere in a 
   expect entry_of(:words, "oh{comma} no") == ("OHNO", 50, "")
 }
 
+test "an abbreviation's bad score is reported ahead of a missing or bad meaning" {
+  expect entry_of(
+    :abbreviations,
+    each("AB;x", "AB=;x", "AB=\u{1b};x", "AB;80=sailor"),
+  ) fails :bad_score
+}
+
 test "a score outside the scale is refused" {
   score = each("", "101", "256", "-1", "5.5", "high", "50;50", "99999999999999999999999")
   expect entry_of(:words, "cat;{score}") fails :bad_score

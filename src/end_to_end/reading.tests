@@ -117,3 +117,18 @@ test "a large list is read as if it were one part" with scenarios {
       == refused("large:10: the score has to be a whole number from 0 to 100")
   })
 }
+
+test "byte order marks, CR LF, accents and an unended last line are read" with scenarios {
+  with_tool(() => {
+    write_file("listed", "\u{feff}now\r\nhère\r\nstraße\r\nn")
+    input = "\u{feff}now here (3,4)\r\nStrassen\r\nnowhere\r\nNOW-HERE ( 3, 4 )\r\nnowhere (7)"
+    expect run_command("-w listed", input: input) == printed([
+      "NOWHERE (3,4)",
+      "NOWHERE",
+      "NOWHERE (7)",
+      "  NOW+HERE  NOW + HERE",
+      "STRASSEN",
+      "  STRASSE+N  STRASSE + N",
+    ])
+  })
+}

@@ -130,3 +130,14 @@ test "--shorten takes no value" with scenarios {
     expect run_command("-w words --shorten=1 patient").exit_code == 2
   })
 }
+
+test "in an exact tie, the earlier cut wins, and then a whole first piece" with scenarios {
+  expect_printed("tin;40 tint;60", "", "-s -p 2 tintin", [
+    "TINTIN",
+    "  T(INT)IN  TIN around TINT headless",
+    "  TIN+TIN   TIN + TINT endless",
+    "  TIN+TIN   TINT endless + TIN",
+    "  TINT+IN   TINT + TIN headless",
+    "  TIN+TIN   TIN + TIN",
+  ])
+}
