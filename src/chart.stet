@@ -9,7 +9,7 @@
 import ./cost { Cost }
 import ./dictionary { Dictionary }
 import ./hashing { PrefixHashes }
-import ./pieces { Placement, Site, is_genuine, probe, probe_shortened }
+import ./pieces { Placement, Site, is_genuine, probe }
 
 // `placements` are the pieces that start at one letter. `best[size]` is for the span of that many
 // letters from there, and is none if the span can't be built from whole pieces. `best_shortened`
@@ -97,10 +97,14 @@ fn Chart.find_placements(
     invariant every placement in found { is_genuine(placement, dictionary, answer) }
 
     head = prefixes.slice(start, cut)
-    probe(edit found, dictionary, answer, Site.unbroken(start, cut), head.hashes)
-    if dictionary.shortens {
-      probe_shortened(edit found, dictionary, answer, Site.unbroken(start, cut), head.hashes)
-    }
+    probe(
+      edit found,
+      dictionary,
+      answer,
+      Site.unbroken(start, cut),
+      head.hashes,
+      dictionary.shortens,
+    )
 
     // Only the sizes that entries have are tried, so that one long entry doesn't add all below it.
     longer_sizes = sizes[sizes.partition_point(size => size <= cut - start)..]
@@ -118,10 +122,14 @@ fn Chart.find_placements(
 
         hashes = head.followed_by(prefixes.slice(resume, end))
         site = Site { start, cut, resume, end }
-        probe(edit found, dictionary, answer, site, hashes)
-        if dictionary.shortens and has_whole_filling {
-          probe_shortened(edit found, dictionary, answer, site, hashes)
-        }
+        probe(
+          edit found,
+          dictionary,
+          answer,
+          site,
+          hashes,
+          dictionary.shortens and has_whole_filling,
+        )
       }
     }
   }

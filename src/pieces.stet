@@ -56,72 +56,68 @@ pub spec fn is_genuine(placement: Placement, dictionary: Dictionary, answer: [u8
     and if placement.piece.is_reversed { as_placed != letters }
 }
 
-// Adds the whole pieces that fit a site, given the hashes of its letters.
+// Adds the pieces that fit a site, given the hashes of its letters.
 pub inline fn probe(
   edit found: List<Placement>,
   dictionary: Dictionary,
   answer: [u8],
   site: Site,
   hashes: Hashes,
+  may_shorten: Bool = false,
 ) {
   require site.start <= site.cut <= site.resume <= site.end <= answer.size
   claim every placement in found {
     (old found).has(placement) or is_genuine(placement, dictionary, answer)
   }
 
+  // It only adds pieces at this site. One at most is shortened, and that outscores the others.
+  claim found.size >= (old found).size and found[..(old found).size] == old found
+  claim every at in (old found).size..found.size {
+    Piece { entry, shortening, .. } = found[at].piece
+    found[at].site == site
+      and if shortening is not none {
+        may_shorten and every other in (old found).size..found.size {
+          rival = found[other].piece
+          other == at
+            or (not rival.is_shortened()
+              and dictionary.score(rival.entry) < dictionary.score(entry))
+        }
+      }
+  }
+
+  key = hashes.key()
+  var score_to_beat = -1
+  each_whole(dictionary, answer, site, key, piece => {
+    found.push(Placement { piece, site })
+    if may_shorten {
+      score_to_beat = max(score_to_beat, dictionary.score(piece.entry))
+    }
+  })
+
+  if may_shorten
+      and best_shortened(dictionary, answer, site, key) is some(piece)
+      and dictionary.score(piece.entry) > score_to_beat {
+    found.push(Placement { piece, site })
+  }
+}
+
+// Visits the entry that spells a site's letters, and then the one that spells them backward.
+inline fn each_whole(dictionary: Dictionary, answer: [u8], site: Site, key: u32, visit: fn(Piece)) {
+  require site.start <= site.cut <= site.resume <= site.end <= answer.size
+
   head = answer[site.start..site.cut]
   tail = answer[site.resume..site.end]
   size = head.size + tail.size
-  key = hashes.key()
   if not dictionary.may_have(size, key) { return }
 
   forward = dictionary.find(size, key, word => reads_forward(word, head, tail) and word != answer)
-  if forward is some(entry) {
-    found.push(Placement { piece: Piece { entry, is_reversed: false }, site })
-  }
+  if forward is some(entry) { visit(Piece { entry, is_reversed: false }) }
 
   backward = dictionary.find(size, key, word => {
     reads_backward(word, head, tail) and not reads_forward(word, head, tail) and word != answer
   })
 
-  if backward is some(entry) {
-    found.push(Placement { piece: Piece { entry, is_reversed: true }, site })
-  }
-}
-
-// Adds the one shortened piece that fits a site, unless a whole piece there scores as much. Those
-// are the last in `found`, since `probe` has just been given the same site.
-pub inline fn probe_shortened(
-  edit found: List<Placement>,
-  dictionary: Dictionary,
-  answer: [u8],
-  site: Site,
-  hashes: Hashes,
-) {
-  require site.start <= site.cut <= site.resume <= site.end <= answer.size
-  claim every placement in found {
-    (old found).has(placement) or is_genuine(placement, dictionary, answer)
-  }
-
-  // There's one more piece at most, and it scores higher than those that `probe` added.
-  claim found == old found
-    or (found.size == (old found).size + 1 and found[..found.size - 1] == old found)
-  claim if found.size > (old found).size {
-    added = found[found.size - 1]
-    added.site == site and every whole in (old found).last_items(2) {
-      if whole.site == site {
-        dictionary.score(whole.piece.entry) < dictionary.score(added.piece.entry)
-      }
-    }
-  }
-
-  piece = best_shortened(dictionary, answer, site, hashes.key()) else return
-  score = dictionary.score(piece.entry)
-  for whole in found.last_items(2) {
-    if whole.site == site and dictionary.score(whole.piece.entry) >= score { return }
-  }
-
-  found.push(Placement { piece, site })
+  if backward is some(entry) { visit(Piece { entry, is_reversed: true }) }
 }
 
 // A reversal has to score higher to win.

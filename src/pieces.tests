@@ -54,8 +54,7 @@ fn shortened_at(words: Str, answer: Str, size: Size, abbreviations: Str = "") ->
   dictionary = Dictionary.new(listing, shortens: true)
   (site, hashes) = (Site.unbroken(0, size), Hashes.of(answer[..size]))
   var found = List<Placement>()
-  probe(edit found, dictionary, answer, site, hashes)
-  probe_shortened(edit found, dictionary, answer, site, hashes)
+  probe(edit found, dictionary, answer, site, hashes, may_shorten: true)
   found.filter_map(placement => {
     word = dictionary.spelling(placement.piece.entry).utf8_lossy()
     label = (try placement.piece.shortening).name
