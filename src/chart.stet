@@ -3,39 +3,34 @@
 // A construction of a span is a first piece, a construction of that piece's gap, and a construction
 // of the rest of the span. Either of the last two may be empty. Both start further right than the
 // piece does, so the chart is filled from right to left.
-//
-// A construction has one shortened piece at most, so those that have one are costed apart from
-// those that have none.
 import ./cost { Cost }
 import ./dictionary { Dictionary }
 import ./hashing { PrefixHashes }
 import ./pieces { Placement, Site, is_genuine, probe }
 
-// `placements` are the pieces that start at one letter. `best[size]` is for the span of that many
-// letters from there, and is none if the span can't be built from whole pieces. `best_shortened`
-// is the same with one shortened piece, but is empty where there can be none.
-type Row {
-  placements: List<Placement> = [],
-  best: List<Cost?> = [Cost {}],
-  best_shortened: List<Cost?> = [],
+// A piece is whole or shortened, and a construction is shortened if one of its pieces is. It can't
+// have two, so the constructions of each form are costed and ranked apart.
+pub table Form | losses: [Loss] {
+  whole        | [:nowhere]
+  shortened    | [:in_first, :in_gap, :in_rest]
 }
 
-// Where a construction loses a letter, if it does: after its first piece, in that piece's gap, or
-// in the piece itself.
-pub data Loss { in_rest: Bool = false, in_gap: Bool = false, in_first: Bool = false }
-
-pub Loss is Ordered
-
-pub inline fn each_loss(is_shortened: Bool, visit: fn(Loss)) {
-  if not is_shortened { return visit(Loss {}) }
-
-  for loss in [Loss { in_first: true }, Loss { in_gap: true }, Loss { in_rest: true }] {
-    visit(loss)
-  }
+// Where a construction loses a letter, which gives the forms of its first piece, of what's in that
+// piece's gap, and of the rest. The order of the cases settles exact ties, in search.stet's
+// `Choice.tie_order`.
+pub table Loss | first: Form | gap: Form  | rest: Form {
+  nowhere      | :whole      | :whole     | :whole
+  in_first     | :shortened  | :whole     | :whole
+  in_gap       | :whole      | :shortened | :whole
+  in_rest      | :whole      | :whole     | :shortened
 }
 
-// There's a row for each letter, and one for the answer's end.
-pub type Chart { rows: List<Row> }
+// `placements` are the pieces that start at one letter. `best[form][size]` is for the span of that
+// many letters from there, and is none if the span has no construction of that form.
+type Row { placements: List<Placement> = [], best: [List<Cost?>; Form.all.size] = [[], []] }
+
+// There's a row for each letter, and one for the answer's end. Only `forms` are costed.
+pub type Chart { pub readonly forms: List<Form>, rows: List<Row> }
 
 pub fn Chart.new(dictionary: Dictionary, answer: [u8]) -> Chart {
   claim every row in result.rows {
@@ -43,17 +38,15 @@ pub fn Chart.new(dictionary: Dictionary, answer: [u8]) -> Chart {
   }
 
   prefixes = PrefixHashes.new(answer)
-  var chart = Chart { rows: List.filled(answer.size + 1, Row {}) }
-  for start in reverse 0..answer.size {
-    placements = chart.find_placements(dictionary, answer, prefixes, start)
-    best = chart.best_costs(dictionary, placements, answer.size - start, is_shortened: false)
-    best_shortened: List<Cost?> = if dictionary.shortens {
-      chart.best_costs(dictionary, placements, answer.size - start, is_shortened: true)
-    } else {
-      []
+  forms: List<Form> = if dictionary.shortens { [:whole, :shortened] } else { [:whole] }
+  var chart = Chart { forms, rows: List.filled(answer.size + 1, Row {}) }
+  for start in reverse 0..answer.size + 1 {
+    var row = Row { placements: chart.find_placements(dictionary, answer, prefixes, start) }
+    for form in chart.forms {
+      row.best[Int(form)] = chart.best_costs(dictionary, row.placements, answer.size - start, form)
     }
 
-    chart.rows[start] = Row { placements, best, best_shortened }
+    chart.rows[start] = row
   }
 
   chart
@@ -61,24 +54,22 @@ pub fn Chart.new(dictionary: Dictionary, answer: [u8]) -> Chart {
 
 pub fn Chart.placements_from(self, start: Size) -> [Placement] { @rows[start].placements }
 
-pub inline fn Chart.best(self, start: Size, end: Size, is_shortened: Bool = false) -> Cost? {
-  row = @rows[start]
-  if not is_shortened { return row.best[end - start] }
-
-  if row.best_shortened.is_empty() { none } else { row.best_shortened[end - start] }
+// The form has to be one of `forms`.
+pub inline fn Chart.best(self, start: Size, end: Size, form: Form) -> Cost? {
+  @rows[start].best[Int(form)][end - start]
 }
 
-// Returns the cost of a first piece along with the best filling of its gap, or none if a letter
-// can't be lost there.
+// Returns the cost of a first piece along with the best filling of its gap, or none if they can't
+// have the forms that the loss calls for.
 pub inline fn Chart.filled_cost(
   self,
   dictionary: Dictionary,
   placement: Placement,
   loss: Loss,
 ) -> Cost? {
-  if placement.piece.is_shortened() != loss.in_first { return none }
+  if placement.piece.is_shortened() != (loss.first is :shortened) { return none }
 
-  filling = try @best(placement.site.cut, placement.site.resume, loss.in_gap)
+  filling = try @best(placement.site.cut, placement.site.resume, loss.gap)
   Cost.of_piece(dictionary, placement.piece).plus(filling)
 }
 
@@ -97,39 +88,30 @@ fn Chart.find_placements(
     invariant every placement in found { is_genuine(placement, dictionary, answer) }
 
     head = prefixes.slice(start, cut)
-    probe(
-      edit found,
-      dictionary,
-      answer,
-      Site.unbroken(start, cut),
-      head.hashes,
-      dictionary.shortens,
-    )
+    unbroken = Site.unbroken(start, cut)
+    probe(edit found, dictionary, answer, unbroken, head.hashes, dictionary.shortens)
 
     // Only the sizes that entries have are tried, so that one long entry doesn't add all below it.
-    longer_sizes = sizes[sizes.partition_point(size => size <= cut - start)..]
+    head_size = cut - start
+    longer_sizes = sizes[sizes.partition_point(size => size <= head_size)..]
     for resume in cut + 1..answer.size {
       invariant every placement in found { is_genuine(placement, dictionary, answer) }
 
-      has_whole_filling = @best(cut, resume) is not none
-      if not has_whole_filling and @best(cut, resume, is_shortened: true) is none { continue }
+      // A piece is only opened around what can be built, and only shortened if that can be whole.
+      has_whole_filling = @best(cut, resume, :whole) is not none
+      has_filling =
+        has_whole_filling or (dictionary.shortens and @best(cut, resume, :shortened) is not none)
+      if not has_filling { continue }
 
+      may_shorten = dictionary.shortens and has_whole_filling
       for size in longer_sizes {
         invariant every placement in found { is_genuine(placement, dictionary, answer) }
 
-        end = resume + size - (cut - start)
+        end = resume - head_size + size
         if end > answer.size { break }
 
         hashes = head.followed_by(prefixes.slice(resume, end))
-        site = Site { start, cut, resume, end }
-        probe(
-          edit found,
-          dictionary,
-          answer,
-          site,
-          hashes,
-          dictionary.shortens and has_whole_filling,
-        )
+        probe(edit found, dictionary, answer, Site { start, cut, resume, end }, hashes, may_shorten)
       }
     }
   }
@@ -142,23 +124,22 @@ fn Chart.best_costs(
   dictionary: Dictionary,
   placements: [Placement],
   letters_left: Size,
-  is_shortened: Bool,
+  form: Form,
 ) -> List<Cost?> {
-  var best: List<Cost?> = [if is_shortened { none } else { Cost {} }]
+  var best: List<Cost?> = [if form is :whole { Cost {} } else { none }]
   best.grow_by(letters_left, none)
-  each_loss(is_shortened, loss => {
+  for loss in form.losses {
     for placement in placements {
       first = @filled_cost(dictionary, placement, loss) else continue
-      covered = placement.site.end - placement.site.start
-      after = @rows[placement.site.end]
-      for rest_size, rest in (if loss.in_rest { after.best_shortened } else { after.best }) {
+      edit totals = best[placement.site.end - placement.site.start..]
+      for rest_size, rest in @rows[placement.site.end].best[Int(loss.rest)] {
         total = first.plus(rest else continue)
-        edit known = best[covered + rest_size]
+        edit known = totals[rest_size]
         if known is some(cheapest) and cheapest <= total { continue }
         known = total
       }
     }
-  })
+  }
 
   best
 }

@@ -1,7 +1,7 @@
 import ./fixtures { dictionary_of, scored_dictionary }
 
 fn fewest_pieces(words: Str, answer: Str) -> Int? {
-  Chart.new(dictionary_of(words), answer).best(0, answer.size)?.pieces
+  Chart.new(dictionary_of(words), answer).best(0, answer.size, :whole)?.pieces
 }
 
 test "pieces are joined, reversed and nested" {
@@ -18,7 +18,7 @@ test "some answers can't be built" {
 
 test "fewer pieces beat more familiar ones" {
   dictionary = scored_dictionary([("a", 100), ("b", 100), ("c", 100), ("ab", 0), ("bc", 1)])
-  expect Chart.new(dictionary, "ABC").best(0, 3)
+  expect Chart.new(dictionary, "ABC").best(0, 3, :whole)
     == Cost { pieces: 2, obscurity: 99, list_positions: 4 }
 }
 

@@ -36,7 +36,7 @@ pub data Site { start: Size, cut: Size, resume: Size, end: Size }
 
 pub fn Site.unbroken(start: Size, end: Size) -> Site { Site { start, cut: end, resume: end, end } }
 
-pub inline fn Site.is_opened(self) -> Bool { @cut < @resume }
+pub inline fn Site.size(self) -> Int { (@cut - @start) + (@end - @resume) }
 
 pub data Placement { piece: Piece, site: Site }
 
@@ -105,11 +105,11 @@ pub inline fn probe(
 inline fn each_whole(dictionary: Dictionary, answer: [u8], site: Site, key: u32, visit: fn(Piece)) {
   require site.start <= site.cut <= site.resume <= site.end <= answer.size
 
-  head = answer[site.start..site.cut]
-  tail = answer[site.resume..site.end]
-  size = head.size + tail.size
+  size = site.size()
   if not dictionary.may_have(size, key) { return }
 
+  head = answer[site.start..site.cut]
+  tail = answer[site.resume..site.end]
   forward = dictionary.find(size, key, word => reads_forward(word, head, tail) and word != answer)
   if forward is some(entry) { visit(Piece { entry, is_reversed: false }) }
 
@@ -127,7 +127,7 @@ inline fn best_shortened(dictionary: Dictionary, answer: [u8], site: Site, key: 
 
   head = answer[site.start..site.cut]
   tail = answer[site.resume..site.end]
-  size = head.size + tail.size
+  size = site.size()
   forward = dictionary.find_shortened(size, key, (word, shortening) => {
     leaves(word, shortening, false, head, tail) and word != answer
   })

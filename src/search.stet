@@ -3,9 +3,8 @@
 // Each span keeps the constructions that it has ranked so far, and a heap of candidates for its
 // next. A candidate refers to the constructions of smaller spans by their ranks, and those spans
 // are only ranked as far as some candidate needs. This is Huang and Chiang's lazy k-best algorithm.
-// A span's constructions with a shortened piece are ranked apart from those with none, and the two
-// rankings of the whole answer are merged.
-import ./chart { Chart, Loss, each_loss }
+// A span has a ranking for each Form, and those of the whole answer are merged.
+import ./chart { Chart, Form, Loss }
 import ./construction { Breakdown, Construction, Part, cost_of }
 import ./cost { Cost }
 import ./dictionary { Dictionary, EntryId }
@@ -100,13 +99,21 @@ const empty_node = Node {
 // letter is lost, and the ranks of what goes inside the piece and after it.
 type Choice { placement: Size, loss: Loss, inside_rank: Size = 0, rest_rank: Size = 0 }
 
-// The choice settles a tie in cost, so no two candidates are ever level.
+// Of two constructions that cost the same, the one that's lower by this is listed first.
+inline fn Choice.tie_order(self) -> (Size, Int, Size, Size) {
+  (@placement, Int(@loss), @inside_rank, @rest_rank)
+}
+
 type Candidate { cost: Cost, choice: Choice }
 
-Choice is Ordered
-Candidate is Ordered
+// No two candidates are ever level, since their choices differ.
+inline fn is_better(ours: Candidate, theirs: Candidate) -> Bool {
+  if ours.cost != theirs.cost { return ours.cost < theirs.cost }
 
-// The progress on one span's constructions that have a shortened piece, or on those that have none.
+  ours.choice.tie_order() < theirs.choice.tie_order()
+}
+
+// The progress on one span's constructions of one form.
 type Ranking {
   start: Size,
   end: Size,
@@ -122,40 +129,40 @@ type Search {
   chart: read Chart,
   nodes: List<Node> = [empty_node],
   rankings: List<Ranking> = [],
-  ranking_of_span: Map<(Size, Size, Bool), RankingId> = Map(),
+  ranking_of_span: Map<(Size, Size, Form), RankingId> = Map(),
   shapes: Map<(Piece, Shape, Shape), Shape> = Map(),
   ranked_shapes: Set<(RankingId, Shape)> = Set(),
-  whole_listed: Size = 0,
-  shortened_listed: Size = 0,
+  listed: [Size; Form.all.size] = [0; Form.all.size],  // how many of each form have been returned
 }
 
-// Returns the answer's best construction that hasn't been returned yet.
+// Returns the answer's best construction that hasn't been returned yet. Those of different forms
+// never cost the same.
 fn Search.next_best(edit self, answer_size: Size) -> NodeId? {
-  whole = @nth_best(0, answer_size, false, @whole_listed)
-  if @chart.best(0, answer_size, is_shortened: true) is not none
-      and @nth_best(0, answer_size, true, @shortened_listed) is some(shortened)
-      and not (whole is some(rival) and @nodes[rival].cost < @nodes[shortened].cost) {
-    @shortened_listed += 1
-    return shortened
+  var best: (Form, NodeId)? = none
+  for form in @chart.forms {
+    node = @nth_best(0, answer_size, form, @listed[Int(form)]) else continue
+    if best is some((_, rival)) and @nodes[rival].cost < @nodes[node].cost { continue }
+    best = (form, node)
   }
 
-  @whole_listed += 1
-  whole
+  (form, node) = try best
+  @listed[Int(form)] += 1
+  node
 }
 
 // Returns none if the span has too few constructions. The best has rank 0.
-fn Search.nth_best(edit self, start: Size, end: Size, is_shortened: Bool, rank: Size) -> NodeId? {
+fn Search.nth_best(edit self, start: Size, end: Size, form: Form, rank: Size) -> NodeId? {
   if start == end {
-    return if rank == 0 and not is_shortened { nothing } else { none }
+    return if rank == 0 and form is :whole { nothing } else { none }
   }
 
-  id = @ranking_of_span.get_or_insert((start, end, is_shortened), @rankings.size)
-  if id == @rankings.size { @rankings.push(@new_ranking(start, end, is_shortened)) }
+  id = @ranking_of_span.get_or_insert((start, end, form), @rankings.size)
+  if id == @rankings.size { @rankings.push(@new_ranking(start, end, form)) }
 
   while @rankings[id].ranked.size <= rank {
     if @rankings[id].taken.take() is some(taken) { @offer_successors(id, taken) }
 
-    next = try @rankings[id].candidates.pop((a, b) => a < b)
+    next = try @rankings[id].candidates.pop(is_better)
     @rankings[id].taken = next.choice
     @rank_if_new(id, next)
   }
@@ -165,22 +172,23 @@ fn Search.nth_best(edit self, start: Size, end: Size, is_shortened: Bool, rank: 
 
 // Starts with the best candidate for each first piece. The chart has their costs, so no smaller
 // span has to be ranked yet.
-fn Search.new_ranking(self, start: Size, end: Size, is_shortened: Bool) -> Ranking {
+fn Search.new_ranking(self, start: Size, end: Size, form: Form) -> Ranking {
+  placements = @chart.placements_from(start)
   var candidates = List<Candidate>()
-  each_loss(is_shortened, loss => {
-    for position, placement in @chart.placements_from(start) {
+  for loss in form.losses {
+    for position, placement in placements {
       if placement.site.end > end { continue }
 
-      rest = @chart.best(placement.site.end, end, loss.in_rest) else continue
+      rest = @chart.best(placement.site.end, end, loss.rest) else continue
       first = @chart.filled_cost(@dictionary, placement, loss) else continue
       candidates.push(Candidate {
         cost: first.plus(rest),
         choice: Choice { placement: position, loss },
       })
     }
-  })
+  }
 
-  Ranking { start, end, candidates: Heap.of(candidates, (a, b) => a < b) }
+  Ranking { start, end, candidates: Heap.of(candidates, is_better) }
 }
 
 // The inside stops advancing once the rest has begun to, so each pair of ranks is offered once.
@@ -195,7 +203,7 @@ fn Search.offer_successors(edit self, id: RankingId, taken: Choice) {
 fn Search.offer(edit self, id: RankingId, choice: Choice) {
   (first, inside, rest) = @resolve(id, choice) else return
   cost = Cost.of_piece(@dictionary, first.piece).plus(@nodes[inside].cost).plus(@nodes[rest].cost)
-  @rankings[id].candidates.push(Candidate { cost, choice }, (a, b) => a < b)
+  @rankings[id].candidates.push(Candidate { cost, choice }, is_better)
 }
 
 fn Search.rank_if_new(edit self, id: RankingId, candidate: Candidate) {
@@ -212,8 +220,8 @@ fn Search.rank_if_new(edit self, id: RankingId, candidate: Candidate) {
 // Returns the first piece, the node inside it and the node after it, unless a rank is too high.
 fn Search.resolve(edit self, id: RankingId, choice: Choice) -> (Placement, NodeId, NodeId)? {
   first = @chart.placements_from(@rankings[id].start)[choice.placement]
-  inside = try @nth_best(first.site.cut, first.site.resume, choice.loss.in_gap, choice.inside_rank)
-  rest = try @nth_best(first.site.end, @rankings[id].end, choice.loss.in_rest, choice.rest_rank)
+  inside = try @nth_best(first.site.cut, first.site.resume, choice.loss.gap, choice.inside_rank)
+  rest = try @nth_best(first.site.end, @rankings[id].end, choice.loss.rest, choice.rest_rank)
   (first, inside, rest)
 }
 
