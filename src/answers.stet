@@ -1,10 +1,11 @@
 // The setter's answers, as the letters that a grid would hold.
+import ./comments { is_blank_or_comment }
 import ./enumeration { Enumeration, cut_enumeration }
 import ./hash_index { HashIndex }
 import ./headings { Headings }
 import ./letters { append_grid_letters }
-import ./lists { BadInput, is_blank_or_comment }
 import ./plain_lines { Spelling, padding }
+import ./problems { BadInput }
 import ./sieve { Sieve, most_sites }
 
 const prefetch_distance = 16

@@ -2,9 +2,9 @@
 import cli
 import cores
 import io
-import system
 import ./listing { Listing }
-import ./lists { BadInput, ListKind, Part, read_part }
+import ./lists { ListKind, Part, read_part }
+import ./problems { BadInput, complain }
 import ./sieve { Sieve }
 import ./watch { Watch }
 
@@ -175,5 +175,3 @@ fn Progress.end_list(edit self, name: Str) {
 
   (@line_count, @skipped_count) = (0, 0)
 }
-
-pub fn complain(message: Str) { Log.line("wordplay: {system.unquoted_line(message)}") }

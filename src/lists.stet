@@ -1,5 +1,6 @@
 // Reads the lines of the setter's lists: WORD;SCORE for words, and LETTERS=MEANING;SCORE for
 // abbreviations. The score may be left out.
+import ./comments { is_blank_or_comment }
 import ./letters { has_comma }
 import ./listing { Listing, Score }
 import ./plain_lines { LineStarts, Spelling, find_plain_lines, padding, plain_score, run_size }
@@ -8,9 +9,6 @@ import ./sieve { Sieve }
 const default_score: Score = 50
 
 pub type ListKind = words | abbreviations
-
-// A problem with a list or an answer, in the words that the setter sees.
-pub type BadInput { pub message: Text }
 
 pub table BadLine | message: Str {
   bad_score       | "the score has to be a whole number from 0 to 100"
@@ -98,16 +96,6 @@ fn Part.add(edit self, sieve: Sieve, kind: ListKind, line: [u8]) {
     @skipped_count += 1
     @first_skipped = @first_skipped else @line_count
   }
-}
-
-// What follows a carriage return may be the rest of an old Mac file, so a comment can't hide it.
-pub fn is_blank_or_comment(line: [u8]) -> Bool {
-  text = line.trim_start()
-  text.is_empty() or (text[0] == '#' and is_white_space(text[text.find_or_end('\r')..]))
-}
-
-fn is_white_space(bytes: [u8]) -> Bool {
-  bytes.utf8() is some(text) and text.chars.all(char => char.is_space())
 }
 
 // Returns false, and adds nothing, if the line is well formed but a grid can't hold its entry.

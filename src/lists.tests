@@ -72,11 +72,6 @@ test "a line in another format doesn't become a word" {
   expect entry_of(:words, each("cat 50", "cat,50", "cat/S", "AB=sailor", ";50")) is none
 }
 
-test "blank lines and comments are recognized" {
-  expect is_blank_or_comment(each("", " \t", "# birds; 1", "  # birds"))
-  expect not is_blank_or_comment("C#")
-}
-
 // An editor may show a carriage return as the end of a line. This is true if the setter would then
 // see nothing, or just one comment.
 fn looks_empty(line: Str) -> Bool {

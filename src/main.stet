@@ -7,8 +7,8 @@ import io
 import ./answers { Answers, Given }
 import ./batch { Reporter }
 import ./dictionary { Dictionary }
-import ./list_files { ListFiles, complain }
-import ./lists { BadInput }
+import ./list_files { ListFiles }
+import ./problems { BadInput, complain }
 import ./search { Limits }
 import ./short_pieces { ShortPieces }
 import ./sieve { Sieve }

@@ -2,7 +2,7 @@
 import cli
 import file_details
 import system { FileTime }
-import ./lists { BadInput }
+import ./problems { BadInput }
 
 // A write moves `changed` even if it keeps the size and puts `modified` back, as `cp -p` may.
 data Stamp { device: Int, inode: Int, size: Int, modified: FileTime, changed: FileTime }
