@@ -100,24 +100,36 @@ fn Part.add(edit self, sieve: Sieve, kind: ListKind, line: [u8]) {
 
 // Returns false, and adds nothing, if the line is well formed but a grid can't hold its entry.
 fn add_line(edit listing: Listing, sieve: Sieve, kind: ListKind, line: [u8]) -> Bool {
-  if kind is :abbreviations and line.cut('=') is (before, some(_)) and has_comma(before) {
-    fail BadLine.alternatives
-  }
-
-  (entry, score_text) = line.cut(';')
-  score = if score_text is some(text) { parse_score(text) } else { default_score }
   match kind {
-    :words => listing.add(entry.trim(), score, sieve: sieve)
+    :words => {
+      (word, score) = cut_score(line)
+      listing.add(word.trim(), score, sieve: sieve)
+    }
     :abbreviations => {
-      (letters, some(meaning)) = entry.cut('=') else fail BadLine.no_meaning
-      listing.add(letters.trim(), score, parse_meaning(meaning), sieve)
+      (letters, meaning, score) = parse_abbreviation(line)
+      listing.add(letters.trim(), score, meaning, sieve)
     }
   }
 }
 
-fn parse_score(text: [u8]) -> Score {
+// A comma before the first = is reported first, then a bad score, and then a missing or bad
+// meaning.
+inline fn parse_abbreviation(line: [u8]) -> ([u8], Str, Score) {
+  (letters, after_equals) = line.cut('=')
+  if after_equals is not none and has_comma(letters) { fail BadLine.alternatives }
+
+  (entry, score) = cut_score(line)
+  if after_equals is none { fail BadLine.no_meaning }
+
+  // The score is all digits, so the = comes before it.
+  (letters, parse_meaning(entry[letters.size + 1..]), score)
+}
+
+// Returns what comes before the line's score, and that score.
+inline fn cut_score(line: [u8]) -> ([u8], Score) {
+  (entry, some(text)) = line.cut(';') else return (line, default_score)
   number = text.trim().parse_digits(10) else fail BadLine.bad_score
-  Score.of(number) else fail BadLine.bad_score
+  (entry, Score.of(number) else fail BadLine.bad_score)
 }
 
 fn parse_meaning(text: [u8]) -> Str {
