@@ -30,32 +30,16 @@ fn ListFile.size(self) -> Size {
   }
 }
 
-// The lists up to the first that couldn't be opened. Its failure waits until they've been read, so
-// that problems are reported in order.
-pub type ListFiles {
-  files: List<ListFile> = [],
-  failure: io.Error? = none,
-  watch: Watch = Watch.new(),
-}
+// The lists that have been opened, in order.
+pub type ListFiles { files: List<ListFile> = [] }
 
-pub fn ListFiles.are_open(self) -> Bool { @failure is none }
+pub fn ListFiles.new() -> ListFiles { ListFiles {} }
 
 pub fn ListFiles.size(self) -> Int { @files.sum(list => list.size()) }
 
-pub fn ListFiles.open(words: [cli.File], abbreviations: [cli.File]) -> ListFiles {
-  var lists = ListFiles {}
-  {
-    for file in words { lists.add(:words, file) }
-    for file in abbreviations { lists.add(:abbreviations, file) }
-  } catch error {
-    lists.failure = error
-  }
-
-  lists
-}
-
-fn ListFiles.add(edit self, kind: ListKind, named: cli.File) {
-  @watch.add(named)
+// The list is watched from before it's opened, so that no write is missed.
+pub fn ListFiles.open(edit self, kind: ListKind, named: cli.File, edit watch: Watch) {
+  watch.add(named)
   file = io.open(named.path())
   stat = file.stat()
   open_count = @files.count(list => list.contents is :open(_, _))
@@ -119,19 +103,11 @@ data Progress {
   first_skipped: Int? = none,
 }
 
-// Call this after the answers have been read. A change is reported ahead of any other problem,
-// since a list that's half saved may end with a bad line.
+// Fails and warns as `read` does, but keeps no entry.
+pub fn ListFiles.fail_if_bad(self) { _ = @read(Sieve.for_answers([])) }
+
+// Warns of each list's skipped entries, and fails at the first bad line.
 pub fn ListFiles.read(self, sieve: Sieve) -> Listing {
-  listing = @read_parts(sieve) catch failure {
-    @watch.fail_if_changed()
-    fail failure
-  }
-
-  @watch.fail_if_changed()
-  listing
-}
-
-fn ListFiles.read_parts(self, sieve: Sieve) -> Listing {
   var jobs = List<Job>()
   for file, list in @files {
     step = part_size(list.kind)
@@ -152,7 +128,6 @@ fn ListFiles.read_parts(self, sieve: Sieve) -> Listing {
     },
   )
 
-  if @failure is some(error) { fail error }
   take progress.listing
 }
 

@@ -26,7 +26,7 @@ pub type Watch { lists: List<(cli.File, Stamp?)> = [] }
 
 pub fn Watch.new() -> Watch { Watch {} }
 
-// Call this before the list is opened, so that no later write is missed.
+// Only the writes that come after this are noticed.
 pub fn Watch.add(edit self, list: cli.File) { @lists.push((list, stamp_of(list))) }
 
 pub fn Watch.fail_if_changed(self) {
