@@ -1,95 +1,10 @@
-// The setter's answers, as the letters that a grid would hold.
-import ./comments { is_blank_or_comment }
-import ./enumeration { Enumeration, cut_enumeration }
+// The answers that a run reports on.
+import ./given { Given }
 import ./hash_index { HashIndex }
 import ./headings { Headings }
-import ./letters { append_grid_letters }
-import ./plain_lines { Spelling, padding }
-import ./problems { BadInput }
 import ./sieve { Sieve, most_sites }
 
 const prefetch_distance = 16
-
-// The answers as they were given, repeats and all. The first `size` of `letters` are in use, and
-// have a line feed after each answer. `enumerations` only goes as far as the last answer that has
-// one.
-pub type Given {
-  letters: List<u8> = [],
-  enumerations: List<Enumeration?> = [],
-  size: Size = 0,
-  count: u32 = 0,
-  longest: Size = 0,
-}
-
-pub fn Given.new() -> Given { Given {} }
-
-pub fn Given.add(edit self, text: [u8]) {
-  @letters.truncate(@size)
-  (words, enumeration) = cut_enumeration(text.trim())
-  if not append_grid_letters(edit @letters, words) {
-    fail BadInput { message: "the answer \"{text.utf8_lossy()}\" isn't written with A to Z" }
-  }
-
-  size = @letters.size - @size
-  if enumeration is some(given) {
-    if not given.adds_up_to(size) {
-      noun = if size == 1 { "letter" } else { "letters" }
-      fail BadInput {
-        message: "the answer \"{text.utf8_lossy()}\" has {size} {noun}, "
-          + "but its enumeration adds up to {given.total().decimal()}",
-      }
-    }
-
-    @enumerations.grow_to(@count, none)
-    @enumerations.push(given)
-  }
-
-  @letters.push(0)
-  @end_answer(size)
-}
-
-// Adds the answer on each line, apart from blank lines and comments.
-pub simd fn Given.add_lines(edit self, text: [u8]) {
-  var at = 0
-  while at < text.size {
-    rest = text[at..]
-    if rest.size >= padding
-        and Spelling.of(rest) is some(spelling)
-        and rest[spelling.length] == '\n'
-        and spelling.size() > 0 {
-      if @letters.size < @size + padding { @letters.grow_to(@size + 4096, 0) }
-      spelling.put(edit @letters[@size..], rest)
-      @end_answer(spelling.size())
-      at += spelling.length + 1
-    } else {
-      (line, after) = rest.cut('\n')
-      if not is_blank_or_comment(line) {
-        @add(if after is none { line } else { line.strip_suffix("\r") else line })
-      }
-
-      at += line.size + 1
-    }
-  }
-}
-
-inline fn Given.end_answer(edit self, size: Size) {
-  @letters[@size + size] = '\n'
-  @size += size + 1
-  @count += 1
-  @longest = max(@longest, size)
-}
-
-// With no enumerations, nothing needs storing, since each answer is its own heading.
-fn Given.headings(self) -> Headings {
-  var headings = Headings.new()
-  if @enumerations.is_empty() { return headings }
-
-  for number, letters in @letters[..@size - 1].split('\n').list() {
-    headings.add(letters, @enumerations.get(number) else none)
-  }
-
-  headings
-}
 
 // Each answer once, in the order that they first came, in batches.
 pub type Answers {
@@ -103,15 +18,14 @@ pub type Answers {
 pub simd fn Answers.new(take given: Given, batch_size: Size) -> Answers {
   require batch_size > 0
 
-  headings = given.headings()
-  var index = HashIndex.new(given.count, per_bucket: 4), letters = take given.letters
-  letters.truncate(given.size)
+  (headings, count, longest) = (given.headings(), given.count, given.longest)
+  var index = HashIndex.new(count, per_bucket: 4), letters = given.into_lines()
   letters.grow_by(8, 0)
   var keys = List<u32>(), starts = List<Size>()
-  keys.reserve_exact(given.count)
-  starts.reserve_exact(Int(given.count) + 1)
+  keys.reserve_exact(count)
+  starts.reserve_exact(Int(count) + 1)
   starts.push(0)
-  for _ in 0..given.count {
+  for _ in 0..count {
     (key, size) = key_of_line(letters[starts[starts.size - 1]..])
     keys.push(key)
     starts.push(starts[starts.size - 1] + size + 1)
@@ -138,7 +52,7 @@ pub simd fn Answers.new(take given: Given, batch_size: Size) -> Answers {
 
   batch_bounds =
     List.filled_by(kept.ceil_div(batch_size) + 1, batch => starts[min(batch * batch_size, kept)])
-  Answers { letters, batch_bounds, longest: given.longest, headings }
+  Answers { letters, batch_bounds, longest, headings }
 }
 
 // Returns a key for the first line, and its size. Eight bytes are hashed at a time.

@@ -7,8 +7,9 @@
 // 2. The earliest problem in the lists, which is a bad line or a list that can't be opened.
 // 3. The earliest bad answer.
 import io
-import ./answers { Answers, Given }
+import ./answers { Answers }
 import ./dictionary { Dictionary }
+import ./given { Given }
 import ./list_files { ListFiles }
 import ./listing { Listing }
 import ./options { Options }

@@ -1,7 +1,8 @@
 import random
 import unicode
-import ./answers { Answers, Given }
+import ./answers { Answers }
 import ./dictionary { Dictionary, EntryId }
+import ./given { Given }
 
 const keeps_all = Sieve.up_to(Int.max_value())
 
