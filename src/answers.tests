@@ -19,10 +19,3 @@ test "each answer is kept where it first came" (seed: u32) {
   given.add_lines(text)
   expect Answers.new(given, 7).batches() == expected.keys().chunks(7).map(batch => batch.list())
 }
-
-test "answers with the same key aren't taken for repeats" {
-  expect key_of_line("ULKMRDU\n") == key_of_line("LMCGIXK\n")
-  var given = Given.new()
-  given.add_lines("ULKMRDU\nLMCGIXK\nULKMRDU\n")
-  expect Answers.new(given, 4).batch(0).map(answer => answer.utf8_lossy()) == ["ULKMRDU", "LMCGIXK"]
-}

@@ -13,6 +13,7 @@ import ./given { Given }
 import ./list_files { ListFiles }
 import ./listing { Listing }
 import ./options { Options }
+import ./sieve_choice { sieve_for, sieve_for_shortening }
 import ./watch { Watch }
 
 // Answers are shared among the cores a batch at a time, so that their reports don't pile up.
@@ -41,7 +42,12 @@ fn read_watched(edit watch: Watch, options: Options) -> (Listing, Answers) {
   }
 
   answers = Answers.new(given, batch_size)
-  sieve = if options.shorten { answers.sieve_for_shortening() } else { answers.sieve(lists.size()) }
+  sieve = if options.shorten {
+    sieve_for_shortening(answers)
+  } else {
+    sieve_for(answers, lists.size())
+  }
+
   (lists.read(sieve), answers)
 }
 
