@@ -1,8 +1,13 @@
-// A Cost in 32 bits, for answers of up to 15 letters, so that sixteen can be added at once.
+// A Cost packed into one number, for answers of up to 15 letters. There are two packings, which
+// differ only in their room for list positions. These are the bits of each field:
 //
-// The fields are in a Cost's order, and each has room for the sum over 15 pieces. Only the top
-// eight bits of a list position are kept, so two costs that are nearly level may be in the wrong
-// order.
+//             pieces    obscurity    reversals    positions
+//     rough   26 up     15 to 25     12 to 14     0 to 11
+//     exact   50 up     39 to 49     36 to 38     0 to 35
+//
+// The fields are in a Cost's order, and each has room for the sum over 15 pieces. A rough cost fits
+// 32 bits, so that sixteen can be added at once. It keeps only the top eight bits of each position,
+// so two that are nearly level may be in the wrong order. An exact cost keeps all 32.
 import ./cost { Cost }
 import ./dictionary { Dictionary }
 import ./listing { max_score }
@@ -10,20 +15,41 @@ import ./pieces { Piece }
 
 pub const max_letters = 15
 
-const pieces_shift = 26
-const obscurity_shift = 15
-const reversals_shift = 12
+// How many bits of one list position each packing keeps, and how many more a sum of them needs.
+const rough_position_bits = 8
+const exact_position_bits = 32
+const sum_bits = 4
+
+const reversals_bits = 3
+const obscurity_bits = 11
+
+// What 1 in each field adds to the packed number. For positions, the lowest field, that is 1.
+pub data Units { reversal: Int, obscurity: Int, piece: Int }
+
+fn Units.above(position_bits: Int) -> Units {
+  reversal = 1 << (position_bits + sum_bits)
+  obscurity = reversal << reversals_bits
+  Units { reversal, obscurity, piece: obscurity << obscurity_bits }
+}
+
+pub const rough_units = Units.above(rough_position_bits)
+pub const exact_units = Units.above(exact_position_bits)
+
+// One piece's rounded position, rough cost and exact cost are below these.
+pub const rounded_position_end = 1 << rough_position_bits
+pub const rough_piece_end = rough_units.piece + (max_score + 1) * rough_units.obscurity
+pub const exact_piece_end = exact_units.piece + (max_score + 1) * exact_units.obscurity
 
 // This is above every real cost, and three of it still fit in a u32.
-pub const unbuildable: u32 = 1 << 30
+pub const unbuildable = u32((max_letters + 1) * rough_units.piece)
 
 // Returns a rough cost that's no lower than that of any construction which is really as good as one
 // with this rough cost. Each piece lost less than 1 when its position was rounded down.
-pub inline fn with_margin(cost: u32) -> u32 { cost +% (cost >> pieces_shift) }
+pub inline fn with_margin(cost: u32) -> u32 { cost +% cost / u32(rough_units.piece) }
 
 // Returns the highest rough cost of a construction that the setter allows.
 pub fn highest_cost(max_pieces: Int?) -> u32 {
-  u32(((min(max_pieces else max_letters, max_letters) + 1) << pieces_shift) - 1)
+  u32((min(max_pieces else max_letters, max_letters) + 1) * rough_units.piece - 1)
 }
 
 // A piece, apart from its size, with its costs. The default stands for no piece.
@@ -41,31 +67,32 @@ pub inline fn Priced.of(dictionary: Dictionary, piece: Piece) -> Priced {
 
   obscurity = u32(max_score - dictionary.score(piece.entry))
   position = dictionary.position(piece.entry)
-  rough = (1 << pieces_shift)
-    | (obscurity << obscurity_shift)
-    | (u32(Int(piece.is_reversed)) << reversals_shift)
+  rough = u32(rough_units.piece)
+    | (obscurity * u32(rough_units.obscurity))
+    | (u32(Int(piece.is_reversed)) * u32(rough_units.reversal))
     | u32(u8(position >> position_shift(dictionary)))
   Priced { rough, position, number: piece.entry.number }
 }
 
 // How many bits of a list position a rough cost drops.
 pub inline fn position_shift(dictionary: Dictionary) -> Shift {
-  max(dictionary.listed.bit_width() - 8, 0)
+  max(dictionary.listed.bit_width() - rough_position_bits, 0)
 }
 
-pub type Shift = Int where 0 <= it <= 24
+pub type Shift = Int where 0 <= it <= exact_position_bits - rough_position_bits
 
 // It's one piece, and its rough cost is its exact one with the position rounded down.
 pub spec fn Priced.is_rounded(self, shift: Shift) -> Bool {
-  1 << 26 <= @rough < (1 << 26) + 101 * (1 << 15)
-    and @rough % 4096 == @position / (1 << shift) < 256
+  rough_units.piece <= @rough < rough_piece_end
+    and @rough % rough_units.reversal == @position / (1 << shift) < rounded_position_end
 }
 
 pub spec fn Priced.list_position(self) -> Int { @position }
 
 // Returns a rough cost that's no lower than that of any construction with at most that exact cost.
 pub inline fn rough_ceiling(exact: u64, shift: Shift) -> Int {
-  Int(exact >> 36) * 4096 + Int(exact & ((1 << 36) - 1)) / (1 << shift)
+  (upper_fields, positions) = (exact / u64(exact_units.reversal), exact % u64(exact_units.reversal))
+  Int(upper_fields) * rough_units.reversal + Int(positions) / (1 << shift)
 }
 
 // It stands for that piece, and has the cost that the search for long answers would give it.
@@ -77,7 +104,7 @@ pub spec fn Priced.is_for(self, dictionary: Dictionary, piece: Piece) -> Bool {
 }
 
 pub spec fn is_cost_of(exact: u64, dictionary: Dictionary, piece: Piece) -> Bool {
-  1 << 50 <= exact < (1 << 50) + 101 * (1 << 39)
+  exact_units.piece <= exact < exact_piece_end
     and not piece.is_shortened()
     and Cost.of_piece(dictionary, piece) returns _
     and exact == packed(Cost.of_piece(dictionary, piece))
@@ -85,9 +112,9 @@ pub spec fn is_cost_of(exact: u64, dictionary: Dictionary, piece: Piece) -> Bool
 
 // A Cost with no shortening, as one number.
 pub spec fn packed(cost: Cost) -> Int {
-  cost.pieces * (1 << 50)
-    + cost.obscurity * (1 << 39)
-    + cost.reversals * (1 << 36)
+  cost.pieces * exact_units.piece
+    + cost.obscurity * exact_units.obscurity
+    + cost.reversals * exact_units.reversal
     + cost.list_positions
 }
 
@@ -104,9 +131,14 @@ pub proof fn packing_keeps_order(ours: Cost, theirs: Cost) {
   claim (packed(ours) < packed(theirs)) == (ours < theirs)
 }
 
-// An exact Cost takes 54 bits, since the positions of 15 pieces need 36.
-pub inline fn Priced.exact(self) -> u64 { (u64(@rough >> reversals_shift) << 36) | u64(@position) }
+// The fields above the positions are the same in both packings.
+pub inline fn Priced.exact(self) -> u64 {
+  upper_fields = @rough / u32(rough_units.reversal)
+  (u64(upper_fields) * u64(exact_units.reversal)) | u64(@position)
+}
 
-pub inline fn has_reversal(exact: u64) -> Bool { (exact >> 36) & 7 != 0 }
+pub inline fn has_reversal(exact: u64) -> Bool {
+  exact / u64(exact_units.reversal) % (1 << reversals_bits) != 0
+}
 
-pub inline fn piece_count(exact: u64) -> Int { Int(exact >> (36 + pieces_shift - reversals_shift)) }
+pub inline fn piece_count(exact: u64) -> Int { Int(exact / u64(exact_units.piece)) }

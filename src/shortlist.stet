@@ -11,7 +11,7 @@ import ./draft_sort { is_sorted_by_cost, sort_by_cost }
 import ./gang { Lane }
 import ./gang_chart { GangChart }
 import ./pieces { Piece }
-import ./rough_cost { Priced, has_reversal, is_cost_of, piece_count }
+import ./rough_cost { Priced, exact_piece_end, has_reversal, is_cost_of, piece_count }
 import ./short_answer { ShortAnswer }
 import ./short_sites { Letters, Place, ShortSite, after, gap_of, place_count }
 
@@ -123,7 +123,7 @@ pub spec fn Shortlist.has(self, draft: Draft) -> Bool {
     and draft.picks < 1 << (6 * count)
     and (every at in 0..count { draft.pick(at) < @count })
     and draft.cost == @total(draft, count)
-    and draft.cost <= count * ((1 << 50) + 101 * (1 << 39))
+    and draft.cost <= count * exact_piece_end
 }
 
 // The same pieces, in the same order and with gaps of the same sizes, are arranged in the same way.

@@ -3,7 +3,10 @@
 part proofs/ways
 
 import ./gang { Lane, Lanes }
-import ./rough_cost { Priced, Shift, highest_cost, max_letters, rough_ceiling }
+import ./rough_cost {
+  Priced, Shift, exact_units, highest_cost, max_letters, rough_ceiling, rough_piece_end,
+  rough_units, rounded_position_end,
+}
 import ./short_sites { ShortSite }
 
 // A first piece at the site in some row, the way that its gap is filled, and the way that the rest

@@ -4,7 +4,7 @@ part of ways
 // The sums of the rough costs' rounded positions, and of the real ones.
 spec fn Way.rounded_positions(self) -> Int {
   :first(_, priced, inside, rest) = self else return 0
-  priced.rough % 4096 + inside.rounded_positions() + rest.rounded_positions()
+  priced.rough % rough_units.reversal + inside.rounded_positions() + rest.rounded_positions()
 }
 
 spec fn Way.positions(self) -> Int {
@@ -14,16 +14,16 @@ spec fn Way.positions(self) -> Int {
 
 spec fn Way.upper_fields(self) -> Int {
   :first(_, priced, inside, rest) = self else return 0
-  priced.rough / 4096 + inside.upper_fields() + rest.upper_fields()
+  priced.rough / rough_units.reversal + inside.upper_fields() + rest.upper_fields()
 }
 
 proof fn fields_add_up(way: Way, shift: Shift) {
   claim if way.is_rounded(shift) {
-    way.rough() == way.upper_fields() * 4096 + way.rounded_positions()
-      and way.exact() == way.upper_fields() * (1 << 36) + way.positions()
-      and 0 <= way.rounded_positions() <= 255 * way.piece_count()
+    way.rough() == way.upper_fields() * rough_units.reversal + way.rounded_positions()
+      and way.exact() == way.upper_fields() * exact_units.reversal + way.positions()
+      and 0 <= way.rounded_positions() <= (rounded_position_end - 1) * way.piece_count()
       and way.rounded_positions() * (1 << shift) <= way.positions()
-      and way.rough() <= way.piece_count() * ((1 << 26) + 101 * (1 << 15))
+      and way.rough() <= way.piece_count() * rough_piece_end
   }
 
   if way is :first(_, _, inside, rest) {
