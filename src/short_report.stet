@@ -1,12 +1,20 @@
 // Writes what report.stet would for a short answer, straight from its shortlist.
 //
 // A bank of answers prints hundreds of megabytes. So text is copied in blocks of a fixed size, and
-// whatever is copied too far is written over, which avoids most branches.
+// whatever is copied too far is written over, which avoids most branches. Text that's only
+// sometimes wanted is always copied, and its size is multiplied by 0 or 1 to say whether it's kept.
 import ./dictionary { Dictionary, note_block }
 import ./short_answer { ShortAnswer }
 import ./short_check { Marks, builds, check }
 import ./short_sites { Letters, after, first_run, gap_of }
 import ./shortlist { Draft, Shortlist, max_candidates }
+
+const indent = 2
+const column_gap = 2
+
+const plus = " + "
+const around = " around "
+const reversed = " reversed"
 
 // The lines so far are the first `size` bytes.
 pub type Page { bytes: List<u8> = [], pub readonly size: Size = 0 }
@@ -67,7 +75,7 @@ pub simd fn ShortReport.write(
     put_diagram(edit line[..64], answer.padded, @marks[rank])
     page.size += put_recipe(
       edit line,
-      answer.size + most_marks + 4,
+      indent + answer.size + most_marks + column_gap,
       answer.size,
       shortlist,
       draft,
@@ -96,8 +104,8 @@ inline fn ShortReport.write_labels(
     edit out = text.bytes[text.size..]
     out[..16].copy_from(dictionary.padded_spelling(piece.entry)[..16])
     end = put_blocks(edit out, piece.entry.size, note, note_size)
-    out[end..end + 16].copy_from(" reversed       ")
-    size = end + 9 * Int(piece.is_reversed)
+    out[end..end + 16].copy_from(reversed_block)
+    size = end + reversed.size * Int(piece.is_reversed)
     @labels[pick] = Label { start: text.size, size }
     text.size += size
     longest = max(longest, size)
@@ -111,23 +119,33 @@ inline fn put_diagram(edit out: [u8], padded_answer: [u8; 32], marks: Marks) {
   require out.size == 64
 
   out.copy_from([u8(' '); 64])
-  out[2..18].copy_from(padded_answer[..16])
-  var rest = marks.all, shift = 2
+  out[indent..indent + 16].copy_from(padded_answer[..16])
+  var rest = marks.all, shift = indent
   while rest != 0 {
     place = rest.trailing_zeros()
     rest &= rest - 1
     edit room = out[place + shift..place + shift + 17]
-    room[0] = u8('+' - 3 * ((marks.opens >> place) & 1) - 2 * ((marks.closes >> place) & 1))
+    room[0] = mark_at(marks, place)
     room[1..].copy_from(padded_answer[place..place + 16])
     shift += 1
   }
 }
 
-// What goes before a piece that's first in its gap, or follows another.
-const openings: [[u8; 4]; 2] = [block_of<4>("("), block_of<4>(" + (")]
+// A mark is + unless it opens or closes a gap, and it never does both. Which it is can't be
+// predicted, so arithmetic takes the place of a branch.
+inline fn mark_at(marks: Marks, place: Int) -> u8 {
+  (opens, closes) = ((marks.opens >> place) & 1, (marks.closes >> place) & 1)
+  u8('+' - ('+' - '(') * opens - ('+' - ')') * closes)
+}
 
-// What goes after a piece that's whole, or opened.
-const endings: [[u8; 16]; 2] = [block_of<16>(")".repeat(16)), block_of<16>(" around (")]
+// What goes before a piece that's first in its gap, or follows another. The bracket is only kept
+// if it's needed.
+const openings: [[u8; 4]; 2] = [block_of<4>("("), block_of<4>("{plus}(")]
+
+// What goes after a piece that's whole, or opened. Only the brackets that are needed are kept.
+const endings: [[u8; 16]; 2] = [block_of<16>(")".repeat(16)), block_of<16>("{around}(")]
+
+const reversed_block = block_of<16>(reversed)
 
 fn block_of<n>(text: Str) -> [u8; n] {
   var block = [u8(' '); n]
@@ -165,10 +183,10 @@ inline fn put_recipe(
     inner_ends &= ~passed
 
     out[at..at + 4].copy_from(openings[Int(follows_another)])
-    at += 3 * Int(follows_another) + Int(is_bracketed)
+    at += plus.size * Int(follows_another) + Int(is_bracketed)
     at = put_blocks(edit out, at, label_text[labels[pick].start..], labels[pick].size)
     out[at..at + 16].copy_from(endings[Int(is_opened)])
-    at += 8 * Int(is_opened) + Int(holds_several) + closed
+    at += around.size * Int(is_opened) + Int(holds_several) + closed
     follows_another = not is_opened
   }
 
