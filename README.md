@@ -99,7 +99,7 @@ is missed too if the disk gives it no new time, as can happen just after an earl
 Prefix hashes give the hash of any slice of the answer, or any pair of slices, in both directions
 and with no copying (src/hashing.stet). Those are looked up in a flat table for each size of entry
 (src/dictionary.stet), behind a filter that turns away most of them, and each hit is confirmed by
-its letters. Strings of up to four letters each have a hash of their own (src/short_pieces.stet).
+its letters. Strings of up to four letters each have a hash of their own (src/tabled_pieces.stet).
 
 - **Reading.** The lists are read in parts on all cores (src/list_files.stet), and their usual lines
   with vectors (src/plain_lines.stet). For a few answers, entries that none could use are dropped as

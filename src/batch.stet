@@ -12,11 +12,11 @@ import ./report { construction_lines }
 import ./rough_cost { highest_cost, max_letters, position_shift, unbuildable }
 import ./search { Limits }
 import ./short_answer { ShortAnswer }
-import ./short_pieces { ShortPieces, max_tabled }
 import ./short_report { Page, ShortReport }
 import ./short_sites { Place, Row, ShortSite, SiteTable }
 import ./shortlist { Draft, Ranker, Shortlist }
 import ./site_costs { SiteCosts }
+import ./tabled_pieces { TabledPieces, max_tabled }
 import ./ways { Way, is_high_enough }
 
 // For more constructions than this, a shortlist would usually overflow.
@@ -34,12 +34,12 @@ pub fn Reporter.new() -> Reporter { Reporter { page: Page.new(), search: Box.of(
 pub fn Reporter.report(
   edit self,
   dictionary: Dictionary,
-  short_pieces: ShortPieces,
+  tabled_pieces: TabledPieces,
   answers: [[u8]],
   headings: Headings,
   limits: Limits,
 ) -> List<u8> {
-  proved require short_pieces.is_for(dictionary)
+  proved require tabled_pieces.is_for(dictionary)
 
   edit page = @page
   edit search = @search
@@ -54,9 +54,9 @@ pub fn Reporter.report(
 
   for members in by_size[..short_count].chunks(lane_count) {
     gang = Gang.of(members.map(member => answers[member]))
-    sizes = (gang.longest, short_pieces.longest)
+    sizes = (gang.longest, tabled_pieces.longest)
     edit table = @tables.get_or_insert_by(sizes, () => SiteTable.new(sizes.0, sizes.1))
-    search.start(dictionary, short_pieces, gang, table, limits)
+    search.start(dictionary, tabled_pieces, gang, table, limits)
     for lane, at in members {
       start = page.size
       if not search.write_report(edit page, dictionary, lane, gang.answers[lane], limits) {
@@ -83,7 +83,7 @@ pub fn Reporter.report(
   text
 }
 
-// A site that a lane needs, and its slot in ShortPieces.
+// A site that a lane needs, and its slot in TabledPieces.
 data Needed { row: Row, lane: u8 where it < lane_count, slot: u16 }
 
 type Shortlists = [Shortlist; lane_count]
@@ -94,10 +94,10 @@ spec fn are_genuine(shortlists: Shortlists, dictionary: Dictionary, gang: Gang) 
   every lane in 0..lane_count { shortlists[lane].is_for(dictionary, gang.answers[lane]) }
 }
 
-spec fn Needed.is_in(self, short_pieces: ShortPieces, gang: Gang, sites: [ShortSite]) -> Bool {
+spec fn Needed.is_in(self, tabled_pieces: TabledPieces, gang: Gang, sites: [ShortSite]) -> Bool {
   @row < sites.size
     and sites[@row].size() <= max_tabled
-    and short_pieces.gives(gang.short_hash(@lane, sites[@row]), @slot)
+    and tabled_pieces.gives(gang.tabled_hash(@lane, sites[@row]), @slot)
 }
 
 // The stages of a gang's search, each with its scratch space.
@@ -116,15 +116,15 @@ type GangSearch {
 simd fn GangSearch.start(
   edit self,
   dictionary: Dictionary,
-  short_pieces: ShortPieces,
+  tabled_pieces: TabledPieces,
   gang: Gang,
   table: SiteTable,
   limits: Limits,
 ) {
-  proved require short_pieces.is_for(dictionary)
+  proved require tabled_pieces.is_for(dictionary)
   claim are_genuine(@shortlists, dictionary, gang)
 
-  @sites.find(edit @prober, dictionary, short_pieces, gang, table)
+  @sites.find(edit @prober, dictionary, tabled_pieces, gang, table)
   @chart.fill(gang, table, edit @sites.costs, limits.count, highest_cost(limits.max_pieces))
   for lane in 0..lane_count {
     invariant every done in 0..lane { @shortlists[done].count == 0 }
@@ -132,9 +132,9 @@ simd fn GangSearch.start(
     @shortlists[lane].clear()
   }
 
-  // The short pieces are fetched while the long ones are looked up.
+  // The tabled pieces are fetched while the others are looked up.
   @chart.mark_needed(edit @marked, @sites.costs, table.tabled)
-  @list_needed(short_pieces, gang, table.sites)
+  @list_needed(tabled_pieces, gang, table.sites)
   @chart.mark_needed(edit @marked, @sites.costs, table.hashed)
   @prober.look_up(dictionary, gang, table.sites, edit @marked)
   for hit in @prober.found() {
@@ -153,16 +153,16 @@ simd fn GangSearch.start(
     )
   }
 
-  @shortlist_needed(dictionary, short_pieces, gang, table.sites)
+  @shortlist_needed(dictionary, tabled_pieces, gang, table.sites)
 }
 
 simd fn GangSearch.list_needed(
   edit self,
-  short_pieces: ShortPieces,
+  tabled_pieces: TabledPieces,
   gang: Gang,
   sites: [ShortSite],
 ) {
-  claim every needed in @needed { needed.is_in(short_pieces, gang, sites) }
+  claim every needed in @needed { needed.is_in(tabled_pieces, gang, sites) }
 
   @needed.clear()
   @needed.grow_to(@marked.sum(mark => mark.lanes.count_ones()), Needed { row: 0, lane: 0, slot: 0 })
@@ -174,10 +174,10 @@ simd fn GangSearch.list_needed(
     needed = Needed {
       row,
       lane: u8(lane),
-      slot: short_pieces.slot_of(gang.short_hash(lane, sites[row])),
+      slot: tabled_pieces.slot_of(gang.tabled_hash(lane, sites[row])),
     }
 
-    short_pieces.prefetch(needed.slot)
+    tabled_pieces.prefetch(needed.slot)
   }
 }
 
@@ -185,12 +185,12 @@ simd fn GangSearch.list_needed(
 simd fn GangSearch.shortlist_needed(
   edit self,
   dictionary: Dictionary,
-  short_pieces: ShortPieces,
+  tabled_pieces: TabledPieces,
   gang: Gang,
   sites: [ShortSite],
 ) {
-  proved require short_pieces.is_for(dictionary)
-  proved require every needed in @needed { needed.is_in(short_pieces, gang, sites) }
+  proved require tabled_pieces.is_for(dictionary)
+  proved require every needed in @needed { needed.is_in(tabled_pieces, gang, sites) }
   proved require are_genuine(@shortlists, dictionary, gang)
   claim are_genuine(@shortlists, dictionary, gang)
 
@@ -199,7 +199,7 @@ simd fn GangSearch.shortlist_needed(
 
     Needed { row, lane, slot } = needed
     site = sites[row]
-    readings = gang.readings_at(lane, site, short_pieces, slot, proof_only(dictionary))
+    readings = gang.readings_at(lane, site, tabled_pieces, slot, proof_only(dictionary))
     leeway = @chart.limits[lane] - @sites.costs[row][lane]
     highest = min(min(readings.forward.rough, readings.backward.rough) + leeway, unbuildable - 1)
     gap_cost = @chart.best_cost(lane, site.cut, site.resume)

@@ -10,7 +10,7 @@ fn expect_as_long_search(dictionary: Dictionary, answers: [Text], limits: Limits
   var reporter = Reporter.new()
   report = reporter.report(
     dictionary,
-    ShortPieces.new(dictionary, 2),
+    TabledPieces.new(dictionary, 2),
     answers.map(answer => answer.bytes),
     Headings.new(),
     limits,
@@ -64,7 +64,7 @@ test "an ordinary answer doesn't need the search for long answers" {
   limits = Limits { count: 10 }
   search.start(
     dictionary,
-    ShortPieces.new(dictionary, 3),
+    TabledPieces.new(dictionary, 3),
     gang,
     SiteTable.new(gang.longest, 3),
     limits,

@@ -8,38 +8,38 @@ import ./dictionary { Dictionary, EntryId }
 import ./hashing { Boundary, HashedSlice, base }
 import ./rough_cost { Priced, max_letters, unbuildable }
 import ./short_answer { ShortAnswer }
-import ./short_pieces {
-  Capital, Readings, ShortPieces, are_capitals, exact_hash, hashes_differ, is_reading, max_tabled,
-  short_base, short_digit,
-}
 import ./short_sites { Place, ShortSite, place_count }
+import ./tabled_pieces {
+  Capital, Readings, TabledPieces, are_capitals, exact_hash, hashes_differ, is_reading, max_tabled,
+  tabled_base, tabled_digit,
+}
 
 pub const lane_count = 16
 
 pub type Lane = Int where 0 <= it < lane_count
 pub type Lanes = [u32; lane_count]
 
-// `prefixes`, `suffixes` and `short_prefixes` have each lane's hashes at each place.
+// `prefixes`, `suffixes` and `tabled_prefixes` have each lane's hashes at each place.
 pub type Gang {
   pub readonly sizes: Lanes,
   pub readonly longest: Place,
   pub readonly answers: [ShortAnswer; lane_count],
   prefixes: [Lanes; place_count],
   suffixes: [Lanes; place_count],
-  short_prefixes: [Lanes; place_count],
+  tabled_prefixes: [Lanes; place_count],
 }
   claim every lane in 0..lane_count {
     @sizes[lane] == @answers[lane].size <= @longest and every at in 0..@answers[lane].size {
       letter = @answers[lane].padded[at]
       'A' <= letter <= 'Z'
-        and @short_prefixes[at + 1][lane]
-          == @short_prefixes[at][lane] *% short_base +% short_digit(letter)
+        and @tabled_prefixes[at + 1][lane]
+          == @tabled_prefixes[at][lane] *% tabled_base +% tabled_digit(letter)
     }
   }
 
 const no_hashes = [[u32(0); lane_count]; place_count]
 const powers = powers_of(base)
-const short_powers = powers_of(short_base)
+const tabled_powers = powers_of(tabled_base)
 
 fn powers_of(number: u32) -> [u32; place_count] {
   var result = [u32(1); place_count]
@@ -70,22 +70,22 @@ pub simd fn Gang.of(answers: [[u8]]) -> Gang {
     }
   }
 
-  var prefixes = no_hashes, suffixes = no_hashes, short_prefixes = no_hashes
+  var prefixes = no_hashes, suffixes = no_hashes, tabled_prefixes = no_hashes
   for at in 0..max_letters {
     invariant every done in 0..at {
       every k in 0..lane_count {
-        short_prefixes[done + 1][k]
-          == short_prefixes[done][k] *% short_base +% short_digit(columns[done][k])
+        tabled_prefixes[done + 1][k]
+          == tabled_prefixes[done][k] *% tabled_base +% tabled_digit(columns[done][k])
       }
     }
 
     back = max_letters - 1 - at
     prefixes[at + 1] = extended(prefixes[at], base, columns[at], letter => letter)
     suffixes[back] = extended(suffixes[back + 1], base, columns[back], letter => letter)
-    short_prefixes[at + 1] = extended(short_prefixes[at], short_base, columns[at], short_digit)
+    tabled_prefixes[at + 1] = extended(tabled_prefixes[at], tabled_base, columns[at], tabled_digit)
   }
 
-  Gang { sizes, longest, answers: members, prefixes, suffixes, short_prefixes }
+  Gang { sizes, longest, answers: members, prefixes, suffixes, tabled_prefixes }
 }
 
 inline fn extended(
@@ -113,7 +113,7 @@ inline fn Gang.boundary(self, lane: Lane, at: Place) -> Boundary {
   Boundary { prefix: @prefixes[at][lane], suffix: @suffixes[at][lane] }
 }
 
-pub inline fn Gang.short_hash(self, lane: Lane, site: ShortSite) -> u32 {
+pub inline fn Gang.tabled_hash(self, lane: Lane, site: ShortSite) -> u32 {
   claim if site.size() <= max_tabled and site.end <= @answers[lane].size {
     letters = @answers[lane].letters_at(site)
     are_capitals(letters) and result == exact_hash(letters)
@@ -128,18 +128,18 @@ pub inline fn Gang.short_hash(self, lane: Lane, site: ShortSite) -> u32 {
     )
   }
 
-  head = @short_prefixes[site.cut][lane]
-    -% @short_prefixes[site.start][lane] *% short_powers[site.cut - site.start]
-  prove every size in 0..5 { short_powers[size] == short_power(size) }
+  head = @tabled_prefixes[site.cut][lane]
+    -% @tabled_prefixes[site.start][lane] *% tabled_powers[site.cut - site.start]
+  prove every size in 0..5 { tabled_powers[size] == tabled_power(size) }
   prove if site.size() <= max_tabled and site.end <= @answers[lane].size {
     head == exact_hash(@answers[lane].padded[site.start..site.cut])
   }
 
-  hash = (head -% @short_prefixes[site.resume][lane]) *% short_powers[site.end - site.resume]
-    +% @short_prefixes[site.end][lane]
+  hash = (head -% @tabled_prefixes[site.resume][lane]) *% tabled_powers[site.end - site.resume]
+    +% @tabled_prefixes[site.end][lane]
   prove if site.size() <= max_tabled and site.end <= @answers[lane].size {
     hash
-      == head * short_power(site.end - site.resume)
+      == head * tabled_power(site.end - site.resume)
         + exact_hash(@answers[lane].padded[site.resume..site.end])
   }
 
@@ -152,21 +152,21 @@ pub inline fn Gang.readings_at(
   self,
   lane: Lane,
   site: ShortSite,
-  short_pieces: ShortPieces,
+  tabled_pieces: TabledPieces,
   slot: u16,
   dictionary: ProofOnly<Dictionary>,
 ) -> Readings {
   require site.end <= @sizes[lane]
-  proved require short_pieces.is_for(dictionary), site.size() <= max_tabled
-  proved require short_pieces.gives(@short_hash(lane, site), slot)
+  proved require tabled_pieces.is_for(dictionary), site.size() <= max_tabled
+  proved require tabled_pieces.gives(@tabled_hash(lane, site), slot)
   claim result.forward.rough == unbuildable
     or @answers[lane].offers(dictionary, result.forward, site)
   claim result.backward.rough == unbuildable
     or @answers[lane].offers(dictionary, result.backward, site)
 
-  var readings = short_pieces.readings_in(slot)
+  var readings = tabled_pieces.readings_in(slot)
   proof {
-    spec hash = @short_hash(lane, site)
+    spec hash = @tabled_hash(lane, site)
     prove readings.are_for(dictionary, hash)
     prove every size in 1..5 {
       if is_reading(readings.forward, dictionary, size, false, hash)

@@ -1,8 +1,8 @@
 import ./fixtures { scored_dictionary }
 import ./probes { Prober }
 import ./rough_cost { highest_cost }
-import ./short_pieces { ShortPieces }
 import ./site_costs { SiteCosts }
+import ./tabled_pieces { TabledPieces }
 
 // Returns the letters of each site that the answer needs for that many constructions.
 fn needed(count: Size, max_pieces: Int? = none) -> List<Text> {
@@ -23,7 +23,7 @@ fn needed(count: Size, max_pieces: Int? = none) -> List<Text> {
   var prober = Prober.new()
   var chart = GangChart.new()
   var marked = List<Marked>()
-  sites.find(edit prober, dictionary, ShortPieces.new(dictionary, 2), gang, table)
+  sites.find(edit prober, dictionary, TabledPieces.new(dictionary, 2), gang, table)
   chart.fill(gang, table, edit sites.costs, count, highest_cost(max_pieces))
   chart.mark_needed(edit marked, sites.costs, List.filled_by(table.sites.size, row => Row(row)))
   expect marked.all(mark => mark.lanes == 0b10)

@@ -12,7 +12,7 @@ import ./list_files { ListFiles }
 import ./options { Options }
 import ./problems { BadInput, complain }
 import ./search { Limits }
-import ./short_pieces { ShortPieces }
+import ./tabled_pieces { TabledPieces }
 import ./watch { Watch }
 
 // Nothing is listed unless the lists were found unchanged after the last of the input was read.
@@ -33,7 +33,7 @@ locked port Reporters = IdleReporters { borrow, give_back }
 
 fn print_reports(dictionary: Dictionary, answers: Answers, limits: Limits) {
   // A table of four-letter pieces takes a megabyte, which only many answers repay.
-  short_pieces = ShortPieces.new(dictionary, if answers.batch_count() > 8 { 4 } else { 3 })
+  tabled = TabledPieces.new(dictionary, if answers.batch_count() > 8 { 4 } else { 3 })
   with Reporters = IdleReporters {} {
     cores.fold(
       List.filled_by(answers.batch_count(), number => number),
@@ -41,8 +41,7 @@ fn print_reports(dictionary: Dictionary, answers: Answers, limits: Limits) {
       (),
       number => {
         var reporter = Reporters.borrow() else Reporter.new()
-        text =
-          reporter.report(dictionary, short_pieces, answers.batch(number), answers.headings, limits)
+        text = reporter.report(dictionary, tabled, answers.batch(number), answers.headings, limits)
         Reporters.give_back(reporter)
         text
       },

@@ -3,13 +3,13 @@ import ./fixtures { dictionary_of }
 import ./headings { Headings }
 import ./listing { Listing }
 import ./search { Limits }
-import ./short_pieces { ShortPieces }
+import ./tabled_pieces { TabledPieces }
 
 fn best_line(dictionary: Dictionary, answer: Str) -> Text {
   var reporter = Reporter.new()
   report = reporter.report(
     dictionary,
-    ShortPieces.new(dictionary, 2),
+    TabledPieces.new(dictionary, 2),
     [answer],
     Headings.new(),
     Limits { count: 1 },

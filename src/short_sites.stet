@@ -61,7 +61,7 @@ pub type Row = u16
 
 // `sites` are in order, and those that start at a place are
 // `bounds[place]..bounds[place + 1]`. Each is in `tabled` if it has few enough letters for
-// ShortPieces, and otherwise in `hashed`.
+// TabledPieces, and otherwise in `hashed`.
 pub type SiteTable {
   pub readonly longest: Place,
   pub readonly sites: List<ShortSite>,

@@ -5,8 +5,8 @@ import ./gang { Gang, Lanes, lane_count }
 import ./key_filter { passes }
 import ./probes { Marked, Prober }
 import ./rough_cost { unbuildable }
-import ./short_pieces { ShortPieces }
 import ./short_sites { Place, Row, ShortSite, SiteTable }
+import ./tabled_pieces { TabledPieces }
 
 // Rows go through each stage this many at a time, so that one's results are still in the fastest
 // cache for the next. The stage that reads the tables does nothing else, so many reads overlap.
@@ -28,33 +28,33 @@ pub fn SiteCosts.find(
   edit self,
   edit prober: Prober,
   dictionary: Dictionary,
-  short_pieces: ShortPieces,
+  tabled_pieces: TabledPieces,
   gang: Gang,
   table: SiteTable,
 ) {
   @costs.grow_to(table.sites.size, [0; lane_count])
   @marked.grow_to(table.sites.size, Marked { row: 0, lanes: 0 })
   for rows in table.tabled.chunks(stride) {
-    hash_short(edit @keys, gang, table.sites, rows)
+    hash_tabled(edit @keys, gang, table.sites, rows)
     for at, row in rows {
       edit costs = @costs[row]
-      for k in 0..lane_count { costs[k] = short_pieces.best_cost(@keys[at][k]) }
+      for k in 0..lane_count { costs[k] = tabled_pieces.best_cost(@keys[at][k]) }
     }
   }
 
   // An answer can't be its own piece, though its reversal can.
   for lane, size in gang.sizes {
-    if not 0 < Int(size) <= short_pieces.longest { continue }
+    if not 0 < Int(size) <= tabled_pieces.longest { continue }
 
     whole = ShortSite { start: 0, cut: Place(size), resume: Place(size), end: Place(size) }
     row = table.sites.find(whole) else panic("every site is in the table")
     @costs[row][lane] =
-      short_pieces.readings_in(short_pieces.slot_of(gang.short_hash(lane, whole))).backward.rough
+      tabled_pieces.readings_in(tabled_pieces.slot_of(gang.tabled_hash(lane, whole))).backward.rough
   }
 
   var count = 0
   for rows in table.hashed.chunks(stride) {
-    hash_long(edit @keys, gang, table.sites, rows)
+    hash_untabled(edit @keys, gang, table.sites, rows)
     for at, row in rows {
       dictionary.fetch_filter_words(edit @fetched[at], table.sites[row].size(), @keys[at])
     }
@@ -77,14 +77,14 @@ pub fn SiteCosts.find(
   }
 }
 
-simd fn hash_short(edit hashes: Stage, gang: Gang, sites: [ShortSite], rows: [Row]) {
+simd fn hash_tabled(edit hashes: Stage, gang: Gang, sites: [ShortSite], rows: [Row]) {
   for at, row in rows {
     site = sites[row]
-    for k in 0..lane_count { hashes[at][k] = gang.short_hash(k, site) }
+    for k in 0..lane_count { hashes[at][k] = gang.tabled_hash(k, site) }
   }
 }
 
-simd fn hash_long(edit keys: Stage, gang: Gang, sites: [ShortSite], rows: [Row]) {
+simd fn hash_untabled(edit keys: Stage, gang: Gang, sites: [ShortSite], rows: [Row]) {
   for at, row in rows {
     site = sites[row]
     for k in 0..lane_count { keys[at][k] = gang.key(k, site) }

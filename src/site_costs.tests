@@ -17,13 +17,13 @@ fn plain_cost(dictionary: Dictionary, answer: Str, short: ShortSite) -> u32 {
 test "each lane has the pieces that its answer has by itself" {
   var rng = random.new(each(1, 2)), found = SiteCosts.new(), prober = Prober.new()
   dictionary = random_dictionary(edit rng, "ABZ", 60, 7)
-  short_pieces = ShortPieces.new(dictionary, each(0, 3, 4))
+  tabled_pieces = TabledPieces.new(dictionary, each(0, 3, 4))
   for (count, shortest, longest) in [(3, 4, max_letters), (lane_count, 1, 6)] {
     answers =
       List.filled_by(count, _ => random_word(edit rng, "ABZ", longest).pad_end(shortest, 'A'))
     gang = Gang.of(answers.map(answer => answer.bytes))
-    table = SiteTable.new(gang.longest, short_pieces.longest)
-    found.find(edit prober, dictionary, short_pieces, gang, table)
+    table = SiteTable.new(gang.longest, tabled_pieces.longest)
+    found.find(edit prober, dictionary, tabled_pieces, gang, table)
     for lane, answer in answers {
       for row, site in table.sites {
         if site.end > answer.size { continue }

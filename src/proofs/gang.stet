@@ -1,4 +1,4 @@
-// Why a site's short hash is that of its letters, and so picks out its pieces.
+// Why a site's tabled hash is that of its letters, and so picks out its pieces.
 part of gang
 
 spec fn is_in_columns(answer: ShortAnswer, columns: [Lanes; max_letters], lane: Lane) -> Bool {
@@ -24,7 +24,7 @@ proof fn reading_is_offered(
   hashes_differ(if is_reversed { word.reversed() } else { word }, answer.letters_at(site))
 }
 
-spec fn short_power(size: Int) -> Int {
+spec fn tabled_power(size: Int) -> Int {
   match size {
     0 => 1
     1 => 26
@@ -36,11 +36,11 @@ spec fn short_power(size: Int) -> Int {
 
 proof fn slice_hash(gang: Gang, lane: Lane, start: Place, end: Place) {
   require start <= end <= gang.answers[lane].size, end - start <= max_tabled
-  claim 0 <= exact_hash(gang.answers[lane].padded[start..end]) < 2 * short_power(end - start) - 1
+  claim 0 <= exact_hash(gang.answers[lane].padded[start..end]) < 2 * tabled_power(end - start) - 1
     or start == end
-  claim gang.short_prefixes[end][lane]
+  claim gang.tabled_prefixes[end][lane]
     == (
-      gang.short_prefixes[start][lane] * short_power(end - start)
+      gang.tabled_prefixes[start][lane] * tabled_power(end - start)
         + exact_hash(gang.answers[lane].padded[start..end])
     ) % (1 << 32)
   decreases end
@@ -50,7 +50,7 @@ proof fn slice_hash(gang: Gang, lane: Lane, start: Place, end: Place) {
 
 proof fn joined_hash(head: [u8], tail: [u8]) {
   require tail.size <= max_tabled
-  claim exact_hash(head + tail) == exact_hash(head) * short_power(tail.size) + exact_hash(tail)
+  claim exact_hash(head + tail) == exact_hash(head) * tabled_power(tail.size) + exact_hash(tail)
 
   if tail.size > 0 { joined_hash(head, tail[..tail.size - 1]) }
 }

@@ -1,7 +1,7 @@
 import ./fixtures { dictionary_of }
 
-fn ShortPieces.readings_of(self, letters: Str) -> (Bool, Bool) {
-  readings = @readings_in(@slot_of(short_hash(letters, is_reversed: false)))
+fn TabledPieces.readings_of(self, letters: Str) -> (Bool, Bool) {
+  readings = @readings_in(@slot_of(tabled_hash(letters, is_reversed: false)))
   (readings.forward.rough != unbuildable, readings.backward.rough != unbuildable)
 }
 
@@ -16,12 +16,12 @@ fn nth_string(number: Int) -> Text {
 
 test "each string of up to four letters has a hash of its own" {
   for number in 1..=26 + 26 * 26 + 26 * 26 * 26 + 26 * 26 * 26 * 26 {
-    expect Int(short_hash(nth_string(number), is_reversed: false)) == number
+    expect Int(tabled_hash(nth_string(number), is_reversed: false)) == number
   }
 }
 
 test "an entry is read both ways, unless it's a palindrome" {
-  table = ShortPieces.new(dictionary_of("zzza on no eve"), 4)
+  table = TabledPieces.new(dictionary_of("zzza on no eve"), 4)
   expect table.readings_of("ZZZA") == (true, false) and table.readings_of("AZZZ") == (false, true)
   expect table.readings_of("ON") == (true, true) and table.readings_of("EVE") == (true, false)
   expect table.readings_of(each("O", "AON", "ZZZZ")) == (false, false)
@@ -29,5 +29,5 @@ test "an entry is read both ways, unless it's a palindrome" {
 
 test "the table stops short of a size that has too many entries" {
   dictionary = dictionary_of("a on " + "eve ".repeat(33_000))
-  expect ShortPieces.new(dictionary, 4).longest == 2
+  expect TabledPieces.new(dictionary, 4).longest == 2
 }

@@ -1,15 +1,15 @@
-// The pieces that every string of a few letters can be. Many such strings are entries, so a filter
-// wouldn't help, and they're few enough for each to have a hash of its own.
+// A table of the pieces that every string of up to four letters can be. Many such strings are
+// entries, so a filter wouldn't help, and they're few enough for each to have a hash of its own.
 import ./dictionary { Dictionary, EntryId }
 import ./pieces { Piece }
 import ./rough_cost { Priced, unbuildable }
 
 // With this base, and A to Z as 1 to 26, no two strings of a few letters have the same hash.
-pub const short_base: u32 = 26
+pub const tabled_base: u32 = 26
 
 pub const max_tabled = 4
 
-pub inline fn short_digit(letter: u32) -> u32 { letter & 31 }
+pub inline fn tabled_digit(letter: u32) -> u32 { letter & 31 }
 
 pub type Capital = u8 where 'A' <= it <= 'Z'
 
@@ -67,7 +67,7 @@ pub spec fn is_reading(
 }
 
 // `slots` has each hash's position in the other two lists, or 0 if the string isn't a piece.
-pub type ShortPieces {
+pub type TabledPieces {
   pub readonly longest: Size,
   slots: List<u16>,
   readings: List<Readings> = [Readings {}],
@@ -83,7 +83,7 @@ pub type ShortPieces {
   }
 
 // Every piece that the table gives for a hash is an entry that has the hash.
-pub spec fn ShortPieces.is_for(self, dictionary: Dictionary) -> Bool {
+pub spec fn TabledPieces.is_for(self, dictionary: Dictionary) -> Bool {
   @readings[0].forward.rough == unbuildable
     and @readings[0].backward.rough == unbuildable
     and every hash in 0..@slots.size { @readings[@slots[hash]].are_for(dictionary, hash) }
@@ -91,7 +91,7 @@ pub spec fn ShortPieces.is_for(self, dictionary: Dictionary) -> Bool {
 
 // The table is for up to `wanted` letters, or fewer if a slot couldn't tell that many entries
 // apart.
-pub fn ShortPieces.new(dictionary: Dictionary, wanted: Size) -> ShortPieces {
+pub fn TabledPieces.new(dictionary: Dictionary, wanted: Size) -> TabledPieces {
   require wanted <= max_tabled
   claim result.is_for(dictionary)
 
@@ -102,8 +102,8 @@ pub fn ShortPieces.new(dictionary: Dictionary, wanted: Size) -> ShortPieces {
     longest += 1
   }
 
-  last_hash = short_hash("Z".repeat(longest), is_reversed: false)
-  var table = ShortPieces { longest, slots: List.filled(Int(last_hash) + 1, u16(0)) }
+  last_hash = tabled_hash("Z".repeat(longest), is_reversed: false)
+  var table = TabledPieces { longest, slots: List.filled(Int(last_hash) + 1, u16(0)) }
   for size in 1..longest + 1 {
     invariant table.is_for(dictionary)
 
@@ -117,13 +117,13 @@ pub fn ShortPieces.new(dictionary: Dictionary, wanted: Size) -> ShortPieces {
   table
 }
 
-fn ShortPieces.add(edit self, dictionary: Dictionary, entry: EntryId) {
+fn TabledPieces.add(edit self, dictionary: Dictionary, entry: EntryId) {
   require 1 <= entry.size <= max_tabled, dictionary.spelling(entry).size == entry.size
   proved require @is_for(dictionary)
   claim @is_for(dictionary)
 
   word = dictionary.spelling(entry)
-  slot = @slot_for(short_hash(word, is_reversed: false))
+  slot = @slot_for(tabled_hash(word, is_reversed: false))
   prove @is_for(dictionary)
   if @readings[slot].forward.rough != unbuildable { return }  // It's a repeat.
 
@@ -132,7 +132,7 @@ fn ShortPieces.add(edit self, dictionary: Dictionary, entry: EntryId) {
   prove @is_for(dictionary)
   @best_costs[slot] = min(@best_costs[slot], forward.rough)
 
-  mirror = @slot_for(short_hash(word, is_reversed: true))
+  mirror = @slot_for(tabled_hash(word, is_reversed: true))
   prove @is_for(dictionary)
   if mirror == slot { return }
 
@@ -142,7 +142,7 @@ fn ShortPieces.add(edit self, dictionary: Dictionary, entry: EntryId) {
   @best_costs[mirror] = min(@best_costs[mirror], backward.rough)
 }
 
-inline fn ShortPieces.slot_for(edit self, hash: u32) -> u16 {
+inline fn TabledPieces.slot_for(edit self, hash: u32) -> u16 {
   if @slots[hash] == 0 {
     @slots[hash] = u16(@readings.size)
     @readings.push(Readings {})
@@ -152,7 +152,7 @@ inline fn ShortPieces.slot_for(edit self, hash: u32) -> u16 {
   @slots[hash]
 }
 
-inline fn short_hash(letters: [u8], is_reversed: Bool) -> u32 {
+inline fn tabled_hash(letters: [u8], is_reversed: Bool) -> u32 {
   claim are_capitals(letters)
   claim result == exact_hash(if is_reversed { letters.reversed() } else { letters })
 
@@ -162,21 +162,21 @@ inline fn short_hash(letters: [u8], is_reversed: Bool) -> u32 {
     invariant are_capitals(as_read[..at]) and hash == exact_hash(as_read[..at])
 
     letter = Capital(letters[if is_reversed { letters.size - 1 - at } else { at }])
-    hash = hash * short_base + short_digit(letter)
+    hash = hash * tabled_base + tabled_digit(letter)
   }
 
   hash
 }
 
-pub spec fn ShortPieces.gives(self, hash: u32, slot: u16) -> Bool {
+pub spec fn TabledPieces.gives(self, hash: u32, slot: u16) -> Bool {
   hash < @slots.size and @slots[hash] == slot
 }
 
-pub inline fn ShortPieces.slot_of(self, hash: u32) -> u16 { @slots[hash] }
+pub inline fn TabledPieces.slot_of(self, hash: u32) -> u16 { @slots[hash] }
 
-pub inline fn ShortPieces.readings_in(self, slot: u16) -> Readings { @readings[slot] }
+pub inline fn TabledPieces.readings_in(self, slot: u16) -> Readings { @readings[slot] }
 
-pub inline fn ShortPieces.prefetch(self, slot: u16) { @readings.prefetch(slot) }
+pub inline fn TabledPieces.prefetch(self, slot: u16) { @readings.prefetch(slot) }
 
 // Returns the rough cost of the better reading.
-pub inline fn ShortPieces.best_cost(self, hash: u32) -> u32 { @best_costs[@slots[hash]] }
+pub inline fn TabledPieces.best_cost(self, hash: u32) -> u32 { @best_costs[@slots[hash]] }
