@@ -143,7 +143,7 @@ printed. So for all of the rules below, these jobs are only tested:
 - Proved: a piece is a whole entry, or one of three letters or more that has lost just the letter
   that its label names. An endless word never loses an S, and a heartless one has a true middle.
 - Checked on every run: the pieces fit together to spell the whole answer, and at most one is
-  shortened. For the short search, that check is itself proved right (src/short_check.stet).
+  shortened. For the short search, that check is itself proved right (src/lane_check.stet).
 - Only tested: that a shortened word is from a word list, and that nothing is shortened without
   `--shorten`.
 

@@ -7,13 +7,13 @@ import ./dictionary { Dictionary }
 import ./gang { Gang, Lane, lane_count }
 import ./gang_chart { GangChart }
 import ./headings { Headings }
+import ./lane_answer { LaneAnswer }
+import ./lane_report { LaneReport, Page }
+import ./lane_sites { LaneSite, Place, Row, SiteTable }
 import ./probes { Marked, Prober, Spot, take_mark }
 import ./report { construction_lines }
 import ./rough_cost { highest_cost, max_letters, position_shift, unbuildable }
 import ./search { Limits }
-import ./short_answer { ShortAnswer }
-import ./short_report { Page, ShortReport }
-import ./short_sites { Place, Row, ShortSite, SiteTable }
 import ./shortlist { Draft, Ranker, Shortlist }
 import ./site_costs { SiteCosts }
 import ./tabled_pieces { TabledPieces, max_tabled }
@@ -46,13 +46,13 @@ pub fn Reporter.report(
   page.clear()
   var extents = List.filled(answers.size, (0, 0))
   by_size = List.filled_by(answers.size, at => at).sorted_by(at => answers[at].size)
-  short_count = if limits.count > max_gang_count or dictionary.shortens {
+  fitting_count = if limits.count > max_gang_count or dictionary.shortens {
     0
   } else {
     answers.count(answer => answer.size <= max_letters)
   }
 
-  for members in by_size[..short_count].chunks(lane_count) {
+  for members in by_size[..fitting_count].chunks(lane_count) {
     gang = Gang.of(members.map(member => answers[member]))
     sizes = (gang.longest, tabled_pieces.longest)
     edit table = @tables.get_or_insert_by(sizes, () => SiteTable.new(sizes.0, sizes.1))
@@ -67,7 +67,7 @@ pub fn Reporter.report(
     }
   }
 
-  for at in by_size[short_count..] {
+  for at in by_size[fitting_count..] {
     start = page.size
     page.add(construction_lines(dictionary, answers[at], limits))
     extents[at] = (start, page.size)
@@ -94,7 +94,7 @@ spec fn are_genuine(shortlists: Shortlists, dictionary: Dictionary, gang: Gang) 
   every lane in 0..lane_count { shortlists[lane].is_for(dictionary, gang.answers[lane]) }
 }
 
-spec fn Needed.is_in(self, tabled_pieces: TabledPieces, gang: Gang, sites: [ShortSite]) -> Bool {
+spec fn Needed.is_in(self, tabled_pieces: TabledPieces, gang: Gang, sites: [LaneSite]) -> Bool {
   @row < sites.size
     and sites[@row].size() <= max_tabled
     and tabled_pieces.gives(gang.tabled_hash(@lane, sites[@row]), @slot)
@@ -109,7 +109,7 @@ type GangSearch {
   shortlists: Shortlists = [Shortlist.new(); lane_count],
   needed: List<Needed> = [],
   ranker: Ranker = Ranker.new(),
-  report: ShortReport = ShortReport.new(),
+  report: LaneReport = LaneReport.new(),
 }
 
 // Makes a shortlist for each of the gang's answers.
@@ -160,7 +160,7 @@ simd fn GangSearch.list_needed(
   edit self,
   tabled_pieces: TabledPieces,
   gang: Gang,
-  sites: [ShortSite],
+  sites: [LaneSite],
 ) {
   claim every needed in @needed { needed.is_in(tabled_pieces, gang, sites) }
 
@@ -187,7 +187,7 @@ simd fn GangSearch.shortlist_needed(
   dictionary: Dictionary,
   tabled_pieces: TabledPieces,
   gang: Gang,
-  sites: [ShortSite],
+  sites: [LaneSite],
 ) {
   proved require tabled_pieces.is_for(dictionary)
   proved require every needed in @needed { needed.is_in(tabled_pieces, gang, sites) }
@@ -229,7 +229,7 @@ fn GangSearch.write_report(
   edit page: Page,
   dictionary: Dictionary,
   lane: Lane,
-  answer: ShortAnswer,
+  answer: LaneAnswer,
   limits: Limits,
 ) -> Bool {
   proved require @shortlists[lane].is_for(dictionary, answer)

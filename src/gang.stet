@@ -1,4 +1,5 @@
-// Up to sixteen short answers that are probed side by side, each in one lane of the vectors.
+// Up to sixteen answers that are probed side by side, each in one lane of the vectors. A lane has
+// room for 15 letters.
 //
 // They all visit the same sites in the same order, so there are few branches to mispredict. A
 // shorter answer is padded, and what's found in its padding is never part of a construction.
@@ -6,9 +7,9 @@ part proofs/gang
 
 import ./dictionary { Dictionary, EntryId }
 import ./hashing { Boundary, HashedSlice, base }
+import ./lane_answer { LaneAnswer }
+import ./lane_sites { LaneSite, Place, place_count }
 import ./rough_cost { Priced, max_letters, unbuildable }
-import ./short_answer { ShortAnswer }
-import ./short_sites { Place, ShortSite, place_count }
 import ./tabled_pieces {
   Capital, Readings, TabledPieces, are_capitals, exact_hash, hashes_differ, is_reading, max_tabled,
   tabled_base, tabled_digit,
@@ -23,7 +24,7 @@ pub type Lanes = [u32; lane_count]
 pub type Gang {
   pub readonly sizes: Lanes,
   pub readonly longest: Place,
-  pub readonly answers: [ShortAnswer; lane_count],
+  pub readonly answers: [LaneAnswer; lane_count],
   prefixes: [Lanes; place_count],
   suffixes: [Lanes; place_count],
   tabled_prefixes: [Lanes; place_count],
@@ -51,14 +52,14 @@ pub simd fn Gang.of(answers: [[u8]]) -> Gang {
   require answers.size <= lane_count
   claim every lane, answer in answers { result.answers[lane].letters() == answer }
 
-  var members = [ShortAnswer.of(""); lane_count], sizes = [u32(0); lane_count], longest: Place = 0
+  var members = [LaneAnswer.of(""); lane_count], sizes = [u32(0); lane_count], longest: Place = 0
   var columns = [[u32('A'); lane_count]; max_letters]
   for lane, answer in answers {
     invariant every k in 0..lane_count {
       sizes[k] == members[k].size <= longest and is_in_columns(members[k], columns, k)
     }
 
-    members[lane] = ShortAnswer.of(answer)
+    members[lane] = LaneAnswer.of(answer)
     sizes[lane] = u32(answer.size)
     longest = max(longest, Place(answer.size))
     for at, letter in answer {
@@ -101,7 +102,7 @@ inline fn extended(
   next
 }
 
-pub inline fn Gang.key(self, lane: Lane, site: ShortSite) -> u32 {
+pub inline fn Gang.key(self, lane: Lane, site: LaneSite) -> u32 {
   @slice(lane, site.start, site.cut).followed_by(@slice(lane, site.resume, site.end)).key()
 }
 
@@ -113,7 +114,7 @@ inline fn Gang.boundary(self, lane: Lane, at: Place) -> Boundary {
   Boundary { prefix: @prefixes[at][lane], suffix: @suffixes[at][lane] }
 }
 
-pub inline fn Gang.tabled_hash(self, lane: Lane, site: ShortSite) -> u32 {
+pub inline fn Gang.tabled_hash(self, lane: Lane, site: LaneSite) -> u32 {
   claim if site.size() <= max_tabled and site.end <= @answers[lane].size {
     letters = @answers[lane].letters_at(site)
     are_capitals(letters) and result == exact_hash(letters)
@@ -151,7 +152,7 @@ pub inline fn Gang.tabled_hash(self, lane: Lane, site: ShortSite) -> u32 {
 pub inline fn Gang.readings_at(
   self,
   lane: Lane,
-  site: ShortSite,
+  site: LaneSite,
   tabled_pieces: TabledPieces,
   slot: u16,
   dictionary: ProofOnly<Dictionary>,

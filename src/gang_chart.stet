@@ -10,9 +10,9 @@ part proofs/gang_chart
 
 import masks
 import ./gang { Gang, Lane, Lanes, lane_count }
+import ./lane_sites { LaneSite, Place, Row, SiteTable, place_count }
 import ./probes { Marked }
 import ./rough_cost { unbuildable, with_margin }
-import ./short_sites { Place, Row, ShortSite, SiteTable, place_count }
 import ./ways { Way }
 
 // A rough cost for each span, by its start and its end.

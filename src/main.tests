@@ -19,7 +19,7 @@ pub fn with_tool(scene: fn()) {
   with_files(
     [
       ("words", "\u{feff}pant\r\ntie;60\r\n\r\n# more\r\npatient\r\nit\r\nroad"),
-      ("short", "AB=sailor\nE=east\nE=energy;70\n"),
+      ("abbreviations", "AB=sailor\nE=east\nE=energy;70\n"),
       ("odd", "TIE\nR2D2\nab\n4x4\n"),
       ("bad", "cat\n\ndog;101\n"),
     ],

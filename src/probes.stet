@@ -4,8 +4,8 @@
 // So their waits for memory overlap.
 import ./dictionary { Dictionary, EntryId }
 import ./gang { Gang, Lane, lane_count }
+import ./lane_sites { LaneSite, Place, Row }
 import ./rough_cost { Priced }
-import ./short_sites { Place, Row, ShortSite }
 
 // Some of a row's lanes. There's at least one.
 pub data Marked { row: Row, lanes: u16 }
@@ -31,7 +31,7 @@ data Suspect { spot: Spot = Spot {}, number: u32 = 0 }
 // A piece that's confirmed at a spot.
 pub data Hit { spot: Spot = Spot {}, priced: Priced = Priced.missing() }
 
-pub spec fn Hit.is_genuine(self, dictionary: Dictionary, gang: Gang, sites: [ShortSite]) -> Bool {
+pub spec fn Hit.is_genuine(self, dictionary: Dictionary, gang: Gang, sites: [LaneSite]) -> Bool {
   @spot.row < sites.size and gang.answers[@spot.lane].offers(dictionary, @priced, sites[@spot.row])
 }
 
@@ -53,7 +53,7 @@ pub simd fn Prober.look_up(
   edit self,
   dictionary: Dictionary,
   gang: Gang,
-  sites: [ShortSite],
+  sites: [LaneSite],
   edit marked: [Marked],
 ) {
   claim every hit in @found() { hit.is_genuine(dictionary, gang, sites) }
@@ -70,7 +70,7 @@ simd fn list_probes(
   edit probes: [Probe],
   dictionary: Dictionary,
   gang: Gang,
-  sites: [ShortSite],
+  sites: [LaneSite],
   edit marked: [Marked],
 ) {
   var at = 0
@@ -119,7 +119,7 @@ simd fn confirm(
   edit hits: [Hit],
   dictionary: Dictionary,
   gang: Gang,
-  sites: [ShortSite],
+  sites: [LaneSite],
   suspects: [Suspect],
 ) -> Size {
   claim result <= hits.size

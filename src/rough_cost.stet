@@ -118,7 +118,7 @@ pub spec fn packed(cost: Cost) -> Int {
     + cost.list_positions
 }
 
-// Each field has room for the sum over a short answer. A reversed piece has two letters or more.
+// Each field has room for the sum over a lane answer. A reversed piece has two letters or more.
 spec fn fits_packed(cost: Cost) -> Bool {
   0 <= cost.obscurity <= max_score * max_letters
     and cost.shortenings == 0

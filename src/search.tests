@@ -91,8 +91,8 @@ fn expect_as_plain(entries: [(Text, Int)], answer: Str, shorten: Bool) -> Int {
   expect found.map(recipe => expected.get(recipe) else panic("it was just compared")).is_sorted()
   expect recipes(dictionary, answer, 3) == found.first_items(3)
 
-  short = best_constructions(dictionary, answer, Limits { count: found.size, max_pieces: 3 })
-  expect short.size == expected.count((_, rank) => rank.0 <= 3)
+  limited = best_constructions(dictionary, answer, Limits { count: found.size, max_pieces: 3 })
+  expect limited.size == expected.count((_, rank) => rank.0 <= 3)
   found.size
 }
 

@@ -1,4 +1,4 @@
-// Lists a short answer's best constructions from the few pieces that they can be made of.
+// Lists a lane answer's best constructions from the few pieces that they can be made of.
 //
 // It builds every construction that's within a limit, from left to right. The chart knows the best
 // way to finish each, so none is begun that would go over. They're then sorted by their exact
@@ -10,10 +10,10 @@ import ./dictionary { Dictionary }
 import ./draft_sort { is_sorted_by_cost, sort_by_cost }
 import ./gang { Lane }
 import ./gang_chart { GangChart }
+import ./lane_answer { LaneAnswer }
+import ./lane_sites { LaneSite, Letters, Place, after, gap_of, place_count }
 import ./pieces { Piece }
 import ./rough_cost { Priced, exact_piece_end, has_reversal, is_cost_of, piece_count }
-import ./short_answer { ShortAnswer }
-import ./short_sites { Letters, Place, ShortSite, after, gap_of, place_count }
 
 // With more than these, as in an answer that's all one letter, the search for long answers is used.
 pub const max_candidates = 64
@@ -28,14 +28,14 @@ pub type Candidate {
   filled: u32 = 0,
   pub readonly number: u32 = 0,
   pub readonly letters: Letters = 1,
-  pub readonly site: ShortSite = ShortSite { start: 0, cut: 1, resume: 1, end: 1 },
+  pub readonly site: LaneSite = LaneSite { start: 0, cut: 1, resume: 1, end: 1 },
 }
   claim @letters == @site.letters()
 
 pub inline fn Candidate.piece(self) -> Piece { @site.piece(@number, has_reversal(@cost)) }
 
 // The piece is genuine at its site, and `cost` is its Cost.
-pub spec fn Candidate.is_for(self, dictionary: Dictionary, answer: ShortAnswer) -> Bool {
+pub spec fn Candidate.is_for(self, dictionary: Dictionary, answer: LaneAnswer) -> Bool {
   opaque
 
   answer.has(dictionary, @piece(), @site) and is_cost_of(@cost, dictionary, @piece())
@@ -54,7 +54,7 @@ pub type Shortlist {
     }
   }
 
-pub spec fn Shortlist.is_for(self, dictionary: Dictionary, answer: ShortAnswer) -> Bool {
+pub spec fn Shortlist.is_for(self, dictionary: Dictionary, answer: LaneAnswer) -> Bool {
   every pick in 0..min(@count, max_candidates - 1) { @candidates[pick].is_for(dictionary, answer) }
 }
 
@@ -71,11 +71,11 @@ pub inline fn Shortlist.clear(edit self) {
 pub inline fn Shortlist.add_if(
   edit self,
   is_needed: Bool,
-  site: ShortSite,
+  site: LaneSite,
   priced: Priced,
   gap_cost: u32,
   dictionary: ProofOnly<Dictionary>,
-  answer: ProofOnly<ShortAnswer>,
+  answer: ProofOnly<LaneAnswer>,
 ) {
   proved require @is_for(dictionary, answer)
   proved require if is_needed { answer.offers(dictionary, priced, site) }
@@ -175,7 +175,7 @@ pub simd fn Ranker.rank(
   shortlist: Shortlist,
   chart: GangChart,
   lane: Lane,
-  answer: ShortAnswer,
+  answer: LaneAnswer,
   count: Size,
   dictionary: ProofOnly<Dictionary>,
 ) -> Bool {
@@ -246,7 +246,7 @@ simd fn Shortlist.build(
   edit drafts: [Draft; max_drafts + max_complete],
   chart: GangChart,
   lane: Lane,
-  answer: ShortAnswer,
+  answer: LaneAnswer,
   dictionary: ProofOnly<Dictionary>,
 ) -> Size? {
   proved require @count < max_candidates, @is_for(dictionary, answer)
@@ -311,7 +311,7 @@ inline fn Shortlist.with_pick(
   pick: Int,
   outlook: u32,
   dictionary: ProofOnly<Dictionary>,
-  answer: ProofOnly<ShortAnswer>,
+  answer: ProofOnly<LaneAnswer>,
 ) -> Draft {
   proved require @is_for(dictionary, answer), 0 <= pick < @count < max_candidates
   proved require @has(draft), draft.piece_count() < max_picks

@@ -3,9 +3,9 @@ import masks
 import ./dictionary { Dictionary }
 import ./gang { Gang, Lanes, lane_count }
 import ./key_filter { passes }
+import ./lane_sites { LaneSite, Place, Row, SiteTable }
 import ./probes { Marked, Prober }
 import ./rough_cost { unbuildable }
-import ./short_sites { Place, Row, ShortSite, SiteTable }
 import ./tabled_pieces { TabledPieces }
 
 // Rows go through each stage this many at a time, so that one's results are still in the fastest
@@ -46,7 +46,7 @@ pub fn SiteCosts.find(
   for lane, size in gang.sizes {
     if not 0 < Int(size) <= tabled_pieces.longest { continue }
 
-    whole = ShortSite { start: 0, cut: Place(size), resume: Place(size), end: Place(size) }
+    whole = LaneSite { start: 0, cut: Place(size), resume: Place(size), end: Place(size) }
     row = table.sites.find(whole) else panic("every site is in the table")
     @costs[row][lane] =
       tabled_pieces.readings_in(tabled_pieces.slot_of(gang.tabled_hash(lane, whole))).backward.rough
@@ -77,14 +77,14 @@ pub fn SiteCosts.find(
   }
 }
 
-simd fn hash_tabled(edit hashes: Stage, gang: Gang, sites: [ShortSite], rows: [Row]) {
+simd fn hash_tabled(edit hashes: Stage, gang: Gang, sites: [LaneSite], rows: [Row]) {
   for at, row in rows {
     site = sites[row]
     for k in 0..lane_count { hashes[at][k] = gang.tabled_hash(k, site) }
   }
 }
 
-simd fn hash_untabled(edit keys: Stage, gang: Gang, sites: [ShortSite], rows: [Row]) {
+simd fn hash_untabled(edit keys: Stage, gang: Gang, sites: [LaneSite], rows: [Row]) {
   for at, row in rows {
     site = sites[row]
     for k in 0..lane_count { keys[at][k] = gang.key(k, site) }
@@ -96,7 +96,7 @@ simd fn mark_passed(
   edit marked: [Marked],
   edit costs: [Lanes],
   gang: Gang,
-  sites: [ShortSite],
+  sites: [LaneSite],
   rows: [Row],
   keys: Stage,
   words: Stage,

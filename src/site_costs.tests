@@ -5,8 +5,8 @@ import ./pieces { Placement, Site, probe }
 import ./rough_cost { Priced, max_letters }
 
 // Returns the rough cost of the best piece at the site, as the search for long answers finds it.
-fn plain_cost(dictionary: Dictionary, answer: Str, short: ShortSite) -> u32 {
-  site = Site { start: short.start, cut: short.cut, resume: short.resume, end: short.end }
+fn plain_cost(dictionary: Dictionary, answer: Str, in_lane: LaneSite) -> u32 {
+  site = Site { start: in_lane.start, cut: in_lane.cut, resume: in_lane.resume, end: in_lane.end }
   prefixes = PrefixHashes.new(answer)
   hashes = prefixes.slice(site.start, site.cut).followed_by(prefixes.slice(site.resume, site.end))
   var found = List<Placement>()

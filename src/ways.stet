@@ -1,20 +1,20 @@
-// Any way to build a short answer, whether or not the search finds it. Claims use these to say that
+// Any way to build a lane answer, whether or not the search finds it. Claims use these to say that
 // nothing is lost.
 part proofs/ways
 
 import ./gang { Lane, Lanes }
+import ./lane_sites { LaneSite }
 import ./rough_cost {
   Priced, Shift, exact_units, highest_cost, max_letters, rough_ceiling, rough_piece_end,
   rough_units, rounded_position_end,
 }
-import ./short_sites { ShortSite }
 
 // A first piece at the site in some row, the way that its gap is filled, and the way that the rest
 // is.
 pub spec type Way = nothing | first(row: Int, priced: Priced, inside: Way, rest: Way)
 
 // Its sites take exactly the letters `start..end`.
-pub spec fn Way.covers(self, sites: [ShortSite], start: Int, end: Int) -> Bool {
+pub spec fn Way.covers(self, sites: [LaneSite], start: Int, end: Int) -> Bool {
   :first(row, _, inside, rest) = self else return start == end
   0 <= row < sites.size
     and sites[row].start == start

@@ -64,7 +64,7 @@ test "any write to any list while the run waits for answers is refused" with sce
     cuts = List.filled_by(line.size, lost => "{before[..before.size - 1 - lost]}")
     for after in cuts + ["", before, before.replace("50", "60"), before + line, line + before] {
       write_file("edited", before)
-      expect run_waiting("-w words{others} {option} edited -a short", input, () => {
+      expect run_waiting("-w words{others} {option} edited -a abbreviations", input, () => {
         write_file("edited", after)
       }) == refused_as_changed("edited")
     }

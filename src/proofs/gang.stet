@@ -1,15 +1,15 @@
 // Why a site's tabled hash is that of its letters, and so picks out its pieces.
 part of gang
 
-spec fn is_in_columns(answer: ShortAnswer, columns: [Lanes; max_letters], lane: Lane) -> Bool {
+spec fn is_in_columns(answer: LaneAnswer, columns: [Lanes; max_letters], lane: Lane) -> Bool {
   every at in 0..answer.size {
     columns[at][lane] == answer.padded[at] and 'A' <= answer.padded[at] <= 'Z'
   }
 }
 
 proof fn reading_is_offered(
-  answer: ShortAnswer,
-  site: ShortSite,
+  answer: LaneAnswer,
+  site: LaneSite,
   priced: Priced,
   dictionary: Dictionary,
   size: Size,

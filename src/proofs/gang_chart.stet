@@ -77,7 +77,7 @@ spec fn is_total(
   cost: Lanes,
   outside: SpanCosts,
   best: SpanCosts,
-  site: ShortSite,
+  site: LaneSite,
   longest: Place,
 ) -> Bool {
   every end in site.end..longest + 1 {

@@ -27,7 +27,7 @@ proof fn alike_cost_the_same(
   other: Draft,
   count: Int,
   dictionary: Dictionary,
-  answer: ShortAnswer,
+  answer: LaneAnswer,
 ) {
   require shortlist.is_for(dictionary, answer), shortlist.count < max_candidates
   require shortlist.has(draft), shortlist.has(other), shortlist.are_alike(draft, other)

@@ -1,5 +1,5 @@
 // Why the test on bit masks shows that sites fit together.
-part of short_check
+part of lane_check
 
 spec fn is_among(draft: Draft, picks: u64) -> Bool {
   draft.piece_count() <= max_picks
@@ -7,13 +7,13 @@ spec fn is_among(draft: Draft, picks: u64) -> Bool {
 }
 
 // None of the site's letters is left, and nor is any before them.
-spec fn is_behind(site: ShortSite, left: Letters) -> Bool {
+spec fn is_behind(site: LaneSite, left: Letters) -> Bool {
   every place in 0..15 {
     if has_bit32(left, place) { place > site.start and not site.takes(place) }
   }
 }
 
-proof fn taking(site: ShortSite, left: Letters, answer_size: Place) {
+proof fn taking(site: LaneSite, left: Letters, answer_size: Place) {
   require left < 1 << answer_size
   claim left & ~site.letters() < 1 << answer_size by bits
   claim every place in 0..15 {
@@ -28,7 +28,7 @@ proof fn taking(site: ShortSite, left: Letters, answer_size: Place) {
   } by bits
 }
 
-proof fn taking_after(site: ShortSite, earlier: ShortSite, left: Letters) {
+proof fn taking_after(site: LaneSite, earlier: LaneSite, left: Letters) {
   require is_behind(earlier, left)
   require every place in 0..15 {
     if site.start <= place < site.end { has_bit32(left, place) }

@@ -1,12 +1,12 @@
-// Writes what report.stet would for a short answer, straight from its shortlist.
+// Writes what report.stet would for a lane answer, straight from its shortlist.
 //
 // A bank of answers prints hundreds of megabytes. So text is copied in blocks of a fixed size, and
 // whatever is copied too far is written over, which avoids most branches. Text that's only
 // sometimes wanted is always copied, and its size is multiplied by 0 or 1 to say whether it's kept.
 import ./dictionary { Dictionary, note_block }
-import ./short_answer { ShortAnswer }
-import ./short_check { Marks, builds, check }
-import ./short_sites { Letters, after, first_run, gap_of }
+import ./lane_answer { LaneAnswer }
+import ./lane_check { Marks, builds, check }
+import ./lane_sites { Letters, after, first_run, gap_of }
 import ./shortlist { Draft, Shortlist, max_candidates }
 
 const indent = 2
@@ -41,22 +41,22 @@ inline fn Page.make_room(edit self, size: Int) {
 data Label { start: Size = 0, size: Size = 0 }
 
 // Scratch space for one answer.
-pub type ShortReport {
+pub type LaneReport {
   marks: List<Marks> = [],
   labels: [Label; max_candidates] = [Label {}; max_candidates],
   label_text: Page = Page {},
 }
 
-pub fn ShortReport.new() -> ShortReport { ShortReport {} }
+pub fn LaneReport.new() -> LaneReport { LaneReport {} }
 
 // A line has no more than this, apart from its labels.
 const most_punctuation = 256
 
-pub simd fn ShortReport.write(
+pub simd fn LaneReport.write(
   edit self,
   edit page: Page,
   dictionary: Dictionary,
-  answer: ShortAnswer,
+  answer: LaneAnswer,
   shortlist: Shortlist,
   best: [Draft],
 ) {
@@ -86,7 +86,7 @@ pub simd fn ShortReport.write(
 }
 
 // Returns the size of the longest.
-inline fn ShortReport.write_labels(
+inline fn LaneReport.write_labels(
   edit self,
   dictionary: Dictionary,
   shortlist: Shortlist,

@@ -1,38 +1,39 @@
-// An answer of up to 15 letters, which is compared with an entry in a few vector instructions.
+// An answer that fits one lane of a gang, so has up to 15 letters. It's compared with an entry in a
+// few vector instructions.
 import masks
 import ./dictionary { Dictionary, EntryId }
+import ./lane_sites { LaneSite, Place }
 import ./pieces { Piece, is_genuine }
 import ./rough_cost { Priced, has_reversal }
-import ./short_sites { Place, ShortSite }
 
 // The letters are followed by spaces, so sixteen can be read from any place.
-pub type ShortAnswer { pub readonly padded: [u8; 32] = [' '; 32], pub readonly size: Place = 0 }
+pub type LaneAnswer { pub readonly padded: [u8; 32] = [' '; 32], pub readonly size: Place = 0 }
 
-pub inline fn ShortAnswer.of(letters: [u8]) -> ShortAnswer {
+pub inline fn LaneAnswer.of(letters: [u8]) -> LaneAnswer {
   claim result.letters() == letters
 
-  var answer = ShortAnswer { size: Place(letters.size) }
+  var answer = LaneAnswer { size: Place(letters.size) }
   answer.padded[..letters.size].copy_from(letters)
   answer
 }
 
-pub inline fn ShortAnswer.letters(self) -> [u8] { @padded[..@size] }
+pub inline fn LaneAnswer.letters(self) -> [u8] { @padded[..@size] }
 
-pub spec fn ShortAnswer.letters_at(self, site: ShortSite) -> [u8] {
+pub spec fn LaneAnswer.letters_at(self, site: LaneSite) -> [u8] {
   @padded[site.start..site.cut] + @padded[site.resume..site.end]
 }
 
 // The piece has exactly the answer's letters at the site, and isn't the answer itself.
-pub spec fn ShortAnswer.has(self, dictionary: Dictionary, piece: Piece, site: ShortSite) -> Bool {
+pub spec fn LaneAnswer.has(self, dictionary: Dictionary, piece: Piece, site: LaneSite) -> Bool {
   is_genuine(site.holding(piece), dictionary, @letters())
 }
 
 // The priced piece is genuine at the site.
-pub spec fn ShortAnswer.offers(
+pub spec fn LaneAnswer.offers(
   self,
   dictionary: Dictionary,
   priced: Priced,
-  site: ShortSite,
+  site: LaneSite,
 ) -> Bool {
   opaque
 
@@ -42,10 +43,10 @@ pub spec fn ShortAnswer.offers(
 
 // Returns whether the entry of the site's size with that number is a piece there, and whether it's
 // reversed. A palindrome counts as forward, since reversing it would only repeat a breakdown.
-pub inline fn ShortAnswer.match_entry(
+pub inline fn LaneAnswer.match_entry(
   self,
   dictionary: Dictionary,
-  site: ShortSite,
+  site: LaneSite,
   number: u32,
 ) -> (Bool, Bool) {
   require site.end <= @size
@@ -58,7 +59,7 @@ pub inline fn ShortAnswer.match_entry(
 }
 
 // `window` has a word of the site's size, with 16 bytes on each side.
-inline fn ShortAnswer.match_word(self, site: ShortSite, window: [u8]) -> (Bool, Bool) {
+inline fn LaneAnswer.match_word(self, site: LaneSite, window: [u8]) -> (Bool, Bool) {
   require window.size == Int(site.size()) + 32
   claim result.0
     == (if @has_word(site, window, false) {
@@ -96,7 +97,7 @@ inline fn first_difference(ours: [u8], theirs: [u8; 16]) -> Int {
 }
 
 // The word in the window, read in that direction, has exactly the answer's letters at the site.
-spec fn ShortAnswer.has_word(self, site: ShortSite, window: [u8], is_reversed: Bool) -> Bool {
+spec fn LaneAnswer.has_word(self, site: LaneSite, window: [u8], is_reversed: Bool) -> Bool {
   head_size = site.cut - site.start
   size = head_size + site.end - site.resume
   window.size == size + 32 and every at in 0..size {

@@ -1,12 +1,12 @@
-// Checks a short answer's constructions against the entries' own letters, before they're printed.
+// Checks a lane answer's constructions against the entries' own letters, before they're printed.
 // It uses no hash or table from the search.
-part proofs/short_check
+part proofs/lane_check
 
 import masks
 import ./dictionary { Dictionary }
+import ./lane_answer { LaneAnswer }
+import ./lane_sites { LaneSite, Letters, Place, first_run, gap_of, lowest }
 import ./pieces { is_genuine }
-import ./short_answer { ShortAnswer }
-import ./short_sites { Letters, Place, ShortSite, first_run, gap_of, lowest }
 import ./shortlist { Draft, Shortlist, max_picks }
 
 // The construction spells the answer from entries, and none of those is the answer itself.
@@ -37,7 +37,7 @@ spec fn fits(draft: Draft, shortlist: Shortlist, answer_size: Int) -> Bool {
     }
 }
 
-spec fn site_of(draft: Draft, shortlist: Shortlist, at: Int) -> ShortSite {
+spec fn site_of(draft: Draft, shortlist: Shortlist, at: Int) -> LaneSite {
   require 0 <= at < max_picks
 
   shortlist.candidates[draft.pick(at)].site
@@ -52,7 +52,7 @@ pub data Marks { all: Letters = 0, opens: Letters = 0, closes: Letters = 0 }
 pub inline fn check(
   edit marks: [Marks],
   dictionary: Dictionary,
-  answer: ShortAnswer,
+  answer: LaneAnswer,
   shortlist: Shortlist,
   best: [Draft],
 ) -> (u64, Int) {
@@ -147,7 +147,7 @@ inline fn are_genuine(
   picks: u64,
   shortlist: Shortlist,
   dictionary: Dictionary,
-  answer: ShortAnswer,
+  answer: LaneAnswer,
 ) -> Bool {
   claim if result {
     every pick in 0..64 {

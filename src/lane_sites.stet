@@ -3,43 +3,43 @@ import ./dictionary { EntryId }
 import ./pieces { Piece, Placement, Site }
 import ./rough_cost { max_letters }
 
-// A place between two letters of a short answer, or at one of its ends.
+// A place between two letters of a lane answer, or at one of its ends.
 pub type Place = u8 where it <= max_letters
 pub const place_count = max_letters + 1
 
-// A Site in a short answer.
-pub data ShortSite { start: Place, cut: Place, resume: Place, end: Place }
+// A Site in a lane answer.
+pub data LaneSite { start: Place, cut: Place, resume: Place, end: Place }
   where start < cut and (cut == resume == end or cut < resume < end)
 
 // This is the order that settles ties.
-pub ShortSite is Ordered
+pub LaneSite is Ordered
 
-pub inline fn ShortSite.size(self) -> Place { (@cut - @start) + (@end - @resume) }
+pub inline fn LaneSite.size(self) -> Place { (@cut - @start) + (@end - @resume) }
 
-pub inline fn ShortSite.gap_size(self) -> Place { @resume - @cut }
+pub inline fn LaneSite.gap_size(self) -> Place { @resume - @cut }
 
 // The entry with that number among those of the site's size.
-pub inline fn ShortSite.piece(self, number: u32, is_reversed: Bool) -> Piece {
+pub inline fn LaneSite.piece(self, number: u32, is_reversed: Bool) -> Piece {
   Piece { entry: EntryId { size: @size(), number }, is_reversed }
 }
 
-pub spec fn ShortSite.holding(self, piece: Piece) -> Placement {
+pub spec fn LaneSite.holding(self, piece: Piece) -> Placement {
   Placement { piece, site: Site { start: @start, cut: @cut, resume: @resume, end: @end } }
 }
 
-pub spec fn ShortSite.takes(self, place: Int) -> Bool {
+pub spec fn LaneSite.takes(self, place: Int) -> Bool {
   @start <= place < @cut or @resume <= place < @end
 }
 
 // The site is inside the other's gap, or wholly to its right.
-pub spec fn ShortSite.follows(self, other: ShortSite) -> Bool {
+pub spec fn LaneSite.follows(self, other: LaneSite) -> Bool {
   (other.cut <= @start and @end <= other.resume) or other.end <= @start
 }
 
-// A bit for each of some letters of a short answer, with the first letter lowest.
+// A bit for each of some letters of a lane answer, with the first letter lowest.
 pub type Letters = u32
 
-pub inline fn ShortSite.letters(self) -> Letters {
+pub inline fn LaneSite.letters(self) -> Letters {
   u32(((1 << @cut) - (1 << @start)) | ((1 << @end) - (1 << @resume)))
 }
 
@@ -64,7 +64,7 @@ pub type Row = u16
 // TabledPieces, and otherwise in `hashed`.
 pub type SiteTable {
   pub readonly longest: Place,
-  pub readonly sites: List<ShortSite>,
+  pub readonly sites: List<LaneSite>,
   pub readonly bounds: [Row; place_count],
   pub readonly tabled: List<Row>,
   pub readonly hashed: List<Row>,
@@ -72,10 +72,10 @@ pub type SiteTable {
   claim are_all_sites(@sites, @longest) and are_grouped(@sites, @bounds, @longest)
   claim are_all_rows(@tabled, @hashed, @sites.size)
 
-spec fn are_all_sites(sites: [ShortSite], longest: Place) -> Bool {
+spec fn are_all_sites(sites: [LaneSite], longest: Place) -> Bool {
   opaque
 
-  every site: ShortSite { sites.has(site) == (site.end <= longest) }
+  every site: LaneSite { sites.has(site) == (site.end <= longest) }
 }
 
 spec fn are_all_rows(tabled: [Row], hashed: [Row], count: Int) -> Bool {
@@ -86,7 +86,7 @@ spec fn are_all_rows(tabled: [Row], hashed: [Row], count: Int) -> Bool {
   }
 }
 
-spec fn are_grouped(sites: [ShortSite], bounds: [Row; place_count], end: Place) -> Bool {
+spec fn are_grouped(sites: [LaneSite], bounds: [Row; place_count], end: Place) -> Bool {
   opaque
 
   bounds[end] == sites.size
@@ -99,9 +99,9 @@ spec fn are_grouped(sites: [ShortSite], bounds: [Row; place_count], end: Place) 
 }
 
 pub fn SiteTable.new(longest: Place, longest_tabled: Size) -> SiteTable {
-  var sites = List<ShortSite>(), bounds = [Row(0); place_count]
+  var sites = List<LaneSite>(), bounds = [Row(0); place_count]
   for start in 0..longest {
-    invariant every site: ShortSite {
+    invariant every site: LaneSite {
       sites.has(site) == (site.start < start and site.end <= longest)
     }
 
@@ -117,21 +117,21 @@ pub fn SiteTable.new(longest: Place, longest_tabled: Size) -> SiteTable {
   SiteTable { longest, sites, bounds, tabled, hashed }
 }
 
-fn sites_from(start: Place, longest: Place) -> List<ShortSite> {
-  claim every site: ShortSite {
+fn sites_from(start: Place, longest: Place) -> List<LaneSite> {
+  claim every site: LaneSite {
     result.has(site) == (site.start == start and site.end <= longest)
   }
 
-  var sites = List<ShortSite>()
+  var sites = List<LaneSite>()
   for cut in start + 1..longest + 1 {
-    invariant every site: ShortSite {
+    invariant every site: LaneSite {
       sites.has(site) == (site.start == start and site.end <= longest and site.cut < cut)
     }
 
     spec before = sites
-    sites.push(ShortSite { start, cut, resume: cut, end: cut })
+    sites.push(LaneSite { start, cut, resume: cut, end: cut })
     for resume in cut + 1..longest {
-      invariant every site: ShortSite {
+      invariant every site: LaneSite {
         sites.has(site)
           == (before.has(site)
             or (site.start == start
@@ -142,7 +142,7 @@ fn sites_from(start: Place, longest: Place) -> List<ShortSite> {
 
       spec so_far = sites
       for end in resume + 1..longest + 1 {
-        invariant every site: ShortSite {
+        invariant every site: LaneSite {
           sites.has(site)
             == (so_far.has(site)
               or (site.start == start
@@ -151,7 +151,7 @@ fn sites_from(start: Place, longest: Place) -> List<ShortSite> {
                 and site.end < end))
         }
 
-        sites.push(ShortSite { start, cut, resume, end })
+        sites.push(LaneSite { start, cut, resume, end })
       }
     }
   }
