@@ -16,12 +16,18 @@ pub data Cost {
 
 pub Cost is Ordered
 
-// This is the order that README.md promises.
+// This is the order that README.md promises, with each of its ways to settle a tie.
 pub proof fn fewer_and_more_familiar_win(ours: Cost, theirs: Cost) {
   claim if ours.pieces < theirs.pieces { ours < theirs }
   claim if ours.pieces == theirs.pieces and ours.obscurity < theirs.obscurity { ours < theirs }
-  claim if ours.pieces == theirs.pieces and ours.obscurity == theirs.obscurity {
-    if ours.shortenings < theirs.shortenings { ours < theirs }
+
+  spec are_level = ours.pieces == theirs.pieces and ours.obscurity == theirs.obscurity
+  claim if are_level and ours.shortenings < theirs.shortenings { ours < theirs }
+
+  spec are_still_level = are_level and ours.shortenings == theirs.shortenings
+  claim if are_still_level and ours.reversals < theirs.reversals { ours < theirs }
+  claim if are_still_level and ours.reversals == theirs.reversals {
+    (ours < theirs) == (ours.list_positions < theirs.list_positions)
   }
 }
 

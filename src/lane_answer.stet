@@ -53,9 +53,7 @@ pub inline fn LaneAnswer.match_entry(
   claim if result.0 { @has(dictionary, site.piece(number, result.1), site) }
 
   entry = EntryId { size: site.size(), number }
-  window = dictionary.spelling_window(entry)
-  (is_piece, is_reversed) = @match_word(site, window)
-  (is_piece, is_reversed)
+  @match_word(site, dictionary.spelling_window(entry))
 }
 
 // `window` has a word of the site's size, with 16 bytes on each side.

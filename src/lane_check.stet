@@ -72,7 +72,7 @@ pub inline fn check(
     most = max(most, found.all.count_ones())
   }
 
-  if not are_genuine(used, shortlist, dictionary, answer) { panic("a piece is wrong") }
+  if not entries_match(used, shortlist, dictionary, answer) { panic("a piece is wrong") }
   (used, most)
 }
 
@@ -143,7 +143,7 @@ inline fn strays_of(letters: Letters, left: Letters) -> Letters {
 }
 
 // Compares each of these candidates' entries with the answer.
-inline fn are_genuine(
+inline fn entries_match(
   picks: u64,
   shortlist: Shortlist,
   dictionary: Dictionary,

@@ -4,13 +4,8 @@ import unicode
 // Spaces and punctuation don't take a square.
 const ignored = ascii_set(" -'\".,!?")
 
-// Returns none if the text has no letters, or has something that isn't written with A to Z.
-pub fn grid_letters(text: [u8]) -> List<u8>? {
-  var letters = List<u8>()
-  if append_grid_letters(edit letters, text) { letters } else { none }
-}
-
-// Like `grid_letters`, but adds to a list. If it returns false, it has added nothing.
+// Returns false, and adds nothing, if the text has no letters, or has something that isn't written
+// with A to Z.
 pub fn append_grid_letters(edit letters: List<u8>, text: [u8]) -> Bool {
   if append_ascii(edit letters, text) { return true }
 

@@ -1,5 +1,10 @@
 import unicode
 
+pub fn grid_letters(text: [u8]) -> List<u8>? {
+  var letters = List<u8>()
+  if append_grid_letters(edit letters, text) { letters } else { none }
+}
+
 fn in_grid(text: Str) -> Text? { (try grid_letters(text)).utf8_lossy() }
 
 test "case, spaces and punctuation don't count" {
