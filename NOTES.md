@@ -32,8 +32,8 @@ Constructions:
   then isn't reversed, then is the earliest entry, and then is headless, endless or heartless, in
   that order. The whole entries that it has to outscore are those that give the letters forward or
   reversed, other than the answer.
-- A shortened word may be the whole construction. Its recipe gives the whole entry, any meanings,
-  the label, and then any `reversed`.
+- One word that's reversed or shortened may be the whole construction, as DESSERTS is for STRESSED.
+- A shortened word's recipe gives the whole entry, any meanings, the label, and then any `reversed`.
 
 Answers:
 - An answer needn't be in the lists. One that can't be built gets the line "no constructions", and
@@ -42,13 +42,14 @@ Answers:
   the order given. A heading is the letters, and then one space and any enumeration without its
   spaces, so (2,3) and (2-3) are different headings.
 - Only an enumeration's total is checked, even in a repeat, and its numbers have no upper limit. The
-  message for a wrong total quotes the answer, with both counts.
+  message for a wrong total quotes the answer, with both counts. Other brackets are refused as not
+  written with A to Z.
 
 Text:
 - Æ, Œ and ß, in either case, are AE, OE and SS. Ø is O, and Ł is L. Đ, Ħ, Þ and Ð get no spelling.
-- Curly quotes, dashes, and full-width, small or vertical commas count as plain ones do, even before
-  an abbreviation's `=`, but „ and ʼ (U+02BC) don't. An accent that stands alone, such as ´, is
-  ignored, though Unicode classes it as a symbol.
+- Curly quotes, dashes, and full-width, small or vertical commas are ignored among letters, as plain
+  ones are, but „ and ʼ (U+02BC) aren't. Such a comma is refused before an abbreviation's `=` too.
+- An accent that stands alone, such as ´, is ignored, though Unicode classes it as a symbol.
 - A tab in an answer isn't a space. It's only ignored at either end of the whole answer, where it
   may be among spaces of any kind after a closing bracket.
 - A line that begins with `#` is a comment even if it ends with an enumeration. The white space that
